@@ -1,0 +1,3 @@
+# Idle Analysis Machine Sweeper
+
+An HTTP service that tells data scientists' rented machines when to sleep.
