@@ -8,6 +8,7 @@ import server/config
 import server/http
 import server/members
 import server/saved_state
+import ./access { Role }
 import ./accounts
 import ./machine_routes
 import ./state { database }
@@ -26,13 +27,17 @@ fn main() {
   system.private_file_modes()  // so that this machine's other users can't read what it saves
   host = settings.host("HOST") else "127.0.0.1"
   port = settings.port("PORT") else 8080
-  http_config = http.Config { max_body: 65_536, logged_params: ["id", "name"] }
+  http_config = http.Config {
+    max_body: 65_536,
+    logged_params: ["id", "name"],
+    staff_role: Role.admin.rank,
+  }
 
   // Check the settings first, since opening the data may upgrade it, and that can't be undone.
   http_config.validate(host)
   options = saved_state.Options { members: members.Options { names: :emails } }
   with saved_state.Store = database.open(options) {
-    members.add_admin_from_env("ADMIN_EMAIL", "ADMIN_PASSWORD", database)
+    members.add_admin_from_env("ADMIN_EMAIL", "ADMIN_PASSWORD", database, Role.admin.rank)
     cores.each(config.core_count(port), _ => {
       http.serve(
         host,

@@ -15,6 +15,16 @@ fn log_in(name: Str) -> TestClient {
   as_user(name).with_login(anonymous().post("/login", login.finish()))
 }
 
+fn try_add_person(admin: TestClient, name: Str, role: Str) -> Reply {
+  login = json.object().put("name", "{name}@example.com").put("password", "{name}'s password")
+  admin.post("/people", login.put("role", role).finish())
+}
+
+fn add_person(name: Str, role: Str = "scientist") -> TestClient {
+  expect try_add_person(log_in("admin"), name, role).status() == 201
+  log_in(name)
+}
+
 fn try_register(owner: TestClient, name: Str, project: Str = "churn", cost: Str = "2") -> Reply {
   body = json.object().put("name", name).put("project", project).finish()
   owner.post("/machines", body.trim_suffix("}") + ",\"hourly_cost\":{cost}}")
@@ -50,5 +60,35 @@ test "of two requests for one name, only one succeeds" {
     admin = log_in("admin")
     statuses = simulate(only: [], () => tasks.map_index(2, _ => try_register(admin, "db").status()))
     expect statuses.has(201) and statuses.has(409)
+  })
+}
+
+test "only an admin adds, lists and disables people" {
+  with_server(() => {
+    (admin, ann, mia) = (log_in("admin"), add_person("ann"), add_person("mia", "manager"))
+    people = admin.get("/people")
+    expect [0, 1, 2].map(i => people.text_at("people.{i}.role"))
+      == ["admin", "scientist", "manager"]
+    expect try_add_person(admin, "ann", "scientist").status() == 409
+    expect try_add_person(admin, "second", "admin").status() == 201
+
+    ann_path = "/people/{people.text_at("people.1.id")}"
+    for other in [ann, mia] {
+      expect try_add_person(other, "bo", "scientist").status() == 403
+      expect other.get("/people").status() == 403 and other.delete(ann_path).status() == 403
+    }
+
+    expect try_register(ann, "first").status() == 201
+    expect admin.delete(ann_path).status() == 204
+    expect try_register(ann, "second").status() == 401
+  })
+}
+
+test "a new password ends the old sessions" {
+  with_server(() => {
+    ann = add_person("ann")
+    change = `{"old_password":"ann's password","new_password":"only ann knows this"}`
+    renewed = as_user("ann").with_login(ann.put("/me/password", change))
+    expect try_register(ann, "db").status() == 401 and try_register(renewed, "db").status() == 201
   })
 }
