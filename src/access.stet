@@ -1,5 +1,10 @@
 // Who may do what. It's one team, so everyone who's signed in may see every machine.
+import error
 import json { Json }
+import server/api_keys
+import server/http { SignedIn }
+import server/saved_state { Tx }
+import ./machine { Machine }
 
 // `rank` is the role as server/members stores it. A higher one includes the lower ones.
 pub table Role | rank: Int {
@@ -12,4 +17,21 @@ pub Role is Json
 
 pub fn role_of(rank: Int) -> Role {
   Role.all.first_where(role => role.rank == rank) else panic("a member's rank is a Role's")
+}
+
+// Whether the change is made for the machine's owner, or for an admin.
+pub fn may_manage(tx: Tx, machine: Machine) -> Bool {
+  tx.user_id == machine.owner or tx.role >= Role.admin.rank
+}
+
+pub fn permit_managing(tx: Tx, machine: Machine) {
+  if not may_manage(tx, machine) {
+    fail error.forbidden("only its owner or an admin may do that")
+  }
+}
+
+// An agent's key is a team key, whose team is its machine's name. So an agent never says which
+// machine it speaks for.
+pub fn machine_of_agent(tx: Tx, agent: SignedIn<Text>) -> Text {
+  api_keys.team_of(tx.members, agent) else fail error.new(401, code: "key_revoked")
 }

@@ -1,4 +1,5 @@
-// One rented machine, as it's stored.
+// One rented machine, and what its agent's reports do to it.
+import ./policy { Policy }
 
 // What agents call a machine when they report a connection to it. It's in lower case, so that two
 // spellings can't name one machine.
@@ -18,4 +19,74 @@ pub type Project = Text where 1 <= it.size <= 200
 pub type Price = Decimal(4)
 pub type HourlyCost = Price where 0 <= it <= 10_000
 
-pub data Machine { owner: Text, project: Project, hourly_cost: HourlyCost }
+// Agents report every minute, so one that's gone this long has missed several reports.
+pub const silent_after = 5m
+
+pub const max_peers = 256
+pub type PeerNames = List<Name> where it.size <= max_peers
+
+// What an agent has seen since its last report.
+pub data Report {
+  human_activity: Bool = false,
+  calculating: Bool = false,    // work of its own, and not what another machine asked for
+  connections: PeerNames = [],  // the machines that it has called on
+  working_for: PeerNames = [],  // the machines that have called on it
+}
+
+// Activity that's ongoing has no end, so that it can't run out between two reports.
+pub type Activity = ongoing | counts_until(Moment)
+
+// Other machines by name, each with the time after which a report that omits it makes us forget it.
+pub type Peers = Map<Text, Moment>
+
+pub data Machine {
+  owner: Text,
+  project: Project,
+  hourly_cost: HourlyCost,
+  reported_at: Moment,  // or when it was registered, if it has yet to report
+  activity: Activity = :ongoing,
+  connections: Peers = Map(),
+  working_for: Peers = Map(),
+}
+
+pub fn Machine.is_silent(self, now: Moment) -> Bool { now - @reported_at >= silent_after }
+
+pub fn Machine.is_active(self, now: Moment) -> Bool {
+  match @activity {
+    :ongoing => true
+    :counts_until(end) => now < end
+  }
+}
+
+// `serves_outsider` says that some of its work is for a caller whose activity we can't follow.
+pub fn Machine.hear(edit self, report: Report, serves_outsider: Bool, policy: Policy, now: Moment) {
+  claim if report.human_activity or report.calculating or serves_outsider { @activity is :ongoing }
+  claim every name in report.connections { @connections.has(name) }
+  claim every name in report.working_for { @working_for.has(name) }
+
+  until = now + policy.idle_after
+  if report.human_activity or report.calculating or serves_outsider {
+    @activity = :ongoing
+  } else if @activity is :ongoing or @is_silent(now) {
+    // Anything may have happened while it was silent, so that counts as activity too.
+    @activity = :counts_until(until)
+  }
+
+  @connections = renewed(@connections, report.connections, until, now)
+  @working_for = renewed(@working_for, report.working_for, until, now)
+  @reported_at = now
+}
+
+// Peers are remembered for a while, so that a helper that's called every few minutes stays needed
+// between calls. The newest come first, so the oldest are the ones to go when there's no room.
+fn renewed(earlier: Peers, reported: PeerNames, until: Moment, now: Moment) -> Peers {
+  claim every name in reported { result.has(name) }
+
+  var peers = Peers()
+  for name in reported { peers[name] = until }
+  for name, end in earlier {
+    if now < end and peers.size < max_peers and not peers.has(name) { peers[name] = end }
+  }
+
+  peers
+}

@@ -1,12 +1,21 @@
 // The routes by which people look after machines.
 import error
 import json { Json }
+import server/api_keys
+import server/auth
 import server/http { Request, Response, SignedIn }
+import server/saved_state { Tx }
 import server/verbs { Verbs }
+import ./access
 import ./machine { HourlyCost, Machine, Name, Project }
 import ./state { database }
 
-pub fn add_routes(edit router: http.Router<Text>) { router.write("POST /machines", register) }
+pub fn add_routes(edit router: http.Router<Text>) {
+  router.write("POST /machines", register)
+  router.read("GET /machines/:name", show)
+  router.write("POST /machines/:name/key", replace_key)
+  router.write("DELETE /machines/:name", remove)
+}
 
 data NewMachine is Json { name: Name, project: Project, hourly_cost: HourlyCost }
 
@@ -14,8 +23,61 @@ fn register(caller: SignedIn<Text>, request: Request, new: NewMachine) -> Respon
   database.write(request, caller, (state, tx) => {
     if state.machines.has(new.name) { fail error.conflict("that name is taken", code: "taken") }
 
-    machine = Machine { owner: tx.user_id, project: new.project, hourly_cost: new.hourly_cost }
-    state.machines.insert(new.name, machine)
-    http.json_of(201, new)
+    NewMachine { name, project, hourly_cost } = new
+    state.machines.insert(name, Machine {
+      owner: tx.user_id,
+      project,
+      hourly_cost,
+      reported_at: tx.now,
+    })
+
+    issue_key(edit tx, caller, name)
+  })
+}
+
+fn replace_key(caller: SignedIn<Text>, request: Request, name: Name) -> Response {
+  database.write(request, caller, (state, tx) => {
+    access.permit_managing(tx, state.machine(name))
+    api_keys.revoke_team_keys(edit tx, name)
+    issue_key(edit tx, caller, name)
+  })
+}
+
+// The response is the only place where the key is ever shown.
+fn issue_key(edit tx: Tx, caller: SignedIn<Text>, name: Str) -> Response {
+  token = auth.new_prefixed_token("key_")
+  _ = api_keys.add(edit tx, caller, name, token, rights: :team(name))
+  http.json(201, json.object().put("name", name).finish()).with_token("agent_key", token)
+}
+
+fn remove(caller: SignedIn<Text>, request: Request, name: Name) -> Response {
+  database.write(request, caller, (state, tx) => {
+    access.permit_managing(tx, state.machine(name))
+    state.machines.remove(name)
+    api_keys.revoke_team_keys(edit tx, name)
+    http.empty(204)
+  })
+}
+
+data Details is Json {
+  name: Text,
+  project: Text,
+  hourly_cost: HourlyCost,
+  reported_at: Moment,
+  connections: List<Text>,
+  working_for: List<Text>,
+}
+
+fn show(_: SignedIn<Text>, request: Request, name: Name) -> Details {
+  database.read(request, state => {
+    machine = state.machine(name)
+    Details {
+      name,
+      project: machine.project,
+      hourly_cost: machine.hourly_cost,
+      reported_at: machine.reported_at,
+      connections: machine.connections.keys(),
+      working_for: machine.working_for.keys(),
+    }
   })
 }

@@ -10,11 +10,14 @@ import server/members
 import server/saved_state
 import ./access { Role }
 import ./accounts
+import ./agent_routes
 import ./machine_routes
+import ./policy
 import ./state { database }
 
 fn add_routes(edit router: http.Router<Text>) {
   accounts.add_routes(edit router)
+  agent_routes.add_routes(edit router)
   machine_routes.add_routes(edit router)
   router.health("/healthz", () => true)
 }
@@ -35,8 +38,9 @@ fn main() {
 
   // Check the settings first, since opening the data may upgrade it, and that can't be undone.
   http_config.validate(host)
+  times = policy.from_settings()
   options = saved_state.Options { members: members.Options { names: :emails } }
-  with saved_state.Store = database.open(options) {
+  with saved_state.Store = database.open(options), settings.Given = settings.give(times) {
     members.add_admin_from_env("ADMIN_EMAIL", "ADMIN_PASSWORD", database, Role.admin.rank)
     cores.each(config.core_count(port), _ => {
       http.serve(

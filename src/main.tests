@@ -30,15 +30,39 @@ fn try_register(owner: TestClient, name: Str, project: Str = "churn", cost: Str 
   owner.post("/machines", body.trim_suffix("}") + ",\"hourly_cost\":{cost}}")
 }
 
+fn agent_for(name: Str, reply: Reply) -> TestClient {
+  as_user("{name} agent").with_header("authorization", "Bearer {reply.text_at("agent_key")}")
+}
+
+// Returns the new machine's agent.
+fn register(owner: TestClient, name: Str, project: Str = "churn", cost: Str = "2") -> TestClient {
+  agent_for(name, try_register(owner, name, project, cost))
+}
+
+// The body of a report. `quiet` has nothing to tell.
+data Seen is json.Json {
+  human_activity: Bool = false,
+  calculating: Bool = false,
+  connections: List<Text> = [],
+  working_for: List<Text> = [],
+}
+
+const quiet = Seen {}
+
+fn report(agent: TestClient, seen: Seen = quiet) -> Reply {
+  agent.post("/agent/report", json.encode(seen))
+}
+
 test "a machine's name stays taken after a crash" {
   with_server(() => {
     admin = log_in("admin")
     expect try_register(anonymous(), "notebook").status() == 401
-    expect try_register(admin, "notebook", cost: "0.0416").json_at("hourly_cost") == "0.0416"
+    expect try_register(admin, "notebook", cost: "0.0416").status() == 201
 
     kill()
     start([])
     expect try_register(admin, "notebook").status() == 409
+    expect admin.get("/machines/notebook").json_at("hourly_cost") == "0.0416"
   })
 }
 
@@ -90,5 +114,44 @@ test "a new password ends the old sessions" {
     change = `{"old_password":"ann's password","new_password":"only ann knows this"}`
     renewed = as_user("ann").with_login(ann.put("/me/password", change))
     expect try_register(ann, "db").status() == 401 and try_register(renewed, "db").status() == 201
+  })
+}
+
+test "an agent reports for its own machine, and can do nothing else" {
+  with_server(() => {
+    ann = add_person("ann")
+    (notebook, _) = (register(ann, "notebook"), register(ann, "db"))
+    expect report(notebook, Seen { connections: ["db"] }).status() == 204
+    expect ann.get("/machines/notebook").json_at("connections") == `["db"]`
+    expect ann.get("/machines/db").json_at("connections") == "[]"
+
+    expect notebook.get("/machines/db").status() == 401
+    expect notebook.delete("/machines/notebook").status() == 401
+    expect report(ann).status() == 401 and report(anonymous()).status() == 401
+  })
+}
+
+test "a report that leaves something out, or misspells a name, is refused" {
+  with_server(() => {
+    notebook = register(add_person("ann"), "notebook")
+    expect notebook.post("/agent/report", `{"human_activity":false}`).status() == 400
+    expect report(notebook, Seen { connections: ["DB"] }).status() == 400
+  })
+}
+
+test "only its owner or an admin replaces a machine's key or removes it, which ends the old key" {
+  with_server(() => {
+    (ann, mia) = (add_person("ann"), add_person("mia", "manager"))
+    first = register(ann, "db")
+    expect mia.post("/machines/db/key", "").status() == 403
+    expect mia.delete("/machines/db").status() == 403
+
+    second = agent_for("db", ann.post("/machines/db/key", ""))
+    expect report(first).status() == 401 and report(second).end is :status(200..=299)
+
+    expect log_in("admin").delete("/machines/db").status() == 204
+    expect ann.get("/machines/db").status() == 404
+    _ = register(mia, "db")
+    expect report(second).status() == 401
   })
 }

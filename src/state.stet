@@ -1,12 +1,24 @@
 // The stored data, and the rules that every change to it has to pass.
+import error
 import server/saved_state { Tx }
 import server/store
-import ./machine { Machine }
+import ./access
+import ./machine { Machine, Report }
+import ./policy { Policy }
 
 pub const max_machines = 2_000
 
 pub type State { pub machines: store.Table<Text, Machine> = store.Table() }  // by name
 pub State is store.Tables
+
+pub fn State.machine(self, name: Str) -> Machine { error.found(@machines.get(name)) }
+
+pub fn State.hear(edit self, name: Str, report: Report, policy: Policy, now: Moment) {
+  serves_outsider = report.working_for.any(peer => peer == name or not @machines.has(peer))
+  var machine = @machine(name)
+  machine.hear(report, serves_outsider, policy, now)
+  @machines.put(name, machine)
+}
 
 pub const database = saved_state.Database<State>.new()
 
@@ -19,6 +31,12 @@ pub State is saved_state.Stored {
 
     true_owner = machines.all_new_values(before.machines, it => it.owner, id => id == tx.user_id)
     tx.guard_rule("a machine belongs to whoever registered it", true_owner)
+
+    only_owner_removes = machines.all_changes(before.machines, (_, was, now) => {
+      if was is some(removed) and now is none { access.may_manage(tx, removed) } else { true }
+    })
+
+    tx.guard_rule("only its owner or an admin removes a machine", only_owner_removes)
 
     tx.guard_rule(
       "there are at most 2,000 machines",
