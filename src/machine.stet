@@ -58,6 +58,9 @@ pub fn Machine.is_active(self, now: Moment) -> Bool {
   }
 }
 
+// Whether it stays awake for its own sake. A silent machine may be active, for all that we know.
+pub fn Machine.is_in_use(self, now: Moment) -> Bool { @is_active(now) or @is_silent(now) }
+
 // `serves_outsider` says that some of its work is for a caller whose activity we can't follow.
 pub fn Machine.hear(edit self, report: Report, serves_outsider: Bool, policy: Policy, now: Moment) {
   claim if report.human_activity or report.calculating or serves_outsider { @activity is :ongoing }

@@ -9,9 +9,11 @@ import server/verbs { Verbs }
 import ./access
 import ./machine { HourlyCost, Machine, Name, Project }
 import ./state { database }
+import ./views
 
 pub fn add_routes(edit router: http.Router<Text>) {
   router.write("POST /machines", register)
+  router.read("GET /machines", list)
   router.read("GET /machines/:name", show)
   router.write("POST /machines/:name/key", replace_key)
   router.write("DELETE /machines/:name", remove)
@@ -59,25 +61,14 @@ fn remove(caller: SignedIn<Text>, request: Request, name: Name) -> Response {
   })
 }
 
-data Details is Json {
-  name: Text,
-  project: Text,
-  hourly_cost: HourlyCost,
-  reported_at: Moment,
-  connections: List<Text>,
-  working_for: List<Text>,
+data Listing is Json { machines: List<views.Summary> }
+
+fn list(_: SignedIn<Text>, request: Request) -> Listing {
+  (people, now) = (database.members(), Clock.now())
+  database.read(request, state => Listing { machines: views.summaries(state.fleet(), people, now) })
 }
 
-fn show(_: SignedIn<Text>, request: Request, name: Name) -> Details {
-  database.read(request, state => {
-    machine = state.machine(name)
-    Details {
-      name,
-      project: machine.project,
-      hourly_cost: machine.hourly_cost,
-      reported_at: machine.reported_at,
-      connections: machine.connections.keys(),
-      working_for: machine.working_for.keys(),
-    }
-  })
+fn show(_: SignedIn<Text>, request: Request, name: Name) -> views.Details {
+  (people, now) = (database.members(), Clock.now())
+  database.read(request, state => error.found(views.details(state.fleet(), name, people, now)))
 }

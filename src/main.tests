@@ -1,7 +1,7 @@
 // These tests run the real server on a simulated network, disk and clock.
 import json
 import tasks
-import server/scenarios { Reply, TestClient, anonymous, as_user, kill, start }
+import server/scenarios { Reply, TestClient, anonymous, as_user, kill, start, wait }
 
 with scenarios
 
@@ -51,6 +51,14 @@ const quiet = Seen {}
 
 fn report(agent: TestClient, seen: Seen = quiet) -> Reply {
   agent.post("/agent/report", json.encode(seen))
+}
+
+// Has each agent send its report once a minute.
+fn keep_reporting(minutes: Int, agents: [(TestClient, Seen)]) {
+  for _ in 0..minutes {
+    wait(1m)
+    for (agent, seen) in agents { expect report(agent, seen).end is :status(200..=299) }
+  }
 }
 
 test "a machine's name stays taken after a crash" {
@@ -153,5 +161,25 @@ test "only its owner or an admin replaces a machine's key or removes it, which e
     expect ann.get("/machines/db").status() == 404
     _ = register(mia, "db")
     expect report(second).status() == 401
+  })
+}
+
+test "need is traced from real activity, and not from machines that keep each other busy" {
+  with_server(() => {
+    ann = add_person("ann")
+    keep_reporting(35, [
+      (register(ann, "a-notebook"), Seen { human_activity: true, connections: ["b-worker"] }),
+      (register(ann, "b-worker"), quiet),
+      (register(ann, "c-db"), Seen { working_for: ["b-worker"] }),
+      (register(ann, "d-ping"), Seen { working_for: ["e-pong"], connections: ["c-db"] }),
+      (register(ann, "e-pong"), Seen { working_for: ["d-ping"] }),
+      (register(ann, "f-api"), Seen { working_for: ["someones-laptop"] }),
+    ])
+
+    listing = ann.get("/machines")
+    needed = List.filled_by(6, i => listing.json_at("machines.{i}.needed") == "true")
+    expect needed == [true, true, true, false, false, true]
+    expect ann.get("/machines/c-db").json_at("kept_awake_by") == `["a-notebook"]`
+    expect ann.get("/machines/c-db").text_at("owner") == "ann@example.com"
   })
 }

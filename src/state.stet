@@ -3,6 +3,7 @@ import error
 import server/saved_state { Tx }
 import server/store
 import ./access
+import ./fleet { Fleet }
 import ./machine { Machine, Report }
 import ./policy { Policy }
 
@@ -12,6 +13,8 @@ pub type State { pub machines: store.Table<Text, Machine> = store.Table() }  // 
 pub State is store.Tables
 
 pub fn State.machine(self, name: Str) -> Machine { error.found(@machines.get(name)) }
+
+pub fn State.fleet(self) -> Fleet { @machines.all().to_map() }
 
 pub fn State.hear(edit self, name: Str, report: Report, policy: Policy, now: Moment) {
   serves_outsider = report.working_for.any(peer => peer == name or not @machines.has(peer))

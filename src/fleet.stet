@@ -1,0 +1,116 @@
+// Which machines are needed, found by tracing outward from the ones that are in use.
+import ./links { Links }
+import ./machine { Machine }
+
+pub type Fleet = Map<Text, Machine>  // by name
+
+// Either end's agent may be the one to report it.
+pub spec fn depends_on(fleet: Fleet, user: Text, helper: Text) -> Bool {
+  fleet.get(user) is some(using)
+    and fleet.get(helper) is some(helping)
+    and (using.connections.has(helper) or helping.working_for.has(user))
+}
+
+pub spec fn is_in_use(fleet: Fleet, name: Text, now: Moment) -> Bool {
+  fleet.get(name) is some(machine) and machine.is_in_use(now)
+}
+
+// Whether none of these machines is in use, and only they depend on each other.
+pub spec fn is_abandoned(fleet: Fleet, group: Set<Text>, now: Moment) -> Bool {
+  (every name in group { not is_in_use(fleet, name, now) }) and every user: Text, helper: Text {
+    if group.has(helper) and depends_on(fleet, user, helper) { group.has(user) }
+  }
+}
+
+// A link from each machine to each helper that it depends on.
+fn dependencies_in(fleet: Fleet) -> Links {
+  claim every user: Text, helper: Text {
+    result.has(user, helper) == depends_on(fleet, user, helper)
+  }
+
+  var links = Links()
+  for name, machine in fleet {
+    invariant every user: Text, helper: Text {
+      links.has(user, helper)
+        == (fleet.get(user) is some(using)
+          and fleet.get(helper) is some(helping)
+          and ((not _rest.has(user) and using.connections.has(helper))
+            or (not _rest.has(helper) and helping.working_for.has(user))))
+    }
+
+    add_reported(edit links, fleet, name, machine)
+  }
+
+  links
+}
+
+fn add_reported(edit links: Links, fleet: Fleet, name: Text, machine: Machine) {
+  claim every user: Text, helper: Text {
+    links.has(user, helper)
+      == ((old links).has(user, helper)
+        or (user == name and machine.connections.has(helper) and fleet.has(helper))
+        or (helper == name and machine.working_for.has(user) and fleet.has(user)))
+  }
+
+  for helper, _ in machine.connections {
+    invariant every from: Text, to: Text {
+      links.has(from, to)
+        == ((old links).has(from, to)
+          or (from == name and machine.connections.has(to) and fleet.has(to) and not _rest.has(to)))
+    }
+
+    if fleet.has(helper) { links.add(name, helper) }
+  }
+
+  spec before = links
+  for user, _ in machine.working_for {
+    invariant every from: Text, to: Text {
+      links.has(from, to)
+        == (before.has(from, to)
+          or (to == name
+            and machine.working_for.has(from)
+            and fleet.has(from)
+            and not _rest.has(from)))
+    }
+
+    if fleet.has(user) { links.add(user, name) }
+  }
+}
+
+// The machines that are in use, and all that they depend on.
+pub fn needed(fleet: Fleet, now: Moment) -> Set<Text> {
+  claim every name: Text {
+    if is_in_use(fleet, name, now) { result.has(name) }
+  }
+
+  claim every user: Text, helper: Text {
+    if result.has(user) and depends_on(fleet, user, helper) { result.has(helper) }
+  }
+
+  // Machines that only keep each other busy aren't needed.
+  claim every group: Set<Text>, name: Text {
+    if is_abandoned(fleet, group, now) and group.has(name) { not result.has(name) }
+  }
+
+  in_use = fleet.keys().filter(name => fleet[name].is_in_use(now))
+  dependencies_in(fleet).follow(in_use)
+}
+
+// The machines in use that keep this one awake, which may include itself.
+pub fn kept_awake_by(fleet: Fleet, name: Text, now: Moment) -> List<Text> {
+  dependents = dependencies_in(fleet).reversed().follow([name])
+  dependents.keys().filter(user => fleet[user].is_in_use(now))
+}
+
+// Whether each machine in the list depends on the next.
+pub spec fn is_chain(fleet: Fleet, chain: [Text]) -> Bool {
+  chain.size > 0 and every i in 1..chain.size { depends_on(fleet, chain[i - 1], chain[i]) }
+}
+
+// A machine is needed if one that's in use depends on it, however indirectly.
+pub proof fn helpers_are_needed(fleet: Fleet, chain: [Text], now: Moment) {
+  require is_chain(fleet, chain), is_in_use(fleet, chain[0], now)
+  claim needed(fleet, now).has(chain[chain.size - 1])
+
+  if chain.size > 1 { helpers_are_needed(fleet, chain[..chain.size - 1], now) }
+}

@@ -1,0 +1,54 @@
+// Machines as people are shown them.
+import format
+import json { Json }
+import server/members { Members }
+import ./fleet { Fleet }
+import ./machine { HourlyCost, Machine }
+
+pub data Summary is Json {
+  name: Text,
+  owner: Text,
+  project: Text,
+  hourly_cost: HourlyCost,
+  needed: Bool,
+  silent: Bool,
+  reported_at: Moment,
+}
+
+pub data Details is Json {
+  summary: format.Flat<Summary>,
+  kept_awake_by: List<Text>,
+  connections: List<Text>,
+  working_for: List<Text>,
+}
+
+pub fn summaries(all: Fleet, people: Members, now: Moment) -> List<Summary> {
+  needed = fleet.needed(all, now)
+  all.map((name, machine) => summary(name, machine, needed.has(name), people, now))
+}
+
+pub fn details(all: Fleet, name: Text, people: Members, now: Moment) -> Details? {
+  machine = try all.get(name)
+  kept_awake_by = fleet.kept_awake_by(all, name, now)
+  Details {
+    summary: format.Flat {
+      value: summary(name, machine, not kept_awake_by.is_empty(), people, now),
+    },
+    kept_awake_by,
+    connections: machine.connections.keys(),
+    working_for: machine.working_for.keys(),
+  }
+}
+
+fn summary(name: Text, machine: Machine, needed: Bool, people: Members, now: Moment) -> Summary {
+  owner = people.get(machine.owner) else panic("accounts are disabled, and never removed")
+  Summary {
+    name,
+    owner: owner.name,
+    project: machine.project,
+    hourly_cost: machine.hourly_cost,
+    needed,
+    silent: machine.is_silent(now),
+    reported_at: machine.reported_at,
+  }
+}
