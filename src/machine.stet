@@ -47,6 +47,7 @@ pub data Machine {
   activity: Activity = :ongoing,
   connections: Peers = Map(),
   working_for: Peers = Map(),
+  pinned_until: Moment? = none,
 }
 
 pub fn Machine.is_silent(self, now: Moment) -> Bool { now - @reported_at >= silent_after }
@@ -58,8 +59,12 @@ pub fn Machine.is_active(self, now: Moment) -> Bool {
   }
 }
 
+pub fn Machine.is_pinned(self, now: Moment) -> Bool { @pinned_until is some(end) and now < end }
+
 // Whether it stays awake for its own sake. A silent machine may be active, for all that we know.
-pub fn Machine.is_in_use(self, now: Moment) -> Bool { @is_active(now) or @is_silent(now) }
+pub fn Machine.is_in_use(self, now: Moment) -> Bool {
+  @is_active(now) or @is_pinned(now) or @is_silent(now)
+}
 
 // `serves_outsider` says that some of its work is for a caller whose activity we can't follow.
 pub fn Machine.hear(edit self, report: Report, serves_outsider: Bool, policy: Policy, now: Moment) {

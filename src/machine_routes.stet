@@ -17,6 +17,8 @@ pub fn add_routes(edit router: http.Router<Text>) {
   router.read("GET /machines/:name", show)
   router.write("POST /machines/:name/key", replace_key)
   router.write("DELETE /machines/:name", remove)
+  router.write("PUT /machines/:name/pin", pin)
+  router.write("DELETE /machines/:name/pin", unpin)
 }
 
 data NewMachine is Json { name: Name, project: Project, hourly_cost: HourlyCost }
@@ -57,6 +59,33 @@ fn remove(caller: SignedIn<Text>, request: Request, name: Name) -> Response {
     access.permit_managing(tx, state.machine(name))
     state.machines.remove(name)
     api_keys.revoke_team_keys(edit tx, name)
+    http.empty(204)
+  })
+}
+
+// A pin is for a while, so that a forgotten one can't keep a machine up for good.
+type PinHours = Int where 1 <= it <= 30 * 24
+
+data NewPin is Json { hours: PinHours }
+data Pinned is Json { pinned_until: Moment }
+
+fn pin(caller: SignedIn<Text>, request: Request, name: Name, new: NewPin) -> Response {
+  database.write(request, caller, (state, tx) => {
+    var machine = state.machine(name)
+    access.permit_managing(tx, machine)
+    pinned_until = tx.now + 1h * new.hours
+    machine.pinned_until = pinned_until
+    state.machines.put(name, machine)
+    http.json_of(200, Pinned { pinned_until })
+  })
+}
+
+fn unpin(caller: SignedIn<Text>, request: Request, name: Name) -> Response {
+  database.write(request, caller, (state, tx) => {
+    var machine = state.machine(name)
+    access.permit_managing(tx, machine)
+    machine.pinned_until = none
+    state.machines.put(name, machine)
     http.empty(204)
   })
 }

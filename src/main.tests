@@ -61,6 +61,10 @@ fn keep_reporting(minutes: Int, agents: [(TestClient, Seen)]) {
   }
 }
 
+fn is_needed(person: TestClient, name: Str) -> Bool {
+  person.get("/machines/{name}").json_at("needed") == "true"
+}
+
 test "a machine's name stays taken after a crash" {
   with_server(() => {
     admin = log_in("admin")
@@ -181,5 +185,30 @@ test "need is traced from real activity, and not from machines that keep each ot
     expect needed == [true, true, true, false, false, true]
     expect ann.get("/machines/c-db").json_at("kept_awake_by") == `["a-notebook"]`
     expect ann.get("/machines/c-db").text_at("owner") == "ann@example.com"
+  })
+}
+
+test "a pin keeps a machine and its helpers needed until it runs out or is taken off" {
+  with_server(() => {
+    (ann, bo) = (add_person("ann"), add_person("bo"))
+    agents = [
+      (register(ann, "notebook"), Seen { connections: ["db"] }),
+      (register(bo, "db"), quiet),
+    ]
+    expect bo.put("/machines/notebook/pin", `{"hours":1}`).status() == 403
+    expect ann.put("/machines/notebook/pin", `{"hours":0}`).status() == 400
+    expect ann.put("/machines/notebook/pin", `{"hours":721}`).status() == 400
+
+    expect ann.put("/machines/notebook/pin", `{"hours":1}`).is_time_near("pinned_until", 1h)
+    expect bo.delete("/machines/notebook/pin").status() == 403
+    keep_reporting(59, agents)
+    expect is_needed(ann, "db")
+    keep_reporting(1, agents)
+    expect not is_needed(ann, "db")
+
+    expect log_in("admin").put("/machines/notebook/pin", `{"hours":720}`).status() == 200
+    expect is_needed(ann, "db")
+    expect ann.delete("/machines/notebook/pin").status() == 204
+    expect not is_needed(ann, "db")
   })
 }

@@ -33,13 +33,18 @@ pub State is saved_state.Stored {
     State { machines } = after
 
     true_owner = machines.all_new_values(before.machines, it => it.owner, id => id == tx.user_id)
-    tx.guard_rule("a machine belongs to whoever registered it", true_owner)
+    kept_owner = tx.keeps_rule("a machine belongs to whoever registered it", true_owner)
+    proved require kept_owner
 
-    only_owner_removes = machines.all_changes(before.machines, (_, was, now) => {
-      if was is some(removed) and now is none { access.may_manage(tx, removed) } else { true }
+    only_owner = machines.all_changes(before.machines, (_, was, now) => {
+      earlier = was else return true
+      (now is some(later) and later.pinned_until == earlier.pinned_until)
+        or access.may_manage(tx, earlier)
     })
 
-    tx.guard_rule("only its owner or an admin removes a machine", only_owner_removes)
+    kept_only_owner =
+      tx.keeps_rule("only its owner or an admin pins, unpins or removes a machine", only_owner)
+    proved require kept_only_owner
 
     tx.guard_rule(
       "there are at most 2,000 machines",

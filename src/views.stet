@@ -12,6 +12,7 @@ pub data Summary is Json {
   hourly_cost: HourlyCost,
   needed: Bool,
   silent: Bool,
+  pinned_until: Moment?,
   reported_at: Moment,
 }
 
@@ -49,6 +50,7 @@ fn summary(name: Text, machine: Machine, needed: Bool, people: Members, now: Mom
     hourly_cost: machine.hourly_cost,
     needed,
     silent: machine.is_silent(now),
+    pinned_until: if machine.is_pinned(now) { machine.pinned_until } else { none },
     reported_at: machine.reported_at,
   }
 }

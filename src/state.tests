@@ -1,0 +1,42 @@
+// These tests break each rule in `State.rules` on purpose. The routes never do, so nothing else
+// would notice if a rule were weakened.
+
+const now = Moment.epoch() + 24h
+
+fn anns_machine() -> Machine {
+  Machine { owner: "ann", project: "churn", hourly_cost: 2, reported_at: now }
+}
+
+// Whether the rules let this user change the machine "db" from `was` to `becomes`.
+fn is_allowed(was: Machine?, becomes: Machine?, user_id: Str = "", role: Int = 0) -> Bool {
+  var before = State {}, after = State {}, tx = saved_state.fake_tx(user_id, now, role)
+  if was is some(machine) { before.machines.put("db", machine) }
+  after = copy before
+  if becomes is some(machine) {
+    after.machines.put("db", machine)
+  } else {
+    after.machines.remove("db")
+  }
+
+  saved_state.run_rules(before, after, edit tx)
+  tx.broken_rule is none
+}
+
+test "a machine belongs to whoever registered it" {
+  expect is_allowed(none, anns_machine(), "ann") and not is_allowed(none, anns_machine(), "bo")
+}
+
+test "only its owner or an admin pins, unpins or removes a machine" {
+  (plain, pinned) = (anns_machine(), Machine { ..anns_machine(), pinned_until: now + 1h })
+  (was, becomes) = each<(Machine, Machine?)>((plain, pinned), (pinned, plain), (plain, none))
+  expect is_allowed(was, becomes, "ann") and is_allowed(was, becomes, "root", role: 2)
+  expect not is_allowed(was, becomes, "mia", role: 1) and not is_allowed(was, becomes)
+}
+
+test "there are at most 2,000 machines" {
+  count = each(2_000, 2_001)
+  var after = State {}, tx = saved_state.fake_tx("ann", now)
+  for i in 0..count { after.machines.put("m{i}", anns_machine()) }
+  saved_state.run_rules(State {}, after, edit tx)
+  expect (tx.broken_rule is none) == (count == 2_000)
+}
