@@ -22,13 +22,17 @@ data ReportBody is Json {
   working_for: PeerNames,
 }
 
+// `stop_after` lets the agent show the warning to whoever opens the machine.
+data Answer is Json { stop_after: Moment? }
+
 fn take_report(agent: SignedIn<Text>, request: Request, body: ReportBody) -> Response {
   ReportBody { human_activity, calculating, connections, working_for } = body
   report = Report { human_activity, calculating, connections, working_for }
 
   // Every report counts, even if an agent reuses an idempotency key.
   database.write(request, rules.caller(agent).ignore_idempotency_key(), (state, tx) => {
-    state.hear(access.machine_of_agent(tx, agent), report, policy.current(), tx.now)
-    http.empty(204)
+    name = access.machine_of_agent(tx, agent)
+    state.hear(name, report, policy.current(), tx.now)
+    http.json_of(200, Answer { stop_after: state.machine(name).deadline() })
   })
 }

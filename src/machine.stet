@@ -39,11 +39,16 @@ pub type Activity = ongoing | counts_until(Moment)
 // Other machines by name, each with the time after which a report that omits it makes us forget it.
 pub type Peers = Map<Text, Moment>
 
+pub type Phase =
+  | awake
+  | warned(Moment)  // Nothing needs it, and it may be told to stop from this time on.
+
 pub data Machine {
   owner: Text,
   project: Project,
   hourly_cost: HourlyCost,
   reported_at: Moment,  // or when it was registered, if it has yet to report
+  phase: Phase = :awake,
   activity: Activity = :ongoing,
   connections: Peers = Map(),
   working_for: Peers = Map(),
@@ -60,6 +65,14 @@ pub fn Machine.is_active(self, now: Moment) -> Bool {
 }
 
 pub fn Machine.is_pinned(self, now: Moment) -> Bool { @pinned_until is some(end) and now < end }
+
+// The time from which it may be told to stop, if its owner has been warned.
+pub fn Machine.deadline(self) -> Moment? {
+  match @phase {
+    :awake => none
+    :warned(deadline) => deadline
+  }
+}
 
 // Whether it stays awake for its own sake. A silent machine may be active, for all that we know.
 pub fn Machine.is_in_use(self, now: Moment) -> Bool {
@@ -83,6 +96,12 @@ pub fn Machine.hear(edit self, report: Report, serves_outsider: Bool, policy: Po
   @connections = renewed(@connections, report.connections, until, now)
   @working_for = renewed(@working_for, report.working_for, until, now)
   @reported_at = now
+  if @is_in_use(now) { @phase = :awake }
+}
+
+pub fn Machine.pin(edit self, until: Moment) {
+  @pinned_until = until
+  @phase = :awake
 }
 
 // Peers are remembered for a while, so that a helper that's called every few minutes stays needed

@@ -19,6 +19,7 @@ pub fn add_routes(edit router: http.Router<Text>) {
   router.write("DELETE /machines/:name", remove)
   router.write("PUT /machines/:name/pin", pin)
   router.write("DELETE /machines/:name/pin", unpin)
+  router.read("GET /warnings", list_warnings)
 }
 
 data NewMachine is Json { name: Name, project: Project, hourly_cost: HourlyCost }
@@ -74,7 +75,7 @@ fn pin(caller: SignedIn<Text>, request: Request, name: Name, new: NewPin) -> Res
     var machine = state.machine(name)
     access.permit_managing(tx, machine)
     pinned_until = tx.now + 1h * new.hours
-    machine.pinned_until = pinned_until
+    machine.pin(pinned_until)
     state.machines.put(name, machine)
     http.json_of(200, Pinned { pinned_until })
   })
@@ -95,6 +96,14 @@ data Listing is Json { machines: List<views.Summary> }
 fn list(_: SignedIn<Text>, request: Request) -> Listing {
   (people, now) = (database.members(), Clock.now())
   database.read(request, state => Listing { machines: views.summaries(state.fleet(), people, now) })
+}
+
+// The caller's own machines that need their attention.
+fn list_warnings(caller: SignedIn<Text>, request: Request) -> Listing {
+  (people, now) = (database.members(), Clock.now())
+  database.read(request, state => {
+    Listing { machines: views.warnings(state.fleet(), caller.id, people, now) }
+  })
 }
 
 fn show(_: SignedIn<Text>, request: Request, name: Name) -> views.Details {

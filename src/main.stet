@@ -14,11 +14,13 @@ import ./agent_routes
 import ./machine_routes
 import ./policy
 import ./state { database }
+import ./sweep
 
 fn add_routes(edit router: http.Router<Text>) {
   accounts.add_routes(edit router)
   agent_routes.add_routes(edit router)
   machine_routes.add_routes(edit router)
+  sweep.add_jobs(edit router)
   router.health("/healthz", () => true)
 }
 

@@ -57,12 +57,16 @@ fn report(agent: TestClient, seen: Seen = quiet) -> Reply {
 fn keep_reporting(minutes: Int, agents: [(TestClient, Seen)]) {
   for _ in 0..minutes {
     wait(1m)
-    for (agent, seen) in agents { expect report(agent, seen).end is :status(200..=299) }
+    for (agent, seen) in agents { expect report(agent, seen).status() == 200 }
   }
 }
 
 fn is_needed(person: TestClient, name: Str) -> Bool {
   person.get("/machines/{name}").json_at("needed") == "true"
+}
+
+fn status_of(person: TestClient, name: Str) -> Text {
+  person.get("/machines/{name}").text_at("status")
 }
 
 test "a machine's name stays taken after a crash" {
@@ -133,7 +137,7 @@ test "an agent reports for its own machine, and can do nothing else" {
   with_server(() => {
     ann = add_person("ann")
     (notebook, _) = (register(ann, "notebook"), register(ann, "db"))
-    expect report(notebook, Seen { connections: ["db"] }).status() == 204
+    expect report(notebook, Seen { connections: ["db"] }).status() == 200
     expect ann.get("/machines/notebook").json_at("connections") == `["db"]`
     expect ann.get("/machines/db").json_at("connections") == "[]"
 
@@ -159,7 +163,7 @@ test "only its owner or an admin replaces a machine's key or removes it, which e
     expect mia.delete("/machines/db").status() == 403
 
     second = agent_for("db", ann.post("/machines/db/key", ""))
-    expect report(first).status() == 401 and report(second).end is :status(200..=299)
+    expect report(first).status() == 401 and report(second).status() == 200
 
     expect log_in("admin").delete("/machines/db").status() == 204
     expect ann.get("/machines/db").status() == 404
@@ -211,4 +215,51 @@ test "a pin keeps a machine and its helpers needed until it runs out or is taken
     expect ann.delete("/machines/notebook/pin").status() == 204
     expect not is_needed(ann, "db")
   })
+}
+
+test "the owner of an idle machine is warned, and any need for it withdraws the warning" {
+  with_server(() => {
+    (ann, bo) = (add_person("ann"), add_person("bo"))
+    (db, notebook) = (register(ann, "db"), register(bo, "notebook"))
+    agents = [(db, quiet), (notebook, Seen { human_activity: true })]
+    keep_reporting(31, agents)
+    expect status_of(ann, "db") == "awake"
+
+    keep_reporting(1, agents)
+    expect ann.get("/warnings").text_at("machines.0.name") == "db"
+    expect bo.get("/warnings").int_at("machines.size") == 0
+    expect report(db).text_at("stop_after").starts_with("2027-03-01T10:02:00")
+
+    match each("activity", "pin", "connection") {
+      "activity" => _ = report(db, Seen { calculating: true })
+      "pin" => _ = ann.put("/machines/db/pin", `{"hours":1}`)
+      else => {
+        _ = report(notebook, Seen { human_activity: true, connections: ["db"] })
+        keep_reporting(1, agents)
+      }
+    }
+
+    expect status_of(ann, "db") == "awake" and ann.get("/warnings").int_at("machines.size") == 0
+  })
+}
+
+test "a silent machine is listed for its owner, and neither it nor its helper is warned" {
+  with_server(() => {
+    ann = add_person("ann")
+    _ = report(register(ann, "notebook"), Seen { connections: ["db"] })
+    keep_reporting(70, [(register(ann, "db"), quiet)])
+
+    warnings = ann.get("/warnings")
+    expect warnings.int_at("machines.size") == 1 and warnings.json_at("machines.0.silent") == "true"
+    expect status_of(ann, "notebook") == "awake" and status_of(ann, "db") == "awake"
+  })
+}
+
+test "a time that's out of range stops the server from starting" {
+  scenarios.run(
+    main,
+    autostart: false,
+    settings: [each("WARNING_TIME=0s", "IDLE_AFTER=31d")],
+    () => { expect scenarios.run_command("").exit_code == 2 },
+  )
 }

@@ -27,6 +27,7 @@ pub const database = saved_state.Database<State>.new()
 
 pub State is saved_state.Stored {
   keeps_members = true
+  keeps_jobs = true
 
   fn rules(before: State, after: State, edit tx: Tx) {
     // A new table won't compile until it's listed here.
@@ -45,6 +46,15 @@ pub State is saved_state.Stored {
     kept_only_owner =
       tx.keeps_rule("only its owner or an admin pins, unpins or removes a machine", only_owner)
     proved require kept_only_owner
+
+    fair_deadline = machines.all_changes(before.machines, (_, was, now) => {
+      deadline = now?.deadline() else return true
+      if was?.deadline() is some(earlier) { deadline == earlier } else { deadline > tx.now }
+    })
+
+    kept_deadline =
+      tx.keeps_rule("a warning's deadline is in the future, and never moves", fair_deadline)
+    proved require kept_deadline
 
     tx.guard_rule(
       "there are at most 2,000 machines",

@@ -1,5 +1,6 @@
 // These tests break each rule in `State.rules` on purpose. The routes never do, so nothing else
 // would notice if a rule were weakened.
+import ./machine { Phase }
 
 const now = Moment.epoch() + 24h
 
@@ -31,6 +32,14 @@ test "only its owner or an admin pins, unpins or removes a machine" {
   (was, becomes) = each<(Machine, Machine?)>((plain, pinned), (pinned, plain), (plain, none))
   expect is_allowed(was, becomes, "ann") and is_allowed(was, becomes, "root", role: 2)
   expect not is_allowed(was, becomes, "mia", role: 1) and not is_allowed(was, becomes)
+}
+
+fn in_phase(phase: Phase) -> Machine { Machine { ..anns_machine(), phase } }
+
+test "a warning's deadline is in the future, and never moves" {
+  expect is_allowed(in_phase(:awake), in_phase(:warned(now + 1m)))
+  expect not is_allowed(in_phase(:awake), in_phase(:warned(now)))
+  expect not is_allowed(in_phase(:warned(now + 2m)), in_phase(:warned(now + 1m)))
 }
 
 test "there are at most 2,000 machines" {

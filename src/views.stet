@@ -5,11 +5,15 @@ import server/members { Members }
 import ./fleet { Fleet }
 import ./machine { HourlyCost, Machine }
 
+pub type Status = awake | warned
+
 pub data Summary is Json {
   name: Text,
   owner: Text,
   project: Text,
   hourly_cost: HourlyCost,
+  status: Status,
+  stop_after: Moment?,
   needed: Bool,
   silent: Bool,
   pinned_until: Moment?,
@@ -26,6 +30,15 @@ pub data Details is Json {
 pub fn summaries(all: Fleet, people: Members, now: Moment) -> List<Summary> {
   needed = fleet.needed(all, now)
   all.map((name, machine) => summary(name, machine, needed.has(name), people, now))
+}
+
+pub fn warnings(all: Fleet, owner: Str, people: Members, now: Moment) -> List<Summary> {
+  needed = fleet.needed(all, now)
+  all.filter_map((name, machine) => {
+    is_flagged = machine.deadline() is not none or machine.is_silent(now)
+    if machine.owner != owner or not is_flagged { return none }
+    summary(name, machine, needed.has(name), people, now)
+  })
 }
 
 pub fn details(all: Fleet, name: Text, people: Members, now: Moment) -> Details? {
@@ -48,6 +61,11 @@ fn summary(name: Text, machine: Machine, needed: Bool, people: Members, now: Mom
     owner: owner.name,
     project: machine.project,
     hourly_cost: machine.hourly_cost,
+    status: match machine.phase {
+      :awake => :awake
+      :warned(_) => :warned
+    },
+    stop_after: machine.deadline(),
     needed,
     silent: machine.is_silent(now),
     pinned_until: if machine.is_pinned(now) { machine.pinned_until } else { none },
