@@ -19,9 +19,17 @@ pub fn role_of(rank: Int) -> Role {
   Role.all.first_where(role => role.rank == rank) else panic("a member's rank is a Role's")
 }
 
-// Whether the change is made for the machine's owner, or for an admin.
+fn is_owner_or_admin(user_id: Str, rank: Int, machine: Machine) -> Bool {
+  user_id == machine.owner or rank >= Role.admin.rank
+}
+
 pub fn may_manage(tx: Tx, machine: Machine) -> Bool {
-  tx.user_id == machine.owner or tx.role >= Role.admin.rank
+  is_owner_or_admin(tx.user_id, tx.role, machine)
+}
+
+// A snapshot's location may be a link that works for whoever has it.
+pub fn may_see_snapshot(caller: SignedIn<Text>, machine: Machine) -> Bool {
+  is_owner_or_admin(caller.id, caller.role, machine)
 }
 
 pub fn permit_managing(tx: Tx, machine: Machine) {

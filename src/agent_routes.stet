@@ -1,16 +1,18 @@
 // The routes that a machine's agent calls, with its machine's key.
+import error
 import json { Json }
 import server/http { Request, Response, SignedIn }
 import server/rules
 import server/verbs { Verbs }
 import ./access
-import ./machine { PeerNames, Report }
+import ./machine { Location, PeerNames, Report, Revision, Snapshot }
 import ./policy
 import ./state { database }
 
 pub fn add_routes(edit router: http.Router<Text>) {
   router.with(http.Options { caller_kinds: ["team_key"] }, group => {
     group.write("POST /agent/report", take_report)
+    group.write("POST /agent/snapshot", confirm_snapshot)
   })
 }
 
@@ -18,6 +20,7 @@ pub fn add_routes(edit router: http.Router<Text>) {
 data ReportBody is Json {
   human_activity: Bool,
   calculating: Bool,
+  unsaved_work: Revision??,  // It's null if there is none.
   connections: PeerNames,
   working_for: PeerNames,
 }
@@ -26,13 +29,33 @@ data ReportBody is Json {
 data Answer is Json { stop_after: Moment? }
 
 fn take_report(agent: SignedIn<Text>, request: Request, body: ReportBody) -> Response {
-  ReportBody { human_activity, calculating, connections, working_for } = body
-  report = Report { human_activity, calculating, connections, working_for }
+  ReportBody { human_activity, calculating, connections, working_for, .. } = body
+  unsaved_work = error.check_field("unsaved_work", body.unsaved_work, "is needed")
+  report = Report { human_activity, calculating, unsaved_work, connections, working_for }
 
   // Every report counts, even if an agent reuses an idempotency key.
   database.write(request, rules.caller(agent).ignore_idempotency_key(), (state, tx) => {
     name = access.machine_of_agent(tx, agent)
     state.hear(name, report, policy.current(), tx.now)
     http.json_of(200, Answer { stop_after: state.machine(name).deadline() })
+  })
+}
+
+data SnapshotBody is Json { revision: Revision, location: Location }
+
+fn confirm_snapshot(agent: SignedIn<Text>, request: Request, body: SnapshotBody) -> Response {
+  database.write(request, agent, (state, tx) => {
+    name = access.machine_of_agent(tx, agent)
+    var machine = state.machine(name)
+    snapshot = Snapshot { location: body.location, confirmed_at: tx.now }
+    if not machine.confirm_snapshot(body.revision, snapshot) {
+      fail error.conflict(
+        "that isn't the unsaved work that was last reported",
+        code: "stale_snapshot",
+      )
+    }
+
+    state.machines.put(name, machine)
+    http.empty(204)
   })
 }

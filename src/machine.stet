@@ -25,10 +25,18 @@ pub const silent_after = 5m
 pub const max_peers = 256
 pub type PeerNames = List<Name> where it.size <= max_peers
 
+// An agent's label for its machine's unsaved work, such as a hash. It changes when the work does.
+pub type Revision = Text where 1 <= it.size <= 200
+pub type Location = Text where 1 <= it.size <= 2_000
+
+pub type Work = saved | unsaved(Revision) | in_snapshot(Revision)
+pub data Snapshot { location: Location, confirmed_at: Moment }
+
 // What an agent has seen since its last report.
 pub data Report {
   human_activity: Bool = false,
-  calculating: Bool = false,    // work of its own, and not what another machine asked for
+  calculating: Bool = false,  // work of its own, and not what another machine asked for
+  unsaved_work: Revision? = none,
   connections: PeerNames = [],  // the machines that it has called on
   working_for: PeerNames = [],  // the machines that have called on it
 }
@@ -53,6 +61,8 @@ pub data Machine {
   connections: Peers = Map(),
   working_for: Peers = Map(),
   pinned_until: Moment? = none,
+  work: Work = :saved,
+  last_snapshot: Snapshot? = none,
 }
 
 pub fn Machine.is_silent(self, now: Moment) -> Bool { now - @reported_at >= silent_after }
@@ -85,18 +95,46 @@ pub fn Machine.hear(edit self, report: Report, serves_outsider: Bool, policy: Po
   claim every name in report.connections { @connections.has(name) }
   claim every name in report.working_for { @working_for.has(name) }
 
+  // Work that's reported as unsaved stays so, unless that same work is already in a snapshot.
+  claim if report.unsaved_work is some(revision) {
+    @work == :unsaved(revision) or (@work == :in_snapshot(revision) and @work == old @work)
+  }
+
+  // Anything may have happened while it was silent, so that counts as activity too.
+  is_busy = report.human_activity or report.calculating or serves_outsider
+  may_have_worked = is_busy or @is_silent(now)
   until = now + policy.idle_after
-  if report.human_activity or report.calculating or serves_outsider {
+  if is_busy {
     @activity = :ongoing
-  } else if @activity is :ongoing or @is_silent(now) {
-    // Anything may have happened while it was silent, so that counts as activity too.
+  } else if may_have_worked or @activity is :ongoing {
     @activity = :counts_until(until)
+  }
+
+  // A snapshot doesn't outlast activity, in case the agent's revisions miss a change or start over.
+  @work = match report.unsaved_work {
+    none => :saved
+    some(revision) if @work == :in_snapshot(revision) and not may_have_worked => @work
+    some(revision) => :unsaved(revision)
   }
 
   @connections = renewed(@connections, report.connections, until, now)
   @working_for = renewed(@working_for, report.working_for, until, now)
   @reported_at = now
   if @is_in_use(now) { @phase = :awake }
+}
+
+// Returns false unless the snapshot is of the work that was last reported.
+pub fn Machine.confirm_snapshot(edit self, revision: Revision, snapshot: Snapshot) -> Bool {
+  claim result == (old @work == :unsaved(revision) or old @work == :in_snapshot(revision))
+  claim @work == if result { :in_snapshot(revision) } else { old @work }
+
+  if not (@work is :unsaved(reported) | :in_snapshot(reported) and reported == revision) {
+    return false
+  }
+
+  @work = :in_snapshot(revision)
+  @last_snapshot = snapshot
+  true
 }
 
 pub fn Machine.pin(edit self, until: Moment) {

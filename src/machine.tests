@@ -49,3 +49,19 @@ test "the oldest connections are forgotten when there's no room" {
 
   expect machine.connections.size == max_peers and not machine.connections.has("db0")
 }
+
+test "a snapshot counts until the work changes, or the machine is active or silent" {
+  var machine = new_machine()
+  machine.hear_from(0, 0, Report { unsaved_work: "r1" })
+  expect machine.confirm_snapshot("r1", Snapshot { location: "there", confirmed_at: minute(0) })
+  machine.hear_from(1, 10, Report { unsaved_work: "r1" })
+  expect machine.work == :in_snapshot("r1")
+
+  (at, report) = each(
+    (11, Report { unsaved_work: "r2" }),
+    (11, Report { unsaved_work: "r1", human_activity: true }),
+    (15, Report { unsaved_work: "r1" }),
+  )
+  machine.hear_from(at, at, report)
+  expect machine.work is :unsaved(_)
+}

@@ -106,7 +106,10 @@ fn list_warnings(caller: SignedIn<Text>, request: Request) -> Listing {
   })
 }
 
-fn show(_: SignedIn<Text>, request: Request, name: Name) -> views.Details {
+fn show(caller: SignedIn<Text>, request: Request, name: Name) -> views.Details {
   (people, now) = (database.members(), Clock.now())
-  database.read(request, state => error.found(views.details(state.fleet(), name, people, now)))
+  database.read(
+    request,
+    state => error.found(views.details(state.fleet(), name, caller, people, now)),
+  )
 }

@@ -40,17 +40,25 @@ fn register(owner: TestClient, name: Str, project: Str = "churn", cost: Str = "2
 }
 
 // The body of a report. `quiet` has nothing to tell.
-data Seen is json.Json {
+data Seen {
   human_activity: Bool = false,
   calculating: Bool = false,
+  unsaved_work: Text? = none,
   connections: List<Text> = [],
   working_for: List<Text> = [],
 }
+
+Seen is json.Json { writes_null = true }
 
 const quiet = Seen {}
 
 fn report(agent: TestClient, seen: Seen = quiet) -> Reply {
   agent.post("/agent/report", json.encode(seen))
+}
+
+fn confirm_snapshot(agent: TestClient, revision: Str) -> Reply {
+  body = json.object().put("revision", revision).put("location", "s3://snapshots/{revision}")
+  agent.post("/agent/snapshot", body.finish())
 }
 
 // Has each agent send its report once a minute.
@@ -151,6 +159,8 @@ test "a report that leaves something out, or misspells a name, is refused" {
   with_server(() => {
     notebook = register(add_person("ann"), "notebook")
     expect notebook.post("/agent/report", `{"human_activity":false}`).status() == 400
+    without_work = json.encode(quiet).replace(`"unsaved_work":null,`, "")
+    expect notebook.post("/agent/report", without_work).text_at("field") == "unsaved_work"
     expect report(notebook, Seen { connections: ["DB"] }).status() == 400
   })
 }
@@ -262,4 +272,22 @@ test "a time that's out of range stops the server from starting" {
     settings: [each("WARNING_TIME=0s", "IDLE_AFTER=31d")],
     () => { expect scenarios.run_command("").exit_code == 2 },
   )
+}
+
+test "a snapshot has to be of the work that was last reported, and only its owner sees where it is" {
+  with_server(() => {
+    (ann, mia) = (add_person("ann"), add_person("mia", "manager"))
+    notebook = register(ann, "notebook")
+    expect confirm_snapshot(notebook, "r1").status() == 409
+
+    _ = report(notebook, Seen { unsaved_work: "r2" })
+    expect confirm_snapshot(notebook, "r1").status() == 409
+    expect ann.get("/machines/notebook").json_at("unsaved_work") == "true"
+
+    for _ in 0..2 { expect confirm_snapshot(notebook, "r2").status() == 204 }
+    shown = ann.get("/machines/notebook")
+    expect shown.json_at("unsaved_work") == "false"
+    expect shown.text_at("last_snapshot.location") == "s3://snapshots/r2"
+    expect not mia.get("/machines/notebook").contains("s3://")
+  })
 }

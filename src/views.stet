@@ -1,7 +1,9 @@
 // Machines as people are shown them.
 import format
 import json { Json }
+import server/http { SignedIn }
 import server/members { Members }
+import ./access
 import ./fleet { Fleet }
 import ./machine { HourlyCost, Machine }
 
@@ -20,11 +22,15 @@ pub data Summary is Json {
   reported_at: Moment,
 }
 
+pub data SavedSnapshot { location: Text, confirmed_at: Moment }
+
 pub data Details is Json {
   summary: format.Flat<Summary>,
   kept_awake_by: List<Text>,
   connections: List<Text>,
   working_for: List<Text>,
+  unsaved_work: Bool,  // that isn't in a snapshot
+  last_snapshot: SavedSnapshot?,
 }
 
 pub fn summaries(all: Fleet, people: Members, now: Moment) -> List<Summary> {
@@ -41,9 +47,16 @@ pub fn warnings(all: Fleet, owner: Str, people: Members, now: Moment) -> List<Su
   })
 }
 
-pub fn details(all: Fleet, name: Text, people: Members, now: Moment) -> Details? {
+pub fn details(
+  all: Fleet,
+  name: Text,
+  caller: SignedIn<Text>,
+  people: Members,
+  now: Moment,
+) -> Details? {
   machine = try all.get(name)
   kept_awake_by = fleet.kept_awake_by(all, name, now)
+  snapshot = if access.may_see_snapshot(caller, machine) { machine.last_snapshot } else { none }
   Details {
     summary: format.Flat {
       value: summary(name, machine, not kept_awake_by.is_empty(), people, now),
@@ -51,6 +64,11 @@ pub fn details(all: Fleet, name: Text, people: Members, now: Moment) -> Details?
     kept_awake_by,
     connections: machine.connections.keys(),
     working_for: machine.working_for.keys(),
+    unsaved_work: machine.work is :unsaved(_),
+    last_snapshot: snapshot.map(it => SavedSnapshot {
+      location: it.location,
+      confirmed_at: it.confirmed_at,
+    }),
   }
 }
 
