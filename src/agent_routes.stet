@@ -7,12 +7,13 @@ import server/verbs { Verbs }
 import ./access
 import ./machine { Location, PeerNames, Report, Revision, Snapshot }
 import ./policy
-import ./state { database }
+import ./state { database, Instruction }
 
 pub fn add_routes(edit router: http.Router<Text>) {
   router.with(http.Options { caller_kinds: ["team_key"] }, group => {
     group.write("POST /agent/report", take_report)
     group.write("POST /agent/snapshot", confirm_snapshot)
+    group.write("POST /agent/stopped", confirm_stop)
   })
 }
 
@@ -26,18 +27,18 @@ data ReportBody is Json {
 }
 
 // `stop_after` lets the agent show the warning to whoever opens the machine.
-data Answer is Json { stop_after: Moment? }
+data Answer is Json { instruction: Instruction, stop_after: Moment? }
 
 fn take_report(agent: SignedIn<Text>, request: Request, body: ReportBody) -> Response {
   ReportBody { human_activity, calculating, connections, working_for, .. } = body
   unsaved_work = error.check_field("unsaved_work", body.unsaved_work, "is needed")
   report = Report { human_activity, calculating, unsaved_work, connections, working_for }
 
-  // Every report counts, even if an agent reuses an idempotency key.
+  // An idempotency key is ignored, or a repeat could be sent a "stop" that no longer holds.
   database.write(request, rules.caller(agent).ignore_idempotency_key(), (state, tx) => {
     name = access.machine_of_agent(tx, agent)
-    state.hear(name, report, policy.current(), tx.now)
-    http.json_of(200, Answer { stop_after: state.machine(name).deadline() })
+    instruction = state.answer_report(name, report, policy.current(), tx.now)
+    http.json_of(200, Answer { instruction, stop_after: state.machine(name).deadline() })
   })
 }
 
@@ -56,6 +57,13 @@ fn confirm_snapshot(agent: SignedIn<Text>, request: Request, body: SnapshotBody)
     }
 
     state.machines.put(name, machine)
+    http.empty(204)
+  })
+}
+
+fn confirm_stop(agent: SignedIn<Text>, request: Request) -> Response {
+  database.write(request, agent, (state, tx) => {
+    state.mark_stopped(access.machine_of_agent(tx, agent))
     http.empty(204)
   })
 }

@@ -4,9 +4,10 @@ import ./machine { Machine }
 
 pub type Fleet = Map<Text, Machine>  // by name
 
-// Either end's agent may be the one to report it.
+// Either end's agent may be the one to report it. A machine that's asleep depends on nothing.
 pub spec fn depends_on(fleet: Fleet, user: Text, helper: Text) -> Bool {
   fleet.get(user) is some(using)
+    and not using.is_asleep()
     and fleet.get(helper) is some(helping)
     and (using.connections.has(helper) or helping.working_for.has(user))
 }
@@ -15,11 +16,24 @@ pub spec fn is_in_use(fleet: Fleet, name: Text, now: Moment) -> Bool {
   fleet.get(name) is some(machine) and machine.is_in_use(now)
 }
 
-// Whether none of these machines is in use, and only they depend on each other.
-pub spec fn is_abandoned(fleet: Fleet, group: Set<Text>, now: Moment) -> Bool {
-  (every name in group { not is_in_use(fleet, name, now) }) and every user: Text, helper: Text {
+// Whether no machine outside the group depends on one inside it.
+pub spec fn is_self_contained(fleet: Fleet, group: Set<Text>) -> Bool {
+  every user: Text, helper: Text {
     if group.has(helper) and depends_on(fleet, user, helper) { group.has(user) }
   }
+}
+
+// Whether `user` is `helper`, or depends on it, however indirectly. That's so exactly when no
+// self-contained group can have the helper without the user.
+pub spec fn relies_on(fleet: Fleet, user: Text, helper: Text) -> Bool {
+  every group: Set<Text> {
+    if is_self_contained(fleet, group) and group.has(helper) { group.has(user) }
+  }
+}
+
+// Whether none of these machines is in use, and only they depend on each other.
+pub spec fn is_abandoned(fleet: Fleet, group: Set<Text>, now: Moment) -> Bool {
+  is_self_contained(fleet, group) and every name in group { not is_in_use(fleet, name, now) }
 }
 
 // A link from each machine to each helper that it depends on.
@@ -33,6 +47,7 @@ fn dependencies_in(fleet: Fleet) -> Links {
     invariant every user: Text, helper: Text {
       links.has(user, helper)
         == (fleet.get(user) is some(using)
+          and not using.is_asleep()
           and fleet.get(helper) is some(helping)
           and ((not _rest.has(user) and using.connections.has(helper))
             or (not _rest.has(helper) and helping.working_for.has(user))))
@@ -48,18 +63,21 @@ fn add_reported(edit links: Links, fleet: Fleet, name: Text, machine: Machine) {
   claim every user: Text, helper: Text {
     links.has(user, helper)
       == ((old links).has(user, helper)
-        or (user == name and machine.connections.has(helper) and fleet.has(helper))
-        or (helper == name and machine.working_for.has(user) and fleet.has(user)))
+        or (user == name and machine.connections.has(helper) and can_link(fleet, user, helper))
+        or (helper == name and machine.working_for.has(user) and can_link(fleet, user, helper)))
   }
 
   for helper, _ in machine.connections {
     invariant every from: Text, to: Text {
       links.has(from, to)
         == ((old links).has(from, to)
-          or (from == name and machine.connections.has(to) and fleet.has(to) and not _rest.has(to)))
+          or (from == name
+            and machine.connections.has(to)
+            and can_link(fleet, from, to)
+            and not _rest.has(to)))
     }
 
-    if fleet.has(helper) { links.add(name, helper) }
+    if can_link(fleet, name, helper) { links.add(name, helper) }
   }
 
   spec before = links
@@ -69,12 +87,16 @@ fn add_reported(edit links: Links, fleet: Fleet, name: Text, machine: Machine) {
         == (before.has(from, to)
           or (to == name
             and machine.working_for.has(from)
-            and fleet.has(from)
+            and can_link(fleet, from, to)
             and not _rest.has(from)))
     }
 
-    if fleet.has(user) { links.add(user, name) }
+    if can_link(fleet, user, name) { links.add(user, name) }
   }
+}
+
+fn can_link(fleet: Fleet, user: Text, helper: Text) -> Bool {
+  fleet.get(user) is some(using) and not using.is_asleep() and fleet.has(helper)
 }
 
 // The machines that are in use, and all that they depend on.
@@ -96,10 +118,27 @@ pub fn needed(fleet: Fleet, now: Moment) -> Set<Text> {
   dependencies_in(fleet).follow(in_use)
 }
 
+// The machines that rely on this one, including itself.
+pub fn dependents_of(fleet: Fleet, name: Text) -> Set<Text> {
+  claim result.has(name) and is_self_contained(fleet, result)
+  claim every user: Text { result.has(user) == relies_on(fleet, user, name) }
+
+  dependencies_in(fleet).reversed().follow([name])
+}
+
+// The machines that this one doesn't rely on.
+pub fn dispensable_to(fleet: Fleet, name: Text) -> Set<Text> {
+  claim is_self_contained(fleet, result)
+  claim every other: Text {
+    result.has(other) == (fleet.has(other) and not relies_on(fleet, name, other))
+  }
+
+  Set.of(fleet.keys()).difference(dependencies_in(fleet).follow([name]))
+}
+
 // The machines in use that keep this one awake, which may include itself.
 pub fn kept_awake_by(fleet: Fleet, name: Text, now: Moment) -> List<Text> {
-  dependents = dependencies_in(fleet).reversed().follow([name])
-  dependents.keys().filter(user => fleet[user].is_in_use(now))
+  dependents_of(fleet, name).keys().filter(user => fleet[user].is_in_use(now))
 }
 
 // Whether each machine in the list depends on the next.

@@ -55,6 +55,11 @@ pub spec fn Links.stay_within(self, group: Set<Text>) -> Bool {
   }
 }
 
+// Whether `group` has all of `starts`, and no link leads out of it.
+pub spec fn Links.confine(self, starts: [Text], group: Set<Text>) -> Bool {
+  @stay_within(group) and every start in starts { group.has(start) }
+}
+
 // Whether `group` has none of `starts`, and no link leads into it.
 pub spec fn Links.is_out_of_reach(self, group: Set<Text>, starts: [Text]) -> Bool {
   (every start in starts { not group.has(start) }) and every from: Text, to: Text {
@@ -74,6 +79,10 @@ pub fn Links.follow(self, starts: [Text]) -> Set<Text> {
   claim every start in starts { result.has(start) }
   claim @stay_within(result)
   claim every group: Set<Text>, name: Text {
+    if @confine(starts, group) and result.has(name) { group.has(name) }
+  }
+
+  claim every group: Set<Text>, name: Text {
     if @is_out_of_reach(group, starts) and group.has(name) { not result.has(name) }
   }
 
@@ -86,7 +95,22 @@ pub fn Links.follow(self, starts: [Text]) -> Set<Text> {
     @misses_group(starts, reached.keys(), group)
   }
 
+  prove every group: Set<Text> {
+    if @confine(starts, group) {
+      every name in reached.keys() { group.has(name) }
+    }
+  } by {
+    @stays_in_group(starts, reached.keys(), group)
+  }
+
   reached
+}
+
+proof fn Links.stays_in_group(self, starts: [Text], names: [Text], group: Set<Text>) {
+  require @lead_to_each(starts, names), @confine(starts, group)
+  claim every name in names { group.has(name) }
+
+  if names.size > 0 { @stays_in_group(starts, names[..names.size - 1], group) }
 }
 
 proof fn Links.misses_group(self, starts: [Text], names: [Text], group: Set<Text>) {

@@ -49,7 +49,9 @@ pub type Peers = Map<Text, Moment>
 
 pub type Phase =
   | awake
-  | warned(Moment)  // Nothing needs it, and it may be told to stop from this time on.
+  | warned(Moment)    // Nothing needs it, and it may be told to stop from this time on.
+  | stopping(Moment)  // Its last report was answered with "stop". It keeps its warning's time.
+  | asleep
 
 pub data Machine {
   owner: Text,
@@ -65,7 +67,11 @@ pub data Machine {
   last_snapshot: Snapshot? = none,
 }
 
-pub fn Machine.is_silent(self, now: Moment) -> Bool { now - @reported_at >= silent_after }
+pub fn Machine.is_asleep(self) -> Bool { @phase is :asleep }
+
+pub fn Machine.is_silent(self, now: Moment) -> Bool {
+  not @is_asleep() and now - @reported_at >= silent_after
+}
 
 pub fn Machine.is_active(self, now: Moment) -> Bool {
   match @activity {
@@ -79,14 +85,18 @@ pub fn Machine.is_pinned(self, now: Moment) -> Bool { @pinned_until is some(end)
 // The time from which it may be told to stop, if its owner has been warned.
 pub fn Machine.deadline(self) -> Moment? {
   match @phase {
-    :awake => none
-    :warned(deadline) => deadline
+    :awake | :asleep => none
+    :warned(deadline) | :stopping(deadline) => deadline
   }
+}
+
+pub fn Machine.is_due(self, now: Moment) -> Bool {
+  @deadline() is some(deadline) and deadline <= now
 }
 
 // Whether it stays awake for its own sake. A silent machine may be active, for all that we know.
 pub fn Machine.is_in_use(self, now: Moment) -> Bool {
-  @is_active(now) or @is_pinned(now) or @is_silent(now)
+  not @is_asleep() and (@is_active(now) or @is_pinned(now) or @is_silent(now))
 }
 
 // `serves_outsider` says that some of its work is for a caller whose activity we can't follow.
@@ -100,9 +110,9 @@ pub fn Machine.hear(edit self, report: Report, serves_outsider: Bool, policy: Po
     @work == :unsaved(revision) or (@work == :in_snapshot(revision) and @work == old @work)
   }
 
-  // Anything may have happened while it was silent, so that counts as activity too.
+  // Anything may have happened while it was silent or asleep, so that counts as activity too.
   is_busy = report.human_activity or report.calculating or serves_outsider
-  may_have_worked = is_busy or @is_silent(now)
+  may_have_worked = is_busy or @is_silent(now) or @is_asleep()
   until = now + policy.idle_after
   if is_busy {
     @activity = :ongoing
@@ -120,7 +130,13 @@ pub fn Machine.hear(edit self, report: Report, serves_outsider: Bool, policy: Po
   @connections = renewed(@connections, report.connections, until, now)
   @working_for = renewed(@working_for, report.working_for, until, now)
   @reported_at = now
-  if @is_in_use(now) { @phase = :awake }
+
+  // An order to stop lasts until the next report, which is judged afresh.
+  if @is_asleep() or @is_in_use(now) {
+    @phase = :awake
+  } else if @phase is :stopping(deadline) {
+    @phase = :warned(deadline)
+  }
 }
 
 // Returns false unless the snapshot is of the work that was last reported.
@@ -137,9 +153,22 @@ pub fn Machine.confirm_snapshot(edit self, revision: Revision, snapshot: Snapsho
   true
 }
 
-pub fn Machine.pin(edit self, until: Moment) {
+// Returns false if it has been told to stop, since a pin couldn't hold it back.
+pub fn Machine.pin(edit self, until: Moment) -> Bool {
+  match @phase {
+    :stopping(_) => return false
+    :warned(_) => @phase = :awake
+    :awake | :asleep => {}
+  }
+
   @pinned_until = until
-  @phase = :awake
+  true
+}
+
+pub fn Machine.fall_asleep(edit self) {
+  @phase = :asleep
+  @connections.clear()
+  @working_for.clear()
 }
 
 // Peers are remembered for a while, so that a helper that's called every few minutes stays needed

@@ -19,6 +19,7 @@ pub fn add_routes(edit router: http.Router<Text>) {
   router.write("DELETE /machines/:name", remove)
   router.write("PUT /machines/:name/pin", pin)
   router.write("DELETE /machines/:name/pin", unpin)
+  router.write("POST /machines/:name/stopped", mark_stopped)
   router.read("GET /warnings", list_warnings)
 }
 
@@ -75,7 +76,10 @@ fn pin(caller: SignedIn<Text>, request: Request, name: Name, new: NewPin) -> Res
     var machine = state.machine(name)
     access.permit_managing(tx, machine)
     pinned_until = tx.now + 1h * new.hours
-    machine.pin(pinned_until)
+    if not machine.pin(pinned_until) {
+      fail error.conflict("it has already been told to stop", code: "stopping")
+    }
+
     state.machines.put(name, machine)
     http.json_of(200, Pinned { pinned_until })
   })
@@ -87,6 +91,15 @@ fn unpin(caller: SignedIn<Text>, request: Request, name: Name) -> Response {
     access.permit_managing(tx, machine)
     machine.pinned_until = none
     state.machines.put(name, machine)
+    http.empty(204)
+  })
+}
+
+// For a machine that went down without its agent saying so, which would be silent from then on.
+fn mark_stopped(caller: SignedIn<Text>, request: Request, name: Name) -> Response {
+  database.write(request, caller, (state, tx) => {
+    access.permit_managing(tx, state.machine(name))
+    state.mark_stopped(name)
     http.empty(204)
   })
 }

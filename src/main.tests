@@ -69,6 +69,15 @@ fn keep_reporting(minutes: Int, agents: [(TestClient, Seen)]) {
   }
 }
 
+fn told(agent: TestClient, seen: Seen = quiet) -> Text {
+  report(agent, seen).text_at("instruction")
+}
+
+fn confirm_stop(agent: TestClient) { expect agent.post("/agent/stopped", "").status() == 204 }
+
+// Machines that report nothing from the start are told to stop after this many minutes.
+const minutes_until_due = 62
+
 fn is_needed(person: TestClient, name: Str) -> Bool {
   person.get("/machines/{name}").json_at("needed") == "true"
 }
@@ -289,5 +298,99 @@ test "a snapshot has to be of the work that was last reported, and only its owne
     expect shown.json_at("unsaved_work") == "false"
     expect shown.text_at("last_snapshot.location") == "s3://snapshots/r2"
     expect not mia.get("/machines/notebook").contains("s3://")
+  })
+}
+
+test "an idle machine is told to stop when its warning runs out, and wakes with its next report" {
+  with_server(() => {
+    ann = add_person("ann")
+    db = register(ann, "db")
+    keep_reporting(minutes_until_due - 1, [(db, quiet)])
+    expect told(db) == "stay_awake"
+    wait(1m)
+    expect told(db) == "stop" and told(db) == "stop" and status_of(ann, "db") == "stopping"
+    expect ann.put("/machines/db/pin", `{"hours":1}`).text_at("error") == "stopping"
+
+    confirm_stop(db)
+    expect status_of(ann, "db") == "asleep" and ann.get("/warnings").int_at("machines.size") == 0
+    expect told(db) == "stay_awake" and is_needed(ann, "db")
+  })
+}
+
+test "a group stops from the notebook down, and each saves its work first" {
+  with_server(() => {
+    ann = add_person("ann")
+    (notebook, worker, db) = (register(ann, "nb"), register(ann, "worker"), register(ann, "db"))
+    editing = Seen { unsaved_work: "n1", connections: ["worker"] }
+    (querying, written) = (Seen { connections: ["db"] }, Seen { unsaved_work: "d1" })
+    keep_reporting(minutes_until_due, [(notebook, editing), (worker, querying), (db, written)])
+    expect told(db, written) == "stay_awake" and told(worker, querying) == "stay_awake"
+
+    expect told(notebook, editing) == "save_snapshot"
+    expect confirm_snapshot(notebook, "n1").status() == 204
+    expect told(notebook, Seen { ..editing, unsaved_work: "n2" }) == "save_snapshot"
+    expect confirm_snapshot(notebook, "n2").status() == 204
+    expect told(notebook, Seen { ..editing, unsaved_work: "n2" }) == "stop"
+    expect told(worker, querying) == "stay_awake"
+
+    confirm_stop(notebook)
+    expect told(worker, querying) == "stop" and told(db, written) == "stay_awake"
+    confirm_stop(worker)
+    expect told(db, written) == "save_snapshot" and confirm_snapshot(db, "d1").status() == 204
+    expect told(db, written) == "stop"
+  })
+}
+
+test "machines that keep each other busy stop together, once all have saved their work" {
+  with_server(() => {
+    ann = add_person("ann")
+    (ping, pong) = (register(ann, "ping"), register(ann, "pong"))
+    pinging = Seen { working_for: ["pong"] }
+    ponging = Seen { working_for: ["ping"], unsaved_work: "r1" }
+    keep_reporting(minutes_until_due, [(ping, pinging), (pong, ponging)])
+    expect told(ping, pinging) == "stay_awake" and told(pong, ponging) == "save_snapshot"
+
+    expect confirm_snapshot(pong, "r1").status() == 204
+    expect told(ping, pinging) == "stop" and told(pong, ponging) == "stop"
+  })
+}
+
+test "an order to stop is withdrawn at once by a new need, even under a used idempotency key" {
+  with_server(() => {
+    ann = add_person("ann")
+    (db, notebook) = (register(ann, "db"), register(ann, "notebook"))
+    keep_reporting(minutes_until_due, [(db, quiet)])
+    repeating = db.with_header("idempotency-key", "k")
+    expect told(repeating) == "stop"
+
+    _ = report(notebook, Seen { human_activity: true, connections: ["db"] })
+    expect told(repeating) == "stay_awake" and status_of(ann, "db") == "awake"
+  })
+}
+
+test "a machine that goes down unconfirmed holds its helper until its owner says that it stopped" {
+  with_server(() => {
+    (ann, bo) = (add_person("ann"), add_person("bo"))
+    (notebook, db) = (register(ann, "notebook"), register(bo, "db"))
+    keep_reporting(minutes_until_due, [(notebook, Seen { connections: ["db"] }), (db, quiet)])
+    keep_reporting(10, [(db, quiet)])
+    expect status_of(ann, "notebook") == "stopping" and status_of(ann, "db") == "awake"
+
+    expect bo.post("/machines/notebook/stopped", "").status() == 403
+    expect ann.post("/machines/notebook/stopped", "").status() == 204
+    keep_reporting(31, [(db, quiet)])
+    expect told(db) == "stop"
+  })
+}
+
+test "a warning that ran out while the service was down is given again" {
+  with_server(() => {
+    ann = add_person("ann")
+    db = register(ann, "db")
+    keep_reporting(40, [(db, quiet)])
+    kill()
+    wait(1h)
+    start([])
+    expect told(db) == "stay_awake" and status_of(ann, "db") == "awake"
   })
 }

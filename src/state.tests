@@ -42,6 +42,18 @@ test "a warning's deadline is in the future, and never moves" {
   expect not is_allowed(in_phase(:warned(now + 2m)), in_phase(:warned(now + 1m)))
 }
 
+test "a machine is told to stop only when it's due, idle and saved" {
+  due = Machine { ..in_phase(:warned(now)), activity: :counts_until(now) }
+  stopping = Machine { ..due, phase: :stopping(now) }
+  expect is_allowed(due, stopping)
+
+  expect not is_allowed(due, Machine { ..stopping, work: :unsaved("r1") })
+  expect not is_allowed(due, Machine { ..stopping, activity: :ongoing })
+  expect not is_allowed(due, Machine { ..stopping, pinned_until: now + 1h }, "ann")
+  early = Machine { ..stopping, phase: :stopping(now + 1ms) }
+  expect not is_allowed(Machine { ..due, phase: each(:awake, :warned(now + 1ms)) }, early)
+}
+
 test "there are at most 2,000 machines" {
   count = each(2_000, 2_001)
   var after = State {}, tx = saved_state.fake_tx("ann", now)

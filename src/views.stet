@@ -7,7 +7,7 @@ import ./access
 import ./fleet { Fleet }
 import ./machine { HourlyCost, Machine }
 
-pub type Status = awake | warned
+pub type Status = awake | warned | stopping | asleep
 
 pub data Summary is Json {
   name: Text,
@@ -82,6 +82,8 @@ fn summary(name: Text, machine: Machine, needed: Bool, people: Members, now: Mom
     status: match machine.phase {
       :awake => :awake
       :warned(_) => :warned
+      :stopping(_) => :stopping
+      :asleep => :asleep
     },
     stop_after: machine.deadline(),
     needed,

@@ -1,0 +1,70 @@
+// Whether a machine may be told to stop now.
+import ./fleet { Fleet, is_abandoned, is_chain, is_in_use, relies_on }
+
+pub type Verdict =
+  | not_due  // It has no warning, or that hasn't run out.
+  | needed   // Its warning has run out, but something in use depends on it again.
+  | not_its_turn
+  | save_snapshot
+  | stop
+
+// Whether its warning has run out, and stopping it would lose no work.
+pub spec fn is_ready(all: Fleet, name: Text, now: Moment) -> Bool {
+  all.get(name) is some(machine)
+    and machine.phase is :warned(deadline) | :stopping(deadline)
+    and deadline <= now
+    and machine.work is :saved | :in_snapshot(_)
+}
+
+pub fn verdict(all: Fleet, name: Text, now: Moment) -> Verdict {
+  require all.has(name)
+
+  // It's told to stop exactly when it, and every machine that relies on it, is idle and ready, and
+  // the only such machines left running are in a cycle with it.
+  claim (result is :stop) == every user: Text {
+    if relies_on(all, user, name) {
+      not is_in_use(all, user, now) and is_ready(all, user, now) and relies_on(all, name, user)
+    }
+  }
+
+  claim if result is :stop { is_ready(all, name, now) }
+  claim if result is :stop | :save_snapshot {
+    any group: Set<Text> { group.has(name) and is_abandoned(all, group, now) }
+  }
+
+  machine = all[name]
+  if not machine.is_due(now) { return :not_due }
+
+  dependents = fleet.dependents_of(all, name)
+  if dependents.any(user => all[user].is_in_use(now)) { return :needed }
+
+  // A dependent has to stop first, unless this machine relies on it too. The snapshot waits as
+  // well, since a dependent may still write here as it saves its own work.
+  if dependents.has_any(fleet.dispensable_to(all, name)) { return :not_its_turn }
+
+  // The dependents that are left are in a cycle with it, and all of them stop together.
+  if not dependents.all(user => all[user].is_due(now)) { return :not_its_turn }
+  if machine.work is :unsaved(_) { return :save_snapshot }
+
+  // The others in its cycle may need it for their snapshots.
+  if dependents.any(user => all[user].work is :unsaved(_)) { :not_its_turn } else { :stop }
+}
+
+// A machine isn't told to stop if it's in use, or one that is depends on it, however indirectly.
+pub proof fn needed_machines_stay_awake(all: Fleet, chain: [Text], now: Moment) {
+  require is_chain(all, chain), is_in_use(all, chain[0], now), all.has(chain[chain.size - 1])
+  claim verdict(all, chain[chain.size - 1], now) is not :stop | :save_snapshot
+
+  prove every group: Set<Text> {
+    if is_abandoned(all, group, now) { not group.has(chain[chain.size - 1]) }
+  } by {
+    never_enters(all, chain, group, now)
+  }
+}
+
+proof fn never_enters(all: Fleet, chain: [Text], group: Set<Text>, now: Moment) {
+  require is_chain(all, chain), is_in_use(all, chain[0], now), is_abandoned(all, group, now)
+  claim not group.has(chain[chain.size - 1])
+
+  if chain.size > 1 { never_enters(all, chain[..chain.size - 1], group, now) }
+}
