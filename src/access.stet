@@ -4,16 +4,22 @@ import json { Json }
 import server/api_keys
 import server/http { SignedIn }
 import server/saved_state { Tx }
+import server/verbs
 import ./machine { Machine }
+
+const manager_rank = 1
 
 // `rank` is the role as server/members stores it. A higher one includes the lower ones.
 pub table Role | rank: Int {
   scientist    | 0
-  manager      | 1
+  manager      | manager_rank
   admin        | 2
 }
 
 pub Role is Json
+
+// A manager or an admin.
+pub type Manager = verbs.HasRole<Text, manager_rank>
 
 pub fn role_of(rank: Int) -> Role {
   Role.all.first_where(role => role.rank == rank) else panic("a member's rank is a Role's")

@@ -63,7 +63,7 @@ fn confirm_snapshot(agent: SignedIn<Text>, request: Request, body: SnapshotBody)
 
 fn confirm_stop(agent: SignedIn<Text>, request: Request) -> Response {
   database.write(request, agent, (state, tx) => {
-    state.mark_stopped(access.machine_of_agent(tx, agent))
+    state.mark_stopped(access.machine_of_agent(tx, agent), tx.now)
     http.empty(204)
   })
 }

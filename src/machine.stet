@@ -51,7 +51,7 @@ pub type Phase =
   | awake
   | warned(Moment)    // Nothing needs it, and it may be told to stop from this time on.
   | stopping(Moment)  // Its last report was answered with "stop". It keeps its warning's time.
-  | asleep
+  | asleep(Moment?)   // It has the time at which it stopped, if it did so because it was told to.
 
 pub data Machine {
   owner: Text,
@@ -67,7 +67,12 @@ pub data Machine {
   last_snapshot: Snapshot? = none,
 }
 
-pub fn Machine.is_asleep(self) -> Bool { @phase is :asleep }
+pub fn Machine.is_asleep(self) -> Bool { @phase is :asleep(_) }
+
+// When its present sleep began, if that counts as an avoided cost.
+pub fn Machine.saving_since(self) -> Moment? {
+  if @phase is :asleep(since) { since } else { none }
+}
 
 pub fn Machine.is_silent(self, now: Moment) -> Bool {
   not @is_asleep() and now - @reported_at >= silent_after
@@ -85,7 +90,7 @@ pub fn Machine.is_pinned(self, now: Moment) -> Bool { @pinned_until is some(end)
 // The time from which it may be told to stop, if its owner has been warned.
 pub fn Machine.deadline(self) -> Moment? {
   match @phase {
-    :awake | :asleep => none
+    :awake | :asleep(_) => none
     :warned(deadline) | :stopping(deadline) => deadline
   }
 }
@@ -158,15 +163,20 @@ pub fn Machine.pin(edit self, until: Moment) -> Bool {
   match @phase {
     :stopping(_) => return false
     :warned(_) => @phase = :awake
-    :awake | :asleep => {}
+    :awake | :asleep(_) => {}
   }
 
   @pinned_until = until
   true
 }
 
-pub fn Machine.fall_asleep(edit self) {
-  @phase = :asleep
+pub fn Machine.fall_asleep(edit self, now: Moment) {
+  match @phase {
+    :stopping(_) => @phase = :asleep(now)
+    :awake | :warned(_) => @phase = :asleep(none)
+    :asleep(_) => {}
+  }
+
   @connections.clear()
   @working_for.clear()
 }

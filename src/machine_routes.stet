@@ -59,7 +59,7 @@ fn issue_key(edit tx: Tx, caller: SignedIn<Text>, name: Str) -> Response {
 fn remove(caller: SignedIn<Text>, request: Request, name: Name) -> Response {
   database.write(request, caller, (state, tx) => {
     access.permit_managing(tx, state.machine(name))
-    state.machines.remove(name)
+    state.remove_machine(name, tx.now)
     api_keys.revoke_team_keys(edit tx, name)
     http.empty(204)
   })
@@ -99,7 +99,7 @@ fn unpin(caller: SignedIn<Text>, request: Request, name: Name) -> Response {
 fn mark_stopped(caller: SignedIn<Text>, request: Request, name: Name) -> Response {
   database.write(request, caller, (state, tx) => {
     access.permit_managing(tx, state.machine(name))
-    state.mark_stopped(name)
+    state.mark_stopped(name, tx.now)
     http.empty(204)
   })
 }

@@ -13,6 +13,7 @@ import ./accounts
 import ./agent_routes
 import ./machine_routes
 import ./policy
+import ./savings_routes
 import ./state { database }
 import ./sweep
 
@@ -20,6 +21,7 @@ fn add_routes(edit router: http.Router<Text>) {
   accounts.add_routes(edit router)
   agent_routes.add_routes(edit router)
   machine_routes.add_routes(edit router)
+  savings_routes.add_routes(edit router)
   sweep.add_jobs(edit router)
   router.health("/healthz", () => true)
 }

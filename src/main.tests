@@ -394,3 +394,43 @@ test "a warning that ran out while the service was down is given again" {
     expect told(db) == "stay_awake" and status_of(ann, "db") == "awake"
   })
 }
+
+test "managers see what each project avoided, from when a machine stopped as told until it woke" {
+  with_server(() => {
+    (ann, mia) = (add_person("ann"), add_person("mia", "manager"))
+    (gpu, db) = (register(ann, "gpu", "vision", "3"), register(ann, "db", "churn", "0.5"))
+    confirm_stop(register(ann, "stopped-by-hand", "churn"))
+    keep_reporting(minutes_until_due, [(gpu, quiet), (db, quiet)])
+    expect mia.get("/savings").int_at("projects.size") == 0
+
+    for agent in [gpu, db] { confirm_stop(agent) }
+    wait(1h)
+    confirm_stop(gpu)  // A repeat doesn't start the count again.
+    wait(1h)
+    _ = report(gpu)
+    wait(22h)
+    expect ann.delete("/machines/db").status() == 204
+    wait(1h)
+
+    expect mia.get("/savings").body
+      == `{"projects":[`
+        + `{"project":"churn","hours_asleep":24.00,"avoided_cost":12.00},`
+        + `{"project":"vision","hours_asleep":2.00,"avoided_cost":6.00}],"total":18.00}`
+    expect mia.get("/savings?from=2027-03-02").json_at("total") == "5.01"
+    expect mia.get("/savings?from=0001-01-01&to=2027-03-01").json_at("total") == "12.98"
+    expect mia.get("/savings?from=2027-03-03&to=9999-12-31").json_at("total") == "0.00"
+    expect mia.get("/savings?from=2027-03-02&to=2027-03-01").status() == 400
+    expect ann.get("/savings").status() == 403
+  })
+}
+
+test "a machine that's still asleep counts up to now, and no further" {
+  with_server(() => {
+    admin = log_in("admin")
+    db = register(admin, "db")
+    keep_reporting(minutes_until_due, [(db, quiet)])
+    confirm_stop(db)
+    wait(3h)
+    expect admin.get("/savings?to=2030-01-01").json_at("total") == "6.00"
+  })
+}

@@ -4,13 +4,21 @@ import server/saved_state { Tx }
 import server/store
 import ./access
 import ./fleet { Fleet }
-import ./machine { Machine, Report }
+import ./machine { HourlyCost, Machine, Project, Report }
 import ./policy { Policy }
+import ./savings { Period, Sleep }
 import ./shutdown
 
 pub const max_machines = 2_000
 
-pub type State { pub machines: store.Table<Text, Machine> = store.Table() }  // by name
+data EndedSleep { project: Project, hourly_cost: HourlyCost, start: Moment }
+
+pub type State {
+  pub machines: store.Table<Text, Machine> = store.Table(),  // by name
+  // The sleeps that have ended, by their end and their machine's name. They outlast the machine.
+  sleeps: store.Table<(Moment, Text), EndedSleep> = store.Table(),
+}
+
 pub State is store.Tables
 
 pub fn State.machine(self, name: Str) -> Machine { error.found(@machines.get(name)) }
@@ -38,6 +46,7 @@ pub fn State.answer_report(
   }
 
   var machine = @machine(name)
+  @end_sleep(name, machine, now)
   serves_outsider = report.working_for.any(peer => peer == name or not @machines.has(peer))
   machine.hear(report, serves_outsider, policy, now)
   @machines.put(name, machine)
@@ -60,10 +69,39 @@ pub fn State.answer_report(
   }
 }
 
-pub fn State.mark_stopped(edit self, name: Str) {
+pub fn State.mark_stopped(edit self, name: Str, now: Moment) {
   var machine = @machine(name)
-  machine.fall_asleep()
+  machine.fall_asleep(now)
   @machines.put(name, machine)
+}
+
+pub fn State.remove_machine(edit self, name: Str, now: Moment) {
+  @end_sleep(name, @machine(name), now)
+  @machines.remove(name)
+}
+
+fn State.end_sleep(edit self, name: Str, machine: Machine, now: Moment) {
+  start = machine.saving_since() else return
+  Machine { project, hourly_cost, .. } = machine
+  @sleeps.insert((now, name), EndedSleep { project, hourly_cost, start })
+}
+
+// The sleeps that ended at `start` or later, and those that are still going on.
+pub fn State.sleeps_since(self, start: Moment, now: Moment) -> List<Sleep> {
+  var sleeps = List<Sleep>()
+  for row in @sleeps.all().from(start) {
+    EndedSleep { project, hourly_cost, start: began } = row.value()
+    sleeps.push(Sleep { project, hourly_cost, period: Period { start: began, end: row.key().0 } })
+  }
+
+  for row in @machines.all() {
+    machine = row.value()
+    began = machine.saving_since() else continue
+    Machine { project, hourly_cost, .. } = machine
+    sleeps.push(Sleep { project, hourly_cost, period: Period { start: began, end: now } })
+  }
+
+  sleeps
 }
 
 pub const database = saved_state.Database<State>.new()
@@ -74,7 +112,7 @@ pub State is saved_state.Stored {
 
   fn rules(before: State, after: State, edit tx: Tx) {
     // A new table won't compile until it's listed here.
-    State { machines } = after
+    State { machines, sleeps } = after
 
     true_owner = machines.all_new_values(before.machines, it => it.owner, id => id == tx.user_id)
     kept_owner = tx.keeps_rule("a machine belongs to whoever registered it", true_owner)
@@ -112,6 +150,22 @@ pub State is saved_state.Stored {
     kept_safe_to_stop =
       tx.keeps_rule("a machine is told to stop only when it's due, idle and saved", safe_to_stop)
     proved require kept_safe_to_stop
+
+    true_savings = sleeps.all_old_rows(before.sleeps, _ => false)
+      and machines.all_changes(before.machines, (name, was, now) => {
+        match (was?.saving_since(), now?.saving_since()) {
+          (none, none) => true
+          (none, some(start)) => start == tx.now and was?.phase is some(:stopping(_))
+          (some(start), none) => sleeps.get((tx.now, name))?.start == start
+          (some(start), some(same)) => same == start
+        }
+      })
+
+    kept_savings = tx.keeps_rule(
+      "savings begin when a machine stops as told, and are kept when they end",
+      true_savings,
+    )
+    proved require kept_savings
 
     tx.guard_rule(
       "there are at most 2,000 machines",

@@ -54,6 +54,22 @@ test "a machine is told to stop only when it's due, idle and saved" {
   expect not is_allowed(Machine { ..due, phase: each(:awake, :warned(now + 1ms)) }, early)
 }
 
+test "savings begin when a machine stops as told, and are kept when they end" {
+  (stopping, asleep) = (in_phase(:stopping(now)), in_phase(:asleep(now)))
+  expect is_allowed(stopping, asleep)
+  expect not is_allowed(stopping, in_phase(:asleep(now - 1h)))
+  expect not is_allowed(in_phase(:awake), asleep)
+  expect not is_allowed(asleep, in_phase(:asleep(now - 1h)))
+  expect not is_allowed(asleep, in_phase(:awake)) and not is_allowed(asleep, none, "ann")
+
+  var before = State {}, tx = saved_state.fake_tx("ann", now)
+  before.end_sleep("db", asleep, now)
+  var after = copy before
+  after.sleeps.remove((now, "db"))
+  saved_state.run_rules(before, after, edit tx)
+  expect tx.broken_rule is not none
+}
+
 test "there are at most 2,000 machines" {
   count = each(2_000, 2_001)
   var after = State {}, tx = saved_state.fake_tx("ann", now)

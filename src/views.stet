@@ -83,7 +83,7 @@ fn summary(name: Text, machine: Machine, needed: Bool, people: Members, now: Mom
       :awake => :awake
       :warned(_) => :warned
       :stopping(_) => :stopping
-      :asleep => :asleep
+      :asleep(_) => :asleep
     },
     stop_after: machine.deadline(),
     needed,

@@ -1,0 +1,57 @@
+// What sleeping machines would have cost.
+import json { Json }
+import ./machine { HourlyCost, Project }
+
+// From `start`, up to but not including `end`. It's empty unless `start` comes first.
+pub data Period { start: Moment, end: Moment }
+
+// Time that a machine slept because it was told to.
+pub data Sleep { project: Project, hourly_cost: HourlyCost, period: Period }
+
+fn overlap(a: Period, b: Period) -> Duration {
+  claim result >= 0ms
+  claim result <= max(a.end - a.start, 0ms) and result <= max(b.end - b.start, 0ms)
+  claim if b.start <= a.start <= a.end <= b.end { result == a.end - a.start }
+
+  max(min(a.end, b.end) - max(a.start, b.start), 0ms)
+}
+
+// Two reports, one after the other, count the same time as one report that covers both.
+pub proof fn time_is_counted_once(slept: Period, start: Moment, middle: Moment, end: Moment) {
+  require start <= middle <= end
+  claim overlap(slept, Period { start, end: middle })
+      + overlap(slept, Period { start: middle, end })
+    == overlap(slept, Period { start, end })
+}
+
+pub type Money = Decimal(2)
+pub type Hours = Decimal(2)
+pub data ProjectSavings is Json { project: Text, hours_asleep: Hours, avoided_cost: Money }
+
+// Exact totals, so that each project is rounded only once. `cost` is in a price's smallest unit,
+// times milliseconds.
+data Tally { ms: Int = 0, cost: i128 = 0 }
+
+const ms_per_hour = 3_600_000
+const price_units_per_cent = 100
+
+// The projects that slept during `period`, by name. Amounts are rounded down.
+pub fn by_project(sleeps: [Sleep], period: Period) -> List<ProjectSavings> {
+  var tallies = Map<Text, Tally>()
+  for sleep in sleeps {
+    ms = overlap(sleep.period, period).ms()
+    if ms == 0 { continue }
+
+    edit tally = tallies.get_or_insert(sleep.project, Tally {})
+    tally.ms += ms
+    tally.cost += i128(sleep.hourly_cost.units) * ms
+  }
+
+  projects = tallies.map((project, tally) => ProjectSavings {
+    project,
+    hours_asleep: Hours.units(tally.ms / (ms_per_hour / 100)),
+    avoided_cost: Money.units(Int(tally.cost / (ms_per_hour * price_units_per_cent))),
+  })
+
+  projects.sorted_by(it => it.project[..])
+}
