@@ -57,7 +57,8 @@ pub data Machine {
   owner: Text,
   project: Project,
   hourly_cost: HourlyCost,
-  reported_at: Moment,  // or when it was registered, if it has yet to report
+  reported_at: Moment,               // or when it was registered, if it has yet to report
+  is_silence_noticed: Bool = false,  // so that its owner is told just once
   phase: Phase = :awake,
   activity: Activity = :ongoing,
   connections: Peers = Map(),
@@ -135,6 +136,7 @@ pub fn Machine.hear(edit self, report: Report, serves_outsider: Bool, policy: Po
   @connections = renewed(@connections, report.connections, until, now)
   @working_for = renewed(@working_for, report.working_for, until, now)
   @reported_at = now
+  @is_silence_noticed = false
 
   // An order to stop lasts until the next report, which is judged afresh.
   if @is_asleep() or @is_in_use(now) {

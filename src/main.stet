@@ -12,6 +12,7 @@ import ./access { Role }
 import ./accounts
 import ./agent_routes
 import ./machine_routes
+import ./notices
 import ./policy
 import ./savings_routes
 import ./state { database }
@@ -23,6 +24,7 @@ fn add_routes(edit router: http.Router<Text>) {
   machine_routes.add_routes(edit router)
   savings_routes.add_routes(edit router)
   sweep.add_jobs(edit router)
+  notices.add_jobs(edit router)
   router.health("/healthz", () => true)
 }
 
@@ -43,8 +45,11 @@ fn main() {
   // Check the settings first, since opening the data may upgrade it, and that can't be undone.
   http_config.validate(host)
   times = policy.from_settings()
+  mailer = notices.mailer_from_settings()
   options = saved_state.Options { members: members.Options { names: :emails } }
-  with saved_state.Store = database.open(options), settings.Given = settings.give(times) {
+  with saved_state.Store = database.open(options),
+      settings.Given = settings.give(times),
+      settings.Given = settings.give(mailer) {
     members.add_admin_from_env("ADMIN_EMAIL", "ADMIN_PASSWORD", database, Role.admin.rank)
     cores.each(config.core_count(port), _ => {
       http.serve(

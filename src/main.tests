@@ -1,12 +1,21 @@
 // These tests run the real server on a simulated network, disk and clock.
 import json
 import tasks
-import server/scenarios { Reply, TestClient, anonymous, as_user, kill, start, wait }
+import server/scenarios {
+  Reply, TestClient, anonymous, as_user, checkpoint, kill, last_as_reply, power_loss, set_peer,
+  start, wait,
+}
 
 with scenarios
 
 fn with_server(scene: fn()) {
-  settings = ["ADMIN_EMAIL=admin@example.com", "ADMIN_PASSWORD=admin's password"]
+  smtp = "SMTP={scenarios.mail_relay_address("smtp")}"
+  settings = [
+    "ADMIN_EMAIL=admin@example.com",
+    "ADMIN_PASSWORD=admin's password",
+    "MAIL_FROM=sweeper@example.com",
+    smtp,
+  ]
   scenarios.run(main, settings: settings, scene)
 }
 
@@ -278,7 +287,11 @@ test "a time that's out of range stops the server from starting" {
   scenarios.run(
     main,
     autostart: false,
-    settings: [each("WARNING_TIME=0s", "IDLE_AFTER=31d")],
+    settings: [
+      "SMTP=log",
+      "MAIL_FROM=sweeper@example.com",
+      each("WARNING_TIME=0s", "IDLE_AFTER=31d"),
+    ],
     () => { expect scenarios.run_command("").exit_code == 2 },
   )
 }
@@ -432,5 +445,62 @@ test "a machine that's still asleep counts up to now, and no further" {
     confirm_stop(db)
     wait(3h)
     expect admin.get("/savings?to=2030-01-01").json_at("total") == "6.00"
+  })
+}
+
+test "each owner gets one email about the machines that a sweep warned of" {
+  with_server(() => {
+    (ann, bo) = (add_person("ann"), add_person("bo"))
+    since = checkpoint()
+    keep_reporting(50, [
+      (register(ann, "gpu"), quiet),
+      (register(ann, "db"), quiet),
+      (register(ann, "notebook"), Seen { human_activity: true }),
+      (register(bo, "cache"), quiet),
+    ])
+
+    expect since.outgoing_calls("MAIL").size == 2
+    to_ann = last_as_reply(since.outgoing_calls("MAIL ann@example.com"))
+    expect to_ann.contains("db will be shut down after 2027-03-01 10:02 UTC.")
+      and to_ann.contains("gpu")
+    expect not to_ann.contains("notebook") and not to_ann.contains("cache")
+  })
+}
+
+test "a warning's email outlasts a crash and the relay's outage, and leaves out what's been pinned" {
+  with_server(() => {
+    ann = add_person("ann")
+    agents = [(register(ann, "gpu"), quiet), (register(ann, "db"), quiet)]
+    set_peer("smtp", :down)
+    keep_reporting(33, agents)
+    expect ann.put("/machines/gpu/pin", `{"hours":1}`).status() == 200
+    power_loss()
+    start([])
+
+    since = checkpoint()
+    set_peer("smtp", :ok)
+    keep_reporting(10, agents)
+    email = last_as_reply(since.outgoing_calls("MAIL ann@example.com"))
+    expect email.contains("db will be shut down") and not email.contains("gpu")
+  })
+}
+
+test "an owner hears once of each silence, but not of one that was this service's outage" {
+  with_server(() => {
+    db = register(add_person("ann"), "db")
+    since = checkpoint()
+    kill()
+    wait(1h)
+    start([])
+    keep_reporting(5, [(db, quiet)])
+    expect since.outgoing_calls("MAIL").is_empty()
+
+    for count in 1..=2 {
+      _ = report(db)
+      wait(20m)
+      expect since.outgoing_calls("MAIL").size == count
+    }
+
+    expect last_as_reply(since.outgoing_calls("MAIL")).contains("db has been silent since")
   })
 }

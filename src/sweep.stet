@@ -4,6 +4,7 @@ import server/jobs
 import server/saved_state { Tx }
 import ./fleet
 import ./machine { Phase }
+import ./notices { Notice, Reason }
 import ./policy { Policy }
 import ./state { database, State }
 
@@ -22,9 +23,22 @@ pub fn add_jobs(edit router: http.Router<Text>) {
 fn sweep(edit state: State, edit tx: Tx, times: Policy) {
   all = state.fleet()
   needed = fleet.needed(all, tx.now)
+  var to_tell = Map<(Text, Reason), List<Text>>()  // machines, by their owner
   for name, machine in all {
     phase = next_phase(machine.phase, needed.has(name), tx.now + times.warning_time)
-    if phase != machine.phase { _ = state.machines.update(name, it => it.phase = phase) }
+    if phase != machine.phase {
+      _ = state.machines.update(name, it => it.phase = phase)
+      if phase is :warned(_) { to_tell.get_or_insert((machine.owner, :idle), []).push(name) }
+    }
+
+    if machine.is_silent(tx.now) and not machine.is_silence_noticed {
+      _ = state.machines.update(name, it => it.is_silence_noticed = true)
+      to_tell.get_or_insert((machine.owner, :silent), []).push(name)
+    }
+  }
+
+  for (owner, reason), machines in to_tell {
+    notices.queue(edit tx, Notice { owner, reason, machines })
   }
 }
 
