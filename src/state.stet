@@ -11,12 +11,12 @@ import ./shutdown
 
 pub const max_machines = 2_000
 
-data EndedSleep { project: Project, hourly_cost: HourlyCost, start: Moment }
+pub data EndedSleep { project: Project, hourly_cost: HourlyCost, start: Moment }
 
 pub type State {
   pub machines: store.Table<Text, Machine> = store.Table(),  // by name
   // The sleeps that have ended, by their end and their machine's name. They outlast the machine.
-  sleeps: store.Table<(Moment, Text), EndedSleep> = store.Table(),
+  pub sleeps: store.Table<(Moment, Text), EndedSleep> = store.Table(),
 }
 
 pub State is store.Tables

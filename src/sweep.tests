@@ -1,0 +1,189 @@
+// Plays a few machines through generated stories, with agents that do as they're told. What the
+// service may say is judged from the stories alone, and not by its own tracing.
+import ./machine { Machine, Name, Report, Snapshot }
+
+type Id = Int where 0 <= it < 4
+type Minutes = Int where 1 <= it <= 12
+
+type Step =
+  | toggle_person(Id)
+  | toggle_calculation(Id)
+  | toggle_connection(Id, Id)
+  | toggle_work_for(Id, Id)
+  | toggle_silence(Id)
+  | edit_work(Id)
+  | pin_for(Id, Minutes)
+  | wake(Id)
+  | pass(Minutes)
+
+const times = Policy { idle_after: 2m, warning_time: 3m }
+
+// What's really going on at one machine.
+data Real {
+  doing: Report = Report {},
+  last_said: Report = Report {},
+  is_running: Bool = true,
+  is_silent: Bool = false,
+  pinned_until: Moment = Moment.epoch(),
+  saved_revision: Text? = none,
+  warned_at: Moment? = none,
+  was_told_to_stop: Bool = false,
+}
+
+type World { state: State = State {}, reals: List<Real> = [], now: Moment = Moment.epoch() }
+
+fn name_of(id: Int) -> Name { "m{id}" }
+
+fn World.new() -> World {
+  var world = World {}
+  for id in 0..4 {
+    machine = Machine { owner: "ann", project: "churn", hourly_cost: 1, reported_at: world.now }
+    world.state.machines.put(name_of(id), machine)
+    world.reals.push(Real {})
+  }
+
+  world
+}
+
+fn toggled(names: List<Name>, id: Id) -> List<Name> {
+  if names.has(name_of(id)) { names.filter(it => it != name_of(id)) } else { names + [name_of(id)] }
+}
+
+fn World.take_step(edit self, step: Step, number: Int) {
+  match step {
+    :toggle_person(id) => @reals[id].doing.human_activity = not @reals[id].doing.human_activity
+    :toggle_calculation(id) => @reals[id].doing.calculating = not @reals[id].doing.calculating
+    :toggle_connection(id, other) => {
+      @reals[id].doing.connections = toggled(@reals[id].doing.connections, other)
+    }
+    :toggle_work_for(id, other) => if id != other {
+      @reals[id].doing.working_for = toggled(@reals[id].doing.working_for, other)
+    }
+    :toggle_silence(id) => @reals[id].is_silent = not @reals[id].is_silent
+    :edit_work(id) => @reals[id].doing.unsaved_work = "r{number}"
+    :pin_for(id, minutes) => {
+      var machine = @state.machine(name_of(id))
+      until = @now + 1m * minutes
+      if machine.pin(until) { @reals[id].pinned_until = until }
+      @state.machines.put(name_of(id), machine)
+    }
+    :wake(id) => if not @reals[id].is_running {
+      @reals[id].is_running = true
+      @report_and_obey(id)
+    }
+    :pass(minutes) => for _ in 0..minutes { @pass_minute() }
+  }
+}
+
+fn World.pass_minute(edit self) {
+  @now += 1m
+  var tx = saved_state.fake_tx("", @now)
+  sweep(edit @state, edit tx, times)
+  for id, real in copy @reals {
+    is_warned = @state.machine(name_of(id)).deadline() is not none
+    @reals[id].warned_at = if is_warned { real.warned_at else @now } else { none }
+  }
+
+  for id, real in copy @reals {
+    if not real.is_running or real.is_silent { continue }
+
+    // Stopping takes a minute, so that the others report in between.
+    if real.was_told_to_stop { @power_off(id) } else { @report_and_obey(id) }
+  }
+}
+
+fn World.power_off(edit self, id: Int) {
+  @state.mark_stopped(name_of(id), @now)
+  @reals[id] = Real {
+    ..@reals[id],
+    is_running: false,
+    was_told_to_stop: false,
+    last_said: Report {},
+  }
+}
+
+fn World.report_and_obey(edit self, id: Int) {
+  report = copy @reals[id].doing
+  @reals[id].last_said = report
+  match @state.answer_report(name_of(id), report, times, @now) {
+    :stay_awake => {}
+    :save_snapshot => {
+      revision = report.unsaved_work else panic("a snapshot was asked for with nothing to save")
+      var machine = @state.machine(name_of(id))
+      expect machine.confirm_snapshot(revision, Snapshot { location: "there", confirmed_at: @now })
+      @state.machines.put(name_of(id), machine)
+      @reals[id].saved_revision = revision
+    }
+    :stop => {
+      @expect_harmless_to_stop(id)
+      @reals[id].was_told_to_stop = true
+    }
+  }
+}
+
+// Whether `user` is `helper`, or a chain of at most `hops` connections leads there.
+fn World.needs(self, user: Int, helper: Int, hops: Int = 3) -> Bool {
+  if user == helper { return true }
+  hops > 0 and @reals[user].is_running and [0, 1, 2, 3].any(next => {
+    (@reals[user].last_said.connections.has(name_of(next))
+        or @reals[next].last_said.working_for.has(name_of(user)))
+      and @needs(next, helper, hops - 1)
+  })
+}
+
+fn World.expect_harmless_to_stop(self, id: Int) {
+  for user, real in @reals {
+    if not real.is_running or not @needs(user, id) { continue }
+
+    said = real.last_said
+    expect not said.human_activity and not said.calculating and real.pinned_until <= @now
+    expect said.unsaved_work is none or said.unsaved_work == real.saved_revision
+    expect real.warned_at is some(warned_at) and @now - warned_at >= 3m
+  }
+}
+
+test "no machine is stopped harmfully, and once the people leave, all of them stop" (
+  steps: List<Step>,
+) {
+  var world = World()
+  for number, step in steps { world.take_step(step, number) }
+
+  // Their connections, and their work for each other, go on.
+  for edit real in world.reals {
+    real.doing = Report { ..real.doing, human_activity: false, calculating: false }
+    real.is_silent = false
+  }
+
+  for _ in 0..40 { world.pass_minute() }
+  expect world.reals.all(real => not real.is_running)
+}
+
+test "in every small fleet, just what a person needs stays up, and users stop before helpers" {
+  // Each bit is one of the six connections among three machines.
+  pairs = [(0, 1), (1, 0), (0, 2), (2, 0), (1, 2), (2, 1)]
+  (bits, has_person) = (each(0..64), each(false, true))
+  var world = World()
+  for bit, (user, helper) in pairs {
+    if (bits >> bit) % 2 == 1 { world.reals[user].doing.connections.push(name_of(helper)) }
+  }
+
+  world.reals[0].doing.human_activity = has_person
+  for id in 0..3 { world.take_step(:edit_work(id), id) }
+  world.pass_minute()
+  start = copy world
+
+  for _ in 0..30 {
+    world.pass_minute()
+    for (user, helper) in pairs {
+      if start.needs(user, helper)
+          and not start.needs(helper, user)
+          and world.reals[user].is_running {
+        expect world.reals[helper].is_running and not world.reals[helper].was_told_to_stop
+      }
+    }
+  }
+
+  for id, real in world.reals {
+    expect real.is_running == (has_person and start.needs(0, id))
+  }
+}
