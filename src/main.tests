@@ -1,6 +1,8 @@
 // These tests run the real server on a simulated network, disk and clock.
 import json
 import tasks
+import server/access_test { Customer }
+import server/request_search
 import server/scenarios {
   Reply, TestClient, anonymous, as_user, checkpoint, kill, last_as_reply, power_loss, set_peer,
   start, wait,
@@ -503,4 +505,64 @@ test "an owner hears once of each silence, but not of one that was this service'
 
     expect last_as_reply(since.outgoing_calls("MAIL")).contains("db has been silent since")
   })
+}
+
+test "when a pin races with an order to stop, just one of them wins" {
+  with_server(() => {
+    admin = log_in("admin")
+    db = register(admin, "db")
+    keep_reporting(minutes_until_due - 1, [(db, quiet)])
+    wait(1m)
+    replies = simulate(only: [], () => tasks.map_index(2, i => {
+      if i == 0 { admin.put("/machines/db/pin", `{"hours":1}`) } else { report(db) }
+    }))
+
+    expect (replies[0].status() == 200) != (replies[1].text_at("instruction") == "stop")
+  })
+}
+
+test "whatever fails, an acknowledged pin, snapshot or stop is kept" {
+  set_time_limit(5m)
+  with_server(() => {
+    admin = log_in("admin")
+    (_, notebook, db) = (register(admin, "gpu"), register(admin, "nb"), register(admin, "db"))
+    _ = report(notebook, Seen { unsaved_work: "r1" })
+    replies = simulate(() => tasks.map_index(3, i => match i {
+      0 => admin.put("/machines/gpu/pin", `{"hours":1}`)
+      1 => confirm_snapshot(notebook, "r1")
+      else => db.post("/agent/stopped", "")
+    }))
+
+    if replies[0].end is :status(200) { expect admin.get("/machines/gpu").contains("pinned_until") }
+    if replies[1].end is :status(204) { expect admin.get("/machines/nb").contains("s3://") }
+    if replies[2].end is :status(204) { expect status_of(admin, "db") == "asleep" }
+  })
+}
+
+// A scientist and their machine's agent, for the tests that find each route by themselves.
+fn set_up_scientist(name: Str) -> Customer {
+  scientist = add_person(name)
+  agent = register(scientist, "{name}-notebook")
+  _ = report(agent, Seen { unsaved_work: "r1", connections: ["{name}-notebook"] })
+  _ = confirm_snapshot(agent, "r1")
+  _ = scientist.put("/machines/{name}-notebook/pin", `{"hours":1}`)
+  wait(5m)  // The machine falls silent, so there's a warning to show.
+  Customer {
+    people: [scientist, agent],
+    staff: [log_in("admin")],
+    staff_only: ["/people/*", "/savings"],
+  }
+}
+
+test "no route lets one scientist change another's machines" {
+  set_time_limit(5m)
+  access_test.run(with_server, set_up_scientist, [
+    :shared("GET /machines"),
+    :shared("GET /machines/:name"),
+  ])
+}
+
+test "no sequence of requests breaks a rule, panics or gets a 500" (seed: request_search.Seed) {
+  set_time_limit(5m)
+  request_search.run(with_server, seed, set_up_scientist)
 }
