@@ -60,6 +60,7 @@ fn dependencies_in(fleet: Fleet) -> Links {
 }
 
 fn add_reported(edit links: Links, fleet: Fleet, name: Text, machine: Machine) {
+  from name, machine
   claim every user: Text, helper: Text {
     links.has(user, helper)
       == ((old links).has(user, helper)
@@ -118,27 +119,31 @@ pub fn needed(fleet: Fleet, now: Moment) -> Set<Text> {
   dependencies_in(fleet).follow(in_use)
 }
 
-// The machines that rely on this one, including itself.
-pub fn dependents_of(fleet: Fleet, name: Text) -> Set<Text> {
-  claim result.has(name) and is_self_contained(fleet, result)
-  claim every user: Text { result.has(user) == relies_on(fleet, user, name) }
-
-  dependencies_in(fleet).reversed().follow([name])
+// How the other machines stand to one of them.
+pub data Relations {
+  dependents: Set<Text>,   // those that rely on it, including itself
+  dispensable: Set<Text>,  // those that it doesn't rely on
 }
 
-// The machines that this one doesn't rely on.
-pub fn dispensable_to(fleet: Fleet, name: Text) -> Set<Text> {
-  claim is_self_contained(fleet, result)
+pub fn relations_of(fleet: Fleet, name: Text) -> Relations {
+  claim result.dependents.has(name) and is_self_contained(fleet, result.dependents)
+  claim every user: Text { result.dependents.has(user) == relies_on(fleet, user, name) }
+  claim is_self_contained(fleet, result.dispensable)
   claim every other: Text {
-    result.has(other) == (fleet.has(other) and not relies_on(fleet, name, other))
+    result.dispensable.has(other) == (fleet.has(other) and not relies_on(fleet, name, other))
   }
 
-  Set.of(fleet.keys()).difference(dependencies_in(fleet).follow([name]))
+  links = dependencies_in(fleet)
+  Relations {
+    dependents: links.reversed().follow([name]),
+    dispensable: Set.of(fleet.keys()).difference(links.follow([name])),
+  }
 }
 
 // The machines in use that keep this one awake, which may include itself.
 pub fn kept_awake_by(fleet: Fleet, name: Text, now: Moment) -> List<Text> {
-  dependents_of(fleet, name).keys().filter(user => fleet[user].is_in_use(now))
+  dependents = dependencies_in(fleet).reversed().follow([name])
+  dependents.keys().filter(user => fleet[user].is_in_use(now))
 }
 
 // Whether each machine in the list depends on the next.

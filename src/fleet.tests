@@ -10,8 +10,8 @@ fn idle(connections: List<Text> = [], working_for: List<Text> = []) -> Machine {
     hourly_cost: 2,
     reported_at: now,
     activity: :counts_until(Moment.epoch()),
-    connections: Map.of(connections, name => (name, now)),
-    working_for: Map.of(working_for, name => (name, now)),
+    connections: Frozen.of(Map.of(connections, name => (name, now))),
+    working_for: Frozen.of(Map.of(working_for, name => (name, now))),
   }
 }
 

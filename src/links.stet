@@ -1,57 +1,58 @@
 // One-way links between names, and where following them leads.
 import graph
 
-pub type Links { targets: Map<Text, Set<Text>> = Map() }
+// It borrows the names, since there may be a million links among a few thousand of them.
+pub type Links { targets: Map<Str, List<Str>> = Map() }
 
 pub fn Links.new() -> Links {
-  claim every from: Text, to: Text { not result.has(from, to) }
+  claim every source: Text, target: Text { not result.has(source, target) }
 
   Links {}
 }
 
-pub spec fn Links.has(self, from: Text, to: Text) -> Bool {
-  @targets.get(from) is some(names) and names.has(to)
+pub spec fn Links.has(self, source: Text, target: Text) -> Bool {
+  @targets.get(source) is some(names) and names.has(target)
 }
 
-pub fn Links.add(edit self, from: Text, to: Text) {
+pub fn Links.add(edit self, source: Str, target: Str) {
+  from source, target
   claim every a: Text, b: Text {
-    @has(a, b) == ((old self).has(a, b) or (a == from and b == to))
+    @has(a, b) == ((old self).has(a, b) or (a == source and b == target))
   }
 
-  @targets.get_or_insert_by(from, () => Set()).add(to)
+  @targets.get_or_insert(source, []).push(target)
 }
 
 pub fn Links.reversed(self) -> Links {
-  claim every from: Text, to: Text { result.has(to, from) == @has(from, to) }
+  claim every source: Text, target: Text { result.has(target, source) == @has(source, target) }
 
   var reversed = Links()
-  for from, names in @targets {
+  for source, names in @targets {
     invariant every a: Text, b: Text { reversed.has(b, a) == (@has(a, b) and not _rest.has(a)) }
 
     spec before = reversed
-    for to in names {
+    for done, target in names {
       invariant every a: Text, b: Text {
-        reversed.has(b, a)
-          == (before.has(b, a) or (a == from and names.has(b) and not _rest.has(b)))
+        reversed.has(b, a) == (before.has(b, a) or (a == source and names[..done].has(b)))
       }
 
-      reversed.add(to, from)
+      reversed.add(target, source)
     }
   }
 
   reversed
 }
 
-fn Links.targets_of(self, from: Text) -> List<Text> {
-  claim every to: Text { result.has(to) == @has(from, to) }
+fn Links.targets_of(self, source: Text) -> List<Text> {
+  claim every target: Text { result.has(target) == @has(source, target) }
 
-  if @targets.get(from) is some(names) { names.keys() } else { [] }
+  if @targets.get(source) is some(names) { names.map(name => copy name) } else { [] }
 }
 
 // Whether no link leads out of `group`.
 pub spec fn Links.stay_within(self, group: Set<Text>) -> Bool {
-  every from: Text, to: Text {
-    if group.has(from) and @has(from, to) { group.has(to) }
+  every source: Text, target: Text {
+    if group.has(source) and @has(source, target) { group.has(target) }
   }
 }
 
@@ -62,8 +63,8 @@ pub spec fn Links.confine(self, starts: [Text], group: Set<Text>) -> Bool {
 
 // Whether `group` has none of `starts`, and no link leads into it.
 pub spec fn Links.is_out_of_reach(self, group: Set<Text>, starts: [Text]) -> Bool {
-  (every start in starts { not group.has(start) }) and every from: Text, to: Text {
-    if group.has(to) and @has(from, to) { group.has(from) }
+  (every start in starts { not group.has(start) }) and every source: Text, target: Text {
+    if group.has(target) and @has(source, target) { group.has(source) }
   }
 }
 
@@ -86,7 +87,7 @@ pub fn Links.follow(self, starts: [Text]) -> Set<Text> {
     if @is_out_of_reach(group, starts) and group.has(name) { not result.has(name) }
   }
 
-  reached = graph.reachable(starts, from => @targets_of(from))
+  reached = graph.reachable(starts, source => @targets_of(source))
   prove every group: Set<Text> {
     if @is_out_of_reach(group, starts) {
       every name in reached.keys() { not group.has(name) }

@@ -45,7 +45,8 @@ pub data Report {
 pub type Activity = ongoing | counts_until(Moment)
 
 // Other machines by name, each with the time after which a report that omits it makes us forget it.
-pub type Peers = Map<Text, Moment>
+// They're shared, so that a copy of the whole fleet is cheap.
+pub type Peers = Frozen<Map<Text, Moment>>
 
 pub type Phase =
   | awake
@@ -61,8 +62,8 @@ pub data Machine {
   is_silence_noticed: Bool = false,  // so that its owner is told just once
   phase: Phase = :awake,
   activity: Activity = :ongoing,
-  connections: Peers = Map(),
-  working_for: Peers = Map(),
+  connections: Peers = Frozen.of(Map()),
+  working_for: Peers = Frozen.of(Map()),
   pinned_until: Moment? = none,
   work: Work = :saved,
   last_snapshot: Snapshot? = none,
@@ -179,8 +180,8 @@ pub fn Machine.fall_asleep(edit self, now: Moment) {
     :asleep(_) => {}
   }
 
-  @connections.clear()
-  @working_for.clear()
+  @connections = Frozen.of(Map())
+  @working_for = Frozen.of(Map())
 }
 
 // Peers are remembered for a while, so that a helper that's called every few minutes stays needed
@@ -188,11 +189,11 @@ pub fn Machine.fall_asleep(edit self, now: Moment) {
 fn renewed(earlier: Peers, reported: PeerNames, until: Moment, now: Moment) -> Peers {
   claim every name in reported { result.has(name) }
 
-  var peers = Peers()
+  var peers = Map<Text, Moment>()
   for name in reported { peers[name] = until }
   for name, end in earlier {
     if now < end and peers.size < max_peers and not peers.has(name) { peers[name] = end }
   }
 
-  peers
+  Frozen.of(peers)
 }

@@ -46,7 +46,11 @@ fn main() {
   http_config.validate(host)
   times = policy.from_settings()
   mailer = notices.mailer_from_settings()
-  options = saved_state.Options { members: members.Options { names: :emails } }
+  options = saved_state.Options {
+    members: members.Options { names: :emails },
+    max_change_bytes: 128 << 20,  // A sweep may rewrite all 2,000 machines, at up to 40 KB each.
+  }
+
   with saved_state.Store = database.open(options),
       settings.Given = settings.give(times),
       settings.Given = settings.give(mailer) {

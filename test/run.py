@@ -1,0 +1,124 @@
+#!/usr/bin/env python3
+# Runs the built server with as many machines and connections as it allows, kills it, and sees the
+# fleet through its warnings to an order to stop. PROGRAM is the server's path, and PORT a free port.
+import http.client
+import json
+import os
+import socket
+import subprocess
+import time
+from concurrent.futures import ThreadPoolExecutor
+
+PORT = int(os.environ["PORT"])
+MACHINES = 2000
+PEERS = 256
+SETTINGS = {
+    "ADMIN_EMAIL": "admin@example.com",
+    "ADMIN_PASSWORD": "a long password",
+    "SMTP": "log",
+    "MAIL_FROM": "sweeper@example.com",
+    "IDLE_AFTER": "2s",
+    "WARNING_TIME": "1s",
+}
+
+
+def start():
+    """Starts the server, and waits until it's listening."""
+    env = {**os.environ, **SETTINGS}
+    with open("server.log", "a") as log:
+        server = subprocess.Popen([os.environ["PROGRAM"]], env=env, stdout=log, stderr=log)
+    while server.poll() is None:
+        try:
+            socket.create_connection(("127.0.0.1", PORT)).close()
+            return server
+        except ConnectionRefusedError:
+            time.sleep(0.05)
+    raise AssertionError("the server didn't start")
+
+
+def call(token, method, path, body=None, status=200):
+    headers = {"Content-Type": "application/json"}
+    if token:
+        headers["Authorization"] = f"Bearer {token}"
+    connection = http.client.HTTPConnection("127.0.0.1", PORT, timeout=60)
+    connection.request(method, path, None if body is None else json.dumps(body), headers)
+    response = connection.getresponse()
+    text = response.read()
+    connection.close()
+    assert response.status == status, (method, path, response.status, text)
+    return json.loads(text) if text else None
+
+
+def name(number):
+    return str(number % MACHINES).rjust(63, "m")
+
+
+def register(number):
+    machine = {"name": name(number), "project": "p" * 200, "hourly_cost": 10000}
+    return call(admin, "POST", "/machines", machine, 201)["agent_key"]
+
+
+def report(number):
+    """The machines form one great cycle, and only the first has unsaved work."""
+    return call(keys[number], "POST", "/agent/report", {
+        "human_activity": False,
+        "calculating": False,
+        "unsaved_work": "r" * 200 if number == 0 else None,
+        "connections": [name(number + 1 + i) for i in range(PEERS)],
+        "working_for": [name(number + 1 + i) for i in range(PEERS)],
+    })["instruction"]
+
+
+def timed(label, action):
+    began = time.monotonic()
+    result = action()
+    print(f"{label}: {time.monotonic() - began:.2f}s", flush=True)
+    return result
+
+
+def wait_until(condition):
+    deadline = time.monotonic() + 120
+    while not condition():
+        assert time.monotonic() < deadline, "that took too long"
+        time.sleep(0.5)
+
+
+def statuses():
+    return [machine["status"] for machine in call(admin, "GET", "/machines")["machines"]]
+
+
+server = start()
+try:
+    login = {"name": SETTINGS["ADMIN_EMAIL"], "password": SETTINGS["ADMIN_PASSWORD"]}
+    admin = call(None, "POST", "/login", login)["token"]
+    with ThreadPoolExecutor(8) as pool:
+        keys = timed("register", lambda: list(pool.map(register, range(MACHINES))))
+        call(admin, "POST", "/machines", {"name": "extra", "project": "p", "hourly_cost": 1}, 409)
+
+        # One pin keeps the whole cycle awake.
+        call(admin, "PUT", f"/machines/{name(7)}/pin", {"hours": 1})
+        told = timed("report", lambda: set(pool.map(report, range(MACHINES))))
+        assert told == {"stay_awake"}, told
+
+    server.kill()
+    server.wait()
+    server = timed("restart", start)
+    wait_until(lambda: statuses() == ["awake"] * MACHINES)
+    shown = timed("show", lambda: call(admin, "GET", f"/machines/{name(1000)}"))
+    assert name(7) in shown["kept_awake_by"] and len(shown["connections"]) == PEERS
+
+    call(admin, "DELETE", f"/machines/{name(7)}/pin", status=204)
+    timed("sweep", lambda: wait_until(lambda: statuses() == ["warned"] * MACHINES))
+    assert len(timed("warnings", lambda: call(admin, "GET", "/warnings"))["machines"]) == MACHINES
+
+    wait_until(lambda: report(0) == "save_snapshot")
+    assert report(1) == "stay_awake"
+    call(keys[0], "POST", "/agent/snapshot", {"revision": "r" * 200, "location": "l" * 2000}, 204)
+    assert timed("stop", lambda: report(1)) == "stop"
+    call(keys[1], "POST", "/agent/stopped", status=204)
+    wait_until(lambda: call(admin, "GET", "/savings")["total"] > 0)
+
+    server.terminate()
+    assert server.wait(60) == 0
+finally:
+    server.kill()
