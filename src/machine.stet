@@ -103,6 +103,9 @@ pub fn Machine.is_due(self, now: Moment) -> Bool {
 
 // Whether it stays awake for its own sake. A silent machine may be active, for all that we know.
 pub fn Machine.is_in_use(self, now: Moment) -> Bool {
+  claim if @phase is not :asleep(_) and @activity is :ongoing { result }
+  claim if @phase is not :asleep(_) and @pinned_until is some(end) and now < end { result }
+
   not @is_asleep() and (@is_active(now) or @is_pinned(now) or @is_silent(now))
 }
 

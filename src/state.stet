@@ -41,6 +41,11 @@ pub fn State.answer_report(
   now: Moment,
 ) -> Instruction {
   claim if succeeds and result is :stop { not report.human_activity and not report.calculating }
+  claim if succeeds and result is :stop and @fleet() returns after {
+    any group: Set<Text> { group.has(name) and fleet.is_abandoned(after, group, now) }
+  }
+
+  claim if succeeds and result is :stop { @machines.row(name)?.phase is some(:stopping(_)) }
   claim if succeeds and result is :stop and report.unsaved_work is some(revision) {
     (old self).machines.row(name) is some(earlier) and earlier.work == :in_snapshot(revision)
   }
