@@ -26,3 +26,27 @@ SPEC.md is a brief, so these were decided here. Each has the answer that the pro
    on them too and they're all ready to stop.
 6. Only I or an admin can pin, unpin or remove my machine, and only its own agent can report for it.
 7. Avoided costs count only time that a machine slept because it was told to, and count it once.
+
+## Other rules that a user would notice
+- A machine is silent after five minutes without a report. Its owner is emailed two minutes after
+  that's noticed, once for each silence, and only if it's still silent.
+- Registering, waking and coming back from silence all count as activity. So after this service has
+  been down for five minutes, every warning starts over.
+- A sweep gives and withdraws warnings once a minute. A machine's own activity or pin withdraws its
+  warning at once. Whether to stop is decided afresh at each report.
+- A warning runs at the same time for a whole group, so a helper may stop well after its deadline.
+- A machine that has been told to stop can't be pinned (409). A sleeping one can, for when it wakes.
+- A new pin replaces the old one, even if it's shorter.
+- A snapshot stops counting when the revision changes, or the machine is active, silent or asleep.
+- Only a machine's owner and admins see where its last snapshot is.
+- A name is 1 to 63 of a-z, 0-9, "-", "_" and ".", and begins with a letter or a digit. A report with
+  any other name is refused. A connection to a name that isn't registered has no effect.
+- A machine that says that it works for itself counts as calculating.
+- If a machine's remembered connections pass 256, the oldest are forgotten early. Those in its latest
+  report are always kept. The same goes for the machines that it works for.
+- A sleeping machine depends on nothing. It's shown as `needed` if something needed calls on it.
+- A machine's owner, project and cost are fixed. To change one, remove it and register it again.
+- A machine that stops without being told to avoids no cost. A removed machine's past savings stay.
+- Costs are in one currency, with up to four places and at most 10,000 an hour. Savings are by UTC
+  day, include both days, and are rounded down to the cent for each project.
+- Removing a person disables their account. Their machines are still swept, but nobody is emailed.
