@@ -30,6 +30,8 @@ fn is_owner_or_admin(user_id: Str, rank: Int, machine: Machine) -> Bool {
 }
 
 pub fn may_manage(tx: Tx, machine: Machine) -> Bool {
+  claim result == (tx.user_id == machine.owner or tx.role >= 2)
+
   is_owner_or_admin(tx.user_id, tx.role, machine)
 }
 
