@@ -57,14 +57,5 @@ pub proof fn needed_machines_stay_awake(all: Fleet, chain: [Text], now: Moment) 
 
   prove every group: Set<Text> {
     if is_abandoned(all, group, now) { not group.has(chain[chain.size - 1]) }
-  } by {
-    never_enters(all, chain, group, now)
   }
-}
-
-proof fn never_enters(all: Fleet, chain: [Text], group: Set<Text>, now: Moment) {
-  require is_chain(all, chain), is_in_use(all, chain[0], now), is_abandoned(all, group, now)
-  claim not group.has(chain[chain.size - 1])
-
-  if chain.size > 1 { never_enters(all, chain[..chain.size - 1], group, now) }
 }
