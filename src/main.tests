@@ -10,14 +10,18 @@ import server/scenarios {
 
 with scenarios
 
-fn with_server(scene: fn()) {
+fn with_server(scene: fn()) { with_settings([], scene) }
+
+fn with_settings(more: [Str], scene: fn()) {
   smtp = "SMTP={scenarios.mail_relay_address("smtp")}"
-  settings = [
+  var settings: List<Str> = [
     "ADMIN_EMAIL=admin@example.com",
     "ADMIN_PASSWORD=admin's password",
     "MAIL_FROM=sweeper@example.com",
     smtp,
   ]
+
+  settings.extend(more)
   scenarios.run(main, settings: settings, scene)
 }
 
@@ -508,11 +512,12 @@ test "an owner hears once of each silence, but not of one that was this service'
 }
 
 test "when a pin races with an order to stop, just one of them wins" {
-  with_server(() => {
+  with_settings(["IDLE_AFTER=1s", "WARNING_TIME=1s"], () => {
     admin = log_in("admin")
     db = register(admin, "db")
-    keep_reporting(minutes_until_due - 1, [(db, quiet)])
-    wait(1m)
+    _ = report(db)
+    wait(4s)
+    expect status_of(admin, "db") == "warned"
     replies = simulate(only: [], () => tasks.map_index(2, i => {
       if i == 0 { admin.put("/machines/db/pin", `{"hours":1}`) } else { report(db) }
     }))
