@@ -123,6 +123,16 @@ pub State is saved_state.Stored {
     kept_owner = tx.keeps_rule("a machine belongs to whoever registered it", true_owner)
     proved require kept_owner
 
+    fixed_terms = machines.all_changes(before.machines, (_, was, now) => {
+      (some(earlier), some(later)) = (was, now) else return true
+      later.owner == earlier.owner
+        and later.project == earlier.project
+        and later.hourly_cost == earlier.hourly_cost
+    })
+
+    kept_terms = tx.keeps_rule("a machine's owner, project and cost never change", fixed_terms)
+    proved require kept_terms
+
     only_owner = machines.all_changes(before.machines, (_, was, now) => {
       earlier = was else return true
       (now is some(later) and later.pinned_until == earlier.pinned_until)
@@ -156,21 +166,35 @@ pub State is saved_state.Stored {
       tx.keeps_rule("a machine is told to stop only when it's due, idle and saved", safe_to_stop)
     proved require kept_safe_to_stop
 
-    true_savings = sleeps.all_old_rows(before.sleeps, _ => false)
-      and machines.all_changes(before.machines, (name, was, now) => {
-        match (was?.saving_since(), now?.saving_since()) {
-          (none, none) => true
-          (none, some(start)) => start == tx.now and was?.phase is some(:stopping(_))
-          (some(start), none) => sleeps.get((tx.now, name))?.start == start
-          (some(start), some(same)) => same == start
-        }
-      })
+    true_savings = machines.all_changes(before.machines, (name, was, now) => {
+      match (was?.saving_since(), now?.saving_since()) {
+        (none, none) => true
+        (none, some(start)) => start == tx.now and was?.phase is some(:stopping(_))
+        (some(start), none) => sleeps.get((tx.now, name))?.start == start
+        (some(start), some(same)) => same == start
+      }
+    })
 
     kept_savings = tx.keeps_rule(
       "savings begin when a machine stops as told, and are kept when they end",
       true_savings,
     )
     proved require kept_savings
+
+    // The machine has to stop saving in the same change, or that time would be counted twice.
+    true_sleeps = sleeps.all_changes(before.sleeps, ((end, name), was, now) => {
+      (none, some(sleep)) = (was, now) else return false
+      sleeper = before.machines.get(name) else return false
+      end == tx.now
+        and sleeper.saving_since() == sleep.start
+        and sleep.project == sleeper.project
+        and sleep.hourly_cost == sleeper.hourly_cost
+        and machines.get(name)?.saving_since() is none
+    })
+
+    kept_sleeps =
+      tx.keeps_rule("a finished sleep is one that a machine slept, and never changes", true_sleeps)
+    proved require kept_sleeps
 
     tx.guard_rule(
       "there are at most 2,000 machines",

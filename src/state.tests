@@ -27,6 +27,13 @@ test "a machine belongs to whoever registered it" {
   expect is_allowed(none, anns_machine(), "ann") and not is_allowed(none, anns_machine(), "bo")
 }
 
+test "a machine's owner, project and cost never change" {
+  was = anns_machine()
+  expect not is_allowed(was, Machine { ..was, owner: "bo" }, "bo", role: each(0, 2))
+  expect not is_allowed(was, Machine { ..was, project: "vision" }, "ann")
+  expect not is_allowed(was, Machine { ..was, hourly_cost: 3 }, "ann")
+}
+
 test "only its owner or an admin pins, unpins or removes a machine" {
   (plain, pinned) = (anns_machine(), Machine { ..anns_machine(), pinned_until: now + 1h })
   (was, becomes) = each<(Machine, Machine?)>((plain, pinned), (pinned, plain), (plain, none))
@@ -68,6 +75,40 @@ test "savings begin when a machine stops as told, and are kept when they end" {
   after.sleeps.remove((now, "db"))
   saved_state.run_rules(before, after, edit tx)
   expect tx.broken_rule is not none
+}
+
+// Whether the rules let "db" go from `was` to `becomes`, while this sleep is added under `key`.
+fn may_add_sleep(was: Phase, becomes: Phase, key: (Moment, Text), sleep: EndedSleep) -> Bool {
+  var before = State {}, tx = saved_state.fake_tx("ann", now)
+  before.machines.put("db", in_phase(was))
+  var after = copy before
+  after.machines.put("db", in_phase(becomes))
+  if becomes != was { after.end_sleep("db", in_phase(was), now) }
+  after.sleeps.put(key, sleep)
+  saved_state.run_rules(before, after, edit tx)
+  tx.broken_rule is none
+}
+
+test "a finished sleep is one that a machine slept" {
+  asleep = Phase.asleep(now - 1h)
+  slept = EndedSleep { project: "churn", hourly_cost: 2, start: now - 1h }
+  expect may_add_sleep(asleep, :awake, (now, "db"), slept)
+
+  for other in [
+    EndedSleep { ..slept, project: "vision" },
+    EndedSleep { ..slept, hourly_cost: 3 },
+    EndedSleep { ..slept, start: now - 2h },
+  ] {
+    expect not may_add_sleep(asleep, :awake, (now, "db"), other)
+  }
+
+  // These count it twice.
+  expect not may_add_sleep(asleep, :awake, (now + 1ms, "db"), slept)
+  expect not may_add_sleep(asleep, :awake, (now, "unregistered"), slept)
+  expect not may_add_sleep(asleep, asleep, (now, "db"), slept)
+
+  // These weren't asleep on this service's word.
+  expect not may_add_sleep(each(:awake, :asleep(none)), :awake, (now, "db"), slept)
 }
 
 test "there are at most 2,000 machines" {
