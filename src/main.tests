@@ -414,6 +414,21 @@ test "a warning that ran out while the service was down is given again" {
   })
 }
 
+test "a warning lasts for WARNING_TIME, and a restart with a shorter one doesn't cut it short" {
+  with_settings(["IDLE_AFTER=1m", "WARNING_TIME=10m"], () => {
+    db = register(add_person("ann"), "db")
+    keep_reporting(3, [(db, quiet)])
+    expect report(db).text_at("stop_after").starts_with("2027-03-01T09:13:00")
+
+    kill()
+    start(["WARNING_TIME=1s"])
+    keep_reporting(9, [(db, quiet)])
+    expect told(db) == "stay_awake"
+    wait(1m)
+    expect told(db) == "stop"
+  })
+}
+
 test "managers see what each project avoided, from when a machine stopped as told until it woke" {
   with_server(() => {
     (ann, mia) = (add_person("ann"), add_person("mia", "manager"))

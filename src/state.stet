@@ -143,13 +143,14 @@ pub State is saved_state.Stored {
       tx.keeps_rule("only its owner or an admin pins, unpins or removes a machine", only_owner)
     proved require kept_only_owner
 
+    full_warning = tx.now + policy.current().warning_time
     fair_deadline = machines.all_changes(before.machines, (_, was, now) => {
       deadline = now?.deadline() else return true
-      if was?.deadline() is some(earlier) { deadline == earlier } else { deadline > tx.now }
+      deadline == (was?.deadline() else full_warning)
     })
 
     kept_deadline =
-      tx.keeps_rule("a warning's deadline is in the future, and never moves", fair_deadline)
+      tx.keeps_rule("a warning gives all of the warning time, and never moves", fair_deadline)
     proved require kept_deadline
 
     safe_to_stop = machines.all_changes(before.machines, (_, was, now) => {

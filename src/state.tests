@@ -1,6 +1,9 @@
 // These tests break each rule in `State.rules` on purpose. The routes never do, so nothing else
 // would notice if a rule were weakened.
+import settings
 import ./machine { Phase }
+
+with settings.Given = settings.give(Policy { warning_time: 20m })
 
 const now = Moment.epoch() + 24h
 
@@ -43,10 +46,13 @@ test "only its owner or an admin pins, unpins or removes a machine" {
 
 fn in_phase(phase: Phase) -> Machine { Machine { ..anns_machine(), phase } }
 
-test "a warning's deadline is in the future, and never moves" {
-  expect is_allowed(in_phase(:awake), in_phase(:warned(now + 1m)))
-  expect not is_allowed(in_phase(:awake), in_phase(:warned(now)))
-  expect not is_allowed(in_phase(:warned(now + 2m)), in_phase(:warned(now + 1m)))
+test "a warning gives all of the warning time, and never moves" {
+  expect is_allowed(in_phase(:awake), in_phase(:warned(now + 20m)))
+  for time in [0ms, 1m, 20m - 1ms, 20m + 1ms] {
+    expect not is_allowed(in_phase(:awake), in_phase(:warned(now + time)))
+  }
+
+  expect not is_allowed(in_phase(:warned(now + 2m)), in_phase(:warned(now + each(1m, 20m))))
 }
 
 test "a machine is told to stop only when it's due, idle and saved" {
