@@ -120,6 +120,16 @@ pub fn Machine.hear(edit self, report: Report, serves_outsider: Bool, policy: Po
     @work == :unsaved(revision) or (@work == :in_snapshot(revision) and @work == old @work)
   }
 
+  claim (@work is :saved) == (report.unsaved_work is none)
+
+  // A snapshot goes on counting exactly while the machine is quiet, and has that work.
+  claim (@work is :in_snapshot(_))
+    == (old @work is :in_snapshot(revision)
+      and report.unsaved_work == revision
+      and not (report.human_activity or report.calculating or serves_outsider)
+      and not (old self).is_silent(now)
+      and old @phase is not :asleep(_))
+
   // Anything may have happened while it was silent or asleep, so that counts as activity too.
   is_busy = report.human_activity or report.calculating or serves_outsider
   may_have_worked = is_busy or @is_silent(now) or @is_asleep()
@@ -154,6 +164,7 @@ pub fn Machine.hear(edit self, report: Report, serves_outsider: Bool, policy: Po
 pub fn Machine.confirm_snapshot(edit self, revision: Revision, snapshot: Snapshot) -> Bool {
   claim result == (old @work == :unsaved(revision) or old @work == :in_snapshot(revision))
   claim @work == if result { :in_snapshot(revision) } else { old @work }
+  claim @last_snapshot == if result { some(snapshot) } else { old @last_snapshot }
 
   if not (@work is :unsaved(reported) | :in_snapshot(reported) and reported == revision) {
     return false

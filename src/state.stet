@@ -4,7 +4,7 @@ import server/saved_state { Tx }
 import server/store
 import ./access
 import ./fleet { Fleet }
-import ./machine { HourlyCost, Machine, Project, Report }
+import ./machine { HourlyCost, Machine, Project, Report, Work }
 import ./policy { Policy }
 import ./savings { Period, Sleep }
 import ./shutdown
@@ -152,6 +152,20 @@ pub State is saved_state.Stored {
     kept_deadline =
       tx.keeps_rule("a warning gives all of the warning time, and never moves", fair_deadline)
     proved require kept_deadline
+
+    true_work = machines.all_changes(before.machines, (_, was, now) => {
+      later = now else return true
+      if was?.work == later.work { return true }
+      match later.work {
+        :in_snapshot(revision) =>
+          was?.work == Work.unsaved(revision) and later.last_snapshot?.confirmed_at == tx.now
+        :saved | :unsaved(_) => later.reported_at == tx.now
+      }
+    })
+
+    kept_work =
+      tx.keeps_rule("work stays unsaved until a report or a snapshot of that work", true_work)
+    proved require kept_work
 
     safe_to_stop = machines.all_changes(before.machines, (_, was, now) => {
       if was?.phase is some(:stopping(_)) { return true }

@@ -1,7 +1,7 @@
 // These tests break each rule in `State.rules` on purpose. The routes never do, so nothing else
 // would notice if a rule were weakened.
 import settings
-import ./machine { Phase }
+import ./machine { Phase, Snapshot }
 
 with settings.Given = settings.give(Policy { warning_time: 20m })
 
@@ -11,8 +11,8 @@ fn anns_machine() -> Machine {
   Machine { owner: "ann", project: "churn", hourly_cost: 2, reported_at: now }
 }
 
-// Whether the rules let this user change the machine "db" from `was` to `becomes`.
-fn is_allowed(was: Machine?, becomes: Machine?, user_id: Str = "", role: Int = 0) -> Bool {
+// The first rule that stops this user from changing the machine "db" from `was` to `becomes`.
+fn broken_by(was: Machine?, becomes: Machine?, user_id: Str = "", role: Int = 0) -> Text? {
   var before = State {}, after = State {}, tx = saved_state.fake_tx(user_id, now, role)
   if was is some(machine) { before.machines.put("db", machine) }
   after = copy before
@@ -23,7 +23,11 @@ fn is_allowed(was: Machine?, becomes: Machine?, user_id: Str = "", role: Int = 0
   }
 
   saved_state.run_rules(before, after, edit tx)
-  tx.broken_rule is none
+  tx.broken_rule.map(it => "{it.text()}")
+}
+
+fn is_allowed(was: Machine?, becomes: Machine?, user_id: Str = "", role: Int = 0) -> Bool {
+  broken_by(was, becomes, user_id, role) is none
 }
 
 test "a machine belongs to whoever registered it" {
@@ -55,14 +59,37 @@ test "a warning gives all of the warning time, and never moves" {
   expect not is_allowed(in_phase(:warned(now + 2m)), in_phase(:warned(now + each(1m, 20m))))
 }
 
+test "work stays unsaved until a report or a snapshot of that work" {
+  rule = "work stays unsaved until a report or a snapshot of that work"
+  unsaved = Machine { ..anns_machine(), work: :unsaved("r1"), reported_at: now - 1m }
+  snapshot = Snapshot { location: "there", confirmed_at: now }
+  confirmed = Machine { ..unsaved, work: :in_snapshot("r1"), last_snapshot: snapshot }
+  expect broken_by(unsaved, confirmed) != rule
+  expect broken_by(unsaved, Machine { ..unsaved, work: :saved, reported_at: now }) != rule
+
+  stale = Snapshot { ..snapshot, confirmed_at: now - 1m }
+  for becomes in [
+    Machine { ..confirmed, last_snapshot: none },
+    Machine { ..confirmed, last_snapshot: stale },
+    Machine { ..confirmed, work: :in_snapshot("r2") },
+    Machine { ..unsaved, work: :saved },
+  ] {
+    expect broken_by(unsaved, becomes) == rule
+  }
+
+  expect broken_by(Machine { ..unsaved, work: each(:saved, :in_snapshot("r0")) }, confirmed) == rule
+  expect broken_by(none, confirmed, "ann") == rule
+}
+
 test "a machine is told to stop only when it's due, idle and saved" {
   due = Machine { ..in_phase(:warned(now)), activity: :counts_until(now) }
   stopping = Machine { ..due, phase: :stopping(now) }
   expect is_allowed(due, stopping)
 
-  expect not is_allowed(due, Machine { ..stopping, work: :unsaved("r1") })
-  expect not is_allowed(due, Machine { ..stopping, activity: :ongoing })
-  expect not is_allowed(due, Machine { ..stopping, pinned_until: now + 1h }, "ann")
+  rule = "a machine is told to stop only when it's due, idle and saved"
+  expect broken_by(due, Machine { ..stopping, work: :unsaved("r1") }) == rule
+  expect broken_by(due, Machine { ..stopping, activity: :ongoing }) == rule
+  expect broken_by(due, Machine { ..stopping, pinned_until: now + 1h }, "ann") == rule
   early = Machine { ..stopping, phase: :stopping(now + 1ms) }
   expect not is_allowed(Machine { ..due, phase: each(:awake, :warned(now + 1ms)) }, early)
 }
