@@ -51,3 +51,8 @@ pub fn permit_managing(tx: Tx, machine: Machine) {
 pub fn machine_of_agent(tx: Tx, agent: SignedIn<Text>) -> Text {
   api_keys.team_of(tx.members, agent) else fail error.new(401, code: "key_revoked")
 }
+
+// The same question from the other end, for the rules, which have only the caller's id.
+pub fn is_agent_of(tx: Tx, name: Text) -> Bool {
+  api_keys.list(tx.members, :team(name)).any(key => tx.caller_id == "key:{key.id}")
+}

@@ -206,6 +206,16 @@ test "only its owner or an admin replaces a machine's key or removes it, which e
   })
 }
 
+test "a disabled person's machines are still swept and stopped, but they aren't emailed" {
+  with_server(() => {
+    (admin, db) = (log_in("admin"), register(add_person("ann"), "db"))
+    expect admin.delete("/people/{admin.get("/people").text_at("people.1.id")}").status() == 204
+    since = checkpoint()
+    keep_reporting(minutes_until_due, [(db, quiet)])
+    expect told(db) == "stop" and since.outgoing_calls("MAIL").is_empty()
+  })
+}
+
 test "need is traced from real activity, and not from machines that keep each other busy" {
   with_server(() => {
     ann = add_person("ann")

@@ -211,10 +211,38 @@ pub State is saved_state.Stored {
       tx.keeps_rule("a finished sleep is one that a machine slept, and never changes", true_sleeps)
     proved require kept_sleeps
 
+    own_agent = machines.all_changes(before.machines, (name, was, now) => {
+      (some(earlier), some(later)) = (was, now) else return true
+      not has_news(earlier, later) or access.is_agent_of(tx, name)
+    })
+
+    tx.guard_rule("only its own agent reports for a machine", own_agent)
+
+    // A sleeping machine depends on nothing, so whoever says that it sleeps can stop its helpers.
+    trusted_stop = machines.all_changes(before.machines, (name, was, now) => {
+      (some(earlier), some(later)) = (was, now) else return true
+      earlier.is_asleep()
+        or not later.is_asleep()
+        or access.may_manage(tx, earlier)
+        or access.is_agent_of(tx, name)
+    })
+
+    tx.guard_rule("only its agent, its owner or an admin says that a machine stopped", trusted_stop)
+
     tx.guard_rule(
       "there are at most 2,000 machines",
       machines.size() <= max_machines,
       message: "There are too many machines.",
     )
   }
+}
+
+// Whether a change records something that only the machine's agent could know.
+fn has_news(earlier: Machine, later: Machine) -> Bool {
+  later.reported_at != earlier.reported_at
+    or later.activity != earlier.activity
+    or later.work != earlier.work
+    or later.last_snapshot != earlier.last_snapshot
+    or (not later.is_asleep()
+      and (later.connections != earlier.connections or later.working_for != earlier.working_for))
 }

@@ -96,9 +96,9 @@ test "a machine is told to stop only when it's due, idle and saved" {
 
 test "savings begin when a machine stops as told, and are kept when they end" {
   (stopping, asleep) = (in_phase(:stopping(now)), in_phase(:asleep(now)))
-  expect is_allowed(stopping, asleep)
-  expect not is_allowed(stopping, in_phase(:asleep(now - 1h)))
-  expect not is_allowed(in_phase(:awake), asleep)
+  expect is_allowed(stopping, asleep, "ann")
+  expect not is_allowed(stopping, in_phase(:asleep(now - 1h)), "ann")
+  expect not is_allowed(in_phase(:awake), asleep, "ann")
   expect not is_allowed(asleep, in_phase(:asleep(now - 1h)))
   expect not is_allowed(asleep, in_phase(:awake)) and not is_allowed(asleep, none, "ann")
 
@@ -142,6 +142,28 @@ test "a finished sleep is one that a machine slept" {
 
   // These weren't asleep on this service's word.
   expect not may_add_sleep(each(:awake, :asleep(none)), :awake, (now, "db"), slept)
+}
+
+// These callers have no key. The scenes in main.tests show that an agent is let through.
+test "only its own agent reports for a machine" {
+  (was, peers) = (anns_machine(), Frozen.of(Map.of_pairs<Text, Moment>([("cache", now)])))
+  (user_id, role) = each(("ann", 0), ("root", 2), ("key:unknown", 0), ("", 0))
+  for becomes in [
+    Machine { ..was, reported_at: now + 1m },
+    Machine { ..was, activity: :counts_until(now) },
+    Machine { ..was, work: :unsaved("r1") },
+    Machine { ..was, last_snapshot: Snapshot { location: "there", confirmed_at: now } },
+    Machine { ..was, connections: peers },
+    Machine { ..was, working_for: peers },
+  ] {
+    expect broken_by(was, becomes, user_id, role) == "only its own agent reports for a machine"
+  }
+}
+
+test "only its agent, its owner or an admin says that a machine stopped" {
+  (awake, asleep) = (in_phase(:awake), in_phase(:asleep(none)))
+  expect is_allowed(awake, asleep, "ann") and is_allowed(awake, asleep, "root", role: 2)
+  expect not is_allowed(awake, asleep, "mia", role: 1) and not is_allowed(awake, asleep)
 }
 
 test "there are at most 2,000 machines" {
