@@ -77,6 +77,8 @@ pub fn Machine.saving_since(self) -> Moment? {
 }
 
 pub fn Machine.is_silent(self, now: Moment) -> Bool {
+  claim result == (@phase is not :asleep(_) and now - @reported_at >= 5m)
+
   not @is_asleep() and now - @reported_at >= silent_after
 }
 
@@ -98,22 +100,65 @@ pub fn Machine.deadline(self) -> Moment? {
 }
 
 pub fn Machine.is_due(self, now: Moment) -> Bool {
+  claim result == (@phase is :warned(deadline) | :stopping(deadline) and deadline <= now)
+
   @deadline() is some(deadline) and deadline <= now
 }
 
 // Whether it stays awake for its own sake. A silent machine may be active, for all that we know.
 pub fn Machine.is_in_use(self, now: Moment) -> Bool {
-  claim if @phase is not :asleep(_) and @activity is :ongoing { result }
-  claim if @phase is not :asleep(_) and @pinned_until is some(end) and now < end { result }
+  claim result
+    == (@phase is not :asleep(_)
+      and (@activity is :ongoing
+        or (@activity is :counts_until(quiet_from) and now < quiet_from)
+        or (@pinned_until is some(end) and now < end)
+        or now - @reported_at >= 5m))
 
   not @is_asleep() and (@is_active(now) or @is_pinned(now) or @is_silent(now))
 }
 
+// Whether `peers` has each reported name, up to `until`. It also has the earlier ones whose time
+// hasn't run out, as far as there's room, and no others.
+pub spec fn is_renewal(
+  peers: Peers,
+  earlier: Peers,
+  reported: [Text],
+  until: Moment,
+  now: Moment,
+) -> Bool {
+  every name: Text {
+    if reported.has(name) {
+      peers.get(name) == until
+    } else if earlier.get(name) is some(end) and now < end {
+      peers.get(name) == end or (not peers.has(name) and peers.size >= 256)
+    } else {
+      not peers.has(name)
+    }
+  }
+}
+
 // `serves_outsider` says that some of its work is for a caller whose activity we can't follow.
 pub fn Machine.hear(edit self, report: Report, serves_outsider: Bool, policy: Policy, now: Moment) {
-  claim if report.human_activity or report.calculating or serves_outsider { @activity is :ongoing }
-  claim every name in report.connections { @connections.has(name) }
-  claim every name in report.working_for { @working_for.has(name) }
+  claim (@activity is :ongoing) == (report.human_activity or report.calculating or serves_outsider)
+  claim is_renewal(@connections, old @connections, report.connections, now + policy.idle_after, now)
+  claim is_renewal(@working_for, old @working_for, report.working_for, now + policy.idle_after, now)
+  claim @reported_at == now and @pinned_until == old @pinned_until
+
+  // Activity, silence and sleep count for the full time after they end. Nothing else extends that,
+  // and nothing cuts it short.
+  claim if @activity is :counts_until(end) {
+    if old @activity is :counts_until(earlier)
+        and old @phase is not :asleep(_)
+        and now - old @reported_at < 5m {
+      end == earlier
+    } else {
+      end == now + policy.idle_after
+    }
+  }
+
+  // A warning stands unless the machine is in use.
+  claim @phase is :awake | :warned(_)
+  claim @deadline() == if @is_in_use(now) { none } else { (old self).deadline() }
 
   // Work that's reported as unsaved stays so, unless that same work is already in a snapshot.
   claim if report.unsaved_work is some(revision) {
@@ -177,6 +222,9 @@ pub fn Machine.confirm_snapshot(edit self, revision: Revision, snapshot: Snapsho
 
 // Returns false if it has been told to stop, since a pin couldn't hold it back.
 pub fn Machine.pin(edit self, until: Moment) -> Bool {
+  claim result == (old @phase is not :stopping(_))
+  claim if result { @pinned_until == until and @deadline() is none }
+
   match @phase {
     :stopping(_) => return false
     :warned(_) => @phase = :awake
@@ -201,11 +249,28 @@ pub fn Machine.fall_asleep(edit self, now: Moment) {
 // Peers are remembered for a while, so that a helper that's called every few minutes stays needed
 // between calls. The newest come first, so the oldest are the ones to go when there's no room.
 fn renewed(earlier: Peers, reported: PeerNames, until: Moment, now: Moment) -> Peers {
-  claim every name in reported { result.has(name) }
+  claim is_renewal(result, earlier, reported, until, now)
 
   var peers = Map<Text, Moment>()
-  for name in reported { peers[name] = until }
+  for done, name in reported {
+    invariant every peer: Text {
+      peers.get(peer) == if reported[..done].any(it => it == peer) { some(until) } else { none }
+    }
+
+    peers[name] = until
+  }
+
   for name, end in earlier {
+    invariant every peer: Text {
+      if reported.any(it => it == peer) {
+        peers.get(peer) == until
+      } else if earlier.get(peer) is some(time) and now < time and not _rest.has(peer) {
+        peers.get(peer) == time or (not peers.has(peer) and peers.size >= max_peers)
+      } else {
+        not peers.has(peer)
+      }
+    }
+
     if now < end and peers.size < max_peers and not peers.has(name) { peers[name] = end }
   }
 
