@@ -31,6 +31,11 @@ pub spec fn relies_on(fleet: Fleet, user: Text, helper: Text) -> Bool {
   }
 }
 
+// Whether it's in use, or a machine that's in use relies on it.
+pub spec fn is_needed(fleet: Fleet, name: Text, now: Moment) -> Bool {
+  any user: Text { relies_on(fleet, user, name) and is_in_use(fleet, user, now) }
+}
+
 // Whether none of these machines is in use, and only they depend on each other.
 pub spec fn is_abandoned(fleet: Fleet, group: Set<Text>, now: Moment) -> Bool {
   is_self_contained(fleet, group) and every name in group { not is_in_use(fleet, name, now) }
@@ -157,4 +162,11 @@ pub proof fn helpers_are_needed(fleet: Fleet, chain: [Text], now: Moment) {
   claim needed(fleet, now).has(chain[chain.size - 1])
 
   if chain.size > 1 { helpers_are_needed(fleet, chain[..chain.size - 1], now) }
+}
+
+pub proof fn chains_are_reliance(fleet: Fleet, chain: [Text]) {
+  require is_chain(fleet, chain)
+  claim relies_on(fleet, chain[0], chain[chain.size - 1])
+
+  if chain.size > 1 { chains_are_reliance(fleet, chain[..chain.size - 1]) }
 }

@@ -205,6 +205,19 @@ pub fn Machine.hear(edit self, report: Report, serves_outsider: Bool, policy: Po
   }
 }
 
+// `hear`, in a form that a claim can call.
+pub fn Machine.after_hearing(
+  self,
+  report: Report,
+  serves_outsider: Bool,
+  policy: Policy,
+  now: Moment,
+) -> Machine {
+  var machine = copy self
+  machine.hear(report, serves_outsider, policy, now)
+  machine
+}
+
 // Returns false unless the snapshot is of the work that was last reported.
 pub fn Machine.confirm_snapshot(edit self, revision: Revision, snapshot: Snapshot) -> Bool {
   claim result == (old @work == :unsaved(revision) or old @work == :in_snapshot(revision))

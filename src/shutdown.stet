@@ -16,17 +16,35 @@ pub spec fn is_ready(all: Fleet, name: Text, now: Moment) -> Bool {
     and machine.work is :saved | :in_snapshot(_)
 }
 
-pub fn verdict(all: Fleet, name: Text, now: Moment) -> Verdict {
-  require all.has(name)
-
-  // It's told to stop exactly when it, and every machine that relies on it, is idle and ready, and
-  // the only such machines left running are in a cycle with it.
-  claim (result is :stop) == every user: Text {
+// Whether it, and every machine that relies on it, is idle and ready, and the only such machines
+// left running are in a cycle with it.
+pub spec fn may_stop(all: Fleet, name: Text, now: Moment) -> Bool {
+  every user: Text {
     if relies_on(all, user, name) {
       not is_in_use(all, user, now) and is_ready(all, user, now) and relies_on(all, name, user)
     }
   }
+}
 
+// Whether nothing but unsaved work, its own or that of others in its cycle, could hold it back.
+pub spec fn is_its_turn(all: Fleet, name: Text, now: Moment) -> Bool {
+  every user: Text {
+    if relies_on(all, user, name) {
+      not is_in_use(all, user, now)
+        and all.get(user) is some(machine)
+        and machine.is_due(now)
+        and relies_on(all, name, user)
+    }
+  }
+}
+
+pub fn verdict(all: Fleet, name: Text, now: Moment) -> Verdict {
+  require all.has(name)
+
+  claim (result is :stop) == may_stop(all, name, now)
+  claim (result is :save_snapshot)
+    == (is_its_turn(all, name, now) and all[name].work is :unsaved(_))
+  claim if result is :needed { fleet.is_needed(all, name, now) }
   claim if result is :stop { is_ready(all, name, now) }
   claim if result is :stop | :save_snapshot {
     any group: Set<Text> { group.has(name) and is_abandoned(all, group, now) }
@@ -58,4 +76,14 @@ pub proof fn needed_machines_stay_awake(all: Fleet, chain: [Text], now: Moment) 
   prove every group: Set<Text> {
     if is_abandoned(all, group, now) { not group.has(chain[chain.size - 1]) }
   }
+}
+
+// A helper is never stopped under a machine that depends on it, however indirectly, unless that
+// machine is ready to stop as well and the helper relies on it in turn.
+pub proof fn users_stop_first(all: Fleet, chain: [Text], now: Moment) {
+  require is_chain(all, chain), may_stop(all, chain[chain.size - 1], now)
+  claim is_ready(all, chain[0], now) and not is_in_use(all, chain[0], now)
+  claim relies_on(all, chain[chain.size - 1], chain[0])
+
+  fleet.chains_are_reliance(all, chain)
 }

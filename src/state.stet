@@ -29,6 +29,10 @@ pub fn State.fleet(self) -> Fleet {
   @machines.all().to_map()
 }
 
+spec fn State.is_stopping(self, name: Text) -> Bool {
+  @machines.row(name)?.phase is some(:stopping(_))
+}
+
 pub type Instruction = stay_awake | save_snapshot | stop
 
 // Records an agent's report, and decides what to tell it. That's decided here and not in a sweep,
@@ -40,14 +44,43 @@ pub fn State.answer_report(
   policy: Policy,
   now: Moment,
 ) -> Instruction {
+  claim succeeds == ((old self).machines.row(name) is not none)
   claim if succeeds and result is :stop { not report.human_activity and not report.calculating }
   claim if succeeds and result is :stop and @fleet() returns after {
     any group: Set<Text> { group.has(name) and fleet.is_abandoned(after, group, now) }
   }
 
-  claim if succeeds and result is :stop { @machines.row(name)?.phase is some(:stopping(_)) }
+  // It's told to stop, or to save its work, exactly when its turn has come.
+  claim if succeeds and @fleet() returns after {
+    (result is :stop) == shutdown.may_stop(after, name, now)
+  }
+
+  claim if succeeds and @fleet() returns after {
+    (result is :save_snapshot)
+      == (shutdown.is_its_turn(after, name, now) and after.get(name)?.work is some(:unsaved(_)))
+  }
+
+  claim if succeeds { (result is :stop) == @is_stopping(name) }
   claim if succeeds and result is :stop and report.unsaved_work is some(revision) {
     (old self).machines.row(name) is some(earlier) and earlier.work == :in_snapshot(revision)
+  }
+
+  // The fleet that it's judged by is the stored one, with this report and no other change.
+  claim @machines.differs_only_at((old self).machines, name)
+  claim if (old self).machines.row(name) is some(earlier) {
+    serves_outsider = any peer in report.working_for {
+      peer == name or (old self).machines.row(peer) is none
+    }
+
+    @machines.row(name) is some(later)
+      and Machine { ..later, phase: :awake }
+        == Machine { ..earlier.after_hearing(report, serves_outsider, policy, now), phase: :awake }
+  }
+
+  // A report withdraws a warning only if the machine is needed.
+  claim if succeeds and @fleet() returns after {
+    @machines.row(name)?.deadline() == (old self).machines.row(name)?.deadline()
+      or fleet.is_needed(after, name, now)
   }
 
   var machine = @machine(name)
