@@ -214,6 +214,17 @@ pub State is saved_state.Stored {
       tx.keeps_rule("a machine is told to stop only when it's due, idle and saved", safe_to_stop)
     proved require kept_safe_to_stop
 
+    // This is only proved, since a check would trace the whole fleet again.
+    if not tx.skips_proof {
+      proved require if after.fleet() returns all {
+        every name: Text {
+          if after.is_stopping(name) and not before.is_stopping(name) {
+            shutdown.may_stop(all, name, tx.now)
+          }
+        }
+      }
+    }
+
     true_savings = machines.all_changes(before.machines, (name, was, now) => {
       match (was?.saving_since(), now?.saving_since()) {
         (none, none) => true

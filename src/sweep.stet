@@ -3,7 +3,7 @@ import server/http
 import server/jobs
 import server/saved_state { Tx }
 import ./fleet
-import ./machine { Phase }
+import ./machine { Machine, Phase }
 import ./notices { Notice, Reason }
 import ./policy { Policy }
 import ./state { database, State }
@@ -20,11 +20,48 @@ pub fn add_jobs(edit router: http.Router<Text>) {
   })
 }
 
+// Whether `later` is `earlier`, with a warning if it's awake and isn't needed, and without one if
+// it's needed and hasn't been told to stop.
+spec fn is_swept(earlier: Machine?, later: Machine?, is_needed: Bool, deadline: Moment) -> Bool {
+  was = earlier else return later is none
+  now = later else return false
+  identical(now, Machine { ..was, phase: now.phase, is_silence_noticed: now.is_silence_noticed })
+    and match was.phase {
+      :awake => now.phase == if is_needed { :awake } else { :warned(deadline) }
+      :warned(_) => now.phase == if is_needed { :awake } else { was.phase }
+      :stopping(_) | :asleep(_) => now.phase == was.phase
+    }
+}
+
 fn sweep(edit state: State, edit tx: Tx, times: Policy) {
+  claim if (old state).fleet() returns all and fleet.needed(all, tx.now) returns needed {
+    every name: Text {
+      is_swept(
+        all.get(name),
+        state.machines.row(name),
+        needed.has(name),
+        tx.now + times.warning_time,
+      )
+    }
+  }
+
   all = state.fleet()
   needed = fleet.needed(all, tx.now)
   var to_tell = Map<(Text, Reason), List<Text>>()  // machines, by their owner
   for name, machine in all {
+    invariant every other: Text {
+      if _rest.has(other) {
+        identical(state.machines.row(other), all.get(other))
+      } else {
+        is_swept(
+          all.get(other),
+          state.machines.row(other),
+          needed.has(other),
+          tx.now + times.warning_time,
+        )
+      }
+    }
+
     phase = next_phase(machine.phase, needed.has(name), tx.now + times.warning_time)
     if phase != machine.phase {
       _ = state.machines.update(name, it => it.phase = phase)
