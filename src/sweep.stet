@@ -33,6 +33,12 @@ spec fn is_swept(earlier: Machine?, later: Machine?, is_needed: Bool, deadline: 
     }
 }
 
+spec fn is_queued(owner: Text, name: Text) -> Bool {
+  any notices.queue(_, notice) returned _ {
+    notice.owner == owner and notice.reason is :idle and notice.machines.has(name)
+  }
+}
+
 fn sweep(edit state: State, edit tx: Tx, times: Policy) {
   claim if (old state).fleet() returns all and fleet.needed(all, tx.now) returns needed {
     every name: Text {
@@ -42,6 +48,15 @@ fn sweep(edit state: State, edit tx: Tx, times: Policy) {
         needed.has(name),
         tx.now + times.warning_time,
       )
+    }
+  }
+
+  // Each new warning is in an email to the machine's owner, which is saved in the same change.
+  claim every name: Text {
+    if (old state).machines.row(name) is some(was)
+        and was.phase is :awake
+        and state.machines.row(name)?.phase is some(:warned(_)) {
+      is_queued(was.owner, name)
     }
   }
 
@@ -62,6 +77,15 @@ fn sweep(edit state: State, edit tx: Tx, times: Policy) {
       }
     }
 
+    invariant every other: Text {
+      if not _rest.has(other)
+          and all.get(other) is some(was)
+          and was.phase is :awake
+          and not needed.has(other) {
+        to_tell.get((was.owner, :idle)) is some(names) and names.has(other)
+      }
+    }
+
     phase = next_phase(machine.phase, needed.has(name), tx.now + times.warning_time)
     if phase != machine.phase {
       _ = state.machines.update(name, it => it.phase = phase)
@@ -75,6 +99,14 @@ fn sweep(edit state: State, edit tx: Tx, times: Policy) {
   }
 
   for (owner, reason), machines in to_tell {
+    invariant every person: Text, name: Text {
+      if to_tell.get((person, :idle)) is some(names)
+          and names.has(name)
+          and not _rest.has((person, :idle)) {
+        is_queued(person, name)
+      }
+    }
+
     notices.queue(edit tx, Notice { owner, reason, machines })
   }
 }
