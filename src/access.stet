@@ -35,9 +35,13 @@ pub fn may_manage(tx: Tx, machine: Machine) -> Bool {
   is_owner_or_admin(tx.user_id, tx.role, machine)
 }
 
-// A snapshot's location may be a link that works for whoever has it.
-pub fn may_see_snapshot(caller: SignedIn<Text>, machine: Machine) -> Bool {
-  is_owner_or_admin(caller.id, caller.role, machine)
+// What the caller may know of a machine. A snapshot's location may be a link that works for whoever
+// has it.
+pub fn as_seen_by(caller: SignedIn<Text>, machine: Machine) -> Machine {
+  claim if caller.id == machine.owner or caller.role >= 2 { identical(result, machine) }
+
+  if is_owner_or_admin(caller.id, caller.role, machine) { return machine }
+  Machine { ..machine, last_snapshot: none }
 }
 
 pub fn permit_managing(tx: Tx, machine: Machine) {

@@ -106,23 +106,20 @@ fn mark_stopped(caller: SignedIn<Text>, request: Request, name: Name) -> Respons
 
 data Listing is Json { machines: List<views.Summary> }
 
-fn list(_: SignedIn<Text>, request: Request) -> Listing {
+fn list(caller: SignedIn<Text>, request: Request) -> Listing {
   (people, now) = (database.members(), Clock.now())
-  database.read(request, state => Listing { machines: views.summaries(state.fleet(), people, now) })
+  database.read(request, state => Listing { machines: views.summaries(state, caller, people, now) })
 }
 
 // The caller's own machines that need their attention.
 fn list_warnings(caller: SignedIn<Text>, request: Request) -> Listing {
   (people, now) = (database.members(), Clock.now())
   database.read(request, state => {
-    Listing { machines: views.warnings(state.fleet(), caller.id, people, now) }
+    Listing { machines: views.warnings(state, caller, people, now) }
   })
 }
 
 fn show(caller: SignedIn<Text>, request: Request, name: Name) -> views.Details {
   (people, now) = (database.members(), Clock.now())
-  database.read(
-    request,
-    state => error.found(views.details(state.fleet(), name, caller, people, now)),
-  )
+  database.read(request, state => error.found(views.details(state, name, caller, people, now)))
 }

@@ -14,6 +14,7 @@ import ./agent_routes
 import ./machine_routes
 import ./notices
 import ./policy
+import ./privacy
 import ./savings_routes
 import ./state { database }
 import ./sweep

@@ -3,6 +3,7 @@ import json
 import tasks
 import server/access_test { Customer }
 import server/request_search
+import server/two_worlds
 import server/scenarios {
   Reply, TestClient, anonymous, as_user, checkpoint, kill, last_as_reply, power_loss, set_peer,
   start, wait,
@@ -11,6 +12,9 @@ import server/scenarios {
 with scenarios
 
 fn with_server(scene: fn()) { with_settings([], scene) }
+
+// Here a machine that's quiet from the start is due to stop after four minutes.
+fn with_quick_sweeps(scene: fn()) { with_settings(["IDLE_AFTER=1m", "WARNING_TIME=30s"], scene) }
 
 fn with_settings(more: [Str], scene: fn()) {
   smtp = "SMTP={scenarios.mail_relay_address("smtp")}"
@@ -71,8 +75,8 @@ fn report(agent: TestClient, seen: Seen = quiet) -> Reply {
   agent.post("/agent/report", json.encode(seen))
 }
 
-fn confirm_snapshot(agent: TestClient, revision: Str) -> Reply {
-  body = json.object().put("revision", revision).put("location", "s3://snapshots/{revision}")
+fn confirm_snapshot(agent: TestClient, revision: Str, bucket: Str = "snapshots") -> Reply {
+  body = json.object().put("revision", revision).put("location", "s3://{bucket}/{revision}")
   agent.post("/agent/snapshot", body.finish())
 }
 
@@ -327,6 +331,34 @@ test "a snapshot has to be of the work that was last reported, and only its owne
     expect shown.json_at("unsaved_work") == "false"
     expect shown.text_at("last_snapshot.location") == "s3://snapshots/r2"
     expect not mia.get("/machines/notebook").contains("s3://")
+    expect log_in("admin").get("/machines/notebook").contains("s3://snapshots/r2")
+
+    // Nor does the next machine of that name inherit it.
+    expect ann.delete("/machines/notebook").status() == 204
+    _ = register(mia, "notebook")
+    expect not mia.get("/machines/notebook").contains("s3://")
+  })
+}
+
+test "no reply to anyone else depends on where a snapshot is" {
+  set_time_limit(5m)
+  is_asleep = each(false, true)
+  two_worlds.run(with_quick_sweeps, worlds => {
+    (ann, bo, mia) = (add_person("ann"), add_person("bo"), add_person("mia", "manager"))
+    (notebook, db) = (register(ann, "notebook"), register(bo, "db"))
+    editing = Seen { unsaved_work: "r1", connections: ["db"] }
+    keep_reporting(4, [(notebook, editing), (db, quiet)])
+    _ = worlds.secretly_either(
+      owner: ann,
+      outsiders: [bo, mia, db, anonymous()],
+      () => confirm_snapshot(notebook, "r1", "here"),
+      () => confirm_snapshot(notebook, "r1", "somewhere-else"),
+    )
+
+    expect told(notebook, editing) == "stop" and told(db) == "stay_awake"
+    if is_asleep { confirm_stop(notebook) }
+    expect confirm_snapshot(db, "r1").status() == 409
+    worlds.also_get(["/machines/notebook", "/machines/db"])
   })
 }
 

@@ -1,11 +1,13 @@
-// Machines as people are shown them.
+// Machines as people are shown them. Each view starts from `visible_rows`, and privacy.stet proves
+// that none of them gives away a snapshot.
 import format
 import json { Json }
 import server/http { SignedIn }
 import server/members { Members }
 import ./access
-import ./fleet { Fleet }
+import ./fleet
 import ./machine { HourlyCost, Machine }
+import ./state { State }
 
 pub type Status = awake | warned | stopping | asleep
 
@@ -33,30 +35,48 @@ pub data Details is Json {
   last_snapshot: SavedSnapshot?,
 }
 
-pub fn summaries(all: Fleet, people: Members, now: Moment) -> List<Summary> {
+pub fn visible_rows(state: State, caller: SignedIn<Text>) -> List<(Text, Machine)> {
+  state.machines.all()
+    .to_list()
+    .map(((name, machine)) => (name, access.as_seen_by(caller, machine)))
+}
+
+pub fn summaries(
+  state: State,
+  caller: SignedIn<Text>,
+  people: Members,
+  now: Moment,
+) -> List<Summary> {
+  all = Map.of_pairs(visible_rows(state, caller))
   needed = fleet.needed(all, now)
   all.map((name, machine) => summary(name, machine, needed.has(name), people, now))
 }
 
-pub fn warnings(all: Fleet, owner: Str, people: Members, now: Moment) -> List<Summary> {
+pub fn warnings(
+  state: State,
+  caller: SignedIn<Text>,
+  people: Members,
+  now: Moment,
+) -> List<Summary> {
+  all = Map.of_pairs(visible_rows(state, caller))
   needed = fleet.needed(all, now)
   all.filter_map((name, machine) => {
     is_flagged = machine.deadline() is not none or machine.is_silent(now)
-    if machine.owner != owner or not is_flagged { return none }
+    if machine.owner != caller.id or not is_flagged { return none }
     summary(name, machine, needed.has(name), people, now)
   })
 }
 
 pub fn details(
-  all: Fleet,
+  state: State,
   name: Text,
   caller: SignedIn<Text>,
   people: Members,
   now: Moment,
 ) -> Details? {
+  all = Map.of_pairs(visible_rows(state, caller))
   machine = try all.get(name)
   kept_awake_by = fleet.kept_awake_by(all, name, now)
-  snapshot = if access.may_see_snapshot(caller, machine) { machine.last_snapshot } else { none }
   Details {
     summary: format.Flat {
       value: summary(name, machine, not kept_awake_by.is_empty(), people, now),
@@ -65,7 +85,7 @@ pub fn details(
     connections: machine.connections.keys(),
     working_for: machine.working_for.keys(),
     unsaved_work: machine.work is :unsaved(_),
-    last_snapshot: snapshot.map(it => SavedSnapshot {
+    last_snapshot: machine.last_snapshot.map(it => SavedSnapshot {
       location: it.location,
       confirmed_at: it.confirmed_at,
     }),
