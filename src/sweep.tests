@@ -1,6 +1,7 @@
 // Plays a few machines through generated stories, with agents that do as they're told. What the
 // service may say is judged from the stories alone, and not by its own tracing.
-import ./machine { Machine, Name, Report, Snapshot }
+import ./machine { Name, Report, Snapshot }
+import ./state { Instruction }
 
 type Id = Int where 0 <= it < 4
 type Minutes = Int where 1 <= it <= 12
@@ -14,20 +15,55 @@ type Step =
   | edit_work(Id)
   | pin_for(Id, Minutes)
   | wake(Id)
+  | report_again(Id)  // as an agent does if it lost the reply
+  | stop_by_hand(Id)
   | pass(Minutes)
 
 const times = Policy { idle_after: 2m, warning_time: 3m }
 
+data Said { at: Moment, report: Report }
+
+fn Said.is_busy(self) -> Bool { @report.human_activity or @report.calculating }
+
 // What's really going on at one machine.
 data Real {
   doing: Report = Report {},
-  last_said: Report = Report {},
+  said: List<Said> = [],  // since it last started
   is_running: Bool = true,
   is_silent: Bool = false,
   pinned_until: Moment = Moment.epoch(),
   saved_revision: Text? = none,
   warned_at: Moment? = none,
   was_told_to_stop: Bool = false,
+}
+
+fn Real.last_said(self) -> Report { @said.last()?.report else Report {} }
+
+// The reports whose connections still count.
+fn Real.recent_reports(self) -> List<Report> {
+  last = @said.last() else return []
+  @said.filter(it => last.at - it.at < 2m).map(it => it.report)
+}
+
+// Whether report `i` is the first after a start or a silence.
+fn Real.was_away_before(self, i: Int) -> Bool { i == 0 or @said[i].at - @said[i - 1].at >= 5m }
+
+fn Real.is_in_use(self, now: Moment) -> Bool {
+  if not @is_running { return false }
+  last = @said.last() else return true
+  if last.is_busy() or now < @pinned_until or now - last.at >= 5m { return true }
+
+  for i, it in @said {
+    if now - it.at < 2m and (@was_away_before(i) or @said[i - 1].is_busy()) { return true }
+  }
+
+  false
+}
+
+fn Real.is_due(self, now: Moment) -> Bool { @warned_at is some(at) and now - at >= 3m }
+
+fn Real.has_work_to_save(self) -> Bool {
+  @last_said().unsaved_work is some(revision) and @saved_revision != revision
 }
 
 type World { state: State = State {}, reals: List<Real> = [], now: Moment = Moment.epoch() }
@@ -64,15 +100,23 @@ fn World.take_step(edit self, step: Step, number: Int) {
     :pin_for(id, minutes) => {
       var machine = @state.machine(name_of(id))
       until = @now + 1m * minutes
-      if machine.pin(until) { @reals[id].pinned_until = until }
+      expect machine.pin(until) == not @reals[id].was_told_to_stop
+      if not @reals[id].was_told_to_stop {
+        @reals[id] = Real { ..@reals[id], pinned_until: until, warned_at: none }
+      }
+
       @state.machines.put(name_of(id), machine)
     }
     :wake(id) => if not @reals[id].is_running {
       @reals[id].is_running = true
       @report_and_obey(id)
     }
+    :report_again(id) => if @reals[id].is_running { @report_and_obey(id) }
+    :stop_by_hand(id) => if @reals[id].is_running { @power_off(id) }
     :pass(minutes) => for _ in 0..minutes { @pass_minute() }
   }
+
+  @expect_same_warnings()
 }
 
 fn World.pass_minute(edit self) {
@@ -80,10 +124,11 @@ fn World.pass_minute(edit self) {
   var tx = saved_state.fake_tx("", @now)
   sweep(edit @state, edit tx, times)
   for id, real in copy @reals {
-    is_warned = @state.machine(name_of(id)).deadline() is not none
-    @reals[id].warned_at = if is_warned { real.warned_at else @now } else { none }
+    if not real.is_running or real.was_told_to_stop { continue }
+    @reals[id].warned_at = if @is_needed(id) { none } else { real.warned_at else @now }
   }
 
+  @expect_same_warnings()
   for id, real in copy @reals {
     if not real.is_running or real.is_silent { continue }
 
@@ -98,14 +143,17 @@ fn World.power_off(edit self, id: Int) {
     ..@reals[id],
     is_running: false,
     was_told_to_stop: false,
-    last_said: Report {},
+    said: [],
+    warned_at: none,
   }
 }
 
 fn World.report_and_obey(edit self, id: Int) {
   report = copy @reals[id].doing
-  @reals[id].last_said = report
-  match @state.answer_report(name_of(id), report, times, @now) {
+  @note_report(id, report)
+  instruction = @state.answer_report(name_of(id), report, times, @now)
+  expect instruction == @right_instruction(id)
+  match instruction {
     :stay_awake => {}
     :save_snapshot => {
       revision = report.unsaved_work else panic("a snapshot was asked for with nothing to save")
@@ -121,24 +169,60 @@ fn World.report_and_obey(edit self, id: Int) {
   }
 }
 
+fn World.note_report(edit self, id: Int, report: Report) {
+  said = Said { at: @now, report }
+  edit real = @reals[id]
+  real.said.push(said)
+  real.was_told_to_stop = false
+  if said.is_busy()
+      or real.was_away_before(real.said.size - 1)
+      or report.unsaved_work != real.saved_revision {
+    real.saved_revision = none
+  }
+
+  if real.is_in_use(@now) or (real.is_due(@now) and @is_needed(id)) { @reals[id].warned_at = none }
+}
+
 // Whether `user` is `helper`, or a chain of at most `hops` connections leads there.
 fn World.needs(self, user: Int, helper: Int, hops: Int = 3) -> Bool {
   if user == helper { return true }
   hops > 0 and @reals[user].is_running and [0, 1, 2, 3].any(next => {
-    (@reals[user].last_said.connections.has(name_of(next))
-        or @reals[next].last_said.working_for.has(name_of(user)))
+    (@reals[user].recent_reports().any(it => it.connections.has(name_of(next)))
+        or @reals[next].recent_reports().any(it => it.working_for.has(name_of(user))))
       and @needs(next, helper, hops - 1)
   })
+}
+
+fn World.users_of(self, id: Int) -> List<Int> { [0, 1, 2, 3].filter(user => @needs(user, id)) }
+
+fn World.is_needed(self, id: Int) -> Bool {
+  @users_of(id).any(user => @reals[user].is_in_use(@now))
+}
+
+fn World.right_instruction(self, id: Int) -> Instruction {
+  if not @reals[id].is_due(@now) or @is_needed(id) { return :stay_awake }
+
+  users = @users_of(id)
+  if not users.all(user => @needs(id, user) and @reals[user].is_due(@now)) { return :stay_awake }
+  if @reals[id].has_work_to_save() { return :save_snapshot }
+  if users.any(user => @reals[user].has_work_to_save()) { :stay_awake } else { :stop }
+}
+
+fn World.expect_same_warnings(self) {
+  for id, real in @reals {
+    expect @state.machine(name_of(id)).deadline() == real.warned_at.map(at => at + 3m)
+  }
 }
 
 fn World.expect_harmless_to_stop(self, id: Int) {
   for user, real in @reals {
     if not real.is_running or not @needs(user, id) { continue }
 
-    said = real.last_said
+    said = real.last_said()
     expect not said.human_activity and not said.calculating and real.pinned_until <= @now
     expect said.unsaved_work is none or said.unsaved_work == real.saved_revision
     expect real.warned_at is some(warned_at) and @now - warned_at >= 3m
+    expect @needs(id, user)  // Otherwise the user had to stop first.
   }
 }
 
