@@ -1,6 +1,7 @@
 // Plays a few machines through generated stories, with agents that do as they're told. What the
 // service may say is judged from the stories alone, and not by its own tracing.
-import ./machine { Name, Report, Snapshot }
+import ./machine { HourlyCost, Name, Project, Report, Snapshot }
+import ./savings { Period }
 import ./state { Instruction }
 
 type Id = Int where 0 <= it < 4
@@ -35,6 +36,8 @@ data Real {
   saved_revision: Text? = none,
   warned_at: Moment? = none,
   was_told_to_stop: Bool = false,
+  is_off_as_told: Bool = false,
+  minutes_avoided: Int = 0,
 }
 
 fn Real.last_said(self) -> Report { @said.last()?.report else Report {} }
@@ -70,10 +73,16 @@ type World { state: State = State {}, reals: List<Real> = [], now: Moment = Mome
 
 fn name_of(id: Int) -> Name { "m{id}" }
 
+fn project_of(id: Int) -> Project {
+  if id < 2 { "churn" } else { "vision" }
+}
+
 fn World.new() -> World {
   var world = World {}
   for id in 0..4 {
-    machine = Machine { owner: "ann", project: "churn", hourly_cost: 1, reported_at: world.now }
+    // A minute costs 1 more than the id.
+    hourly_cost = HourlyCost(60 * (id + 1))
+    machine = Machine { owner: "ann", project: project_of(id), hourly_cost, reported_at: world.now }
     world.state.machines.put(name_of(id), machine)
     world.reals.push(Real {})
   }
@@ -108,7 +117,7 @@ fn World.take_step(edit self, step: Step, number: Int) {
       @state.machines.put(name_of(id), machine)
     }
     :wake(id) => if not @reals[id].is_running {
-      @reals[id].is_running = true
+      @reals[id] = Real { ..@reals[id], is_running: true, is_off_as_told: false }
       @report_and_obey(id)
     }
     :report_again(id) => if @reals[id].is_running { @report_and_obey(id) }
@@ -121,6 +130,10 @@ fn World.take_step(edit self, step: Step, number: Int) {
 
 fn World.pass_minute(edit self) {
   @now += 1m
+  for edit real in @reals {
+    if real.is_off_as_told { real.minutes_avoided += 1 }
+  }
+
   var tx = saved_state.fake_tx("", @now)
   sweep(edit @state, edit tx, times)
   for id, real in copy @reals {
@@ -142,6 +155,7 @@ fn World.power_off(edit self, id: Int) {
   @reals[id] = Real {
     ..@reals[id],
     is_running: false,
+    is_off_as_told: @reals[id].was_told_to_stop,
     was_told_to_stop: false,
     said: [],
     warned_at: none,
@@ -224,6 +238,38 @@ fn World.expect_harmless_to_stop(self, id: Int) {
     expect real.warned_at is some(warned_at) and @now - warned_at >= 3m
     expect @needs(id, user)  // Otherwise the user had to stop first.
   }
+}
+
+// The savings from `start` on, by project.
+fn World.savings_since(self, start: Moment) -> List<savings.ProjectSavings> {
+  savings.by_project(@state.sleeps_since(start, @now), Period { start, end: @now })
+}
+
+// `earlier` is this world at the start of the period.
+fn World.expect_true_savings(self, earlier: World) {
+  shown = @savings_since(earlier.now)
+  for project in ["churn", "vision"] {
+    ids = [0, 1, 2, 3].filter(id => project_of(id) == project)
+    cost =
+      ids.sum(id => (@reals[id].minutes_avoided - earlier.reals[id].minutes_avoided) * (id + 1))
+    expect shown.filter(it => it.project == project).sum(it => it.avoided_cost.units) == cost * 100
+  }
+}
+
+test "savings are the minutes that machines were off as told, from any time on" (
+  first_steps: List<Step>,
+  later_steps: List<Step>,
+) {
+  // Most machines are asleep by then, so that the steps wake some.
+  var world = World()
+  for _ in 0..7 { world.pass_minute() }
+  for number, step in first_steps { world.take_step(step, number) }
+  halfway = copy world
+  for number, step in later_steps { world.take_step(step, number) }
+
+  world.expect_true_savings(halfway)
+  for id in 0..2 { world.state.remove_machine(name_of(id), world.now) }
+  world.expect_true_savings(World())
 }
 
 test "no machine is stopped harmfully, and once the people leave, all of them stop" (
