@@ -35,10 +35,45 @@ data Tally { ms: Int = 0, cost: i128 = 0 }
 const ms_per_hour = 3_600_000
 const price_units_per_cent = 100
 
+// The milliseconds of this sleep that count for the project, in the period.
+spec fn ms_counted(sleep: Sleep, project: Text, period: Period) -> Int {
+  (start, end) = (max(sleep.period.start, period.start), min(sleep.period.end, period.end))
+  if sleep.project == project and start < end { (end - start).ms() } else { 0 }
+}
+
+spec fn ms_asleep(sleeps: [Sleep], project: Text, period: Period) -> Int {
+  sleeps.sum(sleep => ms_counted(sleep, project, period))
+}
+
+// In the same unit as a Tally's.
+spec fn exact_cost(sleeps: [Sleep], project: Text, period: Period) -> Int {
+  sleeps.sum(sleep => sleep.hourly_cost.units * ms_counted(sleep, project, period))
+}
+
 // The projects that slept during `period`, by name. Amounts are rounded down.
 pub fn by_project(sleeps: [Sleep], period: Period) -> List<ProjectSavings> {
+  claim every row in result {
+    row.hours_asleep.units == ms_asleep(sleeps, row.project, period) / 36_000
+      and row.avoided_cost.units == exact_cost(sleeps, row.project, period) / 360_000_000
+  }
+
+  claim every project: Text {
+    result.count(row => row.project == project)
+      == if ms_asleep(sleeps, project, period) > 0 { 1 } else { 0 }
+  }
+
   var tallies = Map<Text, Tally>()
-  for sleep in sleeps {
+  for done, sleep in sleeps {
+    invariant every project: Text {
+      (ms, cost) =
+        (ms_asleep(sleeps[..done], project, period), exact_cost(sleeps[..done], project, period))
+      if tallies.get(project) is some(tally) {
+        tally.ms == ms and tally.cost == cost and ms > 0
+      } else {
+        ms == 0 and cost == 0
+      }
+    }
+
     ms = overlap(sleep.period, period).ms()
     if ms == 0 { continue }
 
