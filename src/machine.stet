@@ -249,6 +249,13 @@ pub fn Machine.pin(edit self, until: Moment) -> Bool {
 }
 
 pub fn Machine.fall_asleep(edit self, now: Moment) {
+  claim @phase is :asleep(_)
+  claim @saving_since()
+    == if old @phase is :stopping(_) { some(now) } else { (old self).saving_since() }
+
+  // What it used before it slept isn't kept awake when it wakes.
+  claim @connections.is_empty() and @working_for.is_empty()
+
   match @phase {
     :stopping(_) => @phase = :asleep(now)
     :awake | :warned(_) => @phase = :asleep(none)

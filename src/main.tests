@@ -236,6 +236,7 @@ test "need is traced from real activity, and not from machines that keep each ot
     needed = List.filled_by(6, i => listing.json_at("machines.{i}.needed") == "true")
     expect needed == [true, true, true, false, false, true]
     expect ann.get("/machines/c-db").json_at("kept_awake_by") == `["a-notebook"]`
+    expect ann.get("/machines/c-db").json_at("working_for") == `["b-worker"]`
     expect ann.get("/machines/c-db").text_at("owner") == "ann@example.com"
   })
 }
@@ -258,7 +259,9 @@ test "a pin keeps a machine and its helpers needed until it runs out or is taken
     keep_reporting(1, agents)
     expect not is_needed(ann, "db")
 
+    expect not ann.get("/machines/notebook").contains("pinned_until")
     expect log_in("admin").put("/machines/notebook/pin", `{"hours":720}`).status() == 200
+    expect ann.get("/machines/notebook").is_time_near("pinned_until", 720h)
     expect is_needed(ann, "db")
     expect ann.delete("/machines/notebook/pin").status() == 204
     expect not is_needed(ann, "db")
@@ -277,6 +280,7 @@ test "the owner of an idle machine is warned, and any need for it withdraws the 
     expect ann.get("/warnings").text_at("machines.0.name") == "db"
     expect bo.get("/warnings").int_at("machines.size") == 0
     expect report(db).text_at("stop_after").starts_with("2027-03-01T10:02:00")
+    expect ann.get("/warnings").text_at("machines.0.stop_after") == report(db).text_at("stop_after")
 
     match each("activity", "pin", "connection") {
       "activity" => _ = report(db, Seen { calculating: true })
@@ -370,6 +374,7 @@ test "an idle machine is told to stop when its warning runs out, and wakes with 
     expect told(db) == "stay_awake"
     wait(1m)
     expect told(db) == "stop" and told(db) == "stop" and status_of(ann, "db") == "stopping"
+    expect ann.get("/warnings").text_at("machines.0.status") == "stopping"
     expect ann.put("/machines/db/pin", `{"hours":1}`).text_at("error") == "stopping"
 
     confirm_stop(db)
@@ -545,6 +550,26 @@ test "a warning's email outlasts a crash and the relay's outage, and leaves out 
     keep_reporting(10, agents)
     email = last_as_reply(since.outgoing_calls("MAIL ann@example.com"))
     expect email.contains("db will be shut down") and not email.contains("gpu")
+  })
+}
+
+test "a late email still names an overdue machine, but not one whose name has a new owner" {
+  with_quick_sweeps(() => {
+    (ann, bo) = (add_person("ann"), add_person("bo"))
+    (gpu, db) = (register(ann, "gpu"), register(ann, "db"))
+    set_peer("smtp", :down)
+    keep_reporting(4, [(gpu, quiet), (db, quiet)])
+    expect ann.delete("/machines/gpu").status() == 204
+    agents = [(register(bo, "gpu"), quiet), (db, quiet)]
+    keep_reporting(4, agents)
+    expect status_of(bo, "gpu") == "stopping" and status_of(ann, "db") == "stopping"
+
+    since = checkpoint()
+    set_peer("smtp", :ok)
+    keep_reporting(15, agents)
+    email = last_as_reply(since.outgoing_calls("MAIL ann@example.com"))
+    expect email.contains("db will be shut down") and not email.contains("gpu")
+    expect last_as_reply(since.outgoing_calls("MAIL bo@example.com")).contains("gpu")
   })
 }
 
