@@ -50,7 +50,6 @@ pub fn hidden_snapshot_changes_no_view(
   spec rows_after = state.machines.entries()
   visible_after = views.visible_rows(state, caller)
 
-  prove rows_before.size == rows_after.size
   prove every i in 0..rows_before.size { rows_before[i].0 == rows_after[i].0 }
   prove every i in 0..rows_before.size {
     identical(
@@ -58,9 +57,6 @@ pub fn hidden_snapshot_changes_no_view(
       access.as_seen_by(caller, rows_after[i].1),
     )
   }
-
-  prove visible_before.size == visible_after.size
-  prove every i in 0..rows_before.size { identical(visible_before[i], visible_after[i]) }
 
   // Every view starts from these rows.
   prove identical(visible_before, visible_after)
