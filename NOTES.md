@@ -25,7 +25,9 @@ SPEC.md is a brief, so these were decided here. Each has the answer that the pro
 5. A helper isn't told to stop before the machines that depend on it have stopped, unless it depends
    on them too and they're all ready to stop.
 6. Only I or an admin can pin, unpin or remove my machine, and only its own agent can report for it.
+   Nobody else can say that it has stopped.
 7. Avoided costs count only time that a machine slept because it was told to, and count it once.
+8. Only I and admins can learn where my machine's last snapshot is.
 
 ## Other rules that a user would notice
 - A machine is silent after five minutes without a report. Its owner is emailed two minutes after
@@ -38,7 +40,6 @@ SPEC.md is a brief, so these were decided here. Each has the answer that the pro
 - A machine that has been told to stop can't be pinned (409). A sleeping one can, for when it wakes.
 - A new pin replaces the old one, even if it's shorter.
 - A snapshot stops counting when the revision changes, or the machine is active, silent or asleep.
-- Only a machine's owner and admins see where its last snapshot is.
 - A name is 1 to 63 of a-z, 0-9, "-", "_" and ".", and begins with a letter or a digit. A report with
   any other name is refused. A connection to a name that isn't registered has no effect.
 - A machine that says that it works for itself counts as calculating.

@@ -72,26 +72,54 @@ needed 360 MB. A report from a machine that's due to stop then took a third of a
 other writes wait, so a fleet that dense would overload it if hundreds came due at once.
 
 ## What's proved
-These are about the reports and pins that the service has stored. It has to trust its agents.
-- A machine isn't told to stop while it's active or pinned, or while such a machine depends on it,
-  however indirectly.
-- Tracing never finds a group needed if none of it is in use and nothing outside depends on it.
-- A report of unsaved work is answered with `stop` only if a snapshot of that revision is on record.
-  Recording one needs the revision that was last reported.
-- A machine is told to stop only once its warning has run out. No route brings a standing warning's
-  deadline forward.
-- The decision to stop is made only when every running machine that depends on this one is in a cycle
-  with it, and all of them are due and saved.
-- No route changes a machine's pin, or removes it, except for its owner or an admin.
-- Savings begin only when a machine that was told to stop is confirmed as stopped, and a finished
-  sleep is never changed. Two periods in a row count the same time as one that covers both.
+These are about the reports and pins that the service has stored, so it has to trust its agents. They
+cover every call that returns, and assume that Stet's libraries, such as the store, work as they say.
+
+Of the code that answers a report, sweeps the fleet and adds up savings:
+- A running machine is in use exactly while it's active, pinned, or five minutes past its last report.
+  Activity, silence and sleep count for `IDLE_AFTER` once they end. A connection is remembered for as
+  long, unless the machine sleeps or has 256 others, and goes with the first report after that.
+- A valid report for a registered machine gets an answer. That's `stop` exactly when the machine, and
+  each running one that depends on it, however indirectly, is idle, past its deadline and saved, and
+  it depends on each of those in turn. So a helper waits for its users, unless they're in its cycle.
+- The answer is `save_snapshot` exactly when it has unsaved work, and only unsaved work stands in
+  the way. A report of unsaved work gets `stop` only if a snapshot of that revision is on record.
+- A sweep warns each awake machine that isn't needed, and withdraws the warning of each one that is,
+  unless it has been told to stop. Needed means in use, or depended on by a machine that is, however
+  indirectly, so machines that only keep each other busy are warned. A report withdraws a warning only
+  if the machine is needed.
+- Each new warning is saved along with an email job for the machine's owner.
+- Given the sleeps and a period, each project that slept is listed once, with its exact hours and
+  cost, rounded down. Two periods in a row count the same time as one that covers both.
+- What `GET /machines`, `GET /machines/:name` and `GET /warnings` show doesn't depend on the location
+  or time of a last snapshot, unless the caller owns that machine or is an admin. This stops at the
+  functions that build those replies, and says nothing of how long they take. Anyone who's signed in
+  may see whether a machine has unsaved work.
+
+Of every change that any route or job saves:
+- A machine belongs to whoever registered it, and its owner, project and cost never change.
+- Only its owner or an admin changes a machine's pin, or removes it.
+- A warning's deadline is all of `WARNING_TIME` away when it's given, and never moves.
+- A machine is marked as told to stop only on the terms for `stop` above.
+- Work counts as in a snapshot only once one is confirmed of the revision that was last reported.
+  Otherwise, what's known of a machine's work changes only along with the time of its last report.
+- Savings begin only when a machine that was told to stop is confirmed as stopped. When they end, they
+  are kept as a finished sleep, with that machine's project and cost. No other sleep is ever added,
+  and none is changed or removed.
+
+## What's checked at run time
+A change that breaks one of these is refused. They aren't proved.
+- Only a machine's own agent reports for it, or confirms its snapshots.
+- Only its agent, its owner or an admin says that it has stopped.
+- There are at most 2,000 machines.
 
 ## What's only tested
-- That the sweep warns just the machines that aren't needed, for the full time, and emails the owners.
-- That every abandoned group does stop in the end, and that snapshots are asked for in order.
-- When activity and connections expire, and when a machine counts as silent.
-- Pricing the sleeps, and adding them up by project.
-- Signing in, the other permissions, reading requests and writing replies.
+- That every abandoned group does stop in the end, and that a sweep runs every minute. Generated
+  stories of small fleets have each answer and warning judged by a plain model.
+- That the routes hand the proved code the right caller, report and time, and send what it answers.
+- Sending and wording the emails, and all of the email about a silent machine.
+- Which connections are forgotten first when there's no room.
+- Finding the sleeps in a range of days, and the total of all projects.
+- That the other routes, and refusals, don't give away where a snapshot is.
+- Signing in, agents' keys and the other permissions.
 - That what was acknowledged survives a crash, a power cut or a full disk.
-
-The limit on machines is checked at every change.
