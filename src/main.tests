@@ -241,6 +241,18 @@ test "need is traced from real activity, and not from machines that keep each ot
   })
 }
 
+test "calls to many outside hosts don't make a busy machine lose its helper" {
+  with_settings(["IDLE_AFTER=10m", "WARNING_TIME=1m"], () => {
+    ann = add_person("ann")
+    (crawler, db) = (register(ann, "crawler"), register(ann, "db"))
+    storing = Seen { calculating: true, connections: ["db"] }
+    crawling = Seen { calculating: true, connections: List.filled_by(256, i => "site{i}.example") }
+    keep_reporting(11, [(crawler, storing), (db, quiet)])
+    keep_reporting(4, [(crawler, crawling), (db, quiet)])
+    expect told(db) == "stay_awake" and is_needed(ann, "db")
+  })
+}
+
 test "a pin keeps a machine and its helpers needed until it runs out or is taken off" {
   with_server(() => {
     (ann, bo) = (add_person("ann"), add_person("bo"))
