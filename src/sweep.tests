@@ -317,3 +317,20 @@ test "in every small fleet, just what a person needs stays up, and users stop be
     expect real.is_running == (has_person and start.needs(0, id))
   }
 }
+
+type Outsiders = Int where 0 <= it <= 255
+
+// Each call is a report from an active machine, of one helper and that many new outside hosts.
+test "connections to names that aren't registered never change what's needed" (
+  calls: List<(Id, Outsiders)>,
+) {
+  var world = World()
+  for number, (helper, count) in calls {
+    outsiders = List.filled_by(count, i => Name("site-{number}-{i}"))
+    world.reals[0].doing = Report { calculating: true, connections: outsiders + [name_of(helper)] }
+    world.pass_minute()
+    for id in 0..4 {
+      expect fleet.needed(world.state.fleet(), world.now).has(name_of(id)) == world.is_needed(id)
+    }
+  }
+}
