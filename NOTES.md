@@ -43,8 +43,9 @@ SPEC.md is a brief, so these were decided here. Each has the answer that the pro
 - A name is 1 to 63 of a-z, 0-9, "-", "_" and ".", and begins with a letter or a digit. A report with
   any other name is refused. A connection to a name that isn't registered has no effect.
 - A machine that says that it works for itself counts as calculating.
-- If a machine's remembered connections pass 256, the oldest are forgotten early. Those in its latest
-  report are always kept. The same goes for the machines that it works for.
+- If a machine's remembered connections pass 256, names that aren't registered are forgotten first,
+  and then the oldest. The machines in its latest report are always kept. The same goes for the
+  machines that it works for.
 - A sleeping machine depends on nothing. It's shown as `needed` if something needed calls on it.
 - A machine's owner, project and cost are fixed. To change one, remove it and register it again.
 - A machine that stops without being told to avoids no cost. A removed machine's past savings stay.

@@ -77,8 +77,9 @@ cover every call that returns, and assume that Stet's libraries, such as the sto
 
 Of the code that answers a report, sweeps the fleet and adds up savings:
 - A running machine is in use exactly while it's active, pinned, or five minutes past its last report.
-  Activity, silence and sleep count for `IDLE_AFTER` once they end. A connection is remembered for as
-  long, unless the machine sleeps or has 256 others, and goes with the first report after that.
+  Activity, silence and sleep count for `IDLE_AFTER` once they end. A connection to another registered
+  machine is remembered for as long, unless the caller sleeps or has connections to 256 other
+  registered machines, and goes with the first report after that.
 - A valid report for a registered machine gets an answer. That's `stop` exactly when the machine, and
   each running one that depends on it, however indirectly, is idle, past its deadline and saved, and
   it depends on each of those in turn. So a helper waits for its users, unless they're in its cycle.
@@ -118,7 +119,7 @@ A change that breaks one of these is refused. They aren't proved.
   stories of small fleets have each answer and warning judged by a plain model.
 - That the routes hand the proved code the right caller, report and time, and send what it answers.
 - Sending and wording the emails, and all of the email about a silent machine.
-- Which connections are forgotten first when there's no room.
+- That the oldest connections are the ones forgotten when there's no room.
 - Finding the sleeps in a range of days, and the total of all projects.
 - That the other routes, and refusals, don't give away where a snapshot is.
 - Signing in, agents' keys and the other permissions.

@@ -117,31 +117,62 @@ pub fn Machine.is_in_use(self, now: Moment) -> Bool {
   not @is_asleep() and (@is_active(now) or @is_pinned(now) or @is_silent(now))
 }
 
-// Whether `peers` has each reported name, up to `until`. It also has the earlier ones whose time
-// hasn't run out, as far as there's room, and no others.
+// Whether `peers` has each reported name, up to `until`, the earlier ones whose time hasn't run
+// out, and no others. When there's no room, names that aren't machines' go first, and a machine
+// that has just been reported never goes.
 pub spec fn is_renewal(
   peers: Peers,
   earlier: Peers,
   reported: [Text],
+  machines: Set<Text>,
   until: Moment,
   now: Moment,
 ) -> Bool {
-  every name: Text {
+  peers.size <= 256 and every name: Text {
+    is_crowded_out = not peers.has(name)
+      and peers.size == 256
+      and (not machines.has(name)
+        or (not reported.has(name) and every kept: Text {
+          if peers.has(kept) { machines.has(kept) }
+        }))
+
     if reported.has(name) {
-      peers.get(name) == until
+      peers.get(name) == until or is_crowded_out
     } else if earlier.get(name) is some(end) and now < end {
-      peers.get(name) == end or (not peers.has(name) and peers.size >= 256)
+      peers.get(name) == end or is_crowded_out
     } else {
       not peers.has(name)
     }
   }
 }
 
-// `serves_outsider` says that some of its work is for a caller whose activity we can't follow.
-pub fn Machine.hear(edit self, report: Report, serves_outsider: Bool, policy: Policy, now: Moment) {
-  claim (@activity is :ongoing) == (report.human_activity or report.calculating or serves_outsider)
-  claim is_renewal(@connections, old @connections, report.connections, now + policy.idle_after, now)
-  claim is_renewal(@working_for, old @working_for, report.working_for, now + policy.idle_after, now)
+// Work for anyone but `others` is real activity, since we can't follow it to its source.
+fn Report.is_busy(self, others: Set<Text>) -> Bool {
+  @human_activity or @calculating or @working_for.any(peer => not others.has(peer))
+}
+
+// `others` has the names of the other registered machines.
+pub fn Machine.hear(edit self, report: Report, others: Set<Text>, policy: Policy, now: Moment) {
+  claim (@activity is :ongoing)
+    == (report.human_activity
+      or report.calculating
+      or any peer in report.working_for { not others.has(peer) })
+  claim is_renewal(
+    @connections,
+    old @connections,
+    report.connections,
+    others,
+    now + policy.idle_after,
+    now,
+  )
+  claim is_renewal(
+    @working_for,
+    old @working_for,
+    report.working_for,
+    others,
+    now + policy.idle_after,
+    now,
+  )
   claim @reported_at == now and @pinned_until == old @pinned_until
 
   // Activity, silence and sleep count for the full time after they end. Nothing else extends that,
@@ -171,12 +202,12 @@ pub fn Machine.hear(edit self, report: Report, serves_outsider: Bool, policy: Po
   claim (@work is :in_snapshot(_))
     == (old @work is :in_snapshot(revision)
       and report.unsaved_work == revision
-      and not (report.human_activity or report.calculating or serves_outsider)
+      and @activity is not :ongoing
       and not (old self).is_silent(now)
       and old @phase is not :asleep(_))
 
   // Anything may have happened while it was silent or asleep, so that counts as activity too.
-  is_busy = report.human_activity or report.calculating or serves_outsider
+  is_busy = report.is_busy(others)
   may_have_worked = is_busy or @is_silent(now) or @is_asleep()
   until = now + policy.idle_after
   if is_busy {
@@ -192,8 +223,8 @@ pub fn Machine.hear(edit self, report: Report, serves_outsider: Bool, policy: Po
     some(revision) => :unsaved(revision)
   }
 
-  @connections = renewed(@connections, report.connections, until, now)
-  @working_for = renewed(@working_for, report.working_for, until, now)
+  @connections = renewed(@connections, report.connections, others, until, now)
+  @working_for = renewed(@working_for, report.working_for, others, until, now)
   @reported_at = now
   @is_silence_noticed = false
 
@@ -209,12 +240,12 @@ pub fn Machine.hear(edit self, report: Report, serves_outsider: Bool, policy: Po
 pub fn Machine.after_hearing(
   self,
   report: Report,
-  serves_outsider: Bool,
+  others: Set<Text>,
   policy: Policy,
   now: Moment,
 ) -> Machine {
   var machine = copy self
-  machine.hear(report, serves_outsider, policy, now)
+  machine.hear(report, others, policy, now)
   machine
 }
 
@@ -267,31 +298,68 @@ pub fn Machine.fall_asleep(edit self, now: Moment) {
 }
 
 // Peers are remembered for a while, so that a helper that's called every few minutes stays needed
-// between calls. The newest come first, so the oldest are the ones to go when there's no room.
-fn renewed(earlier: Peers, reported: PeerNames, until: Moment, now: Moment) -> Peers {
-  claim is_renewal(result, earlier, reported, until, now)
+// between calls. Machines take the places first, from the newest on, so that calls to outside hosts
+// can't crowd a helper out. Other names get what's left, since they may yet be registered.
+fn renewed(
+  earlier: Peers,
+  reported: PeerNames,
+  machines: Set<Text>,
+  until: Moment,
+  now: Moment,
+) -> Peers {
+  claim is_renewal(result, earlier, reported, machines, until, now)
 
-  var peers = Map<Text, Moment>()
+  var peers = Map<Text, Moment>(), outsiders = Map<Text, Moment>()
   for done, name in reported {
+    invariant peers.size <= done
     invariant every peer: Text {
-      peers.get(peer) == if reported[..done].any(it => it == peer) { some(until) } else { none }
-    }
-
-    peers[name] = until
-  }
-
-  for name, end in earlier {
-    invariant every peer: Text {
-      if reported.any(it => it == peer) {
-        peers.get(peer) == until
-      } else if earlier.get(peer) is some(time) and now < time and not _rest.has(peer) {
-        peers.get(peer) == time or (not peers.has(peer) and peers.size >= max_peers)
+      time = if reported[..done].any(it => it == peer) { some(until) } else { none }
+      if machines.has(peer) {
+        peers.get(peer) == time and not outsiders.has(peer)
       } else {
-        not peers.has(peer)
+        outsiders.get(peer) == time and not peers.has(peer)
       }
     }
 
-    if now < end and peers.size < max_peers and not peers.has(name) { peers[name] = end }
+    if machines.has(name) { peers[name] = until } else { outsiders[name] = until }
+  }
+
+  for name, end in earlier {
+    invariant peers.size <= max_peers
+    invariant every peer: Text {
+      is_reported = reported.any(it => it == peer)
+      is_recent = earlier.get(peer) is some(last) and now < last and not _rest.has(peer)
+      time = if is_reported { some(until) } else if is_recent { earlier.get(peer) } else { none }
+      if machines.has(peer) {
+        not outsiders.has(peer)
+          and (peers.get(peer) == time
+            or (not is_reported and not peers.has(peer) and peers.size == max_peers))
+      } else {
+        outsiders.get(peer) == time and not peers.has(peer)
+      }
+    }
+
+    if end <= now or peers.has(name) or outsiders.has(name) { continue }
+    if not machines.has(name) {
+      outsiders[name] = end
+    } else if peers.size < max_peers {
+      peers[name] = end
+    }
+  }
+
+  spec of_machines = peers
+  for name, end in outsiders {
+    invariant of_machines.size <= peers.size <= max_peers
+    invariant if of_machines.size == max_peers { identical(peers, of_machines) }
+    invariant every peer: Text {
+      if outsiders.has(peer) and not _rest.has(peer) {
+        peers.get(peer) == outsiders.get(peer) or (not peers.has(peer) and peers.size == max_peers)
+      } else {
+        peers.get(peer) == of_machines.get(peer)
+      }
+    }
+
+    if peers.size < max_peers { peers[name] = end }
   }
 
   Frozen.of(peers)

@@ -6,7 +6,9 @@ fn new_machine() -> Machine {
 
 // Gives the machine the same report at each of these minutes.
 fn Machine.hear_from(edit self, first: Int, last: Int, report: Report = Report {}) {
-  for number in first..=last { @hear(report, false, Policy {}, minute(number)) }
+  for number in first..=last {
+    @hear(report, Set.of<Text>(["notebook", "db"]), Policy {}, minute(number))
+  }
 }
 
 test "activity counts until half an hour after the first quiet report" {
@@ -43,8 +45,9 @@ test "a connection is remembered for half an hour" {
 
 test "the oldest connections are forgotten when there's no room" {
   var machine = new_machine()
+  others = Set.of(List.filled_by(each(0, max_peers + 1), number => "db{number}"))
   for number in 0..=max_peers {
-    machine.hear(Report { connections: ["db{number}"] }, false, Policy {}, minute(0))
+    machine.hear(Report { connections: ["db{number}"] }, others, Policy {}, minute(0))
   }
 
   expect machine.connections.size == max_peers and not machine.connections.has("db0")

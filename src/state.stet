@@ -29,6 +29,16 @@ pub fn State.fleet(self) -> Fleet {
   @machines.all().to_map()
 }
 
+fn State.names_except(self, name: Text) -> Set<Text> {
+  claim every other: Text {
+    result.has(other) == (other != name and @machines.row(other) is not none)
+  }
+
+  var names = Set.of(@machines.all().keys())
+  names.swap_remove(name)
+  names
+}
+
 spec fn State.is_stopping(self, name: Text) -> Bool {
   @machines.row(name)?.phase is some(:stopping(_))
 }
@@ -67,14 +77,11 @@ pub fn State.answer_report(
 
   // The fleet that it's judged by is the stored one, with this report and no other change.
   claim @machines.differs_only_at((old self).machines, name)
-  claim if (old self).machines.row(name) is some(earlier) {
-    serves_outsider = any peer in report.working_for {
-      peer == name or (old self).machines.row(peer) is none
-    }
-
+  claim if (old self).machines.row(name) is some(earlier)
+      and (old self).names_except(name) returns others {
     @machines.row(name) is some(later)
       and Machine { ..later, phase: :awake }
-        == Machine { ..earlier.after_hearing(report, serves_outsider, policy, now), phase: :awake }
+        == Machine { ..earlier.after_hearing(report, others, policy, now), phase: :awake }
   }
 
   // A report withdraws a warning only if the machine is needed.
@@ -85,8 +92,7 @@ pub fn State.answer_report(
 
   var machine = @machine(name)
   @end_sleep(name, machine, now)
-  serves_outsider = report.working_for.any(peer => peer == name or not @machines.has(peer))
-  machine.hear(report, serves_outsider, policy, now)
+  machine.hear(report, @names_except(name), policy, now)
   @machines.put(name, machine)
 
   // Most reports end here, without reading the other machines.
