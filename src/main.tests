@@ -160,6 +160,14 @@ test "only an admin adds, lists and disables people" {
   })
 }
 
+test "an admin who leaves can be disabled" {
+  with_server(() => {
+    (admin, leaver) = (log_in("admin"), add_person("leaver", "admin"))
+    expect admin.delete("/people/{admin.get("/people").text_at("people.1.id")}").status() == 204
+    expect leaver.get("/people").status() == 401
+  })
+}
+
 test "a new password ends the old sessions" {
   with_server(() => {
     ann = add_person("ann")
