@@ -163,8 +163,34 @@ test "only an admin adds, lists and disables people" {
 test "an admin who leaves can be disabled" {
   with_server(() => {
     (admin, leaver) = (log_in("admin"), add_person("leaver", "admin"))
-    expect admin.delete("/people/{admin.get("/people").text_at("people.1.id")}").status() == 204
+    expect admin.delete(path_of_person(admin, 1)).status() == 204
     expect leaver.get("/people").status() == 401
+  })
+}
+
+// The path of the person who joined in this place, from 0.
+fn path_of_person(admin: TestClient, place: Int) -> Text {
+  "/people/{admin.get("/people").text_at("people.{place}.id")}"
+}
+
+test "whatever someone's role is, an admin can disable them, and nobody else can" {
+  (callers_role, targets_role) = (each(Role.all), each(Role.all))
+  with_server(() => {
+    admin = log_in("admin")
+    (caller, target) = (add_person("ann", callers_role.name), add_person("bo", targets_role.name))
+    expect caller.delete(path_of_person(admin, 1)).status() == 403  // That's their own account.
+
+    statuses = (caller.delete(path_of_person(admin, 2)).status(), target.get("/machines").status())
+    expect statuses == if callers_role is :admin { (204, 401) } else { (403, 200) }
+  })
+}
+
+test "when two admins disable each other at once, one of them is left" {
+  with_server(() => {
+    admins = [log_in("admin"), add_person("second", "admin")]
+    paths = [path_of_person(admins[0], 1), path_of_person(admins[0], 0)]
+    _ = simulate(only: [], () => tasks.map_index(2, i => admins[i].delete(paths[i])))
+    expect admins.map(admin => admin.get("/people").status()).sorted() == [200, 401]
   })
 }
 
@@ -221,7 +247,7 @@ test "only its owner or an admin replaces a machine's key or removes it, which e
 test "a disabled person's machines are still swept and stopped, but they aren't emailed" {
   with_server(() => {
     (admin, db) = (log_in("admin"), register(add_person("ann"), "db"))
-    expect admin.delete("/people/{admin.get("/people").text_at("people.1.id")}").status() == 204
+    expect admin.delete(path_of_person(admin, 1)).status() == 204
     since = checkpoint()
     keep_reporting(minutes_until_due, [(db, quiet)])
     expect told(db) == "stop" and since.outgoing_calls("MAIL").is_empty()
