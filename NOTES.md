@@ -52,3 +52,4 @@ SPEC.md is a brief, so these were decided here. Each has the answer that the pro
 - Costs are in one currency, with up to four places and at most 10,000 an hour. Savings are by UTC
   day, include both days, and are rounded down to the cent for each project.
 - Removing a person disables their account. Their machines are still swept, but nobody is emailed.
+  An admin may remove anyone else, including another admin.

@@ -3,6 +3,7 @@ import error
 import json { Json }
 import server/api_keys
 import server/http { SignedIn }
+import server/members
 import server/saved_state { Tx }
 import server/verbs
 import ./machine { Machine }
@@ -48,6 +49,16 @@ pub fn permit_managing(tx: Tx, machine: Machine) {
   if not may_manage(tx, machine) {
     fail error.forbidden("only its owner or an admin may do that")
   }
+}
+
+// `members.as_staff` covers only lower roles, and an admin may leave too. Nobody disables
+// themselves, so there's always an admin left.
+pub fn permit_disabling(tx: Tx, person_id: Str) -> members.Permission {
+  if tx.role < Role.admin.rank or person_id == tx.user_id {
+    fail error.forbidden("only another admin may do that")
+  }
+
+  members.allowed_by_app()
 }
 
 // An agent's key is a team key, whose team is its machine's name. So an agent never says which

@@ -54,7 +54,8 @@ fn add_person(admin: Staff<Text>, request: Request, new: NewPerson) -> Response 
 // Their machines stay, and are swept like any others.
 fn disable_person(admin: Staff<Text>, request: Request, id: Str) -> Response {
   database.write(request, admin, (_, tx) => {
-    members.disable(edit tx, id, members.as_staff(admin), database)
+    permission = access.permit_disabling(tx, id)
+    members.disable(edit tx, id, permission, database)
     http.empty(204)
   })
 }
