@@ -1,0 +1,110 @@
+#!/usr/bin/env python3
+# Checks that the built server keeps up when all 2,000 machines are due to stop at once, so that each
+# of their reports traces the fleet. It depends on the machine's speed, so the gate doesn't run it.
+#
+#     stet build && PROGRAM=$PWD/tmp/main PORT=8091 python3 slow/load.py
+import http.client
+import json
+import os
+import socket
+import subprocess
+import tempfile
+import time
+from concurrent.futures import ThreadPoolExecutor
+
+PORT = int(os.environ["PORT"])
+MACHINES = 2000
+SETTINGS = {
+    "ADMIN_EMAIL": "admin@example.com",
+    "ADMIN_PASSWORD": "a long password",
+    "SMTP": "log",
+    "MAIL_FROM": "sweeper@example.com",
+    "IDLE_AFTER": "5s",
+    "WARNING_TIME": "1s",
+}
+
+# For each shape of fleet, the machines that a machine calls on.
+SHAPES = {
+    "clusters of 100": lambda n: [peer for peer in range(n - n % 100, n - n % 100 + 100) if peer != n],
+}
+
+
+def start(folder):
+    server = subprocess.Popen([os.environ["PROGRAM"]], env={**os.environ, **SETTINGS}, cwd=folder,
+                              stdout=subprocess.DEVNULL, stderr=subprocess.DEVNULL)
+    while server.poll() is None:
+        try:
+            socket.create_connection(("127.0.0.1", PORT)).close()
+            return server
+        except ConnectionRefusedError:
+            time.sleep(0.05)
+    raise AssertionError("the server didn't start")
+
+
+def call(token, method, path, body=None):
+    headers = {"Content-Type": "application/json"}
+    if token:
+        headers["Authorization"] = f"Bearer {token}"
+    connection = http.client.HTTPConnection("127.0.0.1", PORT, timeout=60)
+    connection.request(method, path, None if body is None else json.dumps(body), headers)
+    response = connection.getresponse()
+    text = response.read()
+    connection.close()
+    assert response.status in (200, 201), (method, path, response.status, text)
+    return json.loads(text)
+
+
+def name(number):
+    return f"analysis-worker-{number:04}"
+
+
+def seconds_for_all_reports(helpers_of):
+    login = {"name": SETTINGS["ADMIN_EMAIL"], "password": SETTINGS["ADMIN_PASSWORD"]}
+    admin = call(None, "POST", "/login", login)["token"]
+    users = [[] for _ in range(MACHINES)]
+    for user in range(MACHINES):
+        for helper in helpers_of(user):
+            users[helper].append(name(user))
+
+    def register(number):
+        machine = {"name": name(number), "project": "churn", "hourly_cost": 1}
+        return call(admin, "POST", "/machines", machine)["agent_key"]
+
+    def report(number):
+        return call(keys[number], "POST", "/agent/report", {
+            "human_activity": False,
+            "calculating": False,
+            "unsaved_work": "r1",
+            "connections": [name(helper) for helper in helpers_of(number)],
+            "working_for": users[number],
+        })
+
+    with ThreadPoolExecutor(8) as pool:
+        keys = list(pool.map(register, range(MACHINES)))
+        list(pool.map(report, range(MACHINES)))
+        deadline = time.monotonic() + 60
+        while len(call(admin, "GET", "/warnings")["machines"]) < MACHINES:
+            assert time.monotonic() < deadline, "the fleet wasn't warned"
+            time.sleep(1)
+
+        time.sleep(1)
+        began = time.monotonic()
+        assert all("stop_after" in answer for answer in pool.map(report, range(0, MACHINES, 5)))
+        return (time.monotonic() - began) * 5
+
+
+too_slow = []
+for shape, helpers_of in SHAPES.items():
+    with tempfile.TemporaryDirectory() as folder:
+        server = start(folder)
+        try:
+            seconds = seconds_for_all_reports(helpers_of)
+        finally:
+            server.kill()
+            server.wait()
+
+    print(f"{shape}: a minute's reports take {seconds:.0f}s", flush=True)
+    if seconds >= 60:
+        too_slow.append(shape)
+
+assert not too_slow, too_slow
