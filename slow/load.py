@@ -26,6 +26,11 @@ SETTINGS = {
 # For each shape of fleet, the machines that a machine calls on.
 SHAPES = {
     "clusters of 100": lambda n: [peer for peer in range(n - n % 100, n - n % 100 + 100) if peer != n],
+    "no connections": lambda n: [],
+    "one chain": lambda n: [n + 1] if n + 1 < MACHINES else [],
+    "8 shared databases": lambda n: [n % 8] if n >= 8 else [],
+    "20 layers of 100": lambda n: range(n - n % 100 + 100, min(n - n % 100 + 200, MACHINES)),
+    "one web, with 100 helpers each": lambda n: [(n + 19 * i) % MACHINES for i in range(1, 101)],
 }
 
 
