@@ -68,8 +68,12 @@ Everyone sees every machine. A manager also sees savings, and an admin may do an
 | `POST /people {name, password, role}`, `GET /people`, `DELETE /people/:id` | admin | The roles are `scientist`, `manager` and `admin` |
 
 It takes 2,000 machines, and 256 names in each of a report's lists. With all of those in use it
-needed 360 MB. A report from a machine that's due to stop then took a third of a second, during which
-other writes wait, so a fleet that dense would overload it if hundreds came due at once.
+needed 360 MB. Each report from a machine that's due to stop traces the whole fleet, while other
+writes wait. slow/load.py checks that it keeps up when all 2,000 are due, with 100 helpers each.
+A fleet that's much denser would overload it if most of it came due at once.
+
+Finished sleeps are kept for good. Savings from a day after which more than about three million
+have ended get 507, so ask with a later `from`.
 
 ## What's proved
 These are about the reports and pins that the service has stored, so it has to trust its agents. They

@@ -47,62 +47,32 @@ fn dependencies_in(fleet: Fleet) -> Links {
     result.has(user, helper) == depends_on(fleet, user, helper)
   }
 
-  var links = Links()
+  var links = Links(fleet.keys())
   for name, machine in fleet {
+    invariant every other: Text { links.knows(other) == fleet.has(other) }
     invariant every user: Text, helper: Text {
       links.has(user, helper)
         == (fleet.get(user) is some(using)
-          and not using.is_asleep()
           and fleet.get(helper) is some(helping)
           and ((not _rest.has(user) and using.connections.has(helper))
             or (not _rest.has(helper) and helping.working_for.has(user))))
     }
 
-    add_reported(edit links, fleet, name, machine)
+    links.add(machine.working_for, name, machine.connections)
+  }
+
+  spec reported = links
+  for name, machine in fleet {
+    invariant every user: Text, helper: Text {
+      links.has(user, helper)
+        == (reported.has(user, helper)
+          and (_rest.has(user) or fleet.get(user)?.is_asleep() == false))
+    }
+
+    if machine.is_asleep() { links.remove_from(name) }
   }
 
   links
-}
-
-fn add_reported(edit links: Links, fleet: Fleet, name: Text, machine: Machine) {
-  from name, machine
-  claim every user: Text, helper: Text {
-    links.has(user, helper)
-      == ((old links).has(user, helper)
-        or (user == name and machine.connections.has(helper) and can_link(fleet, user, helper))
-        or (helper == name and machine.working_for.has(user) and can_link(fleet, user, helper)))
-  }
-
-  for helper, _ in machine.connections {
-    invariant every from: Text, to: Text {
-      links.has(from, to)
-        == ((old links).has(from, to)
-          or (from == name
-            and machine.connections.has(to)
-            and can_link(fleet, from, to)
-            and not _rest.has(to)))
-    }
-
-    if can_link(fleet, name, helper) { links.add(name, helper) }
-  }
-
-  spec before = links
-  for user, _ in machine.working_for {
-    invariant every from: Text, to: Text {
-      links.has(from, to)
-        == (before.has(from, to)
-          or (to == name
-            and machine.working_for.has(from)
-            and can_link(fleet, from, to)
-            and not _rest.has(from)))
-    }
-
-    if can_link(fleet, user, name) { links.add(user, name) }
-  }
-}
-
-fn can_link(fleet: Fleet, user: Text, helper: Text) -> Bool {
-  fleet.get(user) is some(using) and not using.is_asleep() and fleet.has(helper)
 }
 
 // The machines that are in use, and all that they depend on.
@@ -159,7 +129,7 @@ pub spec fn is_chain(fleet: Fleet, chain: [Text]) -> Bool {
 // A machine is needed if one that's in use depends on it, however indirectly.
 pub proof fn helpers_are_needed(fleet: Fleet, chain: [Text], now: Moment) {
   require is_chain(fleet, chain), is_in_use(fleet, chain[0], now)
-  claim needed(fleet, now).has(chain[chain.size - 1])
+  claim if needed(fleet, now) returns names { names.has(chain[chain.size - 1]) }
 
   if chain.size > 1 { helpers_are_needed(fleet, chain[..chain.size - 1], now) }
 }

@@ -1,52 +1,117 @@
 // One-way links between names, and where following them leads.
-import graph
 
-// It borrows the names, since there may be a million links among a few thousand of them.
-pub type Links { targets: Map<Str, List<Str>> = Map() }
+// For each number, the numbers that it has links to.
+type Targets = List<List<u32>>
 
-pub fn Links.new() -> Links {
-  claim every source: Text, target: Text { not result.has(source, target) }
-
-  Links {}
+spec fn leads(targets: Targets, from: Int, to: Int) -> Bool {
+  0 <= from < targets.size and targets[from].any(it => it == to)
 }
 
-pub spec fn Links.has(self, source: Text, target: Text) -> Bool {
-  @targets.get(source) is some(names) and names.has(target)
-}
-
-pub fn Links.add(edit self, source: Str, target: Str) {
-  from source, target
-  claim every a: Text, b: Text {
-    @has(a, b) == ((old self).has(a, b) or (a == source and b == target))
+fn link(edit targets: Targets, from: Int, to: Int) {
+  claim targets.size == (old targets).size
+  claim every a: Int, b: Int {
+    leads(targets, a, b) == (leads(old targets, a, b) or (a == from and b == to))
   }
 
-  @targets.get_or_insert(source, []).push(target)
+  targets[from].push(u32(to))
+}
+
+// There may be a million links among a few thousand names, and every report from a machine that's
+// due waits for them. So each link takes one lookup of a name, and the rest is done by number.
+pub type Links { names: Set<Text>, targets: Targets }  // A name's number is its position.
+  claim @targets.size == @names.size
+  claim every from: Int, to: Int {
+    if leads(@targets, from, to) { 0 <= to < @targets.size }
+  }
+
+// No links yet. Only these names can have any.
+pub fn Links.new(names: [Text]) -> Links {
+  claim every name: Text { result.knows(name) == names.has(name) }
+  claim every source: Text, target: Text { not result.has(source, target) }
+
+  known = Set.of(names)
+  Links { targets: List.filled(known.size, List<u32>()), names: known }
+}
+
+pub spec fn Links.knows(self, name: Text) -> Bool { @names.has(name) }
+
+pub spec fn Links.has(self, source: Text, target: Text) -> Bool {
+  @names.position(source) is some(from)
+    and @names.position(target) is some(to)
+    and leads(@targets, from, to)
+}
+
+// Adds a link from each of `sources` to `name`, and from `name` to each of `targets`.
+pub fn Links.add<V>(edit self, sources: Map<Text, V>, name: Text, targets: Map<Text, V>) {
+  claim every a: Text { @knows(a) == (old self).knows(a) }
+  claim every a: Text, b: Text {
+    @has(a, b)
+      == ((old self).has(a, b)
+        or (@knows(a)
+          and @knows(b)
+          and ((sources.has(a) and b == name) or (a == name and targets.has(b)))))
+  }
+
+  middle = @names.position(name) else return
+  for source, _ in sources {
+    invariant @targets.size == @names.size
+    invariant every a: Int, b: Int {
+      leads(@targets, a, b)
+        == (leads(old @targets, a, b)
+          or (b == middle
+            and 0 <= a < @names.size
+            and sources.has(@names.key_at(a))
+            and not _rest.has(@names.key_at(a))))
+    }
+
+    if @names.position(source) is some(from) { link(edit @targets, from, middle) }
+  }
+
+  spec before = @targets
+  for target, _ in targets {
+    invariant @targets.size == @names.size
+    invariant every a: Int, b: Int {
+      leads(@targets, a, b)
+        == (leads(before, a, b)
+          or (a == middle
+            and 0 <= b < @names.size
+            and targets.has(@names.key_at(b))
+            and not _rest.has(@names.key_at(b))))
+    }
+
+    if @names.position(target) is some(to) { link(edit @targets, middle, to) }
+  }
+}
+
+pub fn Links.remove_from(edit self, source: Text) {
+  claim every a: Text { @knows(a) == (old self).knows(a) }
+  claim every a: Text, b: Text { @has(a, b) == ((old self).has(a, b) and a != source) }
+
+  if @names.position(source) is some(from) { @targets[from].clear() }
 }
 
 pub fn Links.reversed(self) -> Links {
+  claim every name: Text { result.knows(name) == @knows(name) }
   claim every source: Text, target: Text { result.has(target, source) == @has(source, target) }
 
-  var reversed = Links()
-  for source, names in @targets {
-    invariant every a: Text, b: Text { reversed.has(b, a) == (@has(a, b) and not _rest.has(a)) }
+  var sources = List.filled(@names.size, List<u32>())
+  for from, targets in @targets {
+    invariant sources.size == @names.size
+    invariant every a: Int, b: Int { leads(sources, b, a) == (a < from and leads(@targets, a, b)) }
 
-    spec before = reversed
-    for done, target in names {
-      invariant every a: Text, b: Text {
-        reversed.has(b, a) == (before.has(b, a) or (a == source and names[..done].has(b)))
+    spec before = sources
+    for done, to in targets {
+      invariant sources.size == @names.size
+      invariant every a: Int, b: Int {
+        leads(sources, b, a)
+          == (leads(before, b, a) or (a == from and targets[..done].any(it => it == b)))
       }
 
-      reversed.add(target, source)
+      link(edit sources, to, from)
     }
   }
 
-  reversed
-}
-
-fn Links.targets_of(self, source: Text) -> List<Text> {
-  claim every target: Text { result.has(target) == @has(source, target) }
-
-  if @targets.get(source) is some(names) { names.map(name => copy name) } else { [] }
+  Links { names: @names, targets: sources }
 }
 
 // Whether no link leads out of `group`.
@@ -87,24 +152,90 @@ pub fn Links.follow(self, starts: [Text]) -> Set<Text> {
     if @is_out_of_reach(group, starts) and group.has(name) { not result.has(name) }
   }
 
-  reached = graph.reachable(starts, source => @targets_of(source))
+  firsts = starts.map(name => @names.position(name) else panic("links start from known names"))
+  numbers = search(@targets, firsts)
+  reached = numbers.map(number => copy @names.key_at(number))
   prove every group: Set<Text> {
     if @is_out_of_reach(group, starts) {
-      every name in reached.keys() { not group.has(name) }
+      every name in reached { not group.has(name) }
     }
   } by {
-    @misses_group(starts, reached.keys(), group)
+    @misses_group(starts, reached, group)
   }
 
   prove every group: Set<Text> {
     if @confine(starts, group) {
-      every name in reached.keys() { group.has(name) }
+      every name in reached { group.has(name) }
     }
   } by {
-    @stays_in_group(starts, reached.keys(), group)
+    @stays_in_group(starts, reached, group)
   }
 
-  reached
+  Set.of(reached)
+}
+
+// Whether each number is one of `starts`, or has a link from an earlier one.
+spec fn is_trail(targets: Targets, starts: [Int], numbers: [Int]) -> Bool {
+  every i in 0..numbers.size {
+    starts.has(numbers[i]) or any earlier in 0..i { leads(targets, numbers[earlier], numbers[i]) }
+  }
+}
+
+// A breadth-first search. graph.reachable would hash the number at the end of each link.
+fn search(targets: Targets, starts: [Int]) -> List<Int> {
+  claim every start in starts { result.has(start) }
+  claim every i in 0..result.size, to: Int {
+    if leads(targets, result[i], to) { result.has(to) }
+  }
+
+  claim is_trail(targets, starts, result)
+
+  var found = copy starts, is_found = List.filled(targets.size, false), next = 0
+  for start in starts {
+    invariant every n in 0..is_found.size {
+      if is_found[n] { found.has(n) }
+    }
+
+    is_found[start] = true
+  }
+
+  while next < found.size {
+    invariant every start in starts { found.has(start) }
+    invariant every n in 0..is_found.size {
+      if is_found[n] { found.has(n) }
+    }
+
+    invariant 0 <= next <= found.size
+    invariant every i in 0..next, n: Int {
+      if leads(targets, found[i], n) { found.has(n) }
+    }
+
+    invariant is_trail(targets, starts, found)
+
+    from = found[next]
+    for done, to in targets[from] {
+      invariant next < found.size and found[next] == from
+      invariant every start in starts { found.has(start) }
+      invariant every n in 0..is_found.size {
+        if is_found[n] { found.has(n) }
+      }
+
+      invariant every i in 0..next, n: Int {
+        if leads(targets, found[i], n) { found.has(n) }
+      }
+
+      invariant every n in targets[from][..done] { found.has(n) }
+      invariant is_trail(targets, starts, found)
+
+      if is_found[to] { continue }
+      is_found[to] = true
+      found.push(to)
+    }
+
+    next += 1
+  }
+
+  found
 }
 
 proof fn Links.stays_in_group(self, starts: [Text], names: [Text], group: Set<Text>) {
