@@ -15,6 +15,14 @@ SPEC.md is a brief, so these were decided here. Each has the answer that the pro
 - **What is an avoided cost?** The machine's hourly cost, from when it's confirmed to have stopped
   on this service's word until it next reports or is removed. An abandoned machine goes on counting.
 - **Who wakes a machine?** Not this service. It learns of that from the machine's next report.
+- **Does a pin hold a helper that's no longer called?** No. A connection lapses after `IDLE_AFTER`, even
+  if its machine is pinned or calculating. It could be kept until the machine is idle instead.
+- **What if a report is refused,** for one odd name, over 256 names or a lack of memory? None of it
+  counts, so a helper that only it names can be stopped. Its usable part could be taken instead.
+- **Is work for a sleeping machine real?** No. So if a machine wakes but its agent doesn't, its helpers
+  can be stopped, and its savings go on. Counting that work would keep leftover jobs awake.
+- **Do a removed person's agent keys end?** No, so that their machines can still be stopped. Whoever
+  kept a key can report with it until an admin replaces it.
 
 ## Rules that must always hold
 1. My machine stays awake while it's active or pinned, or while such a machine depends on it,

@@ -40,13 +40,14 @@ An agent sends its machine's key as a bearer token, and makes one call at a time
 | `human_activity` | Whether a person used the machine |
 | `calculating` | Whether it ran work of its own, such as a cell, a scheduled job or a detached job |
 | `unsaved_work` | null, or a revision: a label, such as a hash, that changes whenever that work does |
-| `connections` | The names of the machines that it called on |
+| `connections` | The names of the machines that it called on, or still has a connection open to |
 | `working_for` | The names of the machines whose requests it served. That isn't work of its own |
 
 The reply has an `instruction`, and a `stop_after` time if the machine has been warned.
 - `stay_awake`: carry on.
 - `save_snapshot`: save the work, send `POST /agent/snapshot {revision, location}`, and report again.
   That gets 409 unless it's the revision that was last reported, so hold writes off meanwhile.
+  Keep reporting during a long save, since five minutes of silence starts the warning over.
 - `stop`: end the machine's work, send `POST /agent/stopped`, and power off. Its helpers wait for that.
 
 ## For people
@@ -93,7 +94,8 @@ Of the code that answers a report, sweeps the fleet and adds up savings:
   unless it has been told to stop. Needed means in use, or depended on by a machine that is, however
   indirectly, so machines that only keep each other busy are warned. A report withdraws a warning only
   if the machine is needed.
-- Each new warning is saved along with an email job for the machine's owner.
+- A sweep passes each new warning to the email queue, for the machine's owner, in the same change.
+  That this saves a job is only tested.
 - Given the sleeps and a period, each project that slept is listed once, with its exact hours and
   cost, rounded down. Two periods in a row count the same time as one that covers both.
 - What `GET /machines`, `GET /machines/:name` and `GET /warnings` show doesn't depend on the location
