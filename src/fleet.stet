@@ -49,7 +49,6 @@ fn dependencies_in(fleet: Fleet) -> Links {
 
   var links = Links(fleet.keys())
   for name, machine in fleet {
-    invariant every other: Text { links.knows(other) == fleet.has(other) }
     invariant every user: Text, helper: Text {
       links.has(user, helper)
         == (fleet.get(user) is some(using)

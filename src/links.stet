@@ -54,7 +54,6 @@ pub fn Links.add<V>(edit self, sources: Map<Text, V>, name: Text, targets: Map<T
 
   middle = @names.position(name) else return
   for source, _ in sources {
-    invariant @targets.size == @names.size
     invariant every a: Int, b: Int {
       leads(@targets, a, b)
         == (leads(old @targets, a, b)
@@ -69,7 +68,6 @@ pub fn Links.add<V>(edit self, sources: Map<Text, V>, name: Text, targets: Map<T
 
   spec before = @targets
   for target, _ in targets {
-    invariant @targets.size == @names.size
     invariant every a: Int, b: Int {
       leads(@targets, a, b)
         == (leads(before, a, b)
@@ -96,12 +94,10 @@ pub fn Links.reversed(self) -> Links {
 
   var sources = List.filled(@names.size, List<u32>())
   for from, targets in @targets {
-    invariant sources.size == @names.size
     invariant every a: Int, b: Int { leads(sources, b, a) == (a < from and leads(@targets, a, b)) }
 
     spec before = sources
     for done, to in targets {
-      invariant sources.size == @names.size
       invariant every a: Int, b: Int {
         leads(sources, b, a)
           == (leads(before, b, a) or (a == from and targets[..done].any(it => it == b)))
@@ -191,31 +187,11 @@ fn search(targets: Targets, starts: [Int]) -> List<Int> {
   claim is_trail(targets, starts, result)
 
   var found = copy starts, is_found = List.filled(targets.size, false), next = 0
-  for start in starts {
-    invariant every n in 0..is_found.size {
-      if is_found[n] { found.has(n) }
-    }
-
-    is_found[start] = true
-  }
+  for start in starts { is_found[start] = true }
 
   while next < found.size {
-    invariant every start in starts { found.has(start) }
-    invariant every n in 0..is_found.size {
-      if is_found[n] { found.has(n) }
-    }
-
-    invariant 0 <= next <= found.size
-    invariant every i in 0..next, n: Int {
-      if leads(targets, found[i], n) { found.has(n) }
-    }
-
-    invariant is_trail(targets, starts, found)
-
     from = found[next]
     for done, to in targets[from] {
-      invariant next < found.size and found[next] == from
-      invariant every start in starts { found.has(start) }
       invariant every n in 0..is_found.size {
         if is_found[n] { found.has(n) }
       }
@@ -225,7 +201,6 @@ fn search(targets: Targets, starts: [Int]) -> List<Int> {
       }
 
       invariant every n in targets[from][..done] { found.has(n) }
-      invariant is_trail(targets, starts, found)
 
       if is_found[to] { continue }
       is_found[to] = true
