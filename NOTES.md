@@ -15,14 +15,6 @@ SPEC.md is a brief, so these were decided here. Each has the answer that the pro
 - **What is an avoided cost?** The machine's hourly cost, from when it's confirmed to have stopped
   on this service's word until it next reports or is removed. An abandoned machine goes on counting.
 - **Who wakes a machine?** Not this service. It learns of that from the machine's next report.
-- **Does a pin hold a helper that's no longer called?** No. A connection lapses after `IDLE_AFTER`, even
-  if its machine is pinned or calculating. It could be kept until the machine is idle instead.
-- **What if a report is refused,** for one odd name, over 256 names or a lack of memory? None of it
-  counts, so a helper that only it names can be stopped. Its usable part could be taken instead.
-- **Is work for a sleeping machine real?** No. So if a machine wakes but its agent doesn't, its helpers
-  can be stopped, and its savings go on. Counting that work would keep leftover jobs awake.
-- **Do a removed person's agent keys end?** No, so that their machines can still be stopped. Whoever
-  kept a key can report with it until an admin replaces it.
 
 ## Rules that must always hold
 1. My machine stays awake while it's active or pinned, or while such a machine depends on it,
@@ -50,7 +42,10 @@ SPEC.md is a brief, so these were decided here. Each has the answer that the pro
 - A snapshot stops counting when the revision changes, or the machine is active, silent or asleep.
 - A name is 1 to 63 of a-z, 0-9, "-", "_" and ".", and begins with a letter or a digit. A report with
   any other name is refused. A connection to a name that isn't registered has no effect.
+- A report that's refused for lack of memory changes nothing.
 - A machine that says that it works for itself counts as calculating.
+- Work for a sleeping machine isn't real activity.
+- A connection lapses after `IDLE_AFTER`, even if its machine is pinned or calculating.
 - If a machine's remembered connections pass 256, names that aren't registered are forgotten first,
   and then the oldest. The machines in its latest report are always kept. The same goes for the
   machines that it works for.
@@ -59,5 +54,10 @@ SPEC.md is a brief, so these were decided here. Each has the answer that the pro
 - A machine that stops without being told to avoids no cost. A removed machine's past savings stay.
 - Costs are in one currency, with up to four places and at most 10,000 an hour. Savings are by UTC
   day, include both days, and are rounded down to the cent for each project.
+- Finished sleeps are kept for good, and aren't rolled up.
+- If the clock is set back onto the very millisecond at which a machine's earlier sleep ended, a
+  request that ends another of its sleeps then may fail. The owner accepts that, and README.md's limit
+  on very dense fleets.
 - Removing a person disables their account. Their machines are still swept, but nobody is emailed.
-  An admin may remove anyone else, including another admin.
+  Their agents' keys go on working.
+- An admin may remove anyone else, including another admin.

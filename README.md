@@ -31,7 +31,8 @@ Then, in another shell, log in, register a machine, and report as its agent:
 | `HOST`, `PORT`, `HOSTS`, `DATA` | Where it listens (127.0.0.1:8080), its host names, and its data folder (data) |
 
 ## For agents
-An agent sends its machine's key as a bearer token, and makes one call at a time.
+An agent sends its machine's key as a bearer token, and makes one call at a time. It has to start with
+its machine. Until it reports, the machine counts as asleep, and work for it keeps no helper awake.
 
 `POST /agent/report`, every minute, says what happened since the last one. Every field is required.
 
@@ -67,6 +68,9 @@ Everyone sees every machine. A manager also sees savings, and an admin may do an
 | `DELETE /machines/:name` | owner | |
 | `GET /savings?from=2027-03-01&to=2027-03-31` | manager | Avoided costs by project. Either day may be left out |
 | `POST /people {name, password, role}`, `GET /people`, `DELETE /people/:id` | admin | The roles are `scientist`, `manager` and `admin` |
+
+A removed person's agent keys go on working, so that their machines can still be stopped. When you
+remove someone, replace the key of each of their machines, and give the new one to its agent.
 
 It takes 2,000 machines, and 256 names in each of a report's lists. With all of those in use it
 needed 360 MB. Each report from a machine that's due to stop traces the whole fleet, while other
