@@ -287,6 +287,69 @@ test "calls to many outside hosts don't make a busy machine lose its helper" {
   })
 }
 
+test "odd names in a report don't cost a busy machine its helper" {
+  with_server(() => {
+    ann = add_person("ann")
+    (notebook, db) = (register(ann, "nb"), register(ann, "db"))
+    busy = Seen { calculating: true, connections: ["db", "fe80::1", "", "S3.amazonaws.com"] }
+    keep_reporting(120, [(notebook, busy), (db, quiet)])
+    expect status_of(ann, "db") == "awake"
+    expect ann.get("/machines/db").json_at("kept_awake_by") == `["nb"]`
+    expect ann.get("/machines/nb").json_at("connections") == `["db","s3.amazonaws.com"]`
+  })
+}
+
+test "a report may name a machine in capitals, but nobody may register one so" {
+  with_server(() => {
+    ann = add_person("ann")
+    (notebook, db) = (register(ann, "nb"), register(ann, "db"))
+    keep_reporting(120, [(notebook, Seen { calculating: true, connections: ["DB"] }), (db, quiet)])
+    expect ann.get("/machines/nb").json_at("connections") == `["db"]`
+    expect status_of(ann, "db") == "awake"
+    expect try_register(ann, "DB").status() == 400 and ann.get("/machines/DB").status() == 404
+  })
+}
+
+test "work for an oddly named host is real activity, and a connection to one has no effect" {
+  with_server(() => {
+    ann = add_person("ann")
+    (db, cache, plain) = (register(ann, "db"), register(ann, "cache"), register(ann, "plain"))
+    calling_out = Seen { connections: ["fe80::1"] }
+    for _ in 0..120 {
+      keep_reporting(1, [(db, Seen { working_for: ["Ann's Laptop"] })])
+      expect told(cache, calling_out) == told(plain)
+    }
+
+    expect status_of(ann, "db") == "awake"
+      and ann.get("/machines/db").json_at("working_for") == "[]"
+    expect told(cache, calling_out) == "stop"
+    expect report(cache, calling_out).text_at("stop_after") == report(plain).text_at("stop_after")
+  })
+}
+
+// Python writes a host name that isn't UTF-8 with half of a surrogate pair.
+test "a report's lists take any JSON string, and nothing else" {
+  field = each("connections", "working_for")
+  with_server(() => {
+    ann = add_person("ann")
+    (notebook, _) = (register(ann, "nb"), register(ann, "db"))
+    for wrong in ["[7]", "[null]", `[["db"]]`, `["db",{}]`, `"db"`, "null"] {
+      refusal = report_with_json(notebook, field, wrong)
+      expect refusal.status() == 400 and refusal.text_at("field").starts_with(field)
+      expect ann.get("/machines/nb").json_at(field) == "[]"
+    }
+
+    odd = `["caf\udce9","\u0000","\u212a","\u0044b"]`  // The third is the Kelvin sign, and not a K.
+    expect report_with_json(notebook, field, odd).status() == 200
+    expect ann.get("/machines/nb").json_at(field) == `["db"]`
+  })
+}
+
+// A quiet report, with `value` in place of one of its lists.
+fn report_with_json(agent: TestClient, field: Str, value: Str) -> Reply {
+  agent.post("/agent/report", json.encode(quiet).replace("\"{field}\":[]", "\"{field}\":{value}"))
+}
+
 test "a pin keeps a machine and its helpers needed until it runs out or is taken off" {
   with_server(() => {
     (ann, bo) = (add_person("ann"), add_person("bo"))
