@@ -350,6 +350,40 @@ fn report_with_json(agent: TestClient, field: Str, value: Str) -> Reply {
   agent.post("/agent/report", json.encode(quiet).replace("\"{field}\":[]", "\"{field}\":{value}"))
 }
 
+// What a report's string is shown as, by README.md's words.
+fn name_meant_by(host: Str) -> Text? {
+  letters_and_digits = "abcdefghijklmnopqrstuvwxyz0123456789"
+  name = host.lower_ascii()
+  if name.size > 63 or not letters_and_digits.bytes.has(try name.get(0)) { return none }
+  if name.bytes.all(byte => "{letters_and_digits}-_.".bytes.has(byte)) { name } else { none }
+}
+
+fn names_meant_by(hosts: [Text]) -> Set<Text> { Set.of(hosts.filter_map(it => name_meant_by(it))) }
+
+fn peers_shown(person: TestClient, name: Str, field: Str) -> Set<Text> {
+  Set.of(json.decode<List<Text>>(person.get("/machines/{name}").json_at(field)))
+}
+
+test "however the strings in a report are spelled, its helpers count, and just its names show" (
+  before: List<Text>,
+  after: List<Text>,
+  served: List<Text>,
+  is_in_capitals: Bool,
+) {
+  set_time_limit(2m)
+  with_server(() => {
+    admin = log_in("admin")
+    (notebook, _) = (register(admin, "nb"), register(admin, "db"))
+    helper: Text = if is_in_capitals { "DB" } else { "db" }
+    connections = before + [helper] + after
+    seen = Seen { calculating: true, connections, working_for: served }
+    expect report(notebook, seen).status() == 200
+    expect admin.get("/machines/db").json_at("kept_awake_by").contains(`"nb"`)
+    expect peers_shown(admin, "nb", "connections") == names_meant_by(connections)
+    expect peers_shown(admin, "nb", "working_for") == names_meant_by(served)
+  })
+}
+
 test "a pin keeps a machine and its helpers needed until it runs out or is taken off" {
   with_server(() => {
     (ann, bo) = (add_person("ann"), add_person("bo"))
