@@ -40,8 +40,8 @@ SPEC.md is a brief, so these were decided here. Each has the answer that the pro
 - A machine that has been told to stop can't be pinned (409). A sleeping one can, for when it wakes.
 - A new pin replaces the old one, even if it's shorter.
 - A snapshot stops counting when the revision changes, or the machine is active, silent or asleep.
-- A name is 1 to 63 of a-z, 0-9, "-", "_" and ".", and begins with a letter or a digit. A report with
-  any other name is refused. A connection to a name that isn't registered has no effect.
+- A name is 1 to 63 of a-z, 0-9, "-", "_" and ".", and begins with a letter or a digit. Only a
+  report may spell one with capitals. A connection to a name that isn't registered has no effect.
 - A report that's refused for lack of memory changes nothing.
 - A machine that says that it works for itself counts as calculating.
 - Work for a sleeping machine isn't real activity.

@@ -44,6 +44,10 @@ its machine. Until it reports, the machine counts as asleep, and work for it kee
 | `connections` | The names of the machines that it called on, or still has a connection open to |
 | `working_for` | The names of the machines whose requests it served. That isn't work of its own |
 
+The two lists take any strings, so pass on whatever addresses you see. A-Z are read as a-z. Anything
+but a registered machine's name is an outside host: calling on one has no effect, and working for one
+is real activity. A string that couldn't be a machine's name is never remembered or shown.
+
 The reply has an `instruction`, and a `stop_after` time if the machine has been warned.
 - `stay_awake`: carry on.
 - `save_snapshot`: save the work, send `POST /agent/snapshot {revision, location}`, and report again.

@@ -5,7 +5,7 @@ import server/http { Request, Response, SignedIn }
 import server/rules
 import server/verbs { Verbs }
 import ./access
-import ./machine { Location, PeerNames, Report, Revision, Snapshot }
+import ./machine { Host, Location, PeerNames, Report, Revision, Snapshot }
 import ./policy
 import ./state { database, Instruction }
 
@@ -23,15 +23,32 @@ data ReportBody is Json {
   human_activity: Bool,
   calculating: Bool,
   unsaved_work: Revision??,  // It's null if there is none.
-  connections: PeerNames,
-  working_for: PeerNames,
+  connections: List<json.RawJson>,
+  working_for: List<json.RawJson>,
+}
+
+// The items are read here since a Text field would refuse a string with half of a surrogate pair,
+// which is how some agents write an address that isn't UTF-8.
+fn hosts_in(field: Str, items: [json.RawJson]) -> PeerNames {
+  var hosts = List<Host>()
+  for i, item in items {
+    text = item.decode<Text>() catch e {
+      fail error.with_field(error.bad_request(e.reason_as_sentence()), "{field}[{i}]")
+    }
+
+    hosts.push(text.lower_ascii())
+  }
+
+  error.check_field(field, PeerNames.of(hosts), "must have at most 256 items")
 }
 
 // `stop_after` lets the agent show the warning to whoever opens the machine.
 data Answer is Json { instruction: Instruction, stop_after: Moment? }
 
 fn take_report(agent: SignedIn<Text>, request: Request, body: ReportBody) -> Response {
-  ReportBody { human_activity, calculating, connections, working_for, .. } = body
+  ReportBody { human_activity, calculating, .. } = body
+  connections = hosts_in("connections", body.connections)
+  working_for = hosts_in("working_for", body.working_for)
   unsaved_work = error.check_field("unsaved_work", body.unsaved_work, "is needed")
   report = Report { human_activity, calculating, unsaved_work, connections, working_for }
 

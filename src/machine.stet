@@ -1,8 +1,8 @@
 // One rented machine, and what its agent's reports do to it.
 import ./policy { Policy }
 
-// What agents call a machine when they report a connection to it. It's in lower case, so that two
-// spellings can't name one machine.
+// What a machine is registered as. It's in lower case, so that two spellings can't name one
+// machine.
 pub type Name = Text
   where is_name(it),
     "must be 1 to 63 of a-z, 0-9, '-', '_' and '.', and start with a letter or digit"
@@ -12,6 +12,10 @@ fn is_name(text: Str) -> Bool {
     and text[0] is 'a'..='z' | '0'..='9'
     and text.bytes.all(byte => byte is 'a'..='z' | '0'..='9' | '-' | '_' | '.')
 }
+
+// Whatever an agent saw at the other end of a connection, with A-Z read as a-z. It's an outside
+// host unless it's the name of a registered machine.
+pub type Host = Text where it == it.lower_ascii()
 
 pub type Project = Text where 1 <= it.size <= 200
 
@@ -23,7 +27,7 @@ pub type HourlyCost = Price where 0 <= it <= 10_000
 pub const silent_after = 5m
 
 pub const max_peers = 256
-pub type PeerNames = List<Name> where it.size <= max_peers
+pub type PeerNames = List<Host> where it.size <= max_peers
 
 // An agent's label for its machine's unsaved work, such as a hash. It changes when the work does.
 pub type Revision = Text where 1 <= it.size <= 200
@@ -37,8 +41,8 @@ pub data Report {
   human_activity: Bool = false,
   calculating: Bool = false,  // work of its own, and not what another machine asked for
   unsaved_work: Revision? = none,
-  connections: PeerNames = [],  // the machines that it has called on
-  working_for: PeerNames = [],  // the machines that have called on it
+  connections: PeerNames = [],  // those that it has called on
+  working_for: PeerNames = [],  // those that have called on it
 }
 
 // Activity that's ongoing has no end, so that it can't run out between two reports.
@@ -119,7 +123,7 @@ pub fn Machine.is_in_use(self, now: Moment) -> Bool {
 
 // Whether `peers` has each reported name, up to `until`, the earlier ones whose time hasn't run
 // out, and no others. When there's no room, names that aren't machines' go first, and a machine
-// that has just been reported never goes.
+// that has just been reported never goes. A host that couldn't be a machine is never added.
 pub spec fn is_renewal(
   peers: Peers,
   earlier: Peers,
@@ -136,7 +140,7 @@ pub spec fn is_renewal(
           if peers.has(kept) { machines.has(kept) }
         }))
 
-    if reported.has(name) {
+    if reported.has(name) and (machines.has(name) or is_name(name)) {
       peers.get(name) == until or is_crowded_out
     } else if earlier.get(name) is some(end) and now < end {
       peers.get(name) == end or is_crowded_out
@@ -317,17 +321,17 @@ fn renewed(
       if machines.has(peer) {
         peers.get(peer) == time and not outsiders.has(peer)
       } else {
-        outsiders.get(peer) == time and not peers.has(peer)
+        outsiders.get(peer) == (if is_name(peer) { time } else { none }) and not peers.has(peer)
       }
     }
 
-    if machines.has(name) { peers[name] = until } else { outsiders[name] = until }
+    if machines.has(name) { peers[name] = until } else if is_name(name) { outsiders[name] = until }
   }
 
   for name, end in earlier {
     invariant peers.size <= max_peers
     invariant every peer: Text {
-      is_reported = reported.any(it => it == peer)
+      is_reported = reported.any(it => it == peer) and (machines.has(peer) or is_name(peer))
       is_recent = earlier.get(peer) is some(last) and now < last and not _rest.has(peer)
       time = if is_reported { some(until) } else if is_recent { earlier.get(peer) } else { none }
       if machines.has(peer) {

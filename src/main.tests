@@ -217,13 +217,12 @@ test "an agent reports for its own machine, and can do nothing else" {
   })
 }
 
-test "a report that leaves something out, or misspells a name, is refused" {
+test "a report that leaves something out is refused" {
   with_server(() => {
     notebook = register(add_person("ann"), "notebook")
     expect notebook.post("/agent/report", `{"human_activity":false}`).status() == 400
     without_work = json.encode(quiet).replace(`"unsaved_work":null,`, "")
     expect notebook.post("/agent/report", without_work).text_at("field") == "unsaved_work"
-    expect report(notebook, Seen { connections: ["DB"] }).status() == 400
   })
 }
 

@@ -1,6 +1,6 @@
 // Plays a few machines through generated stories, with agents that do as they're told. What the
 // service may say is judged from the stories alone, and not by its own tracing.
-import ./machine { HourlyCost, Name, Project, Report, Snapshot }
+import ./machine { Host, HourlyCost, Project, Report, Snapshot }
 import ./savings { Period }
 import ./state { Instruction }
 
@@ -71,7 +71,7 @@ fn Real.has_work_to_save(self) -> Bool {
 
 type World { state: State = State {}, reals: List<Real> = [], now: Moment = Moment.epoch() }
 
-fn name_of(id: Int) -> Name { "m{id}" }
+fn name_of(id: Int) -> Host { "m{id}" }
 
 fn project_of(id: Int) -> Project {
   if id < 2 { "churn" } else { "vision" }
@@ -90,7 +90,7 @@ fn World.new() -> World {
   world
 }
 
-fn toggled(names: List<Name>, id: Id) -> List<Name> {
+fn toggled(names: List<Host>, id: Id) -> List<Host> {
   if names.has(name_of(id)) { names.filter(it => it != name_of(id)) } else { names + [name_of(id)] }
 }
 
@@ -326,7 +326,7 @@ test "connections to names that aren't registered never change what's needed" (
 ) {
   var world = World()
   for number, (helper, count) in calls {
-    outsiders = List.filled_by(count, i => Name("site-{number}-{i}"))
+    outsiders = List.filled_by(count, i => Host("site-{number}-{i}"))
     world.reals[0].doing = Report { calculating: true, connections: outsiders + [name_of(helper)] }
     world.pass_minute()
     for id in 0..4 {
