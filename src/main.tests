@@ -326,6 +326,41 @@ test "work for an oddly named host is real activity, and a connection to one has
   })
 }
 
+fn numbered(prefix: Str, count: Int, suffix: Str = "") -> List<Text> {
+  List.filled_by(count, i => "{prefix}{i}{suffix}")
+}
+
+test "a report of 300 outside hosts doesn't cost a busy machine its helper" {
+  with_server(() => {
+    ann = add_person("ann")
+    (notebook, db) = (register(ann, "nb"), register(ann, "db"))
+    connections = numbered("h", 300, ".example.com") + List.filled<Text>(300, "db")
+    keep_reporting(120, [(notebook, Seen { calculating: true, connections }), (db, quiet)])
+    shown = peers_shown(ann, "nb", "connections")
+    expect shown.size == 256 and shown.has("db") and status_of(ann, "db") == "awake"
+  })
+}
+
+test "a list may name 256 other registered machines, and a report with more changes nothing" {
+  set_time_limit(2m)
+  field = each("connections", "working_for")
+  with_server(() => {
+    ann = add_person("ann")
+    (head, workers) = (register(ann, "head"), numbered("w", 257))
+    for worker in workers { _ = register(ann, worker) }
+
+    most = numbered("h", 10, ".example.com") + ["head"] + workers[..256] + ["W0"]
+    expect report_with_json(head, field, json.encode(most)).status() == 200
+    expect peers_shown(ann, "head", field) == Set.of(workers[..256])
+
+    before = ann.get("/machines/head").body
+    wait(1m)
+    refusal = report_with_json(head, field, json.encode(workers.reversed()))
+    expect refusal.status() == 400 and refusal.text_at("field") == field
+    expect ann.get("/machines/head").body == before
+  })
+}
+
 // Python writes a host name that isn't UTF-8 with half of a surrogate pair.
 test "a report's lists take any JSON string, and nothing else" {
   field = each("connections", "working_for")
