@@ -318,16 +318,22 @@ test "in every small fleet, just what a person needs stays up, and users stop be
   }
 }
 
-type Outsiders = Int where 0 <= it <= 255
+type Count = Int where 0 <= it <= 600
 
-// Each call is a report from an active machine, of one helper and that many new outside hosts.
-test "connections to names that aren't registered never change what's needed" (
-  calls: List<(Id, Outsiders)>,
-) {
+// An active machine's report of one helper, perhaps many times over, among new outside hosts.
+data Call { helper: Id, repeats: Count, names_before: Count, names_after: Count, addresses: Count }
+
+fn Call.hosts(self, number: Int) -> List<Host> {
+  List.filled_by(@names_before, i => Host("site-{number}-{i}"))
+    + List.filled_by(@addresses, i => Host("fe80::{number}:{i}"))
+    + List.filled(1 + @repeats, name_of(@helper))
+    + List.filled_by(@names_after, i => Host("other-site-{number}-{i}"))
+}
+
+test "connections to names that aren't registered never change what's needed" (calls: List<Call>) {
   var world = World()
-  for number, (helper, count) in calls {
-    outsiders = List.filled_by(count, i => Host("site-{number}-{i}"))
-    world.reals[0].doing = Report { calculating: true, connections: outsiders + [name_of(helper)] }
+  for number, call in calls {
+    world.reals[0].doing = Report { calculating: true, connections: call.hosts(number) }
     world.pass_minute()
     for id in 0..4 {
       expect fleet.needed(world.state.fleet(), world.now).has(name_of(id)) == world.is_needed(id)
