@@ -48,6 +48,10 @@ The two lists take any strings, so pass on whatever addresses you see. A-Z are r
 but a registered machine's name is an outside host: calling on one has no effect, and working for one
 is real activity. A string that couldn't be a machine's name is never remembered or shown.
 
+Each list may name 256 different registered machines, not counting the reporter. With more, the report
+gets 400 and changes nothing, so the helpers of a larger cluster should each report the link in their
+own `working_for` instead. A report may take 65,536 bytes, and a larger one gets 413.
+
 The reply has an `instruction`, and a `stop_after` time if the machine has been warned.
 - `stay_awake`: carry on.
 - `save_snapshot`: save the work, send `POST /agent/snapshot {revision, location}`, and report again.
@@ -76,7 +80,7 @@ Everyone sees every machine. A manager also sees savings, and an admin may do an
 A removed person's agent keys go on working, so that their machines can still be stopped. When you
 remove someone, replace the key of each of their machines, and give the new one to its agent.
 
-It takes 2,000 machines, and 256 names in each of a report's lists. With all of those in use it
+It takes 2,000 machines, with 256 others in each list of their reports. With all of those in use it
 needed 360 MB. Each report from a machine that's due to stop traces the whole fleet, while other
 writes wait. slow/load.py checks that it keeps up when all 2,000 are due, with 100 helpers each.
 A fleet that's much denser would overload it if most of it came due at once.
@@ -93,9 +97,13 @@ Of the code that answers a report, sweeps the fleet and adds up savings:
   Activity, silence and sleep count for `IDLE_AFTER` once they end. A connection to another registered
   machine is remembered for as long, unless the caller sleeps or has connections to 256 other
   registered machines, and goes with the first report after that.
-- A valid report for a registered machine gets an answer. That's `stop` exactly when the machine, and
-  each running one that depends on it, however indirectly, is idle, past its deadline and saved, and
-  it depends on each of those in turn. So a helper waits for its users, unless they're in its cycle.
+- Once it has been read, a registered machine's report is refused exactly when one of its lists names
+  over 256 other registered machines, and then it changes nothing. Otherwise the machine depends on each
+  one in its `connections`, and each running one in its `working_for` depends on it, whatever outside
+  hosts are listed too. Reading the strings, and their capitals, is only tested.
+- The answer to a report is `stop` exactly when the machine, and each running one that depends on it,
+  however indirectly, is idle, past its deadline and saved, and it depends on each of those in turn.
+  So a helper waits for its users, unless they're in its cycle.
 - The answer is `save_snapshot` exactly when it has unsaved work, and only unsaved work stands in
   the way. A report of unsaved work gets `stop` only if a snapshot of that revision is on record.
 - A sweep warns each awake machine that isn't needed, and withdraws the warning of each one that is,

@@ -5,7 +5,7 @@ import server/http { Request, Response, SignedIn }
 import server/rules
 import server/verbs { Verbs }
 import ./access
-import ./machine { Host, Location, PeerNames, Report, Revision, Snapshot }
+import ./machine { Host, Location, Report, Revision, Snapshot }
 import ./policy
 import ./state { database, Instruction }
 
@@ -29,17 +29,18 @@ data ReportBody is Json {
 
 // The items are read here since a Text field would refuse a string with half of a surrogate pair,
 // which is how some agents write an address that isn't UTF-8.
-fn hosts_in(field: Str, items: [json.RawJson]) -> PeerNames {
+fn hosts_in(field: Str, items: [json.RawJson]) -> List<Host> {
   var hosts = List<Host>()
   for i, item in items {
     text = item.decode<Text>() catch e {
       fail error.with_field(error.bad_request(e.reason_as_sentence()), "{field}[{i}]")
     }
 
+    // allow(slow-guard): it's one more pass over a string that was just read
     hosts.push(text.lower_ascii())
   }
 
-  error.check_field(field, PeerNames.of(hosts), "must have at most 256 items")
+  hosts
 }
 
 // `stop_after` lets the agent show the warning to whoever opens the machine.

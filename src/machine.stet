@@ -15,7 +15,7 @@ fn is_name(text: Str) -> Bool {
 
 // Whatever an agent saw at the other end of a connection, with A-Z read as a-z. It's an outside
 // host unless it's the name of a registered machine.
-pub type Host = Text where it == it.lower_ascii()
+pub type Host = Text where it.bytes.all(byte => byte is not 'A'..='Z')
 
 pub type Project = Text where 1 <= it.size <= 200
 
@@ -26,8 +26,7 @@ pub type HourlyCost = Price where 0 <= it <= 10_000
 // Agents report every minute, so one that's gone this long has missed several reports.
 pub const silent_after = 5m
 
-pub const max_peers = 256
-pub type PeerNames = List<Host> where it.size <= max_peers
+const max_peers = 256
 
 // An agent's label for its machine's unsaved work, such as a hash. It changes when the work does.
 pub type Revision = Text where 1 <= it.size <= 200
@@ -41,8 +40,38 @@ pub data Report {
   human_activity: Bool = false,
   calculating: Bool = false,  // work of its own, and not what another machine asked for
   unsaved_work: Revision? = none,
-  connections: PeerNames = [],  // those that it has called on
-  working_for: PeerNames = [],  // those that have called on it
+  connections: List<Host> = [],  // those that it has called on
+  working_for: List<Host> = [],  // those that have called on it
+}
+
+// Each of `machines` that's in a report's list, once.
+spec fn machines_among(hosts: [Host], machines: Set<Text>) -> [Text] {
+  claim result.all_distinct(name => name)
+
+  machines.keys().filter(name => hosts.any(it => it == name))
+}
+
+// Only machines count toward the limit, so that outside hosts can't get a report refused.
+pub fn has_too_many(hosts: [Host], machines: Set<Text>) -> Bool {
+  claim result == (machines_among(hosts, machines).size > 256)
+
+  var found = Set<Text>()
+  for done, host in hosts {
+    invariant every name: Text {
+      found.has(name) == (machines.has(name) and hosts[..done].any(it => it == name))
+    }
+
+    if machines.has(host) { found.add(host) }
+  }
+
+  proof pigeonhole(found.keys(), name => name, machines_among(hosts, machines))
+  proof pigeonhole(machines_among(hosts, machines), name => name, found.keys())
+  found.size > max_peers
+}
+
+pub spec fn Report.is_within_limit(self, others: Set<Text>) -> Bool {
+  machines_among(@connections, others).size <= 256
+    and machines_among(@working_for, others).size <= 256
 }
 
 // Activity that's ongoing has no end, so that it can't run out between two reports.
@@ -157,6 +186,8 @@ fn Report.is_busy(self, others: Set<Text>) -> Bool {
 
 // `others` has the names of the other registered machines.
 pub fn Machine.hear(edit self, report: Report, others: Set<Text>, policy: Policy, now: Moment) {
+  proved require report.is_within_limit(others)
+
   claim (@activity is :ongoing)
     == (report.human_activity
       or report.calculating
@@ -248,6 +279,8 @@ pub fn Machine.after_hearing(
   policy: Policy,
   now: Moment,
 ) -> Machine {
+  proved require report.is_within_limit(others)
+
   var machine = copy self
   machine.hear(report, others, policy, now)
   machine
@@ -306,16 +339,17 @@ pub fn Machine.fall_asleep(edit self, now: Moment) {
 // can't crowd a helper out. Other names get what's left, since they may yet be registered.
 fn renewed(
   earlier: Peers,
-  reported: PeerNames,
+  reported: [Host],
   machines: Set<Text>,
   until: Moment,
   now: Moment,
 ) -> Peers {
+  proved require machines_among(reported, machines).size <= max_peers
+
   claim is_renewal(result, earlier, reported, machines, until, now)
 
   var peers = Map<Text, Moment>(), outsiders = Map<Text, Moment>()
   for done, name in reported {
-    invariant peers.size <= done
     invariant every peer: Text {
       time = if reported[..done].any(it => it == peer) { some(until) } else { none }
       if machines.has(peer) {
@@ -328,6 +362,7 @@ fn renewed(
     if machines.has(name) { peers[name] = until } else if is_name(name) { outsiders[name] = until }
   }
 
+  proof pigeonhole(peers.keys(), name => name, machines_among(reported, machines))
   for name, end in earlier {
     invariant peers.size <= max_peers
     invariant every peer: Text {

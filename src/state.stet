@@ -4,7 +4,7 @@ import server/saved_state { Tx }
 import server/store
 import ./access
 import ./fleet { Fleet }
-import ./machine { HourlyCost, Machine, Project, Report, Work }
+import ./machine { Host, HourlyCost, Machine, Project, Report, Work, has_too_many }
 import ./policy { Policy }
 import ./savings { Period, Sleep }
 import ./shutdown
@@ -54,7 +54,24 @@ pub fn State.answer_report(
   policy: Policy,
   now: Moment,
 ) -> Instruction {
-  claim succeeds == ((old self).machines.row(name) is not none)
+  claim if (old self).names_except(name) returns others {
+    succeeds == ((old self).machines.row(name) is not none and report.is_within_limit(others))
+  }
+
+  claim if fails { identical(self, old self) }
+
+  // Whatever else a report lists, each machine in it is linked to the reporter.
+  claim if succeeds and @fleet() returns after {
+    every other: Text {
+      if other != name and after.has(other) {
+        (if report.connections.any(it => it == other) { fleet.depends_on(after, name, other) })
+          and (if report.working_for.any(it => it == other) and not after[other].is_asleep() {
+            fleet.depends_on(after, other, name)
+          })
+      }
+    }
+  }
+
   claim if succeeds and result is :stop { not report.human_activity and not report.calculating }
   claim if succeeds and result is :stop and @fleet() returns after {
     any group: Set<Text> { group.has(name) and fleet.is_abandoned(after, group, now) }
@@ -77,7 +94,8 @@ pub fn State.answer_report(
 
   // The fleet that it's judged by is the stored one, with this report and no other change.
   claim @machines.differs_only_at((old self).machines, name)
-  claim if (old self).machines.row(name) is some(earlier)
+  claim if succeeds
+      and (old self).machines.row(name) is some(earlier)
       and (old self).names_except(name) returns others {
     @machines.row(name) is some(later)
       and Machine { ..later, phase: :awake }
@@ -91,8 +109,12 @@ pub fn State.answer_report(
   }
 
   var machine = @machine(name)
+  others = @names_except(name)
+  check_limit("connections", report.connections, others)
+  check_limit("working_for", report.working_for, others)
+
   @end_sleep(name, machine, now)
-  machine.hear(report, @names_except(name), policy, now)
+  machine.hear(report, others, policy, now)
   @machines.put(name, machine)
 
   // Most reports end here, without reading the other machines.
@@ -110,6 +132,15 @@ pub fn State.answer_report(
       @machines.put(name, Machine { ..machine, phase: :stopping(deadline) })
       :stop
     }
+  }
+}
+
+fn check_limit(field: Str, hosts: [Host], others: Set<Text>) {
+  if has_too_many(hosts, others) {
+    fail error.with_field(
+      error.bad_request("must name at most 256 other registered machines"),
+      field,
+    )
   }
 }
 

@@ -12,6 +12,7 @@ from concurrent.futures import ThreadPoolExecutor
 PORT = int(os.environ["PORT"])
 MACHINES = 2000
 PEERS = 256
+REPORT_BYTES = 65536
 SETTINGS = {
     "ADMIN_EMAIL": "admin@example.com",
     "ADMIN_PASSWORD": "a long password",
@@ -69,6 +70,15 @@ def report(number):
     })["instruction"]
 
 
+def padded_report(host, size):
+    """The first machine's report of one helper, after as many outside hosts as fit in `size` bytes."""
+    body = {"human_activity": False, "calculating": False, "unsaved_work": None,
+            "connections": [], "working_for": []}
+    room = size - len(json.dumps({**body, "connections": ["", name(1)]}))
+    count, left = divmod(room, len(json.dumps(host(0)) + ", "))
+    return {**body, "connections": [host(i) for i in range(count)] + [":" * left, name(1)]}
+
+
 def timed(label, action):
     began = time.monotonic()
     result = action()
@@ -94,6 +104,12 @@ try:
     with ThreadPoolExecutor(8) as pool:
         keys = timed("register", lambda: list(pool.map(register, range(MACHINES))))
         call(admin, "POST", "/machines", {"name": "extra", "project": "p", "hourly_cost": 1}, 409)
+
+        for host in [lambda i: "", lambda i: f"H{i:04}", lambda i: "\udce9"]:
+            call(keys[0], "POST", "/agent/report", padded_report(host, REPORT_BYTES + 1), 413)
+            largest = padded_report(host, REPORT_BYTES)
+            timed("largest report", lambda: call(keys[0], "POST", "/agent/report", largest))
+            assert name(1) in call(admin, "GET", f"/machines/{name(0)}")["connections"]
 
         # One pin keeps the whole cycle awake.
         call(admin, "PUT", f"/machines/{name(7)}/pin", {"hours": 1})
