@@ -1,6 +1,7 @@
-// These tests break each rule in `State.rules` on purpose. The routes never do, so nothing else
-// would notice if a rule were weakened.
+// Most of these tests break each rule in `State.rules` on purpose. The routes never do, so nothing
+// else would notice if a rule were weakened.
 import settings
+import tasks
 import ./machine { Phase, Snapshot }
 
 with settings.Given = settings.give(Policy { warning_time: 20m })
@@ -172,4 +173,21 @@ test "there are at most 2,000 machines" {
   for i in 0..count { after.machines.put("m{i}", anns_machine()) }
   saved_state.run_rules(State {}, after, edit tx)
   expect (tx.broken_rule is none) == (count == 2_000)
+}
+
+// This is a hundredth of the fleet in slow/savings.py, in a hundredth of a request's memory.
+test "years of other sleeps don't use up the memory for one month's savings" {
+  project: Project = "customer-churn-forecasting-models"
+  var state = State {}
+  for day in 0..1_826 {
+    sleep = EndedSleep { project, hourly_cost: 1, start: now + 24h * day }
+    for number in 0..20 { state.sleeps.insert((sleep.start + 10h, "m{number}"), sleep) }
+  }
+
+  march = Period { start: now + 24h * 59, end: now + 24h * 90 }
+  shown = tasks.isolated(limits: tasks.Limits { memory: 2_500_000 }, () => {
+    savings.by_project(state.sleeps_since(march.start, now + 24h * 1_826), march)
+  })
+
+  expect shown == [savings.ProjectSavings { project, hours_asleep: 6_200, avoided_cost: 6_200 }]
 }
