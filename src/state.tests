@@ -191,3 +191,35 @@ test "years of other sleeps don't use up the memory for one month's savings" {
 
   expect shown == [savings.ProjectSavings { project, hours_asleep: 6_200, avoided_cost: 6_200 }]
 }
+
+type Day = Int where -20 <= it <= 20
+
+// A midnight, or a millisecond to either side of one.
+data Time { day: Day, nudge: Nudge }
+type Nudge = Int where -1 <= it <= 1
+
+fn Time.moment(self) -> Moment { now + 24h * @day + 1ms * @nudge }
+
+// A sleep may end before it starts, since the clock can be set back.
+test "just the sleeps with some time in a period are gathered for it, each of them once" (
+  ended: List<(Time, Time)>,
+  ongoing: List<Time>,
+  first: Time,
+  last: Time,
+) {
+  var state = State {}, all = List<Period>()
+  for number, (start, end) in ended {
+    state.end_sleep("m{number}", in_phase(:asleep(start.moment())), end.moment())
+    all.push(Period { start: start.moment(), end: end.moment() })
+  }
+
+  for number, start in ongoing {
+    state.machines.put("m{number}", in_phase(:asleep(start.moment())))
+    all.push(Period { start: start.moment(), end: now })
+  }
+
+  period = Period { start: first.moment(), end: last.moment() }
+  wanted = all.filter(it => max(it.start, period.start) < min(it.end, period.end))
+  gathered = state.sleeps_since(period.start, now).map(it => it.period)
+  expect gathered.sorted_by(it => (it.start, it.end)) == wanted.sorted_by(it => (it.start, it.end))
+}
