@@ -56,7 +56,8 @@ SPEC.md is a brief, so these were decided here. Each has the answer that the pro
 - A machine that stops without being told to avoids no cost. A removed machine's past savings stay.
 - Costs are in one currency, with up to four places and at most 10,000 an hour. Savings are by UTC
   day, include both days, and are rounded down to the cent for each project.
-- Finished sleeps are kept for good, and aren't rolled up.
+- Finished sleeps are kept for good, and aren't rolled up. Those that lie wholly outside the days
+  asked for never get a request for savings refused.
 - If the clock is set back onto the very millisecond at which a machine's earlier sleep ended, a
   request that ends another of its sleeps then may fail. The owner accepts that, and README.md's limit
   on very dense fleets.

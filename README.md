@@ -85,8 +85,9 @@ needed 360 MB. Each report from a machine that's due to stop traces the whole fl
 writes wait. slow/load.py checks that it keeps up when all 2,000 are due, with 100 helpers each.
 A fleet that's much denser would overload it if most of it came due at once.
 
-Finished sleeps are kept for good. Savings from a day after which more than about three million
-have ended get 507, so ask with a later `from`.
+Finished sleeps are kept for good, and only those in the days asked for weigh on `GET /savings`.
+If those days have more than about three million, or a million where projects' names are very long, it
+gets 507, so ask for fewer days. slow/savings.py checks each month of five years of 2,000 nightly sleeps.
 
 ## What's proved
 These are about the reports and pins that the service has stored, so it has to trust its agents. They

@@ -8,7 +8,7 @@ pub data Period { start: Moment, end: Moment }
 // Time that a machine slept because it was told to.
 pub data Sleep { project: Project, hourly_cost: HourlyCost, period: Period }
 
-fn overlap(a: Period, b: Period) -> Duration {
+pub fn overlap(a: Period, b: Period) -> Duration {
   claim result >= 0ms
   claim result <= max(a.end - a.start, 0ms) and result <= max(b.end - b.start, 0ms)
   claim if b.start <= a.start <= a.end <= b.end { result == a.end - a.start }

@@ -26,7 +26,7 @@ fn show(_: Manager, request: Request, days: Days) -> Savings {
   }
 
   database.read(request, state => {
-    projects = savings.by_project(state.sleeps_since(period.start, now), period)
+    projects = savings.by_project(state.sleeps_during(period, now), period)
     Savings { projects, total: projects.sum(it => it.avoided_cost) }
   })
 }

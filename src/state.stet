@@ -13,10 +13,31 @@ pub const max_machines = 2_000
 
 pub data EndedSleep { project: Project, hourly_cost: HourlyCost, start: Moment }
 
+fn EndedSleep.until(take self, end: Moment) -> Sleep {
+  Sleep { project: @project, hourly_cost: @hourly_cost, period: Period { start: @start, end } }
+}
+
+// Weeks are numbered from the epoch. By days, the index would have an entry for every night's
+// sleep.
+const week = 168h
+
+fn week_of(moment: Moment) -> Int { moment.ms().floor_div(week.ms()) }
+
+fn start_of_week(number: Int) -> Moment { Moment.epoch() + week * number }
+
+// A sleep is found under each week that ended while it lasted.
+pub data SleepIndexes { outlasted_week: store.Index<Int> }
+
+pub SleepIndexes is store.Indexes<(Moment, Text), EndedSleep> {
+  fn add_keys(edit self, key: (Moment, Text), sleep: EndedSleep) {
+    for number in week_of(sleep.start)..week_of(key.0) { @outlasted_week.add(number) }
+  }
+}
+
 pub type State {
   pub machines: store.Table<Text, Machine> = store.Table(),  // by name
   // The sleeps that have ended, by their end and their machine's name. They outlast the machine.
-  pub sleeps: store.Table<(Moment, Text), EndedSleep> = store.Table(),
+  pub sleeps: store.Table<(Moment, Text), EndedSleep, store.InMemory, SleepIndexes> = store.Table(),
 }
 
 pub State is store.Tables
@@ -161,22 +182,35 @@ fn State.end_sleep(edit self, name: Str, machine: Machine, now: Moment) {
   @sleeps.insert((now, name), EndedSleep { project, hourly_cost, start })
 }
 
-// The sleeps that ended at `start` or later, and those that are still going on.
-pub fn State.sleeps_since(self, start: Moment, now: Moment) -> List<Sleep> {
+// The sleeps, finished or not, that have some time in `period`. Sleeps are kept for good, so this
+// reads no further than the end of the period's last week, and looks up those that outlasted that.
+pub fn State.sleeps_during(self, period: Period, now: Moment) -> List<Sleep> {
   var sleeps = List<Sleep>()
-  for row in @sleeps.all().from(start) {
-    EndedSleep { project, hourly_cost, start: began } = row.value()
-    sleeps.push(Sleep { project, hourly_cost, period: Period { start: began, end: row.key().0 } })
+  last_week = week_of(period.end)
+  for row in @sleeps.all().from(period.start).before(start_of_week(last_week + 1)) {
+    add_if_during(edit sleeps, row.value().until(row.key().0), period)
+  }
+
+  for row in @sleeps.all_with_key(it => it.outlasted_week, last_week) {
+    add_if_during(edit sleeps, row.value().until(row.key().0), period)
   }
 
   for row in @machines.all() {
     machine = row.value()
-    began = machine.saving_since() else continue
+    start = machine.saving_since() else continue
     Machine { project, hourly_cost, .. } = machine
-    sleeps.push(Sleep { project, hourly_cost, period: Period { start: began, end: now } })
+    add_if_during(
+      edit sleeps,
+      Sleep { project, hourly_cost, period: Period { start, end: now } },
+      period,
+    )
   }
 
   sleeps
+}
+
+fn add_if_during(edit sleeps: List<Sleep>, take sleep: Sleep, period: Period) {
+  if savings.overlap(sleep.period, period) > 0ms { sleeps.push(sleep) }
 }
 
 pub const database = saved_state.Database<State>.new()

@@ -186,7 +186,7 @@ test "years of other sleeps don't use up the memory for one month's savings" {
 
   march = Period { start: now + 24h * 59, end: now + 24h * 90 }
   shown = tasks.isolated(limits: tasks.Limits { memory: 2_500_000 }, () => {
-    savings.by_project(state.sleeps_since(march.start, now + 24h * 1_826), march)
+    savings.by_project(state.sleeps_during(march, now + 24h * 1_826), march)
   })
 
   expect shown == [savings.ProjectSavings { project, hours_asleep: 6_200, avoided_cost: 6_200 }]
@@ -220,6 +220,6 @@ test "just the sleeps with some time in a period are gathered for it, each of th
 
   period = Period { start: first.moment(), end: last.moment() }
   wanted = all.filter(it => max(it.start, period.start) < min(it.end, period.end))
-  gathered = state.sleeps_since(period.start, now).map(it => it.period)
+  gathered = state.sleeps_during(period, now).map(it => it.period)
   expect gathered.sorted_by(it => (it.start, it.end)) == wanted.sorted_by(it => (it.start, it.end))
 }

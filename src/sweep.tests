@@ -242,7 +242,8 @@ fn World.expect_harmless_to_stop(self, id: Int) {
 
 // The savings from `start` on, by project.
 fn World.savings_since(self, start: Moment) -> List<savings.ProjectSavings> {
-  savings.by_project(@state.sleeps_since(start, @now), Period { start, end: @now })
+  period = Period { start, end: @now }
+  savings.by_project(@state.sleeps_during(period, @now), period)
 }
 
 // `earlier` is this world at the start of the period.
