@@ -25,7 +25,7 @@ SPEC.md is a brief, so these were decided here. Each has the answer that the pro
 5. A helper isn't told to stop before the machines that depend on it have stopped, unless it depends
    on them too and they're all ready to stop.
 6. Only I or an admin can pin, unpin or remove my machine, and only its own agent can report for it.
-   Nobody else can say that it has stopped.
+   Nobody else can say that it has stopped. Another machine's agent can never speak for mine.
 7. Avoided costs count only time that a machine slept because it was told to, and count it once.
 8. Only I and admins can learn where my machine's last snapshot is.
 9. In a report that's within the size limit, outside hosts never cost my machine a helper, however

@@ -4,10 +4,12 @@ import tasks
 import server/access_test { Customer }
 import server/request_search
 import server/two_worlds
+import server/verbs { Verbs }
 import server/scenarios {
   Reply, TestClient, anonymous, as_user, checkpoint, kill, last_as_reply, power_loss, set_peer,
   start, wait,
 }
+import ./machine { Report, Snapshot }
 
 with scenarios
 
@@ -214,6 +216,83 @@ test "an agent reports for its own machine, and can do nothing else" {
     expect notebook.get("/machines/db").status() == 401
     expect notebook.delete("/machines/notebook").status() == 401
     expect report(ann).status() == 401 and report(anonymous()).status() == 401
+  })
+}
+
+// A server with a route that no real one has: it lets an agent say which machine it speaks for.
+// So only the rules on stored data stand in the way.
+fn with_careless_server(scene: fn()) {
+  admin: List<Str> = ["ADMIN_EMAIL=admin@example.com", "ADMIN_PASSWORD=admin's password"]
+  scenarios.run(() => {
+    serve_carelessly() catch _ { return 1 }
+    0
+  }, settings: admin, scene)
+}
+
+fn serve_carelessly() {
+  options = saved_state.Options { members: members.Options { names: :emails } }
+  with saved_state.Store = database.open(options),
+      settings.Given = settings.give(policy.Policy {}) {
+    members.add_admin_from_env("ADMIN_EMAIL", "ADMIN_PASSWORD", database, Role.admin.rank)
+    http.serve(
+      "127.0.0.1",
+      scenarios.port,
+      http.Config { staff_role: Role.admin.rank },
+      sign_in,
+      http.coded_errors,
+      add_careless_routes,
+      store: database.upkeep(),
+    )
+  }
+}
+
+fn add_careless_routes(edit router: http.Router<Text>) {
+  accounts.add_routes(edit router)
+  agent_routes.add_routes(edit router)
+  machine_routes.add_routes(edit router)
+  router.with(http.Options { caller_kinds: ["team_key"] }, group => {
+    group.write("POST /speak-for/:name/:news", speak_for)
+  })
+}
+
+fn speak_for(
+  agent: http.SignedIn<Text>,
+  request: http.Request,
+  name: Str,
+  news: Str,
+) -> http.Response {
+  database.write(request, agent, (state, tx) => {
+    match news {
+      "report" => _ = state.answer_report(name, Report {}, policy.current(), tx.now)
+      "snapshot" => _ = state.machines.update(name, it => {
+        _ = it.confirm_snapshot("r1", Snapshot { location: "there", confirmed_at: tx.now })
+      })
+      else => state.mark_stopped(name, tx.now)
+    }
+
+    http.empty(204)
+  })
+}
+
+test "whatever a route does, another machine's agent can't speak for mine" {
+  (news, rule) = each(
+    ("report", "only its own agent reports for a machine"),
+    ("snapshot", "only its own agent reports for a machine"),
+    ("stopped", "only its agent, its owner or an admin says that a machine stopped"),
+  )
+  other_owner = each("ann", "bo", "admin")
+  with_careless_server(() => {
+    (ann, _) = (add_person("ann"), add_person("bo"))
+    (db, notebook) = (register(ann, "db"), register(log_in(other_owner), "nb"))
+    keep_reporting(1, [(db, Seen { unsaved_work: "r1" }), (notebook, Seen { connections: ["db"] })])
+    wait(1m)
+    (before, since) = (ann.get("/machines/db").body, checkpoint())
+
+    expect notebook.post("/speak-for/db/{news}", "").status() == 500 and since.was_logged(rule)
+    expect ann.get("/machines/db").body == before
+
+    expect db.post("/speak-for/db/{news}", "").status() == 204
+    expect ann.get("/machines/db").body != before
   })
 }
 

@@ -145,7 +145,7 @@ test "a finished sleep is one that a machine slept" {
   expect not may_add_sleep(each(:awake, :asleep(none)), :awake, (now, "db"), slept)
 }
 
-// These callers have no key. The scenes in main.tests show that an agent is let through.
+// These callers have no key. A scene in main.tests tries the live keys of this machine and another.
 test "only its own agent reports for a machine" {
   (was, peers) = (anns_machine(), Frozen.of(Map.of_pairs<Text, Moment>([("cache", now)])))
   (user_id, role) = each(("ann", 0), ("root", 2), ("key:unknown", 0), ("", 0))
