@@ -30,6 +30,7 @@ SPEC.md is a brief, so these were decided here. Each has the answer that the pro
 8. Only I and admins can learn where my machine's last snapshot is.
 9. In a report that's within the size limit, outside hosts never cost my machine a helper, however
    many they are and however they're spelled.
+10. Tracing what's needed gives an answer for every fleet.
 
 ## Other rules that a user would notice
 - A machine is silent after five minutes without a report. Its owner is emailed two minutes after

@@ -90,8 +90,8 @@ If those days have more than about three million, or a million where projects' n
 gets 507, so ask for fewer days. slow/savings.py checks each month of five years of 2,000 nightly sleeps.
 
 ## What's proved
-These are about the reports and pins that the service has stored, so it has to trust its agents. They
-cover every call that returns, and assume that Stet's libraries, such as the store, work as they say.
+These are about the reports and pins that the service has stored, so it has to trust its agents. Unless
+they say more, they cover the calls that return. They assume that Stet's libraries, such as the store, work as they say.
 
 Of the code that answers a report, sweeps the fleet and adds up savings:
 - A running machine is in use exactly while it's active, pinned, or five minutes past its last report.
@@ -111,6 +111,8 @@ Of the code that answers a report, sweeps the fleet and adds up savings:
   unless it has been told to stop. Needed means in use, or depended on by a machine that is, however
   indirectly, so machines that only keep each other busy are warned. A report withdraws a warning only
   if the machine is needed.
+- Tracing gives an answer for every fleet. Finding what's needed, what keeps a machine awake and whether
+  it may stop always ends, and never panics. That it fits in the time and memory allowed is only tested.
 - A sweep passes each new warning to the email queue, for the machine's owner, in the same change.
   That this saves a job is only tested.
 - Given the sleeps and a period, each project that slept is listed once, with its exact hours and
@@ -143,7 +145,7 @@ A change that breaks one of these is refused. They aren't proved.
 - That the routes hand the proved code the right caller, report and time, and send what it answers.
 - Sending and wording the emails, and all of the email about a silent machine.
 - That the oldest connections are the ones forgotten when there's no room.
-- Finding the sleeps in a range of days, and the total of all projects.
+- Finding just the sleeps in a range of days, and the total of all projects.
 - That the other routes, and refusals, don't give away where a snapshot is.
 - Signing in, agents' keys and the other permissions.
 - That what was acknowledged survives a crash, a power cut or a full disk.

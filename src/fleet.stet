@@ -76,6 +76,8 @@ fn dependencies_in(fleet: Fleet) -> Links {
 
 // The machines that are in use, and all that they depend on.
 pub fn needed(fleet: Fleet, now: Moment) -> Set<Text> {
+  claim never panics
+  claim terminates
   claim every name: Text {
     if is_in_use(fleet, name, now) { result.has(name) }
   }
@@ -89,7 +91,8 @@ pub fn needed(fleet: Fleet, now: Moment) -> Set<Text> {
     if is_abandoned(fleet, group, now) and group.has(name) { not result.has(name) }
   }
 
-  in_use = fleet.keys().filter(name => fleet[name].is_in_use(now))
+  in_use =
+    fleet.filter_map((name, machine) => if machine.is_in_use(now) { copy name } else { none })
   dependencies_in(fleet).follow(in_use)
 }
 
@@ -100,6 +103,10 @@ pub data Relations {
 }
 
 pub fn relations_of(fleet: Fleet, name: Text) -> Relations {
+  require fleet.has(name)
+
+  claim never panics
+  claim terminates
   claim result.dependents.has(name) and is_self_contained(fleet, result.dependents)
   claim every user: Text { result.dependents.has(user) == relies_on(fleet, user, name) }
   claim is_self_contained(fleet, result.dispensable)
@@ -116,6 +123,11 @@ pub fn relations_of(fleet: Fleet, name: Text) -> Relations {
 
 // The machines in use that keep this one awake, which may include itself.
 pub fn kept_awake_by(fleet: Fleet, name: Text, now: Moment) -> List<Text> {
+  require fleet.has(name)
+
+  claim never panics
+  claim terminates
+
   dependents = dependencies_in(fleet).reversed().follow([name])
   dependents.keys().filter(user => fleet[user].is_in_use(now))
 }
@@ -128,7 +140,7 @@ pub spec fn is_chain(fleet: Fleet, chain: [Text]) -> Bool {
 // A machine is needed if one that's in use depends on it, however indirectly.
 pub proof fn helpers_are_needed(fleet: Fleet, chain: [Text], now: Moment) {
   require is_chain(fleet, chain), is_in_use(fleet, chain[0], now)
-  claim if needed(fleet, now) returns names { names.has(chain[chain.size - 1]) }
+  claim needed(fleet, now).has(chain[chain.size - 1])
 
   if chain.size > 1 { helpers_are_needed(fleet, chain[..chain.size - 1], now) }
 }

@@ -7,7 +7,17 @@ spec fn leads(targets: Targets, from: Int, to: Int) -> Bool {
   0 <= from < targets.size and targets[from].any(it => it == to)
 }
 
+// Whether every link leads to a number that has a place in `targets`.
+spec fn is_closed(targets: Targets) -> Bool {
+  every from: Int, to: Int {
+    if leads(targets, from, to) { 0 <= to < targets.size }
+  }
+}
+
 fn link(edit targets: Targets, from: Int, to: Int) {
+  proved require 0 <= from < targets.size, 0 <= to <= u32.max_value()
+
+  claim never panics
   claim targets.size == (old targets).size
   claim every a: Int, b: Int {
     leads(targets, a, b) == (leads(old targets, a, b) or (a == from and b == to))
@@ -20,9 +30,7 @@ fn link(edit targets: Targets, from: Int, to: Int) {
 // due waits for them. So each link takes one lookup of a name, and the rest is done by number.
 pub type Links { names: Set<Text>, targets: Targets }  // A name's number is its position.
   claim @targets.size == @names.size
-  claim every from: Int, to: Int {
-    if leads(@targets, from, to) { 0 <= to < @targets.size }
-  }
+  claim is_closed(@targets)
 
 // No links yet. Only these names can have any.
 pub fn Links.new(names: [Text]) -> Links {
@@ -89,6 +97,7 @@ pub fn Links.remove_from(edit self, source: Text) {
 }
 
 pub fn Links.reversed(self) -> Links {
+  claim never panics
   claim every name: Text { result.knows(name) == @knows(name) }
   claim every source: Text, target: Text { result.has(target, source) == @has(source, target) }
 
@@ -103,6 +112,7 @@ pub fn Links.reversed(self) -> Links {
           == (leads(before, b, a) or (a == from and targets[..done].any(it => it == b)))
       }
 
+      prove leads(@targets, from, to)
       link(edit sources, to, from)
     }
   }
@@ -138,6 +148,10 @@ spec fn Links.lead_to_each(self, starts: [Text], names: [Text]) -> Bool {
 
 // Returns `starts`, and all that they lead to, however indirectly.
 pub fn Links.follow(self, starts: [Text]) -> Set<Text> {
+  proved require every start in starts { @knows(start) }
+
+  claim never panics
+  claim terminates
   claim every start in starts { result.has(start) }
   claim @stay_within(result)
   claim every group: Set<Text>, name: Text {
@@ -179,6 +193,11 @@ spec fn is_trail(targets: Targets, starts: [Int], numbers: [Int]) -> Bool {
 
 // A breadth-first search. graph.reachable would hash the number at the end of each link.
 fn search(targets: Targets, starts: [Int]) -> List<Int> {
+  proved require is_closed(targets), every start in starts { 0 <= start < targets.size }
+
+  claim never panics
+  claim terminates
+  claim every number in result { 0 <= number < targets.size }
   claim every start in starts { result.has(start) }
   claim every i in 0..result.size, to: Int {
     if leads(targets, result[i], to) { result.has(to) }
@@ -190,8 +209,14 @@ fn search(targets: Targets, starts: [Int]) -> List<Int> {
   for start in starts { is_found[start] = true }
 
   while next < found.size {
+    invariant every number in found { 0 <= number < targets.size }
+    decreases is_found.count(it => not it) + found.size - next
+
     from = found[next]
+    spec most_found = is_found.count(it => not it) + found.size
     for done, to in targets[from] {
+      invariant is_found.count(it => not it) + found.size == most_found
+      invariant every number in found { 0 <= number < targets.size }
       invariant every n in 0..is_found.size {
         if is_found[n] { found.has(n) }
       }
@@ -202,6 +227,7 @@ fn search(targets: Targets, starts: [Int]) -> List<Int> {
 
       invariant every n in targets[from][..done] { found.has(n) }
 
+      prove leads(targets, from, to)
       if is_found[to] { continue }
       is_found[to] = true
       found.push(to)

@@ -41,6 +41,8 @@ pub spec fn is_its_turn(all: Fleet, name: Text, now: Moment) -> Bool {
 pub fn verdict(all: Fleet, name: Text, now: Moment) -> Verdict {
   require all.has(name)
 
+  claim never panics
+  claim terminates
   claim (result is :stop) == may_stop(all, name, now)
   claim (result is :save_snapshot)
     == (is_its_turn(all, name, now) and all[name].work is :unsaved(_))

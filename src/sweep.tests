@@ -341,3 +341,23 @@ test "connections to names that aren't registered never change what's needed" (c
     }
   }
 }
+
+test "a sweep finds all of a chain of 2,000 machines needed, until its first goes quiet" {
+  (now, is_first_active) = (Moment.epoch() + 24h, each(true, false))
+  var state = State {}, tx = saved_state.fake_tx("", now)
+  for id in 0..2_000 {
+    state.machines.put(name_of(id), Machine {
+      owner: "ann",
+      project: "churn",
+      hourly_cost: 1,
+      reported_at: now,
+      activity: if id == 0 and is_first_active { :ongoing } else { :counts_until(now) },
+      connections: Frozen.of(Map.of_pairs<Text, Moment>([(name_of(id + 1), now + 1m)])),
+    })
+  }
+
+  sweep(edit state, edit tx, times)
+  left_awake = state.fleet().count((_, machine) => machine.phase is :awake)
+  expect left_awake == if is_first_active { 2_000 } else { 0 }
+  expect fleet.needed(state.fleet(), now).size == left_awake
+}
