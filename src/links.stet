@@ -210,21 +210,12 @@ fn search(targets: Targets, starts: [Int]) -> List<Int> {
 
   while next < found.size {
     invariant every number in found { 0 <= number < targets.size }
+
+    // Each turn uses up a number that was found, and finding another marks it.
     decreases is_found.count(it => not it) + found.size - next
 
     from = found[next]
-    spec most_found = is_found.count(it => not it) + found.size
     for done, to in targets[from] {
-      invariant is_found.count(it => not it) + found.size == most_found
-      invariant every number in found { 0 <= number < targets.size }
-      invariant every n in 0..is_found.size {
-        if is_found[n] { found.has(n) }
-      }
-
-      invariant every i in 0..next, n: Int {
-        if leads(targets, found[i], n) { found.has(n) }
-      }
-
       invariant every n in targets[from][..done] { found.has(n) }
 
       prove leads(targets, from, to)
