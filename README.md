@@ -31,8 +31,9 @@ Then, in another shell, log in, register a machine, and report as its agent:
 | `HOST`, `PORT`, `HOSTS`, `DATA` | Where it listens (127.0.0.1:8080), its host names, and its data folder (data) |
 
 ## For agents
-An agent sends its machine's key as a bearer token, and makes one call at a time. It has to start with
-its machine. Until it reports, the machine counts as asleep, and work for it keeps no helper awake.
+An agent sends its machine's key as a bearer token, and makes one call at a time. It has to start
+with its machine. Until it reports, the machine counts as asleep, and work for it keeps no helper
+awake.
 
 `POST /agent/report`, every minute, says what happened since the last one. Every field is required.
 
@@ -85,23 +86,26 @@ needed 360 MB. Each report from a machine that's due to stop traces the whole fl
 writes wait. slow/load.py checks that it keeps up when all 2,000 are due, with 100 helpers each.
 A fleet that's much denser would overload it if most of it came due at once.
 
-Finished sleeps are kept for good, and only those in the days asked for weigh on `GET /savings`.
-If those days have more than about three million, or a million where projects' names are very long, it
-gets 507, so ask for fewer days. slow/savings.py checks each month of five years of 2,000 nightly sleeps.
+Finished sleeps are kept for good, and only those in the days asked for weigh on `GET /savings`. If
+those days have more than about three million, or a million where projects' names are very long, it
+gets 507, so ask for fewer days. slow/savings.py checks each month of five years of 2,000 nightly
+sleeps.
 
 ## What's proved
-These are about the reports and pins that the service has stored, so it has to trust its agents. Unless
-they say more, they cover the calls that return. They assume that Stet's libraries, such as the store, work as they say.
+These are about the reports and pins that the service has stored, so it has to trust its agents.
+Unless they say more, they cover the calls that return. They assume that Stet's libraries, such as
+the store, work as they say.
 
 Of the code that answers a report, sweeps the fleet and adds up savings:
 - A running machine is in use exactly while it's active, pinned, or five minutes past its last report.
   Activity, silence and sleep count for `IDLE_AFTER` once they end. A connection to another registered
   machine is remembered for as long, unless the caller sleeps or has connections to 256 other
   registered machines, and goes with the first report after that.
-- Once it has been read, a registered machine's report is refused exactly when one of its lists names
-  over 256 other registered machines, and then it changes nothing. Otherwise the machine depends on each
-  one in its `connections`, and each running one in its `working_for` depends on it, whatever outside
-  hosts are listed too. Reading the strings, and their capitals, is only tested.
+- Once it has been read, a registered machine's report is refused exactly when one of its lists
+  names over 256 other registered machines, and then it changes nothing. Otherwise the machine
+  depends on each other one in its `connections`, and each running one in its `working_for` depends
+  on it, whatever outside hosts are listed too. Reading the strings, and their capitals, is only
+  tested.
 - The answer to a report is `stop` exactly when the machine, and each running one that depends on it,
   however indirectly, is idle, past its deadline and saved, and it depends on each of those in turn.
   So a helper waits for its users, unless they're in its cycle.
@@ -111,8 +115,9 @@ Of the code that answers a report, sweeps the fleet and adds up savings:
   unless it has been told to stop. Needed means in use, or depended on by a machine that is, however
   indirectly, so machines that only keep each other busy are warned. A report withdraws a warning only
   if the machine is needed.
-- Tracing gives an answer for every fleet. Finding what's needed, what keeps a machine awake and whether
-  it may stop always ends, and never panics. That it fits in the time and memory allowed is only tested.
+- Tracing gives an answer for every fleet. Finding what's needed, what keeps a machine awake and
+  whether it may stop always ends, and never panics. That it fits in the time and memory allowed is
+  only tested.
 - A sweep passes each new warning to the email queue, for the machine's owner, in the same change.
   That this saves a job is only tested.
 - Given the sleeps and a period, each project that slept is listed once, with its exact hours and
