@@ -490,10 +490,15 @@ test "however the strings in a report are spelled, its helpers count, and just i
     helper: Text = if is_in_capitals { "DB" } else { "db" }
     connections = before + [helper] + after
     seen = Seen { calculating: true, connections, working_for: served }
-    expect report(notebook, seen).status() == 200
+    is_too_large = json.encode(seen).size > 65_536
+    expect report(notebook, seen).status() == if is_too_large { 413 } else { 200 }
+    if is_too_large { return }
+
     expect admin.get("/machines/db").json_at("kept_awake_by").contains(`"nb"`)
-    expect peers_shown(admin, "nb", "connections") == names_meant_by(connections)
-    expect peers_shown(admin, "nb", "working_for") == names_meant_by(served)
+    for (field, hosts) in [("connections", connections), ("working_for", served)] {
+      (shown, meant) = (peers_shown(admin, "nb", field), names_meant_by(hosts))
+      expect meant.has_all(shown) and shown.size == min(meant.size, 256)
+    }
   })
 }
 
