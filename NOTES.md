@@ -1,20 +1,10 @@
 # Notes
 
 ## Open questions
-SPEC.md is a brief, so these were decided here. Each has the answer that the program gives today.
-
-- **When is a calculation real activity?** When it's the machine's own. An agent reports work that
-  it does at another machine's request as `working_for`, and that's only as real as the machine that
-  asked. Work for a name that isn't registered counts as real, since nobody can see that end.
-- **What if an agent goes silent?** Its machine counts as active, so its helpers stay awake, and its
-  owner is told. That costs money until the agent is back or the owner deals with it.
-- **What does "in order" mean?** A machine stops before the helpers that it depends on. Machines
-  that depend on each other have no such order, so none of them stops until all of them are ready.
-- **How are owners warned?** By email, in a list that they can ask for, and in the reply to the
-  agent. A shutdown doesn't wait for the email to be delivered.
-- **What is an avoided cost?** The machine's hourly cost, from when it's confirmed to have stopped
-  on this service's word until it next reports or is removed. An abandoned machine goes on counting.
-- **Who wakes a machine?** Not this service. It learns of that from the machine's next report.
+- **Should a helper wait for a machine that needs it only through one that has just stopped?** Today
+  it doesn't, since a sleeping machine that isn't needed holds back no shutdown. Say that `a` needs
+  `b` and `db`, and `b` needs `a`. Once `a` has confirmed its stop, `db` may be told to stop ahead of
+  `b`, whose work is saved by then. If `b` lists `db` too, `db` is always last.
 
 ## Rules that must always hold
 1. My machine stays awake while it's active or pinned, or while such a machine depends on it,
@@ -31,8 +21,26 @@ SPEC.md is a brief, so these were decided here. Each has the answer that the pro
 9. In a report that's within the size limit, outside hosts never cost my machine a helper, however
    many they are and however they're spelled.
 10. Tracing what's needed gives an answer for every fleet.
+11. While my machine is needed, even asleep, nothing that it's declared to need, however indirectly,
+    is told to stop.
+12. A machine is listed to start now exactly when it's asleep, it's needed, and all that it needs
+    outside its own cycle is up.
+13. Only I or an admin can ask to wake my machine or change its needs, except that a removed machine
+    leaves the list.
 
 ## Other rules that a user would notice
+- A calculation is real activity when it's the machine's own. Work at another machine's request is
+  only as real as the machine that asked. Work for a name that isn't registered counts as real.
+- A silent machine counts as active, so its helpers stay awake, and its owner is told.
+- A machine stops before the helpers that it depends on. Machines that depend on each other have no
+  such order, so none of them stops until all of them are ready.
+- Owners are warned by email, in a list that they can ask for, and in the reply to the agent. A
+  shutdown doesn't wait for the email to be delivered.
+- An avoided cost is the machine's hourly cost, from when it's confirmed to have stopped on this
+  service's word until it next reports or is removed. An abandoned machine goes on counting, and so
+  does one that has been asked to wake.
+- This service powers nothing on. It lists what to start, and learns that a machine has woken from
+  its next report.
 - A machine is silent after five minutes without a report. Its owner is emailed two minutes after
   that's noticed, once for each silence, and only if it's still silent.
 - Registering, waking and coming back from silence all count as activity. So after this service has
@@ -52,7 +60,18 @@ SPEC.md is a brief, so these were decided here. Each has the answer that the pro
 - If a machine's remembered connections pass 256, names that aren't registered are forgotten first,
   and then the oldest. The machines in its latest report are always kept. The same goes for the
   machines that it works for.
-- A sleeping machine depends on nothing. It's shown as `needed` if something needed calls on it.
+- A running machine depends on its declared needs just as on its connections. Declaring a need isn't
+  activity, and uses none of the 256 places. A need never lapses, and outlasts sleep and restarts.
+- Removing a machine takes it off every list of needs, and registering its name again doesn't put it
+  back.
+- A sleeping machine is needed while a request to wake it stands, or something needed depends on it.
+  It then depends on its declared needs, and on nothing else. Otherwise it depends on nothing, and
+  holds back no shutdown. A pin alone wakes nothing.
+- A request to wake a machine stands for `IDLE_AFTER`, or until its next report or the request is
+  withdrawn. Asking again renews it. A refused report doesn't end it, and nor does saying again that
+  the machine has stopped.
+- For what to start, a machine is up unless it's `asleep` or `stopping`, even if it's silent. Only
+  declared needs set the order, including those of the running machines along the way.
 - A machine's owner, project and cost are fixed. To change one, remove it and register it again.
 - A machine that stops without being told to avoids no cost. A removed machine's past savings stay.
 - Costs are in one currency, with up to four places and at most 10,000 an hour. Savings are by UTC
