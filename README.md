@@ -69,9 +69,10 @@ Everyone sees every machine. A manager also sees savings, and an admin may do an
 | `PUT /me/password {old_password, new_password}` | signed in | |
 | `POST /machines {name, project, hourly_cost}` | signed in | Returns its `agent_key`, just this once |
 | `GET /machines` | signed in | Each one's `status`: `awake`, `warned`, `stopping` or `asleep` |
-| `GET /machines/:name` | signed in | Adds its connections, and what it's `kept_awake_by` |
+| `GET /machines/:name` | signed in | Adds its connections, its `needs`, who it's directly `needed_by`, and what it's `kept_awake_by` |
 | `GET /warnings` | signed in | Your machines that are warned, stopping or silent |
 | `PUT /machines/:name/pin {hours}`, `DELETE /machines/:name/pin` | owner | For up to 720 hours |
+| `PUT /machines/:name/needs {machines}` | owner | Replaces its list, with up to 32 other registered machines, whoever owns them |
 | `POST /machines/:name/stopped` | owner | For a machine that went down without saying so |
 | `POST /machines/:name/key` | owner | Replaces its agent's key |
 | `DELETE /machines/:name` | owner | |

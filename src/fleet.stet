@@ -132,6 +132,15 @@ pub fn kept_awake_by(fleet: Fleet, name: Text, now: Moment) -> List<Text> {
   dependents.keys().filter(user => fleet[user].is_in_use(now))
 }
 
+// The machines that list this one among their needs.
+pub fn needed_by(fleet: Fleet, name: Text) -> List<Text> {
+  claim every user: Text {
+    result.has(user) == (fleet.get(user) is some(using) and using.needs.has(name))
+  }
+
+  fleet.filter_map((user, using) => if using.needs.has(name) { copy user } else { none })
+}
+
 // Whether each machine in the list depends on the next.
 pub spec fn is_chain(fleet: Fleet, chain: [Text]) -> Bool {
   chain.size > 0 and every i in 1..chain.size { depends_on(fleet, chain[i - 1], chain[i]) }

@@ -81,6 +81,11 @@ pub type Activity = ongoing | counts_until(Moment)
 // They're shared, so that a copy of the whole fleet is cheap.
 pub type Peers = Frozen<Map<Text, Moment>>
 
+// The machines that its owner says it needs, sorted by name. They're shared as peers are.
+pub type Needs = Frozen<List<Text>>
+
+pub const max_needs = 32
+
 pub type Phase =
   | awake
   | warned(Moment)    // Nothing needs it, and it may be told to stop from this time on.
@@ -100,6 +105,7 @@ pub data Machine {
   pinned_until: Moment? = none,
   work: Work = :saved,
   last_snapshot: Snapshot? = none,
+  needs: Needs = Frozen.of([]),
 }
 
 pub fn Machine.is_asleep(self) -> Bool { @phase is :asleep(_) }

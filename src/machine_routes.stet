@@ -16,7 +16,10 @@ pub fn add_routes(edit router: http.Router<Text>) {
   router.read("GET /machines", list)
   router.read("GET /machines/:name", show)
   router.write("POST /machines/:name/key", replace_key)
-  router.write("DELETE /machines/:name", remove)
+
+  // Removing a machine rewrites each one that needs it, which may be the whole fleet.
+  router.with(http.Options { cpu: 5s }, slow => slow.write("DELETE /machines/:name", remove))
+  router.write("PUT /machines/:name/needs", set_needs)
   router.write("PUT /machines/:name/pin", pin)
   router.write("DELETE /machines/:name/pin", unpin)
   router.write("POST /machines/:name/stopped", mark_stopped)
@@ -62,6 +65,17 @@ fn remove(caller: SignedIn<Text>, request: Request, name: Name) -> Response {
     state.remove_machine(name, tx.now)
     api_keys.revoke_team_keys(edit tx, name)
     http.empty(204)
+  })
+}
+
+data NewNeeds is Json { machines: List<Text> }
+data Declared is Json { needs: List<Text> }
+
+fn set_needs(caller: SignedIn<Text>, request: Request, name: Name, new: NewNeeds) -> Response {
+  database.write(request, caller, (state, tx) => {
+    access.permit_managing(tx, state.machine(name))
+    state.set_needs(name, new.machines)
+    http.json_of(200, Declared { needs: copy state.machine(name).needs[..] })
   })
 }
 

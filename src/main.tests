@@ -887,6 +887,91 @@ test "whatever fails, an acknowledged pin, snapshot or stop is kept" {
   })
 }
 
+fn try_set_needs(person: TestClient, name: Str, needs: [Text]) -> Reply {
+  person.put("/machines/{name}/needs", json.object().put("machines", needs).finish())
+}
+
+fn set_needs(person: TestClient, name: Str, needs: [Text]) {
+  expect try_set_needs(person, name, needs).status() == 200
+}
+
+fn field_of(person: TestClient, name: Str, field: Str) -> Text {
+  person.get("/machines/{name}").json_at(field)
+}
+
+test "a machine may need up to 32 other registered machines, and any other list changes nothing" {
+  with_server(() => {
+    (ann, bob, workers) = (add_person("ann"), add_person("bob"), numbered("w", 33))
+    _ = (register(ann, "nb"), register(ann, "nfs"), register(bob, "db"))
+    for worker in workers { _ = register(bob, worker) }
+    expect field_of(ann, "nb", "needs") == "[]"
+    expect try_set_needs(ann, "nb", ["nfs", "db", "db"]).body == `{"needs":["db","nfs"]}`
+
+    wrong_lists: List<List<Text>> = [["ghost"], ["nb"], ["DB"], workers, ["w0", ""]]
+    for wrong in wrong_lists {
+      refusal = try_set_needs(ann, "nb", wrong)
+      expect refusal.status() == 400 and refusal.text_at("field") == "machines"
+    }
+
+    for wrong in [`{}`, `{"machines":null}`, `{"machines":"db"}`, `{"machines":[7]}`] {
+      expect ann.put("/machines/nb/needs", wrong).status() == 400
+    }
+
+    expect field_of(ann, "nb", "needs") == `["db","nfs"]`
+    expect try_set_needs(ann, "nb", workers[..32] + workers[..32]).json_at("needs")
+      == json.encode(workers[..32].sorted())
+    expect try_set_needs(ann, "nb", []).body == `{"needs":[]}`
+  })
+}
+
+test "only its owner or an admin sets a machine's needs" {
+  with_server(() => {
+    (ann, bob, mia) = (add_person("ann"), add_person("bob"), add_person("mia", "manager"))
+    (notebook, _) = (register(ann, "nb"), register(bob, "db"))
+    for (caller, status) in [(bob, 403), (mia, 403), (notebook, 401), (anonymous(), 401)] {
+      expect try_set_needs(caller, "nb", ["db"]).status() == status
+    }
+
+    expect try_set_needs(ann, "ghost", ["db"]).status() == 404
+      and field_of(bob, "nb", "needs") == "[]"
+    set_needs(log_in("admin"), "nb", ["db"])
+    expect field_of(bob, "nb", "needs") == `["db"]`
+  })
+}
+
+test "needs outlast sleep and restarts, but a removed machine leaves every list for good" {
+  with_server(() => {
+    (ann, bob) = (add_person("ann"), add_person("bob"))
+    (notebook, api) = (register(ann, "nb"), register(ann, "api"))
+    _ = (register(ann, "nfs"), register(bob, "db"))
+    set_needs(ann, "nb", ["nfs", "db"])
+    for agent in [notebook, api] { confirm_stop(agent) }
+    set_needs(ann, "api", ["db"])
+    set_needs(ann, "nfs", ["api"])
+    expect field_of(bob, "db", "needed_by") == `["api","nb"]`
+
+    expect bob.delete("/machines/db").status() == 204
+    expect field_of(ann, "nb", "needs") == `["nfs"]`
+    _ = (register(bob, "db"), report(notebook))
+    kill()
+    start([])
+    expect field_of(ann, "nb", "needs") == `["nfs"]` and field_of(ann, "api", "needs") == "[]"
+    expect field_of(bob, "db", "needed_by") == "[]"
+  })
+}
+
+test "a machine that's removed just as it's declared a need isn't left on the list" {
+  with_server(() => {
+    (ann, bob) = (add_person("ann"), add_person("bob"))
+    _ = (register(ann, "nb"), register(bob, "db"))
+    replies = simulate(only: [], () => tasks.map_index(2, i => {
+      if i == 0 { try_set_needs(ann, "nb", ["db"]) } else { bob.delete("/machines/db") }
+    }))
+
+    expect replies[1].status() == 204 and field_of(ann, "nb", "needs") == "[]"
+  })
+}
+
 // A scientist and their machine's agent, for the tests that find each route by themselves.
 fn set_up_scientist(name: Str) -> Customer {
   scientist = add_person(name)
@@ -894,6 +979,8 @@ fn set_up_scientist(name: Str) -> Customer {
   _ = report(agent, Seen { unsaved_work: "r1", connections: ["{name}-notebook"] })
   _ = confirm_snapshot(agent, "r1")
   _ = scientist.put("/machines/{name}-notebook/pin", `{"hours":1}`)
+  confirm_stop(register(scientist, "{name}-db"))
+  set_needs(scientist, "{name}-notebook", ["{name}-db"])
   wait(5m)  // The machine falls silent, so there's a warning to show.
   Customer {
     people: [scientist, agent],
@@ -907,6 +994,8 @@ test "no route lets one scientist change another's machines" {
   access_test.run(with_server, set_up_scientist, [
     :shared("GET /machines"),
     :shared("GET /machines/:name"),
+    // Anyone's machine may be listed. A scene and a proved rule cover whose list may be set.
+    :shared("PUT /machines/:name/needs"),
   ])
 }
 

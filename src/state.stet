@@ -4,7 +4,7 @@ import server/saved_state { Tx }
 import server/store
 import ./access
 import ./fleet { Fleet }
-import ./machine { Host, HourlyCost, Machine, Project, Report, Work, has_too_many }
+import ./machine { Host, HourlyCost, Machine, Project, Report, Work, has_too_many, max_needs }
 import ./policy { Policy }
 import ./savings { Period, Sleep }
 import ./shutdown
@@ -171,9 +171,26 @@ pub fn State.mark_stopped(edit self, name: Str, now: Moment) {
   @machines.put(name, machine)
 }
 
-pub fn State.remove_machine(edit self, name: Str, now: Moment) {
+pub fn State.set_needs(edit self, name: Text, listed: [Text]) {
+  var machine = @machine(name), needs = listed.sorted()
+  needs.dedup()
+  if needs.size > max_needs or needs.any(need => need == name or not @machines.has(need)) {
+    fail error.with_field(
+      error.bad_request("must name only other registered machines, and at most 32"),
+      "machines",
+    )
+  }
+
+  machine.needs = Frozen.of(needs)
+  @machines.put(name, machine)
+}
+
+pub fn State.remove_machine(edit self, name: Text, now: Moment) {
   @end_sleep(name, @machine(name), now)
   @machines.remove(name)
+  for user in fleet.needed_by(@fleet(), name) {
+    _ = @machines.update(user, it => it.needs = Frozen.of(it.needs.filter(need => need != name)))
+  }
 }
 
 fn State.end_sleep(edit self, name: Str, machine: Machine, now: Moment) {
@@ -246,6 +263,20 @@ pub State is saved_state.Stored {
     kept_only_owner =
       tx.keeps_rule("only its owner or an admin pins, unpins or removes a machine", only_owner)
     proved require kept_only_owner
+
+    own_needs = machines.all_changes(before.machines, (_, was, now) => {
+      (some(earlier), some(later)) = (was, now) else return true
+      later.needs == earlier.needs
+        or access.may_manage(tx, earlier)
+        or (later.needs.all(need => earlier.needs.has(need))
+          and earlier.needs.all(need => later.needs.has(need) or not machines.has(need)))
+    })
+
+    kept_needs = tx.keeps_rule(
+      "only its owner or an admin changes a machine's needs, but a removed one leaves the list",
+      own_needs,
+    )
+    proved require kept_needs
 
     full_warning = tx.now + policy.current().warning_time
     fair_deadline = machines.all_changes(before.machines, (_, was, now) => {

@@ -49,6 +49,32 @@ test "only its owner or an admin pins, unpins or removes a machine" {
   expect not is_allowed(was, becomes, "mia", role: 1) and not is_allowed(was, becomes)
 }
 
+fn needing(take needs: List<Text>) -> Machine {
+  Machine { ..anns_machine(), needs: Frozen.of(needs) }
+}
+
+test "only its owner or an admin changes a machine's needs, but a removed one leaves the list" {
+  (user_id, role) = each(("ann", 0), ("root", 2), ("bo", 0), ("mia", 1), ("", 0))
+  (needs, is_db_removed, is_open_to_all) = each<(List<Text>, Bool, Bool)>(
+    (["nfs"], true, true),
+    (["nfs"], false, false),
+    ([], true, false),
+    (["api", "nfs"], true, false),
+    (["api", "db", "nfs"], false, false),
+  )
+  var before = State {}, tx = saved_state.fake_tx(user_id, now, role)
+  for name in ["api", "db", "nfs"] {
+    before.machines.put(name, Machine { ..anns_machine(), owner: user_id })
+  }
+
+  before.machines.put("nb", needing(["db", "nfs"]))
+  var after = copy before
+  after.machines.put("nb", needing(needs))
+  if is_db_removed { after.machines.remove("db") }
+  saved_state.run_rules(before, after, edit tx)
+  expect (tx.broken_rule is none) == (is_open_to_all or user_id == "ann" or user_id == "root")
+}
+
 fn in_phase(phase: Phase) -> Machine { Machine { ..anns_machine(), phase } }
 
 test "a warning gives all of the warning time, and never moves" {

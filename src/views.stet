@@ -31,6 +31,8 @@ pub data Details is Json {
   kept_awake_by: List<Text>,
   connections: List<Text>,
   working_for: List<Text>,
+  needs: List<Text>,
+  needed_by: List<Text>,
   unsaved_work: Bool,  // that isn't in a snapshot
   last_snapshot: SavedSnapshot?,
 }
@@ -84,6 +86,8 @@ pub fn details(
     kept_awake_by,
     connections: machine.connections.keys(),
     working_for: machine.working_for.keys(),
+    needs: copy machine.needs[..],
+    needed_by: fleet.needed_by(all, name),
     unsaved_work: machine.work is :unsaved(_),
     last_snapshot: machine.last_snapshot.map(it => SavedSnapshot {
       location: it.location,
