@@ -4,12 +4,12 @@ import ./machine { Machine }
 
 pub type Fleet = Map<Text, Machine>  // by name
 
-// Either end's agent may be the one to report it. A machine that's asleep depends on nothing.
+// Its owner may declare it, or either end's agent report it. A sleeping machine depends on nothing.
 pub spec fn depends_on(fleet: Fleet, user: Text, helper: Text) -> Bool {
   fleet.get(user) is some(using)
     and not using.is_asleep()
     and fleet.get(helper) is some(helping)
-    and (using.connections.has(helper) or helping.working_for.has(user))
+    and (using.needs.has(helper) or using.connections.has(helper) or helping.working_for.has(user))
 }
 
 pub spec fn is_in_use(fleet: Fleet, name: Text, now: Moment) -> Bool {
@@ -53,11 +53,12 @@ fn dependencies_in(fleet: Fleet) -> Links {
       links.has(user, helper)
         == (fleet.get(user) is some(using)
           and fleet.get(helper) is some(helping)
-          and ((not _rest.has(user) and using.connections.has(helper))
+          and ((not _rest.has(user) and (using.needs.has(helper) or using.connections.has(helper)))
             or (not _rest.has(helper) and helping.working_for.has(user))))
     }
 
     links.add(machine.working_for, name, machine.connections)
+    links.add_from(name, machine.needs)
   }
 
   spec reported = links

@@ -89,6 +89,27 @@ pub fn Links.add<V>(edit self, sources: Map<Text, V>, name: Text, targets: Map<T
   }
 }
 
+// Adds a link from `source` to each of `targets`.
+pub fn Links.add_from(edit self, source: Text, targets: [Text]) {
+  claim every a: Text { @knows(a) == (old self).knows(a) }
+  claim every a: Text, b: Text {
+    @has(a, b)
+      == ((old self).has(a, b) or (@knows(a) and @knows(b) and a == source and targets.has(b)))
+  }
+
+  if targets.is_empty() { return }
+  from = @names.position(source) else return
+  for done, target in targets {
+    invariant every a: Int, b: Int {
+      leads(@targets, a, b)
+        == (leads(old @targets, a, b)
+          or (a == from and 0 <= b < @names.size and targets[..done].has(@names.key_at(b))))
+    }
+
+    if @names.position(target) is some(to) { link(edit @targets, from, to) }
+  }
+}
+
 pub fn Links.remove_from(edit self, source: Text) {
   claim every a: Text { @knows(a) == (old self).knows(a) }
   claim every a: Text, b: Text { @has(a, b) == ((old self).has(a, b) and a != source) }

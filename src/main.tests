@@ -428,6 +428,7 @@ test "a list may name 256 other registered machines, and a report with more chan
     (head, workers) = (register(ann, "head"), numbered("w", 257))
     for worker in workers { _ = register(ann, worker) }
 
+    set_needs(ann, "head", ["w256"])  // A need takes none of the places.
     most = numbered("h", 10, ".example.com") + ["head"] + workers[..256] + ["W0"]
     expect report_with_json(head, field, json.encode(most)).status() == 200
     expect peers_shown(ann, "head", field) == Set.of(workers[..256])
@@ -969,6 +970,50 @@ test "a machine that's removed just as it's declared a need isn't left on the li
     }))
 
     expect replies[1].status() == 204 and field_of(ann, "nb", "needs") == "[]"
+  })
+}
+
+test "a declared need keeps a quiet helper awake until the list is cleared" {
+  is_pinned = each(false, true)
+  with_server(() => {
+    ann = add_person("ann")
+    agents = [
+      (register(ann, "train"), Seen { calculating: not is_pinned }),
+      (register(ann, "db"), quiet),
+    ]
+    set_needs(ann, "train", ["db"])
+    if is_pinned {
+      expect ann.put("/machines/train/pin", `{"hours":24}`).status() == 200
+    }
+
+    keep_reporting(180, agents)
+    expect status_of(ann, "db") == "awake"
+    for field in ["kept_awake_by", "needed_by"] { expect field_of(ann, "db", field) == `["train"]` }
+
+    set_needs(ann, "train", [])
+    keep_reporting(1, agents)
+    expect status_of(ann, "db") == "warned" and field_of(ann, "db", "needed_by") == "[]"
+  })
+}
+
+test "a file server waits until the notebook that needs it has saved its work and stopped" {
+  with_server(() => {
+    ann = add_person("ann")
+    (notebook, nfs) = (register(ann, "nb"), register(ann, "nfs"))
+    editing = Seen { unsaved_work: "r1" }
+    keep_reporting(40, [(notebook, editing), (nfs, quiet)])
+    set_needs(ann, "nb", ["nfs"])  // That isn't activity, so both warnings go on.
+    expect status_of(ann, "nb") == "warned" and status_of(ann, "nfs") == "warned"
+
+    keep_reporting(minutes_until_due - 40, [(notebook, editing), (nfs, quiet)])
+    expect told(notebook, editing) == "save_snapshot" and told(nfs) == "stay_awake"
+    expect confirm_snapshot(notebook, "r1").status() == 204 and told(nfs) == "stay_awake"
+    expect told(notebook, editing) == "stop" and told(nfs) == "stay_awake"
+    confirm_stop(notebook)
+    expect told(nfs) == "stop"
+
+    confirm_stop(nfs)
+    expect field_of(ann, "nb", "needs") == `["nfs"]`
   })
 }
 

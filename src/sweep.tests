@@ -12,6 +12,7 @@ type Step =
   | toggle_calculation(Id)
   | toggle_connection(Id, Id)
   | toggle_work_for(Id, Id)
+  | toggle_need(Id, Id)
   | toggle_silence(Id)
   | edit_work(Id)
   | pin_for(Id, Minutes)
@@ -30,6 +31,7 @@ fn Said.is_busy(self) -> Bool { @report.human_activity or @report.calculating }
 data Real {
   doing: Report = Report {},
   said: List<Said> = [],  // since it last started
+  declared: List<Host> = [],
   is_running: Bool = true,
   is_silent: Bool = false,
   pinned_until: Moment = Moment.epoch(),
@@ -103,6 +105,10 @@ fn World.take_step(edit self, step: Step, number: Int) {
     }
     :toggle_work_for(id, other) => if id != other {
       @reals[id].doing.working_for = toggled(@reals[id].doing.working_for, other)
+    }
+    :toggle_need(id, other) => if id != other {
+      @reals[id].declared = toggled(@reals[id].declared, other)
+      @state.set_needs(name_of(id), @reals[id].declared.map(it => Text(it)))
     }
     :toggle_silence(id) => @reals[id].is_silent = not @reals[id].is_silent
     :edit_work(id) => @reals[id].doing.unsaved_work = "r{number}"
@@ -197,11 +203,12 @@ fn World.note_report(edit self, id: Int, report: Report) {
   if real.is_in_use(@now) or (real.is_due(@now) and @is_needed(id)) { @reals[id].warned_at = none }
 }
 
-// Whether `user` is `helper`, or a chain of at most `hops` connections leads there.
+// Whether `user` is `helper`, or a chain of at most `hops` connections or needs leads there.
 fn World.needs(self, user: Int, helper: Int, hops: Int = 3) -> Bool {
   if user == helper { return true }
   hops > 0 and @reals[user].is_running and [0, 1, 2, 3].any(next => {
-    (@reals[user].recent_reports().any(it => it.connections.has(name_of(next)))
+    (@reals[user].declared.has(name_of(next))
+        or @reals[user].recent_reports().any(it => it.connections.has(name_of(next)))
         or @reals[next].recent_reports().any(it => it.working_for.has(name_of(user))))
       and @needs(next, helper, hops - 1)
   })
