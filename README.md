@@ -73,6 +73,7 @@ Everyone sees every machine. A manager also sees savings, and an admin may do an
 | `GET /warnings` | signed in | Your machines that are warned, stopping or silent |
 | `PUT /machines/:name/pin {hours}`, `DELETE /machines/:name/pin` | owner | For up to 720 hours |
 | `PUT /machines/:name/needs {machines}` | owner | Replaces its list, with up to 32 other registered machines, whoever owns them |
+| `POST /machines/:name/wake`, `DELETE /machines/:name/wake` | owner | Asks for a sleeping machine to be started, or withdraws that. Any other status gets 409 for asking |
 | `POST /machines/:name/stopped` | owner | For a machine that went down without saying so |
 | `POST /machines/:name/key` | owner | Replaces its agent's key |
 | `DELETE /machines/:name` | owner | |

@@ -4,12 +4,21 @@ import ./machine { Machine }
 
 pub type Fleet = Map<Text, Machine>  // by name
 
-// Its owner may declare it, or either end's agent report it. A sleeping machine depends on nothing.
-pub spec fn depends_on(fleet: Fleet, user: Text, helper: Text) -> Bool {
-  fleet.get(user) is some(using)
-    and not using.is_asleep()
-    and fleet.get(helper) is some(helping)
-    and (using.needs.has(helper) or using.connections.has(helper) or helping.working_for.has(user))
+// Which dependencies count. A sleeping machine depends on its declared needs only if it's needed.
+// Need spreads from no other, so `staying_awake` can count them all. Only machines that aren't
+// needed are stopped, and whatever relies on those isn't needed either, so `stopping` counts none.
+pub type Purpose = staying_awake | stopping
+
+// Its owner may declare it, or either end's agent report it.
+pub spec fn depends_on(fleet: Fleet, purpose: Purpose, user: Text, helper: Text) -> Bool {
+  using = fleet.get(user) else return false
+  helping = fleet.get(helper) else return false
+  is_declared = using.needs.has(helper)
+  is_reported = using.connections.has(helper) or helping.working_for.has(user)
+  match purpose {
+    :staying_awake => is_declared or (is_reported and not using.is_asleep())
+    :stopping => (is_declared or is_reported) and not using.is_asleep()
+  }
 }
 
 pub spec fn is_in_use(fleet: Fleet, name: Text, now: Moment) -> Bool {
@@ -17,34 +26,38 @@ pub spec fn is_in_use(fleet: Fleet, name: Text, now: Moment) -> Bool {
 }
 
 // Whether no machine outside the group depends on one inside it.
-pub spec fn is_self_contained(fleet: Fleet, group: Set<Text>) -> Bool {
+pub spec fn is_self_contained(fleet: Fleet, purpose: Purpose, group: Set<Text>) -> Bool {
   every user: Text, helper: Text {
-    if group.has(helper) and depends_on(fleet, user, helper) { group.has(user) }
+    if group.has(helper) and depends_on(fleet, purpose, user, helper) { group.has(user) }
   }
 }
 
 // Whether `user` is `helper`, or depends on it, however indirectly. That's so exactly when no
 // self-contained group can have the helper without the user.
-pub spec fn relies_on(fleet: Fleet, user: Text, helper: Text) -> Bool {
+pub spec fn relies_on(fleet: Fleet, purpose: Purpose, user: Text, helper: Text) -> Bool {
   every group: Set<Text> {
-    if is_self_contained(fleet, group) and group.has(helper) { group.has(user) }
+    if is_self_contained(fleet, purpose, group) and group.has(helper) { group.has(user) }
   }
 }
 
 // Whether it's in use, or a machine that's in use relies on it.
 pub spec fn is_needed(fleet: Fleet, name: Text, now: Moment) -> Bool {
-  any user: Text { relies_on(fleet, user, name) and is_in_use(fleet, user, now) }
+  any user: Text {
+    relies_on(fleet, :staying_awake, user, name) and is_in_use(fleet, user, now)
+  }
 }
 
 // Whether none of these machines is in use, and only they depend on each other.
 pub spec fn is_abandoned(fleet: Fleet, group: Set<Text>, now: Moment) -> Bool {
-  is_self_contained(fleet, group) and every name in group { not is_in_use(fleet, name, now) }
+  is_self_contained(fleet, :staying_awake, group)
+    and every name in group { not is_in_use(fleet, name, now) }
 }
 
-// A link from each machine to each helper that it depends on.
+// A link from each machine to each helper that stays awake if it's needed.
 fn dependencies_in(fleet: Fleet) -> Links {
+  claim every name: Text { result.knows(name) == fleet.has(name) }
   claim every user: Text, helper: Text {
-    result.has(user, helper) == depends_on(fleet, user, helper)
+    result.has(user, helper) == depends_on(fleet, :staying_awake, user, helper)
   }
 
   var links = Links(fleet.keys())
@@ -53,26 +66,62 @@ fn dependencies_in(fleet: Fleet) -> Links {
       links.has(user, helper)
         == (fleet.get(user) is some(using)
           and fleet.get(helper) is some(helping)
-          and ((not _rest.has(user) and (using.needs.has(helper) or using.connections.has(helper)))
+          and ((not _rest.has(user) and using.connections.has(helper))
             or (not _rest.has(helper) and helping.working_for.has(user))))
     }
 
     links.add(machine.working_for, name, machine.connections)
-    links.add_from(name, machine.needs)
   }
 
-  spec reported = links
+  unlink_sleepers(edit links, fleet)
+  link_needs(edit links, fleet)
+  links
+}
+
+fn unlink_sleepers(edit links: Links, fleet: Fleet) {
+  claim every name: Text { links.knows(name) == (old links).knows(name) }
+  claim every user: Text, helper: Text {
+    links.has(user, helper)
+      == ((old links).has(user, helper) and fleet.get(user)?.is_asleep() != true)
+  }
+
   for name, machine in fleet {
     invariant every user: Text, helper: Text {
       links.has(user, helper)
-        == (reported.has(user, helper)
-          and (_rest.has(user) or fleet.get(user)?.is_asleep() == false))
+        == ((old links).has(user, helper)
+          and (_rest.has(user) or fleet.get(user)?.is_asleep() != true))
     }
 
     if machine.is_asleep() { links.remove_from(name) }
   }
+}
 
-  links
+fn link_needs(edit links: Links, fleet: Fleet) {
+  proved require every name: Text { links.knows(name) == fleet.has(name) }
+
+  claim every name: Text { links.knows(name) == fleet.has(name) }
+  claim every user: Text, helper: Text {
+    links.has(user, helper)
+      == ((old links).has(user, helper)
+        or (fleet.get(user) is some(using) and using.needs.has(helper) and fleet.has(helper)))
+  }
+
+  for name, machine in fleet {
+    invariant every user: Text, helper: Text {
+      links.has(user, helper)
+        == ((old links).has(user, helper)
+          or (not _rest.has(user)
+            and fleet.get(user) is some(using)
+            and using.needs.has(helper)
+            and fleet.has(helper)))
+    }
+
+    links.add_from(name, machine.needs)
+  }
+}
+
+fn in_use(fleet: Fleet, now: Moment) -> List<Text> {
+  fleet.filter_map((name, machine) => if machine.is_in_use(now) { copy name } else { none })
 }
 
 // The machines that are in use, and all that they depend on.
@@ -84,7 +133,7 @@ pub fn needed(fleet: Fleet, now: Moment) -> Set<Text> {
   }
 
   claim every user: Text, helper: Text {
-    if result.has(user) and depends_on(fleet, user, helper) { result.has(helper) }
+    if result.has(user) and depends_on(fleet, :staying_awake, user, helper) { result.has(helper) }
   }
 
   // Machines that only keep each other busy aren't needed.
@@ -92,30 +141,34 @@ pub fn needed(fleet: Fleet, now: Moment) -> Set<Text> {
     if is_abandoned(fleet, group, now) and group.has(name) { not result.has(name) }
   }
 
-  in_use =
-    fleet.filter_map((name, machine) => if machine.is_in_use(now) { copy name } else { none })
-  dependencies_in(fleet).follow(in_use)
+  dependencies_in(fleet).follow(in_use(fleet, now))
 }
 
-// How the other machines stand to one of them.
+// How the other machines stand to one of them, for the order of stopping.
 pub data Relations {
   dependents: Set<Text>,   // those that rely on it, including itself
   dispensable: Set<Text>,  // those that it doesn't rely on
 }
 
-pub fn relations_of(fleet: Fleet, name: Text) -> Relations {
+// Returns none if it's needed, since then it has no place in that order.
+pub fn relations_of(fleet: Fleet, name: Text, now: Moment) -> Relations? {
   require fleet.has(name)
 
   claim never panics
   claim terminates
-  claim result.dependents.has(name) and is_self_contained(fleet, result.dependents)
-  claim every user: Text { result.dependents.has(user) == relies_on(fleet, user, name) }
-  claim is_self_contained(fleet, result.dispensable)
-  claim every other: Text {
-    result.dispensable.has(other) == (fleet.has(other) and not relies_on(fleet, name, other))
+  claim (result is none) == is_needed(fleet, name, now)
+  claim if result is some(Relations { dependents, dispensable }) {
+    every other: Text {
+      dependents.has(other) == relies_on(fleet, :stopping, other, name)
+        and dispensable.has(other)
+          == (fleet.has(other) and not relies_on(fleet, :stopping, name, other))
+    }
   }
 
-  links = dependencies_in(fleet)
+  var links = dependencies_in(fleet)
+  if links.follow(in_use(fleet, now)).has(name) { return none }
+
+  unlink_sleepers(edit links, fleet)
   Relations {
     dependents: links.reversed().follow([name]),
     dispensable: Set.of(fleet.keys()).difference(links.follow([name])),
@@ -143,21 +196,21 @@ pub fn needed_by(fleet: Fleet, name: Text) -> List<Text> {
 }
 
 // Whether each machine in the list depends on the next.
-pub spec fn is_chain(fleet: Fleet, chain: [Text]) -> Bool {
-  chain.size > 0 and every i in 1..chain.size { depends_on(fleet, chain[i - 1], chain[i]) }
+pub spec fn is_chain(fleet: Fleet, purpose: Purpose, chain: [Text]) -> Bool {
+  chain.size > 0 and every i in 1..chain.size { depends_on(fleet, purpose, chain[i - 1], chain[i]) }
 }
 
 // A machine is needed if one that's in use depends on it, however indirectly.
 pub proof fn helpers_are_needed(fleet: Fleet, chain: [Text], now: Moment) {
-  require is_chain(fleet, chain), is_in_use(fleet, chain[0], now)
+  require is_chain(fleet, :staying_awake, chain), is_in_use(fleet, chain[0], now)
   claim needed(fleet, now).has(chain[chain.size - 1])
 
   if chain.size > 1 { helpers_are_needed(fleet, chain[..chain.size - 1], now) }
 }
 
-pub proof fn chains_are_reliance(fleet: Fleet, chain: [Text]) {
-  require is_chain(fleet, chain)
-  claim relies_on(fleet, chain[0], chain[chain.size - 1])
+pub proof fn chains_are_reliance(fleet: Fleet, purpose: Purpose, chain: [Text]) {
+  require is_chain(fleet, purpose, chain)
+  claim relies_on(fleet, purpose, chain[0], chain[chain.size - 1])
 
-  if chain.size > 1 { chains_are_reliance(fleet, chain[..chain.size - 1]) }
+  if chain.size > 1 { chains_are_reliance(fleet, purpose, chain[..chain.size - 1]) }
 }

@@ -106,6 +106,7 @@ pub data Machine {
   work: Work = :saved,
   last_snapshot: Snapshot? = none,
   needs: Needs = Frozen.of([]),
+  wake_until: Moment? = none,
 }
 
 pub fn Machine.is_asleep(self) -> Bool { @phase is :asleep(_) }
@@ -130,6 +131,10 @@ pub fn Machine.is_active(self, now: Moment) -> Bool {
 
 pub fn Machine.is_pinned(self, now: Moment) -> Bool { @pinned_until is some(end) and now < end }
 
+pub fn Machine.is_asked_to_wake(self, now: Moment) -> Bool {
+  @is_asleep() and @wake_until is some(end) and now < end
+}
+
 // The time from which it may be told to stop, if its owner has been warned.
 pub fn Machine.deadline(self) -> Moment? {
   match @phase {
@@ -144,16 +149,20 @@ pub fn Machine.is_due(self, now: Moment) -> Bool {
   @deadline() is some(deadline) and deadline <= now
 }
 
-// Whether it stays awake for its own sake. A silent machine may be active, for all that we know.
+// Whether it's needed for its own sake. A silent machine may be active, for all that we know.
 pub fn Machine.is_in_use(self, now: Moment) -> Bool {
   claim result
-    == (@phase is not :asleep(_)
-      and (@activity is :ongoing
+    == if @phase is :asleep(_) {
+      @wake_until is some(end) and now < end
+    } else {
+      @activity is :ongoing
         or (@activity is :counts_until(quiet_from) and now < quiet_from)
         or (@pinned_until is some(end) and now < end)
-        or now - @reported_at >= 5m))
+        or now - @reported_at >= 5m
+    }
 
-  not @is_asleep() and (@is_active(now) or @is_pinned(now) or @is_silent(now))
+  if @is_asleep() { return @is_asked_to_wake(now) }
+  @is_active(now) or @is_pinned(now) or @is_silent(now)
 }
 
 // Whether `peers` has each reported name, up to `until`, the earlier ones whose time hasn't run
@@ -215,6 +224,7 @@ pub fn Machine.hear(edit self, report: Report, others: Set<Text>, policy: Policy
     now,
   )
   claim @reported_at == now and @pinned_until == old @pinned_until
+  claim @wake_until is none and identical(@needs, old @needs)
 
   // Activity, silence and sleep count for the full time after they end. Nothing else extends that,
   // and nothing cuts it short.
@@ -268,6 +278,7 @@ pub fn Machine.hear(edit self, report: Report, others: Set<Text>, policy: Policy
   @working_for = renewed(@working_for, report.working_for, others, until, now)
   @reported_at = now
   @is_silence_noticed = false
+  @wake_until = none
 
   // An order to stop lasts until the next report, which is judged afresh.
   if @is_asleep() or @is_in_use(now) {
@@ -322,12 +333,22 @@ pub fn Machine.pin(edit self, until: Moment) -> Bool {
   true
 }
 
+// Returns false unless it's asleep. It stays so, and its savings run on, until it reports.
+pub fn Machine.ask_to_wake(edit self, until: Moment) -> Bool {
+  claim result == (old @phase is :asleep(_))
+  claim identical(self, if result { Machine { ..old self, wake_until: until } } else { old self })
+
+  if not @is_asleep() { return false }
+  @wake_until = until
+  true
+}
+
 pub fn Machine.fall_asleep(edit self, now: Moment) {
   claim @phase is :asleep(_)
   claim @saving_since()
     == if old @phase is :stopping(_) { some(now) } else { (old self).saving_since() }
 
-  // What it used before it slept isn't kept awake when it wakes.
+  // What it called on before it slept isn't kept awake when it wakes.
   claim @connections.is_empty() and @working_for.is_empty()
 
   match @phase {

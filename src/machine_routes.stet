@@ -8,6 +8,7 @@ import server/saved_state { Tx }
 import server/verbs { Verbs }
 import ./access
 import ./machine { HourlyCost, Machine, Name, Project }
+import ./policy
 import ./state { database }
 import ./views
 
@@ -22,6 +23,8 @@ pub fn add_routes(edit router: http.Router<Text>) {
   router.write("PUT /machines/:name/needs", set_needs)
   router.write("PUT /machines/:name/pin", pin)
   router.write("DELETE /machines/:name/pin", unpin)
+  router.write("POST /machines/:name/wake", ask_to_wake)
+  router.write("DELETE /machines/:name/wake", withdraw_wake)
   router.write("POST /machines/:name/stopped", mark_stopped)
   router.read("GET /warnings", list_warnings)
 }
@@ -104,6 +107,32 @@ fn unpin(caller: SignedIn<Text>, request: Request, name: Name) -> Response {
     var machine = state.machine(name)
     access.permit_managing(tx, machine)
     machine.pinned_until = none
+    state.machines.put(name, machine)
+    http.empty(204)
+  })
+}
+
+data Waking is Json { wake_until: Moment }
+
+fn ask_to_wake(caller: SignedIn<Text>, request: Request, name: Name) -> Response {
+  database.write(request, caller, (state, tx) => {
+    var machine = state.machine(name)
+    access.permit_managing(tx, machine)
+    wake_until = tx.now + policy.current().idle_after
+    if not machine.ask_to_wake(wake_until) {
+      fail error.conflict("it isn't asleep", code: "not_asleep")
+    }
+
+    state.machines.put(name, machine)
+    http.json_of(200, Waking { wake_until })
+  })
+}
+
+fn withdraw_wake(caller: SignedIn<Text>, request: Request, name: Name) -> Response {
+  database.write(request, caller, (state, tx) => {
+    var machine = state.machine(name)
+    access.permit_managing(tx, machine)
+    machine.wake_until = none
     state.machines.put(name, machine)
     http.empty(204)
   })

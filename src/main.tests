@@ -1017,6 +1017,118 @@ test "a file server waits until the notebook that needs it has saved its work an
   })
 }
 
+fn try_wake(person: TestClient, name: Str) -> Reply { person.post("/machines/{name}/wake", "") }
+
+fn shows_wake(person: TestClient, name: Str) -> Bool {
+  person.get("/machines/{name}").contains("wake_until")
+}
+
+test "only its owner or an admin asks to wake a machine, or withdraws that" {
+  with_server(() => {
+    (ann, bob, mia) = (add_person("ann"), add_person("bob"), add_person("mia", "manager"))
+    notebook = register(ann, "nb")
+    confirm_stop(notebook)
+    outsiders = [(bob, 403), (mia, 403), (notebook, 401), (anonymous(), 401)]
+    for allowed in [ann, log_in("admin")] {
+      for (caller, status) in outsiders { expect try_wake(caller, "nb").status() == status }
+      expect not shows_wake(ann, "nb") and try_wake(allowed, "nb").status() == 200
+      for (caller, status) in outsiders {
+        expect caller.delete("/machines/nb/wake").status() == status
+      }
+
+      expect shows_wake(ann, "nb")
+      for _ in 0..2 { expect allowed.delete("/machines/nb/wake").status() == 204 }
+    }
+
+    expect try_wake(ann, "ghost").status() == 404
+      and ann.delete("/machines/ghost/wake").status() == 404
+  })
+}
+
+test "only a sleeping machine can be asked to wake" {
+  with_server(() => {
+    ann = add_person("ann")
+    db = register(ann, "db")
+    for (minutes, status) in [(0, "awake"), (40, "warned"), (minutes_until_due - 40, "stopping")] {
+      keep_reporting(minutes, [(db, quiet)])
+      expect status_of(ann, "db") == status and try_wake(ann, "db").status() == 409
+      expect ann.delete("/machines/db/wake").status() == 204
+    }
+  })
+}
+
+test "a request to wake keeps a machine's needs awake for IDLE_AFTER, and can be renewed" {
+  with_settings(["IDLE_AFTER=10m", "WARNING_TIME=1m"], () => {
+    ann = add_person("ann")
+    (notebook, agents) = (register(ann, "nb"), [(register(ann, "db"), quiet)])
+    set_needs(ann, "nb", ["db"])
+    confirm_stop(notebook)
+    for _ in 0..3 {
+      expect try_wake(ann, "nb").is_time_near("wake_until", 10m)
+      expect ann.get("/machines").is_time_near("machines.1.wake_until", 10m)
+      keep_reporting(9, agents)
+    }
+
+    // None of these ends it.
+    confirm_stop(notebook)
+    expect notebook.post("/agent/report", `{}`).status() == 400
+    kill()
+    start([])
+    expect status_of(ann, "nb") == "asleep" and status_of(ann, "db") == "awake"
+    for name in ["nb", "db"] { expect field_of(ann, name, "kept_awake_by") == `["nb"]` }
+
+    keep_reporting(1, agents)
+    expect not shows_wake(ann, "nb") and not is_needed(ann, "nb") and not is_needed(ann, "db")
+  })
+}
+
+test "a request to wake doesn't outlast a report, even one that races with it" {
+  with_server(() => {
+    ann = add_person("ann")
+    notebook = register(ann, "nb")
+    confirm_stop(notebook)
+    _ = simulate(only: [], () => tasks.map_index(2, i => {
+      if i == 0 { try_wake(ann, "nb") } else { report(notebook) }
+    }))
+
+    confirm_stop(notebook)
+    expect not shows_wake(ann, "nb") and not is_needed(ann, "nb")
+  })
+}
+
+test "a sleeping machine that's called on keeps its needs awake" {
+  with_server(() => {
+    ann = add_person("ann")
+    (notebook, api, db) = (register(ann, "nb"), register(ann, "api"), register(ann, "db"))
+    cache = register(ann, "cache")
+    set_needs(ann, "api", ["db"])
+    confirm_stop(api)
+    keep_reporting(180, [
+      (notebook, Seen { calculating: true, connections: ["api"] }),
+      (db, quiet),
+      (cache, Seen { working_for: ["api"] }),
+    ])
+
+    expect status_of(ann, "db") == "awake" and field_of(ann, "db", "kept_awake_by") == `["nb"]`
+    expect status_of(ann, "cache") == "stopping"
+  })
+}
+
+test "a pin alone wakes nothing, and a sleeping machine that isn't needed holds nothing back" {
+  with_server(() => {
+    ann = add_person("ann")
+    (notebook, api, db) = (register(ann, "nb"), register(ann, "api"), register(ann, "db"))
+    set_needs(ann, "nb", ["api"])
+    set_needs(ann, "api", ["db"])
+    for agent in [notebook, api] { confirm_stop(agent) }
+    expect ann.put("/machines/nb/pin", `{"hours":24}`).status() == 200
+    keep_reporting(40, [(db, quiet)])
+    expect status_of(ann, "db") == "warned"
+    keep_reporting(minutes_until_due - 40, [(db, quiet)])
+    expect told(db) == "stop"
+  })
+}
+
 // A scientist and their machine's agent, for the tests that find each route by themselves.
 fn set_up_scientist(name: Str) -> Customer {
   scientist = add_person(name)
@@ -1026,6 +1138,7 @@ fn set_up_scientist(name: Str) -> Customer {
   _ = scientist.put("/machines/{name}-notebook/pin", `{"hours":1}`)
   confirm_stop(register(scientist, "{name}-db"))
   set_needs(scientist, "{name}-notebook", ["{name}-db"])
+  expect try_wake(scientist, "{name}-db").status() == 200
   wait(5m)  // The machine falls silent, so there's a warning to show.
   Customer {
     people: [scientist, agent],

@@ -1,5 +1,5 @@
 // Whether a machine may be told to stop now.
-import ./fleet { Fleet, is_abandoned, is_chain, is_in_use, relies_on }
+import ./fleet { Fleet, is_abandoned, is_chain, is_in_use, is_needed, relies_on }
 
 pub type Verdict =
   | not_due  // It has no warning, or that hasn't run out.
@@ -16,24 +16,23 @@ pub spec fn is_ready(all: Fleet, name: Text, now: Moment) -> Bool {
     and machine.work is :saved | :in_snapshot(_)
 }
 
-// Whether it, and every machine that relies on it, is idle and ready, and the only such machines
-// left running are in a cycle with it.
+// Whether it isn't needed, it and every running machine that relies on it is ready, and the only
+// such machines are in a cycle with it.
 pub spec fn may_stop(all: Fleet, name: Text, now: Moment) -> Bool {
-  every user: Text {
-    if relies_on(all, user, name) {
-      not is_in_use(all, user, now) and is_ready(all, user, now) and relies_on(all, name, user)
+  not is_needed(all, name, now) and every user: Text {
+    if relies_on(all, :stopping, user, name) {
+      is_ready(all, user, now) and relies_on(all, :stopping, name, user)
     }
   }
 }
 
 // Whether nothing but unsaved work, its own or that of others in its cycle, could hold it back.
 pub spec fn is_its_turn(all: Fleet, name: Text, now: Moment) -> Bool {
-  every user: Text {
-    if relies_on(all, user, name) {
-      not is_in_use(all, user, now)
-        and all.get(user) is some(machine)
+  not is_needed(all, name, now) and every user: Text {
+    if relies_on(all, :stopping, user, name) {
+      all.get(user) is some(machine)
         and machine.is_due(now)
-        and relies_on(all, name, user)
+        and relies_on(all, :stopping, name, user)
     }
   }
 }
@@ -46,7 +45,7 @@ pub fn verdict(all: Fleet, name: Text, now: Moment) -> Verdict {
   claim (result is :stop) == may_stop(all, name, now)
   claim (result is :save_snapshot)
     == (is_its_turn(all, name, now) and all[name].work is :unsaved(_))
-  claim if result is :needed { fleet.is_needed(all, name, now) }
+  claim if result is :needed { is_needed(all, name, now) }
   claim if result is :stop { is_ready(all, name, now) }
   claim if result is :stop | :save_snapshot {
     any group: Set<Text> { group.has(name) and is_abandoned(all, group, now) }
@@ -55,8 +54,8 @@ pub fn verdict(all: Fleet, name: Text, now: Moment) -> Verdict {
   machine = all[name]
   if not machine.is_due(now) { return :not_due }
 
-  fleet.Relations { dependents, dispensable } = fleet.relations_of(all, name)
-  if dependents.any(user => all[user].is_in_use(now)) { return :needed }
+  fleet.Relations { dependents, dispensable } =
+    fleet.relations_of(all, name, now) else return :needed
 
   // A dependent has to stop first, unless this machine relies on it too. The snapshot waits as
   // well, since a dependent may still write here as it saves its own work.
@@ -72,7 +71,9 @@ pub fn verdict(all: Fleet, name: Text, now: Moment) -> Verdict {
 
 // A machine isn't told to stop if it's in use, or one that is depends on it, however indirectly.
 pub proof fn needed_machines_stay_awake(all: Fleet, chain: [Text], now: Moment) {
-  require is_chain(all, chain), is_in_use(all, chain[0], now), all.has(chain[chain.size - 1])
+  require is_chain(all, :staying_awake, chain),
+    is_in_use(all, chain[0], now),
+    all.has(chain[chain.size - 1])
   claim verdict(all, chain[chain.size - 1], now) is not :stop | :save_snapshot
 
   prove every group: Set<Text> {
@@ -83,9 +84,9 @@ pub proof fn needed_machines_stay_awake(all: Fleet, chain: [Text], now: Moment) 
 // A helper is never stopped under a machine that depends on it, however indirectly, unless that
 // machine is ready to stop as well and the helper relies on it in turn.
 pub proof fn users_stop_first(all: Fleet, chain: [Text], now: Moment) {
-  require is_chain(all, chain), may_stop(all, chain[chain.size - 1], now)
+  require is_chain(all, :stopping, chain), may_stop(all, chain[chain.size - 1], now)
   claim is_ready(all, chain[0], now) and not is_in_use(all, chain[0], now)
-  claim relies_on(all, chain[chain.size - 1], chain[0])
+  claim relies_on(all, :stopping, chain[chain.size - 1], chain[0])
 
-  fleet.chains_are_reliance(all, chain)
+  fleet.chains_are_reliance(all, :stopping, chain)
 }

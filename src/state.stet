@@ -64,6 +64,11 @@ spec fn State.is_stopping(self, name: Text) -> Bool {
   @machines.row(name)?.phase is some(:stopping(_))
 }
 
+spec fn is_linked(all: Fleet, user: Text, helper: Text) -> Bool {
+  fleet.depends_on(all, :staying_awake, user, helper)
+    and fleet.depends_on(all, :stopping, user, helper)
+}
+
 pub type Instruction = stay_awake | save_snapshot | stop
 
 // Records an agent's report, and decides what to tell it. That's decided here and not in a sweep,
@@ -85,9 +90,9 @@ pub fn State.answer_report(
   claim if succeeds and @fleet() returns after {
     every other: Text {
       if other != name and after.has(other) {
-        (if report.connections.any(it => it == other) { fleet.depends_on(after, name, other) })
+        (if report.connections.any(it => it == other) { is_linked(after, name, other) })
           and (if report.working_for.any(it => it == other) and not after[other].is_asleep() {
-            fleet.depends_on(after, other, name)
+            is_linked(after, other, name)
           })
       }
     }
@@ -278,6 +283,19 @@ pub State is saved_state.Stored {
     )
     proved require kept_needs
 
+    own_waking = machines.all_changes(before.machines, (_, was, now) => {
+      (some(earlier), some(later)) = (was, now) else return true
+      later.wake_until == earlier.wake_until
+        or access.may_manage(tx, earlier)
+        or (later.wake_until is none and not later.is_asleep() and later.reported_at == tx.now)
+    })
+
+    kept_waking = tx.keeps_rule(
+      "only its owner or an admin asks to wake a machine or withdraws that, but a report ends it",
+      own_waking,
+    )
+    proved require kept_waking
+
     full_warning = tx.now + policy.current().warning_time
     fair_deadline = machines.all_changes(before.machines, (_, was, now) => {
       deadline = now?.deadline() else return true
@@ -364,7 +382,7 @@ pub State is saved_state.Stored {
 
     tx.guard_rule("only its own agent reports for a machine", own_agent)
 
-    // A sleeping machine depends on nothing, so whoever says that it sleeps can stop its helpers.
+    // A sleeping machine has no connections, so whoever says that it sleeps can stop its helpers.
     trusted_stop = machines.all_changes(before.machines, (name, was, now) => {
       (some(earlier), some(later)) = (was, now) else return true
       earlier.is_asleep()

@@ -77,6 +77,18 @@ test "only its owner or an admin changes a machine's needs, but a removed one le
 
 fn in_phase(phase: Phase) -> Machine { Machine { ..anns_machine(), phase } }
 
+test "only its owner or an admin asks to wake a machine or withdraws that, but a report ends it" {
+  rule = "only its owner or an admin asks to wake a machine or withdraws that, but a report ends it"
+  plain = in_phase(:asleep(none))
+  (asked, renewed) =
+    (Machine { ..plain, wake_until: now }, Machine { ..plain, wake_until: now + 1h })
+  (was, becomes) = each((plain, asked), (asked, renewed), (asked, plain))
+  expect is_allowed(was, becomes, "ann") and is_allowed(was, becomes, "root", role: 2)
+  expect broken_by(was, becomes, "mia", role: 1) == rule and broken_by(was, becomes) == rule
+  expect is_allowed(asked, in_phase(:awake))
+  expect broken_by(asked, Machine { ..renewed, phase: :awake }) == rule
+}
+
 test "a warning gives all of the warning time, and never moves" {
   expect is_allowed(in_phase(:awake), in_phase(:warned(now + 20m)))
   for time in [0ms, 1m, 20m - 1ms, 20m + 1ms] {

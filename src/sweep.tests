@@ -16,6 +16,7 @@ type Step =
   | toggle_silence(Id)
   | edit_work(Id)
   | pin_for(Id, Minutes)
+  | ask_to_wake(Id)
   | wake(Id)
   | report_again(Id)  // as an agent does if it lost the reply
   | stop_by_hand(Id)
@@ -35,6 +36,7 @@ data Real {
   is_running: Bool = true,
   is_silent: Bool = false,
   pinned_until: Moment = Moment.epoch(),
+  wake_until: Moment = Moment.epoch(),
   saved_revision: Text? = none,
   warned_at: Moment? = none,
   was_told_to_stop: Bool = false,
@@ -54,7 +56,7 @@ fn Real.recent_reports(self) -> List<Report> {
 fn Real.was_away_before(self, i: Int) -> Bool { i == 0 or @said[i].at - @said[i - 1].at >= 5m }
 
 fn Real.is_in_use(self, now: Moment) -> Bool {
-  if not @is_running { return false }
+  if not @is_running { return now < @wake_until }
   last = @said.last() else return true
   if last.is_busy() or now < @pinned_until or now - last.at >= 5m { return true }
 
@@ -120,6 +122,12 @@ fn World.take_step(edit self, step: Step, number: Int) {
         @reals[id] = Real { ..@reals[id], pinned_until: until, warned_at: none }
       }
 
+      @state.machines.put(name_of(id), machine)
+    }
+    :ask_to_wake(id) => {
+      var machine = @state.machine(name_of(id))
+      expect machine.ask_to_wake(@now + 2m) == not @reals[id].is_running
+      if not @reals[id].is_running { @reals[id].wake_until = @now + 2m }
       @state.machines.put(name_of(id), machine)
     }
     :wake(id) => if not @reals[id].is_running {
@@ -194,6 +202,7 @@ fn World.note_report(edit self, id: Int, report: Report) {
   edit real = @reals[id]
   real.said.push(said)
   real.was_told_to_stop = false
+  real.wake_until = Moment.epoch()
   if said.is_busy()
       or real.was_away_before(real.said.size - 1)
       or report.unsaved_work != real.saved_revision {
@@ -203,22 +212,31 @@ fn World.note_report(edit self, id: Int, report: Report) {
   if real.is_in_use(@now) or (real.is_due(@now) and @is_needed(id)) { @reals[id].warned_at = none }
 }
 
-// Whether `user` is `helper`, or a chain of at most `hops` connections or needs leads there.
+fn World.depends_on(self, user: Int, helper: Int, is_user_needed: Bool) -> Bool {
+  is_declared = @reals[user].declared.has(name_of(helper))
+  if not @reals[user].is_running { return is_declared and is_user_needed }
+  is_declared
+    or @reals[user].recent_reports().any(it => it.connections.has(name_of(helper)))
+    or @reals[helper].recent_reports().any(it => it.working_for.has(name_of(user)))
+}
+
+// Whether it's in use, or a chain of at most `hops` dependencies leads to it from one that is.
+fn World.is_needed(self, id: Int, hops: Int = 3) -> Bool {
+  if @reals[id].is_in_use(@now) { return true }
+  hops > 0 and [0, 1, 2, 3].any(user => @depends_on(user, id, true) and @is_needed(user, hops - 1))
+}
+
+// Whether `user` is `helper`, or a chain of at most `hops` dependencies leads there.
 fn World.needs(self, user: Int, helper: Int, hops: Int = 3) -> Bool {
   if user == helper { return true }
-  hops > 0 and @reals[user].is_running and [0, 1, 2, 3].any(next => {
-    (@reals[user].declared.has(name_of(next))
-        or @reals[user].recent_reports().any(it => it.connections.has(name_of(next)))
-        or @reals[next].recent_reports().any(it => it.working_for.has(name_of(user))))
-      and @needs(next, helper, hops - 1)
-  })
+  if hops == 0 { return false }
+  is_user_needed = @is_needed(user)
+  [0, 1, 2, 3].any(
+    next => @depends_on(user, next, is_user_needed) and @needs(next, helper, hops - 1)
+  )
 }
 
 fn World.users_of(self, id: Int) -> List<Int> { [0, 1, 2, 3].filter(user => @needs(user, id)) }
-
-fn World.is_needed(self, id: Int) -> Bool {
-  @users_of(id).any(user => @reals[user].is_in_use(@now))
-}
 
 fn World.right_instruction(self, id: Int) -> Instruction {
   if not @reals[id].is_due(@now) or @is_needed(id) { return :stay_awake }
@@ -237,8 +255,9 @@ fn World.expect_same_warnings(self) {
 
 fn World.expect_harmless_to_stop(self, id: Int) {
   for user, real in @reals {
-    if not real.is_running or not @needs(user, id) { continue }
+    if not @needs(user, id) { continue }
 
+    expect real.is_running  // A sleeping machine depends on nothing unless it's needed.
     said = real.last_said()
     expect not said.human_activity and not said.calculating and real.pinned_until <= @now
     expect said.unsaved_work is none or said.unsaved_work == real.saved_revision

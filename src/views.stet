@@ -21,6 +21,7 @@ pub data Summary is Json {
   needed: Bool,
   silent: Bool,
   pinned_until: Moment?,
+  wake_until: Moment?,
   reported_at: Moment,
 }
 
@@ -113,6 +114,7 @@ fn summary(name: Text, machine: Machine, needed: Bool, people: Members, now: Mom
     needed,
     silent: machine.is_silent(now),
     pinned_until: if machine.is_pinned(now) { machine.pinned_until } else { none },
+    wake_until: if machine.is_asked_to_wake(now) { machine.wake_until } else { none },
     reported_at: machine.reported_at,
   }
 }
