@@ -71,6 +71,7 @@ Everyone sees every machine. A manager also sees savings, and an admin may do an
 | `GET /machines` | signed in | Each one's `status`: `awake`, `warned`, `stopping` or `asleep` |
 | `GET /machines/:name` | signed in | Adds its connections, its `needs`, who it's directly `needed_by`, and what it's `kept_awake_by` |
 | `GET /warnings` | signed in | Your machines that are warned, stopping or silent |
+| `GET /starts` | signed in | The sleeping machines that are needed, as `start_now` and `later` |
 | `PUT /machines/:name/pin {hours}`, `DELETE /machines/:name/pin` | owner | For up to 720 hours |
 | `PUT /machines/:name/needs {machines}` | owner | Replaces its list, with up to 32 other registered machines, whoever owns them |
 | `POST /machines/:name/wake`, `DELETE /machines/:name/wake` | owner | Asks for a sleeping machine to be started, or withdraws that. Any other status gets 409 for asking |

@@ -7,7 +7,8 @@ pub type Fleet = Map<Text, Machine>  // by name
 // Which dependencies count. A sleeping machine depends on its declared needs only if it's needed.
 // Need spreads from no other, so `staying_awake` can count them all. Only machines that aren't
 // needed are stopped, and whatever relies on those isn't needed either, so `stopping` counts none.
-pub type Purpose = staying_awake | stopping
+// For `starting`, just declared needs count.
+pub type Purpose = staying_awake | stopping | starting
 
 // Its owner may declare it, or either end's agent report it.
 pub spec fn depends_on(fleet: Fleet, purpose: Purpose, user: Text, helper: Text) -> Bool {
@@ -18,6 +19,7 @@ pub spec fn depends_on(fleet: Fleet, purpose: Purpose, user: Text, helper: Text)
   match purpose {
     :staying_awake => is_declared or (is_reported and not using.is_asleep())
     :stopping => (is_declared or is_reported) and not using.is_asleep()
+    :starting => is_declared
   }
 }
 
@@ -74,6 +76,18 @@ fn dependencies_in(fleet: Fleet) -> Links {
   }
 
   unlink_sleepers(edit links, fleet)
+  link_needs(edit links, fleet)
+  links
+}
+
+// A link from each machine to each of its declared needs.
+pub fn needs_in(fleet: Fleet) -> Links {
+  claim every name: Text { result.knows(name) == fleet.has(name) }
+  claim every user: Text, helper: Text {
+    result.has(user, helper) == depends_on(fleet, :starting, user, helper)
+  }
+
+  var links = Links(fleet.keys())
   link_needs(edit links, fleet)
   links
 }

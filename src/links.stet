@@ -205,6 +205,36 @@ pub fn Links.follow(self, starts: [Text]) -> Set<Text> {
   Set.of(reached)
 }
 
+// Those of `names` that lead to no other of them, unless that one leads back. A search from each
+// name would take as long as all of the links for every one of them, so this makes three passes.
+pub fn Links.ends_among(self, names: [Text]) -> Set<Text> {
+  proved require every name in names { @knows(name) }
+
+  // Each name leads to one of the candidates, and none of those leads to an earlier one. Dropping
+  // those that lead to a later one leaves just one name from each cycle that's an end.
+  backward = @reversed()
+  candidates = backward.unreached_in_turn(names)
+  ends = backward.unreached_in_turn(candidates.reversed())
+  @follow(ends).intersection(Set.of(names))
+}
+
+// Each of `names` that no earlier one leads to. No link is followed twice.
+fn Links.unreached_in_turn(self, names: [Text]) -> List<Text> {
+  proved require every name in names { @knows(name) }
+
+  var unfollowed = copy self, reached = Set<Text>(), kept = List<Text>()
+  for name in names {
+    if reached.has(name) { continue }
+
+    kept.push(name)
+    found = unfollowed.follow([name])
+    for source in found { unfollowed.remove_from(source) }
+    reached.add_all(found)
+  }
+
+  kept
+}
+
 // Whether each number is one of `starts`, or has a link from an earlier one.
 spec fn is_trail(targets: Targets, starts: [Int], numbers: [Int]) -> Bool {
   every i in 0..numbers.size {

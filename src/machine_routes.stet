@@ -9,6 +9,7 @@ import server/verbs { Verbs }
 import ./access
 import ./machine { HourlyCost, Machine, Name, Project }
 import ./policy
+import ./startup { Starts }
 import ./state { database }
 import ./views
 
@@ -27,6 +28,7 @@ pub fn add_routes(edit router: http.Router<Text>) {
   router.write("DELETE /machines/:name/wake", withdraw_wake)
   router.write("POST /machines/:name/stopped", mark_stopped)
   router.read("GET /warnings", list_warnings)
+  router.read("GET /starts", list_starts)
 }
 
 data NewMachine is Json { name: Name, project: Project, hourly_cost: HourlyCost }
@@ -160,6 +162,11 @@ fn list_warnings(caller: SignedIn<Text>, request: Request) -> Listing {
   database.read(request, state => {
     Listing { machines: views.warnings(state, caller, people, now) }
   })
+}
+
+fn list_starts(caller: SignedIn<Text>, request: Request) -> Starts {
+  now = Clock.now()
+  database.read(request, state => views.starts(state, caller, now))
 }
 
 fn show(caller: SignedIn<Text>, request: Request, name: Name) -> views.Details {

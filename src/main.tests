@@ -1013,8 +1013,14 @@ test "a file server waits until the notebook that needs it has saved its work an
     expect told(nfs) == "stop"
 
     confirm_stop(nfs)
+    expect_starts(ann, [], [])
     expect field_of(ann, "nb", "needs") == `["nfs"]`
   })
+}
+
+fn expect_starts(person: TestClient, start_now: [Text], later: [Text]) {
+  expect person.get("/starts").body
+    == json.object().put("start_now", start_now).put("later", later).finish()
 }
 
 fn try_wake(person: TestClient, name: Str) -> Reply { person.post("/machines/{name}/wake", "") }
@@ -1111,6 +1117,7 @@ test "a sleeping machine that's called on keeps its needs awake" {
 
     expect status_of(ann, "db") == "awake" and field_of(ann, "db", "kept_awake_by") == `["nb"]`
     expect status_of(ann, "cache") == "stopping"
+    expect_starts(ann, ["api"], [])
   })
 }
 
@@ -1122,10 +1129,114 @@ test "a pin alone wakes nothing, and a sleeping machine that isn't needed holds 
     set_needs(ann, "api", ["db"])
     for agent in [notebook, api] { confirm_stop(agent) }
     expect ann.put("/machines/nb/pin", `{"hours":24}`).status() == 200
+    expect_starts(ann, [], [])
     keep_reporting(40, [(db, quiet)])
     expect status_of(ann, "db") == "warned"
     keep_reporting(minutes_until_due - 40, [(db, quiet)])
     expect told(db) == "stop"
+  })
+}
+
+// "nb" needs "api", which needs "db". Each is its own project, costs 6 an hour and stops as told.
+// Returns their agents, in that order.
+fn stop_three_in_a_row(owner: TestClient) -> List<TestClient> {
+  agents = ["nb", "api", "db"].map(name => register(owner, name, project: name, cost: "6"))
+  set_needs(owner, "nb", ["api"])
+  set_needs(owner, "api", ["db"])
+  keep_reporting(minutes_until_due, agents.map(agent => (agent, quiet)))
+  for agent in agents {
+    expect told(agent) == "stop"
+    confirm_stop(agent)
+  }
+
+  agents
+}
+
+// The avoided costs of "api", "db" and "nb".
+fn three_savings() -> List<Text> {
+  savings = log_in("admin").get("/savings")
+  List.filled_by(3, i => savings.json_at("projects.{i}.avoided_cost"))
+}
+
+test "a group wakes from the database up, and each one's savings end at its own report" {
+  with_server(() => {
+    (ann, bob) = (add_person("ann"), add_person("bob"))
+    [notebook, api, db] = stop_three_in_a_row(ann) else panic("there are three")
+    expect db.get("/starts").status() == 401 and anonymous().get("/starts").status() == 401
+    wait(10h)
+    expect try_wake(ann, "nb").is_time_near("wake_until", 30m)
+    expect_starts(bob, ["db"], ["api", "nb"])
+
+    keep_reporting(1, [(db, quiet)])
+    expect_starts(bob, ["api"], ["nb"])
+    keep_reporting(1, [(db, quiet), (api, quiet)])
+    expect_starts(bob, ["nb"], [])
+    keep_reporting(1, [(db, quiet), (api, quiet), (notebook, quiet)])
+    expect_starts(bob, [], [])
+    expect not shows_wake(ann, "nb") and try_wake(ann, "nb").status() == 409
+
+    wait(1h)
+    expect three_savings() == ["60.20", "60.10", "60.30"]
+  })
+}
+
+test "if nothing is started, the lists empty when the request ends, and savings have no gap" {
+  is_withdrawn = each(false, true)
+  with_server(() => {
+    ann = add_person("ann")
+    _ = stop_three_in_a_row(ann)
+    expect try_wake(ann, "nb").status() == 200
+    wait(30m - 1s)
+    expect_starts(ann, ["db"], ["api", "nb"])
+    if is_withdrawn {
+      expect ann.delete("/machines/nb/wake").status() == 204
+      expect_starts(ann, [], [])
+    }
+
+    wait(1s)
+    expect_starts(ann, [], [])
+    wait(30m)
+    expect three_savings() == ["6.00", "6.00", "6.00"]
+  })
+}
+
+test "machines that need each other stop before their helper, and start together after it" {
+  with_server(() => {
+    ann = add_person("ann")
+    (a, b, db) = (register(ann, "a"), register(ann, "b"), register(ann, "db"))
+    set_needs(ann, "a", ["b", "db"])
+    set_needs(ann, "b", ["a"])
+    keep_reporting(minutes_until_due, [(db, quiet), (a, quiet), (b, quiet)])
+    expect told(a) == "stop" and told(b) == "stop" and told(db) == "stay_awake"
+    for agent in [a, b] { confirm_stop(agent) }
+    expect told(db) == "stop"
+    confirm_stop(db)
+
+    expect try_wake(ann, "b").status() == 200
+    expect_starts(ann, ["db"], ["a", "b"])
+    _ = report(db)
+    expect_starts(ann, ["a", "b"], [])
+  })
+}
+
+test "a machine waits for a helper that has been told to stop, whichever way that ends" {
+  does_stop = each(false, true)
+  with_server(() => {
+    ann = add_person("ann")
+    (notebook, db) = (register(ann, "nb"), register(ann, "db"))
+    set_needs(ann, "nb", ["db"])
+    confirm_stop(notebook)
+    keep_reporting(minutes_until_due, [(db, quiet)])
+    expect told(db) == "stop" and try_wake(ann, "nb").status() == 200
+    expect_starts(ann, [], ["nb"])
+
+    if does_stop {
+      confirm_stop(db)
+      expect_starts(ann, ["db"], ["nb"])
+    } else {
+      expect told(db) == "stay_awake"
+      expect_starts(ann, ["nb"], [])
+    }
   })
 }
 
@@ -1152,6 +1263,7 @@ test "no route lets one scientist change another's machines" {
   access_test.run(with_server, set_up_scientist, [
     :shared("GET /machines"),
     :shared("GET /machines/:name"),
+    :shared("GET /starts"),
     // Anyone's machine may be listed. A scene and a proved rule cover whose list may be set.
     :shared("PUT /machines/:name/needs"),
   ])

@@ -4,11 +4,12 @@ import server/http { SignedIn }
 import server/members { Members }
 import ./access
 import ./machine { Snapshot }
+import ./startup { Starts }
 import ./state { State }
 import ./views { Details, Summary }
 
 // All that the routes which show machines can tell a caller. Add a field for each new view.
-data Shown { listing: List<Summary>, warnings: List<Summary>, details: Details? }
+data Shown { listing: List<Summary>, warnings: List<Summary>, details: Details?, starts: Starts }
 
 fn shown_to(
   state: State,
@@ -21,6 +22,7 @@ fn shown_to(
     listing: views.summaries(state, caller, people, now),
     warnings: views.warnings(state, caller, people, now),
     details: views.details(state, asked, caller, people, now),
+    starts: views.starts(state, caller, now),
   }
 }
 

@@ -2,6 +2,7 @@
 // service may say is judged from the stories alone, and not by its own tracing.
 import ./machine { Host, HourlyCost, Project, Report, Snapshot }
 import ./savings { Period }
+import ./startup
 import ./state { Instruction }
 
 type Id = Int where 0 <= it < 4
@@ -140,6 +141,7 @@ fn World.take_step(edit self, step: Step, number: Int) {
   }
 
   @expect_same_warnings()
+  @expect_right_starts()
 }
 
 fn World.pass_minute(edit self) {
@@ -253,6 +255,31 @@ fn World.expect_same_warnings(self) {
   }
 }
 
+// Whether a chain of at most `hops` declared needs leads from `user` to `helper`.
+fn World.declares(self, user: Int, helper: Int, hops: Int = 3) -> Bool {
+  hops > 0 and [0, 1, 2, 3].any(next => {
+    @reals[user].declared.has(name_of(next))
+      and (next == helper or @declares(next, helper, hops - 1))
+  })
+}
+
+fn World.expect_right_starts(self) {
+  var right = startup.Starts { start_now: [], later: [] }
+  for id, real in @reals {
+    if real.is_running or not @is_needed(id) { continue }
+
+    must_wait = [0, 1, 2, 3].any(helper => {
+      (not @reals[helper].is_running or @reals[helper].was_told_to_stop)
+        and @declares(id, helper)
+        and not @declares(helper, id)
+    })
+
+    if must_wait { right.later.push(name_of(id)) } else { right.start_now.push(name_of(id)) }
+  }
+
+  expect startup.starts(@state.fleet(), @now) == right
+}
+
 fn World.expect_harmless_to_stop(self, id: Int) {
   for user, real in @reals {
     if not @needs(user, id) { continue }
@@ -342,6 +369,27 @@ test "in every small fleet, just what a person needs stays up, and users stop be
 
   for id, real in world.reals {
     expect real.is_running == (has_person and start.needs(0, id))
+  }
+}
+
+test "whatever four sleeping machines need, starting what's listed wakes one with all of its needs" {
+  // Each bit is one of the twelve needs that there can be.
+  for bits in 0..1 << 12 {
+    var world = World()
+    for id in 0..4 { world.power_off(id) }
+    for bit in 0..12 {
+      (user, helper) = (bit / 3, (bit / 3 + 1 + bit % 3) % 4)
+      if (bits >> bit) % 2 == 1 { world.take_step(:toggle_need(user, helper), 0) }
+    }
+
+    world.take_step(:ask_to_wake(0), 0)
+    while startup.starts(world.state.fleet(), world.now).start_now.first() is some(name) {
+      for id in 0..4 {
+        if name_of(id) == name { world.take_step(:wake(id), 0) }
+      }
+    }
+
+    for id, real in world.reals { expect real.is_running == (id == 0 or world.declares(0, id)) }
   }
 }
 

@@ -7,6 +7,7 @@ import server/members { Members }
 import ./access
 import ./fleet
 import ./machine { HourlyCost, Machine }
+import ./startup { Starts }
 import ./state { State }
 
 pub type Status = awake | warned | stopping | asleep
@@ -95,6 +96,10 @@ pub fn details(
       confirmed_at: it.confirmed_at,
     }),
   }
+}
+
+pub fn starts(state: State, caller: SignedIn<Text>, now: Moment) -> Starts {
+  startup.starts(Map.of_pairs(visible_rows(state, caller)), now)
 }
 
 fn summary(name: Text, machine: Machine, needed: Bool, people: Members, now: Moment) -> Summary {
