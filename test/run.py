@@ -1,6 +1,6 @@
 #!/usr/bin/env python3
-# Runs the built server with as many machines and connections as it allows, kills it, and sees the
-# fleet through its warnings to an order to stop. PROGRAM is the server's path, and PORT a free port.
+# Runs the built server with as many machines, connections and needs as it allows, kills it, and sees
+# the fleet through its warnings to an order to stop. PROGRAM is the server's path, and PORT a free port.
 import http.client
 import json
 import os
@@ -12,6 +12,8 @@ from concurrent.futures import ThreadPoolExecutor
 PORT = int(os.environ["PORT"])
 MACHINES = 2000
 PEERS = 256
+NEEDS = 32
+SHARED = 1  # Every other machine needs this one.
 REPORT_BYTES = 65536
 SETTINGS = {
     "ADMIN_EMAIL": "admin@example.com",
@@ -70,6 +72,13 @@ def report(number):
     })["instruction"]
 
 
+def set_needs(number):
+    needs = [name(number + 1 + i) for i in range(NEEDS)]
+    if number != SHARED and name(SHARED) not in needs:
+        needs[-1] = name(SHARED)
+    call(admin, "PUT", f"/machines/{name(number)}/needs", {"machines": needs})
+
+
 def padded_report(host, size):
     """The first machine's report of one helper, after as many outside hosts as fit in `size` bytes."""
     body = {"human_activity": False, "calculating": False, "unsaved_work": None,
@@ -111,6 +120,8 @@ try:
             timed("largest report", lambda: call(keys[0], "POST", "/agent/report", largest))
             assert name(1) in call(admin, "GET", f"/machines/{name(0)}")["connections"]
 
+        timed("needs", lambda: list(pool.map(set_needs, range(MACHINES))))
+
         # One pin keeps the whole cycle awake.
         call(admin, "PUT", f"/machines/{name(7)}/pin", {"hours": 1})
         told = timed("report", lambda: set(pool.map(report, range(MACHINES))))
@@ -133,6 +144,15 @@ try:
     assert timed("stop", lambda: report(1)) == "stop"
     call(keys[1], "POST", "/agent/stopped", status=204)
     wait_until(lambda: call(admin, "GET", "/savings")["total"] > 0)
+
+    call(admin, "PUT", f"/machines/{name(7)}/pin", {"hours": 1})
+    starts = timed("starts", lambda: call(admin, "GET", "/starts"))
+    assert starts == {"start_now": [name(SHARED)], "later": []}, starts
+
+    assert len(call(admin, "GET", f"/machines/{name(SHARED)}")["needed_by"]) == MACHINES - 1
+    timed("remove", lambda: call(admin, "DELETE", f"/machines/{name(SHARED)}", status=204))
+    register(SHARED)
+    assert call(admin, "GET", f"/machines/{name(SHARED)}")["needed_by"] == []
 
     server.terminate()
     assert server.wait(60) == 0
