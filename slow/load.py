@@ -27,11 +27,15 @@ SETTINGS = {
 SHAPES = {
     "clusters of 100": lambda n: [peer for peer in range(n - n % 100, n - n % 100 + 100) if peer != n],
     "no connections": lambda n: [],
+    "32 needs each": lambda n: [],
     "one chain": lambda n: [n + 1] if n + 1 < MACHINES else [],
     "8 shared databases": lambda n: [n % 8] if n >= 8 else [],
     "20 layers of 100": lambda n: range(n - n % 100 + 100, min(n - n % 100 + 200, MACHINES)),
     "one web, with 100 helpers each": lambda n: [(n + 19 * i) % MACHINES for i in range(1, 101)],
 }
+
+# The same for its declared needs.
+NEEDS = {"32 needs each": lambda n: [(n + 19 * i) % MACHINES for i in range(1, 33)]}
 
 
 def start(folder):
@@ -63,7 +67,7 @@ def name(number):
     return f"analysis-worker-{number:04}"
 
 
-def seconds_for_all_reports(helpers_of):
+def seconds_for_all_reports(helpers_of, needs_of):
     login = {"name": SETTINGS["ADMIN_EMAIL"], "password": SETTINGS["ADMIN_PASSWORD"]}
     admin = call(None, "POST", "/login", login)["token"]
     users = [[] for _ in range(MACHINES)]
@@ -74,6 +78,10 @@ def seconds_for_all_reports(helpers_of):
     def register(number):
         machine = {"name": name(number), "project": "churn", "hourly_cost": 1}
         return call(admin, "POST", "/machines", machine)["agent_key"]
+
+    def set_needs(number):
+        needs = [name(helper) for helper in needs_of(number)]
+        call(admin, "PUT", f"/machines/{name(number)}/needs", {"machines": needs})
 
     def report(number):
         return call(keys[number], "POST", "/agent/report", {
@@ -86,6 +94,7 @@ def seconds_for_all_reports(helpers_of):
 
     with ThreadPoolExecutor(8) as pool:
         keys = list(pool.map(register, range(MACHINES)))
+        list(pool.map(set_needs, filter(needs_of, range(MACHINES))))
         list(pool.map(report, range(MACHINES)))
         deadline = time.monotonic() + 60
         while len(call(admin, "GET", "/warnings")["machines"]) < MACHINES:
@@ -103,7 +112,7 @@ for shape, helpers_of in SHAPES.items():
     with tempfile.TemporaryDirectory() as folder:
         server = start(folder)
         try:
-            seconds = seconds_for_all_reports(helpers_of)
+            seconds = seconds_for_all_reports(helpers_of, NEEDS.get(shape, lambda n: []))
         finally:
             server.kill()
             server.wait()

@@ -160,8 +160,8 @@ pub fn needed(fleet: Fleet, now: Moment) -> Set<Text> {
 
 // How the other machines stand to one of them, for the order of stopping.
 pub data Relations {
-  dependents: Set<Text>,   // those that rely on it, including itself
-  dispensable: Set<Text>,  // those that it doesn't rely on
+  dependents: Set<Text>,  // those that rely on it, including itself
+  helpers: Set<Text>,     // those that it relies on, including itself
 }
 
 // Returns none if it's needed, since then it has no place in that order.
@@ -171,11 +171,10 @@ pub fn relations_of(fleet: Fleet, name: Text, now: Moment) -> Relations? {
   claim never panics
   claim terminates
   claim (result is none) == is_needed(fleet, name, now)
-  claim if result is some(Relations { dependents, dispensable }) {
+  claim if result is some(Relations { dependents, helpers }) {
     every other: Text {
       dependents.has(other) == relies_on(fleet, :stopping, other, name)
-        and dispensable.has(other)
-          == (fleet.has(other) and not relies_on(fleet, :stopping, name, other))
+        and helpers.has(other) == relies_on(fleet, :stopping, name, other)
     }
   }
 
@@ -183,10 +182,7 @@ pub fn relations_of(fleet: Fleet, name: Text, now: Moment) -> Relations? {
   if links.follow(in_use(fleet, now)).has(name) { return none }
 
   unlink_sleepers(edit links, fleet)
-  Relations {
-    dependents: links.reversed().follow([name]),
-    dispensable: Set.of(fleet.keys()).difference(links.follow([name])),
-  }
+  Relations { dependents: links.reversed().follow([name]), helpers: links.follow([name]) }
 }
 
 // The machines in use that keep this one awake, which may include itself.

@@ -27,6 +27,7 @@ pub type HourlyCost = Price where 0 <= it <= 10_000
 pub const silent_after = 5m
 
 const max_peers = 256
+pub const max_needs = 32
 
 // An agent's label for its machine's unsaved work, such as a hash. It changes when the work does.
 pub type Revision = Text where 1 <= it.size <= 200
@@ -81,11 +82,6 @@ pub type Activity = ongoing | counts_until(Moment)
 // They're shared, so that a copy of the whole fleet is cheap.
 pub type Peers = Frozen<Map<Text, Moment>>
 
-// The machines that its owner says it needs, sorted by name. They're shared as peers are.
-pub type Needs = Frozen<List<Text>>
-
-pub const max_needs = 32
-
 pub type Phase =
   | awake
   | warned(Moment)    // Nothing needs it, and it may be told to stop from this time on.
@@ -105,7 +101,7 @@ pub data Machine {
   pinned_until: Moment? = none,
   work: Work = :saved,
   last_snapshot: Snapshot? = none,
-  needs: Needs = Frozen.of([]),
+  needs: List<Text> = [],  // as its owner declared them, sorted by name
   wake_until: Moment? = none,
 }
 

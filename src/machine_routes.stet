@@ -80,7 +80,7 @@ fn set_needs(caller: SignedIn<Text>, request: Request, name: Name, new: NewNeeds
   database.write(request, caller, (state, tx) => {
     access.permit_managing(tx, state.machine(name))
     state.set_needs(name, new.machines)
-    http.json_of(200, Declared { needs: copy state.machine(name).needs[..] })
+    http.json_of(200, Declared { needs: state.machine(name).needs })
   })
 }
 

@@ -54,12 +54,11 @@ pub fn verdict(all: Fleet, name: Text, now: Moment) -> Verdict {
   machine = all[name]
   if not machine.is_due(now) { return :not_due }
 
-  fleet.Relations { dependents, dispensable } =
-    fleet.relations_of(all, name, now) else return :needed
+  fleet.Relations { dependents, helpers } = fleet.relations_of(all, name, now) else return :needed
 
   // A dependent has to stop first, unless this machine relies on it too. The snapshot waits as
   // well, since a dependent may still write here as it saves its own work.
-  if dependents.has_any(dispensable) { return :not_its_turn }
+  if not helpers.has_all(dependents) { return :not_its_turn }
 
   // The dependents that are left are in a cycle with it, and all of them stop together.
   if not dependents.all(user => all[user].is_due(now)) { return :not_its_turn }

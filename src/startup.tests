@@ -10,7 +10,7 @@ fn in_use(phase: Phase, take needs: List<Text>) -> Machine {
     hourly_cost: 2,
     reported_at: now,
     phase,
-    needs: Frozen.of(needs),
+    needs,
     wake_until: if phase is :asleep(_) { some(now + 1m) } else { none },
   }
 }

@@ -186,7 +186,7 @@ pub fn State.set_needs(edit self, name: Text, listed: [Text]) {
     )
   }
 
-  machine.needs = Frozen.of(needs)
+  machine.needs = needs
   @machines.put(name, machine)
 }
 
@@ -194,7 +194,7 @@ pub fn State.remove_machine(edit self, name: Text, now: Moment) {
   @end_sleep(name, @machine(name), now)
   @machines.remove(name)
   for user in fleet.needed_by(@fleet(), name) {
-    _ = @machines.update(user, it => it.needs = Frozen.of(it.needs.filter(need => need != name)))
+    _ = @machines.update(user, it => it.needs.retain(need => need != name))
   }
 }
 

@@ -49,9 +49,7 @@ test "only its owner or an admin pins, unpins or removes a machine" {
   expect not is_allowed(was, becomes, "mia", role: 1) and not is_allowed(was, becomes)
 }
 
-fn needing(take needs: List<Text>) -> Machine {
-  Machine { ..anns_machine(), needs: Frozen.of(needs) }
-}
+fn needing(take needs: List<Text>) -> Machine { Machine { ..anns_machine(), needs } }
 
 test "only its owner or an admin changes a machine's needs, but a removed one leaves the list" {
   (user_id, role) = each(("ann", 0), ("root", 2), ("bo", 0), ("mia", 1), ("", 0))

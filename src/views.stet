@@ -88,7 +88,7 @@ pub fn details(
     kept_awake_by,
     connections: machine.connections.keys(),
     working_for: machine.working_for.keys(),
-    needs: copy machine.needs[..],
+    needs: machine.needs,
     needed_by: fleet.needed_by(all, name),
     unsaved_work: machine.work is :unsaved(_),
     last_snapshot: machine.last_snapshot.map(it => SavedSnapshot {
