@@ -37,6 +37,7 @@ pub spec fn is_self_contained(fleet: Fleet, purpose: Purpose, group: Set<Text>) 
 // Whether `user` is `helper`, or depends on it, however indirectly. That's so exactly when no
 // self-contained group can have the helper without the user.
 pub spec fn relies_on(fleet: Fleet, purpose: Purpose, user: Text, helper: Text) -> Bool {
+  opaque
   every group: Set<Text> {
     if is_self_contained(fleet, purpose, group) and group.has(helper) { group.has(user) }
   }
@@ -55,12 +56,16 @@ pub spec fn is_abandoned(fleet: Fleet, group: Set<Text>, now: Moment) -> Bool {
     and every name in group { not is_in_use(fleet, name, now) }
 }
 
+// Whether these links are just the fleet's dependencies.
+spec fn are_dependencies(links: Links, fleet: Fleet, purpose: Purpose) -> Bool {
+  (every name: Text { links.knows(name) == fleet.has(name) }) and every user: Text, helper: Text {
+    links.has(user, helper) == depends_on(fleet, purpose, user, helper)
+  }
+}
+
 // A link from each machine to each helper that stays awake if it's needed.
 fn dependencies_in(fleet: Fleet) -> Links {
-  claim every name: Text { result.knows(name) == fleet.has(name) }
-  claim every user: Text, helper: Text {
-    result.has(user, helper) == depends_on(fleet, :staying_awake, user, helper)
-  }
+  claim are_dependencies(result, fleet, :staying_awake)
 
   var links = Links(fleet.keys())
   for name, machine in fleet {
@@ -84,11 +89,12 @@ fn dependencies_in(fleet: Fleet) -> Links {
 pub fn needs_in(fleet: Fleet) -> Links {
   claim every name: Text { result.knows(name) == fleet.has(name) }
   claim every user: Text, helper: Text {
-    result.has(user, helper) == depends_on(fleet, :starting, user, helper)
+    result.reach(user, helper) == (fleet.has(helper) and relies_on(fleet, :starting, user, helper))
   }
 
   var links = Links(fleet.keys())
   link_needs(edit links, fleet)
+  proof reach_is_reliance(links, fleet, :starting)
   links
 }
 
@@ -134,14 +140,39 @@ fn link_needs(edit links: Links, fleet: Fleet) {
   }
 }
 
-fn in_use(fleet: Fleet, now: Moment) -> List<Text> {
-  fleet.filter_map((name, machine) => if machine.is_in_use(now) { copy name } else { none })
+fn trace_need(links: Links, fleet: Fleet, now: Moment) -> Set<Text> {
+  proved require are_dependencies(links, fleet, :staying_awake)
+
+  claim never panics
+  claim terminates
+  claim every name: Text {
+    result.has(name) == (fleet.has(name) and is_needed(fleet, name, now))
+  }
+
+  claim every name: Text {
+    if is_in_use(fleet, name, now) { result.has(name) }
+  }
+
+  claim links.stay_within(result)
+  claim every group: Set<Text>, name: Text {
+    if is_abandoned(fleet, group, now) and group.has(name) { not result.has(name) }
+  }
+
+  in_use =
+    fleet.filter_map((name, machine) => if machine.is_in_use(now) { copy name } else { none })
+  prove every name: Text { in_use.has(name) == is_in_use(fleet, name, now) }
+  proof reach_is_reliance(links, fleet, :staying_awake)
+  links.follow(in_use)
 }
 
 // The machines that are in use, and all that they depend on.
 pub fn needed(fleet: Fleet, now: Moment) -> Set<Text> {
   claim never panics
   claim terminates
+  claim every name: Text {
+    result.has(name) == (fleet.has(name) and is_needed(fleet, name, now))
+  }
+
   claim every name: Text {
     if is_in_use(fleet, name, now) { result.has(name) }
   }
@@ -155,7 +186,7 @@ pub fn needed(fleet: Fleet, now: Moment) -> Set<Text> {
     if is_abandoned(fleet, group, now) and group.has(name) { not result.has(name) }
   }
 
-  dependencies_in(fleet).follow(in_use(fleet, now))
+  trace_need(dependencies_in(fleet), fleet, now)
 }
 
 // How the other machines stand to one of them, for the order of stopping.
@@ -171,18 +202,28 @@ pub fn relations_of(fleet: Fleet, name: Text, now: Moment) -> Relations? {
   claim never panics
   claim terminates
   claim (result is none) == is_needed(fleet, name, now)
+  claim result is none
+    or any group: Set<Text> { group.has(name) and is_abandoned(fleet, group, now) }
   claim if result is some(Relations { dependents, helpers }) {
     every other: Text {
       dependents.has(other) == relies_on(fleet, :stopping, other, name)
-        and helpers.has(other) == relies_on(fleet, :stopping, name, other)
+        and helpers.has(other) == (fleet.has(other) and relies_on(fleet, :stopping, name, other))
+        and (if dependents.has(other) { fleet.has(other) })
     }
   }
 
   var links = dependencies_in(fleet)
-  if links.follow(in_use(fleet, now)).has(name) { return none }
+  needed = trace_need(links, fleet, now)
+  if needed.has(name) { return none }
 
+  prove is_abandoned(fleet, links.names_outside(needed), now)
   unlink_sleepers(edit links, fleet)
-  Relations { dependents: links.reversed().follow([name]), helpers: links.follow([name]) }
+  backward = links.reversed()
+  proof reach_is_reliance(links, fleet, :stopping)
+  proof links.reach_is_among_known()
+  proof links.reach_backward(backward)
+  proof backward.reach_backward(links)
+  Relations { dependents: backward.follow([name]), helpers: links.follow([name]) }
 }
 
 // The machines in use that keep this one awake, which may include itself.
@@ -223,4 +264,23 @@ pub proof fn chains_are_reliance(fleet: Fleet, purpose: Purpose, chain: [Text]) 
   claim relies_on(fleet, purpose, chain[0], chain[chain.size - 1])
 
   if chain.size > 1 { chains_are_reliance(fleet, purpose, chain[..chain.size - 1]) }
+}
+
+proof fn reach_is_reliance(links: Links, fleet: Fleet, purpose: Purpose) {
+  require are_dependencies(links, fleet, purpose)
+  claim every user: Text, helper: Text {
+    links.reach(user, helper) == (fleet.has(helper) and relies_on(fleet, purpose, user, helper))
+  }
+
+  prove every group: Set<Text> {
+    links.stay_out_of(group) == is_self_contained(fleet, purpose, group)
+  }
+}
+
+pub proof fn reliance_is_transitive(fleet: Fleet, purpose: Purpose) {
+  claim every a: Text, b: Text, c: Text {
+    if relies_on(fleet, purpose, a, b) and relies_on(fleet, purpose, b, c) {
+      relies_on(fleet, purpose, a, c)
+    }
+  }
 }

@@ -43,6 +43,15 @@ pub fn Links.new(names: [Text]) -> Links {
 
 pub spec fn Links.knows(self, name: Text) -> Bool { @names.has(name) }
 
+// Only proofs call this. It's ordinary code since a spec function can't build a Set.
+pub fn Links.names_outside(self, group: Set<Text>) -> Set<Text> {
+  claim never panics
+  claim terminates
+  claim every name: Text { result.has(name) == (@knows(name) and not group.has(name)) }
+
+  @names.difference(group)
+}
+
 pub spec fn Links.has(self, source: Text, target: Text) -> Bool {
   @names.position(source) is some(from)
     and @names.position(target) is some(to)
@@ -153,10 +162,23 @@ pub spec fn Links.confine(self, starts: [Text], group: Set<Text>) -> Bool {
   @stay_within(group) and every start in starts { group.has(start) }
 }
 
+// Whether no link leads into `group`.
+pub spec fn Links.stay_out_of(self, group: Set<Text>) -> Bool {
+  every source: Text, target: Text {
+    if group.has(target) and @has(source, target) { group.has(source) }
+  }
+}
+
 // Whether `group` has none of `starts`, and no link leads into it.
 pub spec fn Links.is_out_of_reach(self, group: Set<Text>, starts: [Text]) -> Bool {
-  (every start in starts { not group.has(start) }) and every source: Text, target: Text {
-    if group.has(target) and @has(source, target) { group.has(source) }
+  @stay_out_of(group) and every start in starts { not group.has(start) }
+}
+
+// Whether `source` is `target`, or leads to it, however indirectly.
+pub spec fn Links.reach(self, source: Text, target: Text) -> Bool {
+  opaque
+  @knows(target) and every group: Set<Text> {
+    if @stay_out_of(group) and group.has(target) { group.has(source) }
   }
 }
 
@@ -183,6 +205,10 @@ pub fn Links.follow(self, starts: [Text]) -> Set<Text> {
     if @is_out_of_reach(group, starts) and group.has(name) { not result.has(name) }
   }
 
+  claim every name: Text {
+    result.has(name) == any start in starts { @reach(start, name) }
+  }
+
   firsts = starts.map(name => @names.position(name) else panic("links start from known names"))
   numbers = search(@targets, firsts)
   reached = numbers.map(number => copy @names.key_at(number))
@@ -202,34 +228,110 @@ pub fn Links.follow(self, starts: [Text]) -> Set<Text> {
     @stays_in_group(starts, reached, group)
   }
 
-  Set.of(reached)
+  found = Set.of(reached)
+  prove @stay_within(found)
+  proof @reach_each(starts, reached)
+  proof @reach_stays_within(found)
+  found
 }
 
-// Those of `names` that lead to no other of them, unless that one leads back. A search from each
-// name would take as long as all of the links for every one of them, so this makes three passes.
+// Whether `name` leads to none of `names`, except those that lead back.
+pub spec fn Links.is_end(self, name: Text, names: [Text]) -> Bool {
+  every other in names {
+    if @reach(name, other) { @reach(other, name) }
+  }
+}
+
+// A search from each name could follow every link for each of them, so this makes three passes.
 pub fn Links.ends_among(self, names: [Text]) -> Set<Text> {
   proved require every name in names { @knows(name) }
 
+  claim never panics
+  claim terminates
+  claim every name: Text {
+    result.has(name) == (names.has(name) and @is_end(name, names))
+  }
+
+  backward = @reversed()
+  proof @reach_backward(backward)
+  proof backward.reach_backward(self)
+
   // Each name leads to one of the candidates, and none of those leads to an earlier one. Dropping
   // those that lead to a later one leaves just one name from each cycle that's an end.
-  backward = @reversed()
   candidates = backward.unreached_in_turn(names)
   ends = backward.unreached_in_turn(candidates.reversed())
-  @follow(ends).intersection(Set.of(names))
+  proof backward.two_passes_leave_no_way(candidates, candidates.reversed(), ends)
+  proof @reach_is_transitive()
+  prove every name in names {
+    any end in ends { @reach(name, end) }
+  }
+
+  reached = @follow(ends)
+  proof @ends_reach_their_cycles(names, ends, reached)
+  reached.intersection(Set.of(names))
+}
+
+// Whether none of these names leads to a later one.
+spec fn Links.never_reach_on(self, names: [Text]) -> Bool {
+  every j in 0..names.size, i in 0..j { not @reach(names[i], names[j]) }
 }
 
 // Each of `names` that no earlier one leads to. No link is followed twice.
 fn Links.unreached_in_turn(self, names: [Text]) -> List<Text> {
   proved require every name in names { @knows(name) }
 
+  claim never panics
+  claim terminates
+  claim every name in names {
+    any first in result { @reach(first, name) }
+  }
+
+  claim every first in result { names.has(first) }
+  claim every first in result, i in 0..names.size {
+    if @reach(names[i], first) { names[..i + 1].has(first) }
+  }
+
+  claim @never_reach_on(result)
+
   var unfollowed = copy self, reached = Set<Text>(), kept = List<Text>()
-  for name in names {
+  for done, name in names {
+    invariant every a: Text { unfollowed.knows(a) == @knows(a) }
+    invariant every a: Text, b: Text { unfollowed.has(a, b) == (@has(a, b) and not reached.has(a)) }
+    invariant @stay_within(reached)
+    invariant every a: Text {
+      reached.has(a) == any first in kept { @reach(first, a) }
+    }
+
+    invariant every a in names[..done] { reached.has(a) }
+    invariant every first in kept { names[..done].has(first) }
+    invariant every first in kept, i in 0..done {
+      if @reach(names[i], first) { names[..i + 1].has(first) }
+    }
+
+    invariant @never_reach_on(kept)
+
     if reached.has(name) { continue }
 
     kept.push(name)
     found = unfollowed.follow([name])
-    for source in found { unfollowed.remove_from(source) }
+    proof @reach_as_far_as(unfollowed)
+    prove every a: Text {
+      if found.has(a) { @reach(name, a) }
+    }
+
+    for source in found {
+      invariant every a: Text { unfollowed.knows(a) == @knows(a) }
+      invariant every a: Text, b: Text {
+        unfollowed.has(a, b)
+          == (@has(a, b) and not reached.has(a) and (_rest.has(a) or not found.has(a)))
+      }
+
+      unfollowed.remove_from(source)
+    }
+
     reached.add_all(found)
+    prove @stay_within(reached)
+    proof @reach_stays_within(reached)
   }
 
   kept
@@ -293,4 +395,107 @@ proof fn Links.misses_group(self, starts: [Text], names: [Text], group: Set<Text
   claim every name in names { not group.has(name) }
 
   if names.size > 0 { @misses_group(starts, names[..names.size - 1], group) }
+}
+
+proof fn Links.reach_each(self, starts: [Text], names: [Text]) {
+  require @lead_to_each(starts, names), every start in starts { @knows(start) }
+  claim every name in names {
+    any start in starts { @reach(start, name) }
+  }
+
+  @reach_follows_links()
+  if names.size > 0 { @reach_each(starts, names[..names.size - 1]) }
+}
+
+proof fn Links.reach_follows_links(self) {
+  claim every a: Text {
+    if @knows(a) { @reach(a, a) }
+  }
+
+  claim every a: Text, b: Text, c: Text {
+    if @reach(a, b) and @has(b, c) { @reach(a, c) }
+  }
+}
+
+proof fn Links.reach_is_transitive(self) {
+  claim every a: Text, b: Text, c: Text {
+    if @reach(a, b) and @reach(b, c) { @reach(a, c) }
+  }
+}
+
+proof fn Links.reach_as_far_as(self, fewer: Links) {
+  require every a: Text { fewer.knows(a) == @knows(a) }
+  require every a: Text, b: Text {
+    if fewer.has(a, b) { @has(a, b) }
+  }
+
+  claim every a: Text, b: Text {
+    if fewer.reach(a, b) { @reach(a, b) }
+  }
+}
+
+proof fn Links.reach_stays_within(self, group: Set<Text>) {
+  require @stay_within(group)
+  claim every a: Text, b: Text {
+    if group.has(a) and @reach(a, b) { group.has(b) }
+  }
+
+  prove @stay_out_of(@names_outside(group))
+}
+
+pub proof fn Links.reach_is_among_known(self) {
+  claim every a: Text, b: Text {
+    if @reach(a, b) { @knows(a) and @knows(b) }
+  }
+
+  prove @stay_out_of(@names)
+}
+
+pub proof fn Links.reach_backward(self, backward: Links) {
+  require every a: Text { backward.knows(a) == @knows(a) }
+  require every a: Text, b: Text { backward.has(b, a) == @has(a, b) }
+  claim every a: Text, b: Text {
+    if @reach(a, b) { backward.reach(b, a) }
+  }
+
+  @reach_is_among_known()
+  prove every group: Set<Text>, a: Text, b: Text {
+    if backward.stay_out_of(group) and group.has(a) and @reach(a, b) { group.has(b) }
+  } by {
+    @reach_stays_within(group)
+  }
+}
+
+proof fn Links.two_passes_leave_no_way(self, first: [Text], turned: [Text], second: [Text]) {
+  require @never_reach_on(first), turned.size == first.size
+  require every i in 0..first.size { turned[i] == first[first.size - 1 - i] }
+  require every kept in second { turned.has(kept) }
+  require every kept in second, i in 0..turned.size {
+    if @reach(turned[i], kept) { turned[..i + 1].has(kept) }
+  }
+
+  claim every a in second, b in second {
+    if @reach(a, b) { a == b }
+  }
+
+  prove every i in 0..turned.size, k in 0..i { not @reach(turned[i], turned[k]) }
+}
+
+proof fn Links.ends_reach_their_cycles(self, names: [Text], ends: [Text], reached: Set<Text>) {
+  require every end in ends { names.has(end) }
+  require every name in names {
+    any end in ends { @reach(name, end) }
+  }
+
+  require every a in ends, b in ends {
+    if @reach(a, b) { a == b }
+  }
+
+  require every name: Text {
+    reached.has(name) == any end in ends { @reach(end, name) }
+  }
+
+  claim every name in names { reached.has(name) == @is_end(name, names) }
+
+  @reach_is_transitive()
 }

@@ -88,4 +88,17 @@ pub proof fn users_stop_first(all: Fleet, chain: [Text], now: Moment) {
   claim relies_on(all, :stopping, chain[chain.size - 1], chain[0])
 
   fleet.chains_are_reliance(all, :stopping, chain)
+  fleet.chains_are_reliance(all, :staying_awake, chain)
+}
+
+// While a machine is needed, even asleep, nothing that it's declared to need, however indirectly,
+// is told to stop.
+pub proof fn declared_needs_stay_awake(all: Fleet, chain: [Text], now: Moment) {
+  require chain.size > 0, is_needed(all, chain[0], now), every name in chain { all.has(name) }
+  require every i in 1..chain.size { all[chain[i - 1]].needs.has(chain[i]) }
+  claim not may_stop(all, chain[chain.size - 1], now)
+  claim verdict(all, chain[chain.size - 1], now) is not :stop | :save_snapshot
+
+  fleet.chains_are_reliance(all, :staying_awake, chain)
+  fleet.reliance_is_transitive(all, :staying_awake)
 }

@@ -177,8 +177,21 @@ pub fn State.mark_stopped(edit self, name: Str, now: Moment) {
 }
 
 pub fn State.set_needs(edit self, name: Text, listed: [Text]) {
-  var machine = @machine(name), needs = listed.sorted()
-  needs.dedup()
+  claim if Set.of(listed) returns different {
+    succeeds
+      == ((old self).machines.row(name) is not none
+        and different.size <= 32
+        and every need in listed { need != name and (old self).machines.row(need) is not none })
+  }
+
+  claim if fails { identical(self, old self) }
+  claim if succeeds {
+    @machines.row(name) is some(later)
+      and every need: Text { later.needs.has(need) == listed.has(need) }
+  }
+
+  var machine = @machine(name)
+  needs = Set.of(listed).keys().sorted()
   if needs.size > max_needs or needs.any(need => need == name or not @machines.has(need)) {
     fail error.with_field(
       error.bad_request("must name only other registered machines, and at most 32"),
@@ -190,11 +203,44 @@ pub fn State.set_needs(edit self, name: Text, listed: [Text]) {
   @machines.put(name, machine)
 }
 
+// Whether `later` is `earlier`, without `removed` among its needs.
+spec fn has_dropped(earlier: Machine?, later: Machine?, removed: Text) -> Bool {
+  was = earlier else return later is none
+  now = later else return false
+  identical(now, Machine { ..was, needs: now.needs }) and every need: Text {
+    now.needs.has(need) == (was.needs.has(need) and need != removed)
+  }
+}
+
 pub fn State.remove_machine(edit self, name: Text, now: Moment) {
+  claim if succeeds {
+    every other: Text {
+      if other != name {
+        has_dropped((old self).machines.row(other), @machines.row(other), name)
+      }
+    }
+  }
+
   @end_sleep(name, @machine(name), now)
   @machines.remove(name)
-  for user in fleet.needed_by(@fleet(), name) {
-    _ = @machines.update(user, it => it.needs.retain(need => need != name))
+  @drop_need(name)
+}
+
+fn State.drop_need(edit self, removed: Text) {
+  claim identical(@sleeps, old @sleeps)
+  claim every name: Text {
+    has_dropped((old self).machines.row(name), @machines.row(name), removed)
+  }
+
+  users = fleet.needed_by(@fleet(), removed)
+  for done, user in users {
+    invariant every name: Text {
+      has_dropped((old self).machines.row(name), @machines.row(name), removed)
+        or (users[done..].has(name)
+          and identical(@machines.row(name), (old self).machines.row(name)))
+    }
+
+    _ = @machines.update(user, it => it.needs.retain(need => need != removed))
   }
 }
 
