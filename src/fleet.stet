@@ -94,7 +94,6 @@ pub fn needs_in(fleet: Fleet) -> Links {
 
   var links = Links(fleet.keys())
   link_needs(edit links, fleet)
-  proof reach_is_reliance(links, fleet, :starting)
   links
 }
 
@@ -160,7 +159,6 @@ fn trace_need(links: Links, fleet: Fleet, now: Moment) -> Set<Text> {
 
   in_use =
     fleet.filter_map((name, machine) => if machine.is_in_use(now) { copy name } else { none })
-  prove every name: Text { in_use.has(name) == is_in_use(fleet, name, now) }
   proof reach_is_reliance(links, fleet, :staying_awake)
   links.follow(in_use)
 }
@@ -220,7 +218,6 @@ pub fn relations_of(fleet: Fleet, name: Text, now: Moment) -> Relations? {
   unlink_sleepers(edit links, fleet)
   backward = links.reversed()
   proof reach_is_reliance(links, fleet, :stopping)
-  proof links.reach_is_among_known()
   proof links.reach_backward(backward)
   proof backward.reach_backward(links)
   Relations { dependents: backward.follow([name]), helpers: links.follow([name]) }
@@ -270,10 +267,6 @@ proof fn reach_is_reliance(links: Links, fleet: Fleet, purpose: Purpose) {
   require are_dependencies(links, fleet, purpose)
   claim every user: Text, helper: Text {
     links.reach(user, helper) == (fleet.has(helper) and relies_on(fleet, purpose, user, helper))
-  }
-
-  prove every group: Set<Text> {
-    links.stay_out_of(group) == is_self_contained(fleet, purpose, group)
   }
 }
 

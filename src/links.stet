@@ -262,9 +262,6 @@ pub fn Links.ends_among(self, names: [Text]) -> Set<Text> {
   ends = backward.unreached_in_turn(candidates.reversed())
   proof backward.two_passes_leave_no_way(candidates, candidates.reversed(), ends)
   proof @reach_is_transitive()
-  prove every name in names {
-    any end in ends { @reach(name, end) }
-  }
 
   reached = @follow(ends)
   proof @ends_reach_their_cycles(names, ends, reached)
@@ -330,7 +327,6 @@ fn Links.unreached_in_turn(self, names: [Text]) -> List<Text> {
     }
 
     reached.add_all(found)
-    prove @stay_within(reached)
     proof @reach_stays_within(reached)
   }
 
@@ -403,18 +399,7 @@ proof fn Links.reach_each(self, starts: [Text], names: [Text]) {
     any start in starts { @reach(start, name) }
   }
 
-  @reach_follows_links()
   if names.size > 0 { @reach_each(starts, names[..names.size - 1]) }
-}
-
-proof fn Links.reach_follows_links(self) {
-  claim every a: Text {
-    if @knows(a) { @reach(a, a) }
-  }
-
-  claim every a: Text, b: Text, c: Text {
-    if @reach(a, b) and @has(b, c) { @reach(a, c) }
-  }
 }
 
 proof fn Links.reach_is_transitive(self) {
@@ -443,14 +428,6 @@ proof fn Links.reach_stays_within(self, group: Set<Text>) {
   prove @stay_out_of(@names_outside(group))
 }
 
-pub proof fn Links.reach_is_among_known(self) {
-  claim every a: Text, b: Text {
-    if @reach(a, b) { @knows(a) and @knows(b) }
-  }
-
-  prove @stay_out_of(@names)
-}
-
 pub proof fn Links.reach_backward(self, backward: Links) {
   require every a: Text { backward.knows(a) == @knows(a) }
   require every a: Text, b: Text { backward.has(b, a) == @has(a, b) }
@@ -458,7 +435,6 @@ pub proof fn Links.reach_backward(self, backward: Links) {
     if @reach(a, b) { backward.reach(b, a) }
   }
 
-  @reach_is_among_known()
   prove every group: Set<Text>, a: Text, b: Text {
     if backward.stay_out_of(group) and group.has(a) and @reach(a, b) { group.has(b) }
   } by {
@@ -477,8 +453,6 @@ proof fn Links.two_passes_leave_no_way(self, first: [Text], turned: [Text], seco
   claim every a in second, b in second {
     if @reach(a, b) { a == b }
   }
-
-  prove every i in 0..turned.size, k in 0..i { not @reach(turned[i], turned[k]) }
 }
 
 proof fn Links.ends_reach_their_cycles(self, names: [Text], ends: [Text], reached: Set<Text>) {

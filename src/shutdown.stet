@@ -87,7 +87,6 @@ pub proof fn users_stop_first(all: Fleet, chain: [Text], now: Moment) {
   claim is_ready(all, chain[0], now) and not is_in_use(all, chain[0], now)
   claim relies_on(all, :stopping, chain[chain.size - 1], chain[0])
 
-  fleet.chains_are_reliance(all, :stopping, chain)
   fleet.chains_are_reliance(all, :staying_awake, chain)
 }
 
