@@ -3,6 +3,7 @@
 An HTTP service that tells data scientists' rented machines when to sleep. Each machine's agent
 reports once a minute. The service traces outward from real activity and pins to find what's needed,
 warns the owners of everything else, and stops abandoned groups in order, with their work saved.
+In the morning it says what to start, and in which order.
 
 ## Running it
 Build it with `stet build`, which writes tmp/main (`stet release` makes one to ship).
@@ -13,22 +14,52 @@ Build it with `stet build`, which writes tmp/main (`stet release` makes one to s
 Then, in another shell, log in, register a machine, and report as its agent:
 
     field() { python3 -c "import json, sys; print(json.load(sys.stdin)['$1'])"; }
-    call() { curl -s "127.0.0.1:8080$2" -H "Authorization: Bearer $1" -H 'Content-Type: application/json' ${3:+-d "$3"}; }
+    call() { curl -s -X $2 "127.0.0.1:8080$3" -H "Authorization: Bearer $1" -H 'Content-Type: application/json' ${4:+-d "$4"}; }
 
     TOKEN=$(curl -s 127.0.0.1:8080/login -d 'name=admin@example.com&password=a+long+password' | field token)
-    KEY=$(call $TOKEN /machines '{"name": "nb-1", "project": "churn", "hourly_cost": 0.52}' | field agent_key)
-    call $KEY /agent/report '{"human_activity": true, "calculating": false, "unsaved_work": null,
-                              "connections": ["db-1"], "working_for": []}'
-    call $TOKEN /machines/nb-1
+    KEY=$(call $TOKEN POST /machines '{"name": "nb-1", "project": "churn", "hourly_cost": 0.52}' | field agent_key)
+    call $KEY POST /agent/report '{"human_activity": true, "calculating": false, "unsaved_work": null,
+                                   "connections": ["db-1"], "working_for": []}'
+    call $TOKEN GET /machines/nb-1
 
 | Setting | |
 |-|-|
 | `ADMIN_EMAIL`, `ADMIN_PASSWORD` | The first admin |
 | `SMTP`, `MAIL_FROM` | Required. The mail relay's HOST:PORT, or `log` to print mail, and the sender |
 | `SMTP_LOGIN` | user:password@HOST, if the relay needs it |
-| `IDLE_AFTER` | How long activity or a connection counts after it ends. 30m by default |
+| `IDLE_AFTER` | How long activity or a connection counts after it ends, and a request to wake stands. 30m by default |
 | `WARNING_TIME` | The time from a warning to the shutdown. 30m by default |
 | `HOST`, `PORT`, `HOSTS`, `DATA` | Where it listens (127.0.0.1:8080), its host names, and its data folder (data) |
+
+## A morning's wake
+Say once what each machine needs. Here `nb` needs `api`, which needs `db`, so they stay awake for it
+even when it isn't calling on them, and stop after it.
+
+    register() { call $TOKEN POST /machines '{"name": "'$1'", "project": "churn", "hourly_cost": 1}' | field agent_key; }
+    NB=$(register nb) API=$(register api) DB=$(register db)
+    call $TOKEN PUT /machines/nb/needs '{"machines": ["api"]}'
+    call $TOKEN PUT /machines/api/needs '{"machines": ["db"]}'
+    for key in $NB $API $DB; do call $key POST /agent/stopped; done    # as they do in the evening
+
+In the morning, the owner asks for `nb`. This service powers nothing on, so your own script polls
+`GET /starts` and starts whatever is in `start_now`. Each machine's first report lets the next start.
+
+    report() { call $1 POST /agent/report '{"human_activity": false, "calculating": false,
+               "unsaved_work": null, "connections": [], "working_for": []}' >/dev/null; }
+    call $TOKEN POST /machines/nb/wake          # {"wake_until":"…"}, which is IDLE_AFTER from now
+    call $TOKEN GET /starts                     # {"start_now":["db"],"later":["api","nb"]}
+    report $DB;  call $TOKEN GET /starts        # {"start_now":["api"],"later":["nb"]}
+    report $API; call $TOKEN GET /starts        # {"start_now":["nb"],"later":[]}
+    report $NB;  call $TOKEN GET /starts        # {"start_now":[],"later":[]}
+
+- A machine stays `asleep` and listed until it reports, so the script may see one that's already
+  booting. Its avoided costs run on until then.
+- The request ends at `wake_until`, at that machine's report, or when it's withdrawn. If starting
+  takes longer, ask again.
+- The lists have every sleeping machine that's needed, including one that a busy machine merely calls
+  on. A pin alone wakes nothing.
+- A machine is in `later` while something that it needs, by any chain of declared needs, is `asleep`
+  or `stopping`, unless that needs it in turn. So a cycle starts together.
 
 ## For agents
 An agent sends its machine's key as a bearer token, and makes one call at a time. It has to start
@@ -74,10 +105,10 @@ Everyone sees every machine. A manager also sees savings, and an admin may do an
 | `GET /starts` | signed in | The sleeping machines that are needed, as `start_now` and `later` |
 | `PUT /machines/:name/pin {hours}`, `DELETE /machines/:name/pin` | owner | For up to 720 hours |
 | `PUT /machines/:name/needs {machines}` | owner | Replaces its list, with up to 32 other registered machines, whoever owns them |
-| `POST /machines/:name/wake`, `DELETE /machines/:name/wake` | owner | Asks for a sleeping machine to be started, or withdraws that. Any other status gets 409 for asking |
+| `POST /machines/:name/wake`, `DELETE /machines/:name/wake` | owner | Asks for it to be started, or withdraws that. Asking gets 409 unless it's `asleep` |
 | `POST /machines/:name/stopped` | owner | For a machine that went down without saying so |
 | `POST /machines/:name/key` | owner | Replaces its agent's key |
-| `DELETE /machines/:name` | owner | |
+| `DELETE /machines/:name` | owner | Also takes it off every list of needs |
 | `GET /savings?from=2027-03-01&to=2027-03-31` | manager | Avoided costs by project. Either day may be left out |
 | `POST /people {name, password, role}`, `GET /people`, `DELETE /people/:id` | admin | The roles are `scientist`, `manager` and `admin` |
 
@@ -86,8 +117,8 @@ remove someone, replace the key of each of their machines, and give the new one 
 
 It takes 2,000 machines, with 256 others in each list of their reports. With all of those in use it
 needed 360 MB. Each report from a machine that's due to stop traces the whole fleet, while other
-writes wait. slow/load.py checks that it keeps up when all 2,000 are due, with 100 helpers each.
-A fleet that's much denser would overload it if most of it came due at once.
+writes wait. slow/load.py checks that it keeps up when all 2,000 are due, with 100 helpers each, or
+with 32 declared needs each. A fleet that's much denser would overload it if most of it came due at once.
 
 Finished sleeps are kept for good, and only those in the days asked for weigh on `GET /savings`. If
 those days have more than about three million, or a million where projects' names are very long, it
@@ -95,12 +126,13 @@ gets 507, so ask for fewer days. slow/savings.py checks each month of five years
 sleeps.
 
 ## What's proved
-These are about the reports and pins that the service has stored, so it has to trust its agents.
+These are about the reports, pins, needs and requests to wake that the service has stored, so it has to trust its agents.
 Unless they say more, they cover the calls that return. They assume that Stet's libraries, such as
 the store, work as they say.
 
-Of the code that answers a report, sweeps the fleet and adds up savings:
+Of the code that answers a report, sweeps the fleet, lists what to start and adds up savings:
 - A running machine is in use exactly while it's active, pinned, or five minutes past its last report.
+  A sleeping one is in use exactly while a request to wake it stands, and a report ends that.
   Activity, silence and sleep count for `IDLE_AFTER` once they end. A connection to another registered
   machine is remembered for as long, unless the caller sleeps or has connections to 256 other
   registered machines, and goes with the first report after that.
@@ -109,30 +141,43 @@ Of the code that answers a report, sweeps the fleet and adds up savings:
   depends on each other one in its `connections`, and each running one in its `working_for` depends
   on it, whatever outside hosts are listed too. Reading the strings, and their capitals, is only
   tested.
-- The answer to a report is `stop` exactly when the machine, and each running one that depends on it,
-  however indirectly, is idle, past its deadline and saved, and it depends on each of those in turn.
+- A running machine depends on its declared needs as on its connections. A sleeping one depends on
+  its declared needs while it's needed, and on nothing else.
+- The answer to a report is `stop` exactly when the machine isn't needed, it and each one that depends
+  on it, however indirectly, is past its deadline and saved, and it depends on each of those in turn.
   So a helper waits for its users, unless they're in its cycle.
+- While a machine is needed, even asleep, nothing that it's declared to need, however indirectly, is
+  told to stop.
+- Given the fleet, a machine is in `start_now` exactly when it's asleep, it's needed, and nothing that
+  it needs outside its own cycle is asleep or stopping. Every other sleeping machine that's needed is
+  in `later`, and nothing else is. Both lists are sorted, with no repeats.
+- Once it has been read, a list of needs is refused exactly when it has over 32 different names, the
+  machine's own or one that isn't registered, and then it changes nothing. Otherwise the machine
+  needs just those. Removing a machine takes it off every list, and leaves the other names there.
 - The answer is `save_snapshot` exactly when it has unsaved work, and only unsaved work stands in
   the way. A report of unsaved work gets `stop` only if a snapshot of that revision is on record.
 - A sweep warns each awake machine that isn't needed, and withdraws the warning of each one that is,
   unless it has been told to stop. Needed means in use, or depended on by a machine that is, however
   indirectly, so machines that only keep each other busy are warned. A report withdraws a warning only
   if the machine is needed.
-- Tracing gives an answer for every fleet. Finding what's needed, what keeps a machine awake and
-  whether it may stop always ends, and never panics. That it fits in the time and memory allowed is
-  only tested.
+- Tracing gives an answer for every fleet. Finding what's needed, what keeps a machine awake,
+  whether it may stop and what to start always ends, and never panics. That it fits in the time and
+  memory allowed is only tested.
 - A sweep passes each new warning to the email queue, for the machine's owner, in the same change.
   That this saves a job is only tested.
 - Given the sleeps and a period, each project that slept is listed once, with its exact hours and
   cost, rounded down. Two periods in a row count the same time as one that covers both.
-- What `GET /machines`, `GET /machines/:name` and `GET /warnings` show doesn't depend on the location
-  or time of a last snapshot, unless the caller owns that machine or is an admin. This stops at the
-  functions that build those replies, and says nothing of how long they take. Anyone who's signed in
-  may see whether a machine has unsaved work.
+- What `GET /machines`, `GET /machines/:name`, `GET /warnings` and `GET /starts` show doesn't depend
+  on the location or time of a last snapshot, unless the caller owns that machine or is an admin. This
+  stops at the functions that build those replies, and says nothing of how long they take. Anyone
+  who's signed in may see whether a machine has unsaved work.
 
 Of every change that any route or job saves:
 - A machine belongs to whoever registered it, and its owner, project and cost never change.
 - Only its owner or an admin changes a machine's pin, or removes it.
+- Only its owner or an admin adds to a machine's needs, or takes a registered machine off them.
+- Only its owner or an admin asks to wake a machine, renews that or withdraws it. Otherwise the
+  request is only cleared along with a report that wakes the machine.
 - A warning's deadline is all of `WARNING_TIME` away when it's given, and never moves.
 - A machine is marked as told to stop only on the terms for `stop` above.
 - Work counts as in a snapshot only once one is confirmed of the revision that was last reported.
@@ -149,7 +194,11 @@ A change that breaks one of these is refused. They aren't proved.
 
 ## What's only tested
 - That every abandoned group does stop in the end, and that a sweep runs every minute. Generated
-  stories of small fleets have each answer and warning judged by a plain model.
+  stories of small fleets have each answer, warning and list of starts judged by a plain model.
+- That starting what's listed wakes a machine with all of its needs, for every way in which four
+  machines can need each other.
+- How long a request to wake stands, what `kept_awake_by` shows, and that `needs` and `needed_by` are
+  sorted.
 - That the routes hand the proved code the right caller, report and time, and send what it answers.
 - Sending and wording the emails, and all of the email about a silent machine.
 - That the oldest connections are the ones forgotten when there's no room.

@@ -4,11 +4,15 @@ import ./machine { Machine }
 
 pub type Fleet = Map<Text, Machine>  // by name
 
-// Which dependencies count. A sleeping machine depends on its declared needs only if it's needed.
-// Need spreads from no other, so `staying_awake` can count them all. Only machines that aren't
-// needed are stopped, and whatever relies on those isn't needed either, so `stopping` counts none.
-// For `starting`, just declared needs count.
-pub type Purpose = staying_awake | stopping | starting
+// What a trace is for, which decides the dependencies that it follows. A sleeping machine depends
+// on its declared needs only while it's needed, but no trace has to test for that.
+pub type Purpose =
+  // A sleeper's needs count, since tracing from those in use only reaches it if it's needed.
+  | staying_awake
+  // They don't count, since whatever relies on a machine that may stop isn't needed.
+  | stopping
+  // Only declared needs count, whatever a machine's status is.
+  | starting
 
 // Its owner may declare it, or either end's agent report it.
 pub spec fn depends_on(fleet: Fleet, purpose: Purpose, user: Text, helper: Text) -> Bool {
