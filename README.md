@@ -118,7 +118,8 @@ remove someone, replace the key of each of their machines, and give the new one 
 It takes 2,000 machines, with 256 others in each list of their reports. With all of those in use it
 needed 360 MB. Each report from a machine that's due to stop traces the whole fleet, while other
 writes wait. slow/load.py checks that it keeps up when all 2,000 are due, with 100 helpers each, or
-with 32 declared needs each. A fleet that's much denser would overload it if most of it came due at once.
+with 32 declared needs each. A fleet that's much denser would overload it if most of it came due at
+once.
 
 Finished sleeps are kept for good, and only those in the days asked for weigh on `GET /savings`. If
 those days have more than about three million, or a million where projects' names are very long, it
@@ -126,9 +127,9 @@ gets 507, so ask for fewer days. slow/savings.py checks each month of five years
 sleeps.
 
 ## What's proved
-These are about the reports, pins, needs and requests to wake that the service has stored, so it has to trust its agents.
-Unless they say more, they cover the calls that return. They assume that Stet's libraries, such as
-the store, work as they say.
+These are about the reports, pins, needs and requests to wake that the service has stored, so it has
+to trust its agents. Unless they say more, they cover the calls that return. They assume that Stet's
+libraries, such as the store, work as they say.
 
 Of the code that answers a report, sweeps the fleet, lists what to start and adds up savings:
 - A running machine is in use exactly while it's active, pinned, or five minutes past its last report.
