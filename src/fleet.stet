@@ -281,3 +281,13 @@ pub proof fn reliance_is_transitive(fleet: Fleet, purpose: Purpose) {
     }
   }
 }
+
+pub proof fn same_dependencies_rely_alike(first: Fleet, second: Fleet) {
+  require every purpose: Purpose, user: Text, helper: Text {
+    depends_on(first, purpose, user, helper) == depends_on(second, purpose, user, helper)
+  }
+
+  claim every purpose: Purpose, user: Text, helper: Text {
+    relies_on(first, purpose, user, helper) == relies_on(second, purpose, user, helper)
+  }
+}

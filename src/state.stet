@@ -147,7 +147,8 @@ pub fn State.answer_report(
   :warned(deadline) = machine.phase else return :stay_awake
   if now < deadline { return :stay_awake }
 
-  match shutdown.verdict(@fleet(), name, now) {
+  all = @fleet()
+  match shutdown.verdict(all, name, now) {
     :not_due | :not_its_turn => :stay_awake
     :save_snapshot => :save_snapshot
     :needed => {
@@ -156,6 +157,12 @@ pub fn State.answer_report(
     }
     :stop => {
       @machines.put(name, Machine { ..machine, phase: :stopping(deadline) })
+
+      // The order changes nobody's dependencies, so the verdict still holds.
+      prove if @fleet() returns after { shutdown.may_stop(after, name, now) } by {
+        if @fleet() returns ordered { fleet.same_dependencies_rely_alike(all, ordered) }
+      }
+
       :stop
     }
   }
