@@ -115,11 +115,11 @@ Everyone sees every machine. A manager also sees savings, and an admin may do an
 A removed person's agent keys go on working, so that their machines can still be stopped. When you
 remove someone, replace the key of each of their machines, and give the new one to its agent.
 
-It takes 2,000 machines, with 256 others in each list of their reports. With all of those in use it
-needed 360 MB. Each report from a machine that's due to stop traces the whole fleet, while other
-writes wait. slow/load.py checks that it keeps up when all 2,000 are due, with 100 helpers each, or
-with 32 declared needs each. A fleet that's much denser would overload it if most of it came due at
-once.
+It takes 2,000 machines, with 256 others in each list of their reports, and 32 needs each. With all
+of those in use it needed 390 MB. Each report from a machine that's due to stop traces the whole
+fleet, while other writes wait. slow/load.py checks that it keeps up when all 2,000 are due, with 100
+helpers each, or with 32 declared needs each. A fleet that's much denser would overload it if most of
+it came due at once.
 
 Finished sleeps are kept for good, and only those in the days asked for weigh on `GET /savings`. If
 those days have more than about three million, or a million where projects' names are very long, it
