@@ -1,10 +1,9 @@
 # Notes
 
 ## Open questions
-- **Should a helper wait for a machine that needs it only through one that has just stopped?** Today
-  it doesn't, since a sleeping machine that isn't needed holds back no shutdown. Say that `a` needs
-  `b` and `db`, and `b` needs `a`. Once `a` has confirmed its stop, `db` may be told to stop ahead of
-  `b`, whose work is saved by then. If `b` lists `db` too, `db` is always last.
+- **Should a handover start a machine's warning over?** The ticket doesn't say. Today it does, since
+  rule 4 promises the new owner a warning and all of its time. So a warned machine may run for up to
+  `WARNING_TIME` longer after each handover. Keeping the old deadline would need an exception to rule 4.
 
 ## Rules that must always hold
 1. My machine stays awake while it's active or pinned, or while such a machine depends on it,
@@ -27,6 +26,8 @@
     outside its own cycle is up.
 13. Only I or an admin can ask to wake my machine or change its needs, except that a removed machine
     leaves the list.
+14. Only I or an admin can hand my machine over, and only to someone who can still sign in.
+15. A handover changes no avoided cost.
 
 ## Other rules that a user would notice
 - A calculation is real activity when it's the machine's own. Work at another machine's request is
@@ -34,6 +35,9 @@
 - A silent machine counts as active, so its helpers stay awake, and its owner is told.
 - A machine stops before the helpers that it depends on. Machines that depend on each other have no
   such order, so none of them stops until all of them are ready.
+- A helper doesn't wait for a machine that needs it only through one that's asleep and isn't needed.
+  Say that `a` needs `b` and `db`, and `b` needs `a`. Once `a` has confirmed its stop, `db` may be told
+  to stop ahead of `b`. If `b` lists `db` too, `db` is always last.
 - Owners are warned by email, in a list that they can ask for, and in the reply to the agent. A
   shutdown doesn't wait for the email to be delivered.
 - An avoided cost is the machine's hourly cost, from when it's confirmed to have stopped on this
@@ -72,7 +76,15 @@
   the machine has stopped.
 - For what to start, a machine is up unless it's `asleep` or `stopping`, even if it's silent. Only
   declared needs set the order, including those of the running machines along the way.
-- A machine's owner, project and cost are fixed. To change one, remove it and register it again.
+- A machine's project and cost are fixed. To change one, remove it and register it again.
+- A handover takes effect at once, and the new owner needn't accept. It isn't activity, and changes no
+  machine's status. Naming the present owner changes nothing, not even a warning.
+- A warned machine's new owner is emailed, and gets all of `WARNING_TIME` from the handover. That never
+  brings the deadline forward.
+- A machine that was told to stop before a handover may still confirm that, and its savings count. If
+  it reports instead, it isn't told again until the new owner's warning has run out.
+- A silent machine's new owner is told of the silence, even if the old one was. Emails that haven't
+  gone to the old owner yet leave the machine out.
 - A machine that stops without being told to avoids no cost. A removed machine's past savings stay.
 - Costs are in one currency, with up to four places and at most 10,000 an hour. Savings are by UTC
   day, include both days, and are rounded down to the cent for each project.
