@@ -1219,6 +1219,21 @@ test "machines that need each other stop before their helper, and start together
   })
 }
 
+test "a helper doesn't wait for a machine that needs it only through one that has stopped" {
+  with_server(() => {
+    ann = add_person("ann")
+    (a, b, db) = (register(ann, "a"), register(ann, "b"), register(ann, "db"))
+    set_needs(ann, "a", ["b", "db"])
+    set_needs(ann, "b", ["a"])
+    keep_reporting(minutes_until_due - 1, [(db, quiet), (a, quiet), (b, quiet)])
+    wait(1m)
+    expect told(db) == "stay_awake" and told(a) == "stop" and told(db) == "stay_awake"
+
+    confirm_stop(a)
+    expect told(db) == "stop" and status_of(ann, "b") == "warned"
+  })
+}
+
 test "a machine waits for a helper that has been told to stop, whichever way that ends" {
   does_stop = each(false, true)
   with_server(() => {
