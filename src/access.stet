@@ -51,6 +51,23 @@ pub fn permit_managing(tx: Tx, machine: Machine) {
   }
 }
 
+pub fn can_sign_in(tx: Tx, person_id: Str) -> Bool {
+  tx.members.get(person_id) is some(person) and not person.disabled
+}
+
+// Who a machine that's handed to this address goes to. No address is ever confirmed, but only
+// admins add accounts, so a stranger can't have taken one.
+pub fn new_owner_at(tx: Tx, address: Str) -> members.Member {
+  if tx.members.any_by_name(address) is some(person) and can_sign_in(tx, person.id) {
+    return person
+  }
+
+  fail error.with_field(
+    error.bad_request("must be the address of someone who can sign in"),
+    "owner",
+  )
+}
+
 // `members.as_staff` covers only lower roles, and an admin may leave too. Nobody disables
 // themselves, so there's always an admin left.
 pub fn permit_disabling(tx: Tx, person_id: Str) -> members.Permission {

@@ -18,6 +18,7 @@ pub fn add_routes(edit router: http.Router<Text>) {
   router.read("GET /machines", list)
   router.read("GET /machines/:name", show)
   router.write("POST /machines/:name/key", replace_key)
+  router.write("PUT /machines/:name/owner", hand_over)
 
   // Removing a machine rewrites each one that needs it, which may be the whole fleet.
   router.with(http.Options { cpu: 5s }, slow => slow.write("DELETE /machines/:name", remove))
@@ -62,6 +63,19 @@ fn issue_key(edit tx: Tx, caller: SignedIn<Text>, name: Str) -> Response {
   token = auth.new_prefixed_token("key_")
   _ = api_keys.add(edit tx, caller, name, token, rights: :team(name))
   http.json(201, json.object().put("name", name).finish()).with_token("agent_key", token)
+}
+
+data Ownership is Json { owner: Text }  // by their address
+
+fn hand_over(caller: SignedIn<Text>, request: Request, name: Name, new: Ownership) -> Response {
+  database.write(request, caller, (state, tx) => {
+    var machine = state.machine(name)
+    access.permit_managing(tx, machine)
+    new_owner = access.new_owner_at(tx, new.owner)
+    machine.owner = new_owner.id
+    state.machines.put(name, machine)
+    http.json_of(200, Ownership { owner: new_owner.name })
+  })
 }
 
 fn remove(caller: SignedIn<Text>, request: Request, name: Name) -> Response {

@@ -219,8 +219,8 @@ test "an agent reports for its own machine, and can do nothing else" {
   })
 }
 
-// A server with a route that no real one has: it lets an agent say which machine it speaks for.
-// So only the rules on stored data stand in the way.
+// A server with routes that no real one has: an agent may say which machine it speaks for, and
+// anyone may give a machine to anyone. So only the rules on stored data stand in the way.
 fn with_careless_server(scene: fn()) {
   admin: List<Str> = ["ADMIN_EMAIL=admin@example.com", "ADMIN_PASSWORD=admin's password"]
   scenarios.run(() => {
@@ -250,6 +250,7 @@ fn add_careless_routes(edit router: http.Router<Text>) {
   accounts.add_routes(edit router)
   agent_routes.add_routes(edit router)
   machine_routes.add_routes(edit router)
+  router.write("POST /give/:name/:id", give)
   router.with(http.Options { caller_kinds: ["team_key"] }, group => {
     group.write("POST /speak-for/:name/:news", speak_for)
   })
@@ -293,6 +294,35 @@ test "whatever a route does, another machine's agent can't speak for mine" {
 
     expect db.post("/speak-for/db/{news}", "").status() == 204
     expect ann.get("/machines/db").body != before
+  })
+}
+
+fn give(caller: http.SignedIn<Text>, request: http.Request, name: Str, id: Str) -> http.Response {
+  database.write(request, caller, (state, _) => {
+    _ = state.machines.update(name, it => it.owner = id)
+    http.empty(204)
+  })
+}
+
+test "whatever a route does, only I or an admin hand my machine over, to someone who can sign in" {
+  caller = each("ann", "admin", "bo", "mia")
+  with_careless_server(() => {
+    admin = log_in("admin")
+    _ = register(add_person("ann"), "db")
+    _ = (add_person("bo"), add_person("leaver"), add_person("mia", "manager"))
+    (bo, leaver) = (path_of_person(admin, 2), path_of_person(admin, 3))
+    expect admin.delete(leaver).status() == 204
+
+    for person in [leaver, "/people/nobody", bo] {
+      since = checkpoint()
+      status = log_in(caller).post(person.replace("/people", "/give/db"), "").status()
+      if person == bo and (caller == "ann" or caller == "admin") {
+        expect status == 204 and owner_of(admin, "db") == "bo"
+      } else {
+        expect status == 500 and since.was_logged("only its owner or an admin hands a machine over")
+        expect owner_of(admin, "db") == "ann"
+      }
+    }
   })
 }
 
@@ -1255,6 +1285,190 @@ test "a machine waits for a helper that has been told to stop, whichever way tha
   })
 }
 
+fn try_hand_over(person: TestClient, name: Str, address: Str) -> Reply {
+  person.put("/machines/{name}/owner", json.object().put("owner", address).finish())
+}
+
+fn hand_over(person: TestClient, name: Str, new_owner: Str) {
+  expect try_hand_over(person, name, "{new_owner}@example.com").status() == 200
+}
+
+fn owner_of(person: TestClient, name: Str) -> Text {
+  person.get("/machines/{name}").text_at("owner").trim_suffix("@example.com")
+}
+
+fn try_pin(person: TestClient, name: Str) -> Reply {
+  person.put("/machines/{name}/pin", `{"hours":24}`)
+}
+
+const calculating = Seen { calculating: true }
+
+test "a handover moves all of an owner's rights at once, and outlasts a restart" {
+  with_server(() => {
+    (ann, bob) = (add_person("ann"), add_person("bob"))
+    notebook = register(ann, "nb")
+    keep_reporting(1, [(notebook, Seen { ..calculating, unsaved_work: "r1" })])
+    expect confirm_snapshot(notebook, "r1").status() == 204
+    reply = try_hand_over(ann, "nb", "BOB@example.com")
+    expect reply.status() == 200 and reply.body == `{"owner":"bob@example.com"}`
+    expect ann.get("/machines").text_at("machines.0.owner") == "bob@example.com"
+
+    power_loss()
+    start([])
+    expect ann.get("/machines").text_at("machines.0.owner") == "bob@example.com"
+    expect told(notebook, calculating) == "stay_awake"
+    for refusal in [
+      try_pin(ann, "nb"),
+      try_set_needs(ann, "nb", []),
+      ann.post("/machines/nb/key", ""),
+      ann.post("/machines/nb/stopped", ""),
+      ann.delete("/machines/nb"),
+      try_hand_over(ann, "nb", "ann@example.com"),
+    ] {
+      expect refusal.status() == 403
+    }
+
+    expect bob.get("/machines/nb").contains("s3://")
+      and not ann.get("/machines/nb").contains("s3://")
+    expect try_pin(bob, "nb").status() == 200
+    hand_over(bob, "nb", "ann")
+    expect owner_of(bob, "nb") == "ann"
+  })
+}
+
+test "an admin hands over a removed person's machine, and its new owner is warned" {
+  with_server(() => {
+    (admin, ann, bob) = (log_in("admin"), add_person("ann"), add_person("bob"))
+    (train, since) = (register(ann, "train"), checkpoint())
+    keep_reporting(1, [(train, calculating)])
+    expect admin.delete(path_of_person(admin, 1)).status() == 204
+    expect try_hand_over(admin, "train", "ann@example.com").status() == 400
+    hand_over(admin, "train", "bob")
+    expect try_hand_over(bob, "train", "ann@example.com").status() == 400
+
+    keep_reporting(60, [(train, calculating)])
+    keep_reporting(33, [(train, quiet)])
+    expect since.outgoing_calls("MAIL").size == 1
+    expect last_as_reply(since.outgoing_calls("MAIL bob@example.com"))
+      .contains("train will be shut")
+    expect bob.get("/warnings").text_at("machines.0.name") == "train"
+
+    expect bob.post("/machines/train/key", "").status() == 201 and report(train).status() == 401
+  })
+}
+
+test "a machine that's handed over keeps its pin, needs, connections and place on others' lists" {
+  with_server(() => {
+    (ann, _) = (add_person("ann"), add_person("bob"))
+    agents = [
+      (register(ann, "nb"), calculating),
+      (register(ann, "api"), Seen { connections: ["db"], working_for: ["nb"] }),
+      (register(ann, "db"), quiet),
+    ]
+    set_needs(ann, "nb", ["api"])
+    set_needs(ann, "api", ["db"])
+    pinned_until = try_pin(ann, "api").json_at("pinned_until")
+    keep_reporting(1, agents)
+    before = ann.get("/machines/api").body
+
+    hand_over(ann, "api", "bob")
+    expect ann.get("/machines/api").body == before.replace("ann@", "bob@")
+    expect field_of(ann, "api", "pinned_until") == pinned_until
+    expect field_of(ann, "api", "needs") == `["db"]`
+      and field_of(ann, "api", "needed_by") == `["nb"]`
+    expect owner_of(ann, "db") == "ann" and owner_of(ann, "nb") == "ann"
+
+    keep_reporting(180, agents)
+    expect ["nb", "api", "db"].all(name => status_of(ann, name) == "awake")
+  })
+}
+
+test "a sleeping machine that's handed over stays asleep, and its savings run on" {
+  with_server(() => {
+    (ann, bob) = (add_person("ann"), add_person("bob"))
+    gpu = register(ann, "gpu")
+    keep_reporting(minutes_until_due, [(gpu, quiet)])
+    confirm_stop(gpu)
+    wait(2h)
+    hand_over(ann, "gpu", "bob")
+    expect status_of(ann, "gpu") == "asleep"
+    expect_starts(ann, [], [])
+
+    wait(115m)
+    expect try_wake(ann, "gpu").status() == 403 and try_wake(bob, "gpu").status() == 200
+    wake_until = field_of(bob, "gpu", "wake_until")
+    hand_over(bob, "gpu", "admin")
+    expect field_of(bob, "gpu", "wake_until") == wake_until
+
+    wait(5m)
+    _ = report(gpu)
+    expect log_in("admin").get("/savings").json_at("projects")
+      == `[{"project":"churn","hours_asleep":4.00,"avoided_cost":8.00}]`
+  })
+}
+
+test "only its owner or an admin hands a machine over, and only to someone with an account" {
+  with_server(() => {
+    (ann, bob, mia) = (add_person("ann"), add_person("bob"), add_person("mia", "manager"))
+    notebook = register(ann, "nb")
+    keep_reporting(1, [(notebook, calculating)])
+    before = ann.get("/machines/nb").body
+    for (caller, address, status) in [
+      (bob, "bob@example.com", 403),
+      (mia, "mia@example.com", 403),
+      (bob, "nobody@example.com", 403),
+      (notebook, "bob@example.com", 401),
+      (anonymous(), "bob@example.com", 401),
+      (ann, "nobody@example.com", 400),
+      (ann, "", 400),
+      (ann, "ann@example.com", 200),
+    ] {
+      expect try_hand_over(caller, "nb", address).status() == status
+    }
+
+    for wrong in [`{}`, `{"owner":null}`, `{"owner":7}`] {
+      expect ann.put("/machines/nb/owner", wrong).status() == 400
+    }
+
+    expect try_hand_over(ann, "ghost", "bob@example.com").status() == 404
+    expect ann.get("/machines/nb").body == before
+    hand_over(ann, "nb", "mia")
+    expect owner_of(ann, "nb") == "mia"
+  })
+}
+
+test "a new owner's address is matched as at login, and returned as it's spelled on their account" {
+  with_server(() => {
+    admin = log_in("admin")
+    _ = (add_person("Zoë"), register(admin, "nb"))
+    for (address, is_match) in [
+      ("zoë@example.com", true),
+      ("ZOË@EXAMPLE.COM", true),
+      ("zoe@example.com", false),
+      (" Zoë@example.com ", true),
+      ("Zoë", false),
+    ] {
+      login = json.object().put("name", address).put("password", "Zoë's password").finish()
+      expect (anonymous().post("/login", login).status() == 200) == is_match
+      reply = try_hand_over(admin, "nb", address)
+      expect reply.status() == if is_match { 200 } else { 400 }
+      expect reply.contains("Zoë@example.com") == is_match
+    }
+  })
+}
+
+test "when an owner hands a machine to two people at once, just one of them gets it" {
+  with_server(() => {
+    (ann, names) = (add_person("ann"), ["bob", "cy"])
+    _ = (names.map(name => add_person(name)), register(ann, "nb"))
+    statuses = simulate(only: [], () => tasks.map_index(2, i => {
+      try_hand_over(ann, "nb", "{names[i]}@example.com").status()
+    }))
+
+    expect statuses == if owner_of(ann, "nb") == "bob" { [200, 403] } else { [403, 200] }
+  })
+}
+
 // A scientist and their machine's agent, for the tests that find each route by themselves.
 fn set_up_scientist(name: Str) -> Customer {
   scientist = add_person(name)
@@ -1265,6 +1479,10 @@ fn set_up_scientist(name: Str) -> Customer {
   confirm_stop(register(scientist, "{name}-db"))
   set_needs(scientist, "{name}-notebook", ["{name}-db"])
   expect try_wake(scientist, "{name}-db").status() == 200
+
+  // Without a request to copy, the access test takes an address from GET /machines. That gives a
+  // machine to the other scientist, whose warnings then rightly show it.
+  hand_over(scientist, "{name}-db", name)
   wait(5m)  // The machine falls silent, so there's a warning to show.
   Customer {
     people: [scientist, agent],

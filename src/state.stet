@@ -298,18 +298,43 @@ pub State is saved_state.Stored {
     // A new table won't compile until it's listed here.
     State { machines, sleeps } = after
 
-    true_owner = machines.all_new_values(before.machines, it => it.owner, id => id == tx.user_id)
-    kept_owner = tx.keeps_rule("a machine belongs to whoever registered it", true_owner)
+    true_owner = machines.all_changes(before.machines, (_, was, now) => {
+      (none, some(added)) = (was, now) else return true
+      added.owner == tx.user_id
+    })
+
+    kept_owner = tx.keeps_rule("a new machine belongs to whoever registered it", true_owner)
     proved require kept_owner
+
+    // Savings begin only from `stopping`, so a handover mustn't give or withdraw an order to stop.
+    same_savings = machines.all_changes(before.machines, (_, was, now) => {
+      (some(earlier), some(later)) = (was, now) else return true
+      later.owner == earlier.owner
+        or (later.saving_since() == earlier.saving_since()
+          and (later.phase is :stopping(_)) == (earlier.phase is :stopping(_)))
+    })
+
+    kept_same_savings = tx.keeps_rule("a handover changes no avoided cost", same_savings)
+    proved require kept_same_savings
+
+    own_handover = machines.all_changes(before.machines, (_, was, now) => {
+      (some(earlier), some(later)) = (was, now) else return true
+      later.owner == earlier.owner
+        or (access.may_manage(tx, earlier) and access.can_sign_in(tx, later.owner))
+    })
+
+    kept_handover = tx.keeps_rule(
+      "only its owner or an admin hands a machine over, and only to someone who can sign in",
+      own_handover,
+    )
+    proved require kept_handover
 
     fixed_terms = machines.all_changes(before.machines, (_, was, now) => {
       (some(earlier), some(later)) = (was, now) else return true
-      later.owner == earlier.owner
-        and later.project == earlier.project
-        and later.hourly_cost == earlier.hourly_cost
+      later.project == earlier.project and later.hourly_cost == earlier.hourly_cost
     })
 
-    kept_terms = tx.keeps_rule("a machine's owner, project and cost never change", fixed_terms)
+    kept_terms = tx.keeps_rule("a machine's project and cost never change", fixed_terms)
     proved require kept_terms
 
     only_owner = machines.all_changes(before.machines, (_, was, now) => {

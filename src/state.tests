@@ -31,13 +31,30 @@ fn is_allowed(was: Machine?, becomes: Machine?, user_id: Str = "", role: Int = 0
   broken_by(was, becomes, user_id, role) is none
 }
 
-test "a machine belongs to whoever registered it" {
+test "a new machine belongs to whoever registered it" {
   expect is_allowed(none, anns_machine(), "ann") and not is_allowed(none, anns_machine(), "bo")
 }
 
-test "a machine's owner, project and cost never change" {
+test "a handover changes no avoided cost" {
+  phases: List<Phase> = [:awake, :stopping(now), :asleep(none), :asleep(now), :asleep(now - 1h)]
+  for was in phases {
+    for becomes in phases {
+      broken = broken_by(in_phase(was), Machine { ..in_phase(becomes), owner: "bo" }, "ann")
+      is_harmless = was == becomes or [was, becomes].all(it => it is :awake | :asleep(none))
+      expect (broken == "a handover changes no avoided cost") == not is_harmless
+    }
+  }
+}
+
+// Nobody has an account here. A scene in main.tests tries people who have.
+test "a machine isn't handed to someone with no account" {
+  (was, (user_id, role)) = (anns_machine(), each(("ann", 0), ("bo", 0), ("bo", 2)))
+  expect broken_by(was, Machine { ..was, owner: "bo" }, user_id, role)
+    == "only its owner or an admin hands a machine over, and only to someone who can sign in"
+}
+
+test "a machine's project and cost never change" {
   was = anns_machine()
-  expect not is_allowed(was, Machine { ..was, owner: "bo" }, "bo", role: each(0, 2))
   expect not is_allowed(was, Machine { ..was, project: "vision" }, "ann")
   expect not is_allowed(was, Machine { ..was, hourly_cost: 3 }, "ann")
 }
