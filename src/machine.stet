@@ -339,6 +339,18 @@ pub fn Machine.ask_to_wake(edit self, until: Moment) -> Bool {
   true
 }
 
+// The new owner has had no warning, so any deadline is put off to `full_warning`. An order to stop
+// stands until the next report, since the agent may be obeying it, and its savings have to count.
+pub fn Machine.change_owner(edit self, take owner: Text, full_warning: Moment) {
+  @owner = owner
+  @is_silence_noticed = false
+  match @phase {
+    :warned(deadline) => @phase = :warned(max(deadline, full_warning))
+    :stopping(deadline) => @phase = :stopping(max(deadline, full_warning))
+    :awake | :asleep(_) => {}
+  }
+}
+
 pub fn Machine.fall_asleep(edit self, now: Moment) {
   claim @phase is :asleep(_)
   claim @saving_since()

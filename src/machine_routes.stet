@@ -7,6 +7,7 @@ import server/http { Request, Response, SignedIn }
 import server/saved_state { Tx }
 import server/verbs { Verbs }
 import ./access
+import ./handover
 import ./machine { HourlyCost, Machine, Name, Project }
 import ./policy
 import ./startup { Starts }
@@ -69,11 +70,9 @@ data Ownership is Json { owner: Text }  // by their address
 
 fn hand_over(caller: SignedIn<Text>, request: Request, name: Name, new: Ownership) -> Response {
   database.write(request, caller, (state, tx) => {
-    var machine = state.machine(name)
-    access.permit_managing(tx, machine)
+    access.permit_managing(tx, state.machine(name))
     new_owner = access.new_owner_at(tx, new.owner)
-    machine.owner = new_owner.id
-    state.machines.put(name, machine)
+    handover.hand_over(edit state, edit tx, name, new_owner.id, policy.current())
     http.json_of(200, Ownership { owner: new_owner.name })
   })
 }

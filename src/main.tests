@@ -250,6 +250,7 @@ fn add_careless_routes(edit router: http.Router<Text>) {
   accounts.add_routes(edit router)
   agent_routes.add_routes(edit router)
   machine_routes.add_routes(edit router)
+  sweep.add_jobs(edit router)
   router.write("POST /give/:name/:id", give)
   router.with(http.Options { caller_kinds: ["team_key"] }, group => {
     group.write("POST /speak-for/:name/:news", speak_for)
@@ -323,6 +324,17 @@ test "whatever a route does, only I or an admin hand my machine over, to someone
         expect owner_of(admin, "db") == "ann"
       }
     }
+  })
+}
+
+test "whatever a route does, a new owner doesn't inherit a warning that's partly spent" {
+  with_careless_server(() => {
+    admin = log_in("admin")
+    (db, _) = (register(admin, "db"), add_person("bo"))
+    keep_reporting(40, [(db, quiet)])
+    since = checkpoint()
+    expect admin.post(path_of_person(admin, 1).replace("/people", "/give/db"), "").status() == 500
+    expect since.was_logged("a warning gives each owner all of the warning time")
   })
 }
 
@@ -1466,6 +1478,117 @@ test "when an owner hands a machine to two people at once, just one of them gets
     }))
 
     expect statuses == if owner_of(ann, "nb") == "bob" { [200, 403] } else { [403, 200] }
+  })
+}
+
+test "a warned machine's new owner is emailed, and gets all of the warning time" {
+  (is_relay_down, is_ann_removed) = (each(false, true), each(false, true))
+  with_server(() => {
+    (admin, ann, bob) = (log_in("admin"), add_person("ann"), add_person("bob"))
+    db = register(ann, "db")
+    if is_relay_down { set_peer("smtp", :down) }
+    if is_ann_removed {
+      expect admin.delete(path_of_person(admin, 1)).status() == 204
+    }
+
+    keep_reporting(minutes_until_due - 1, [(db, quiet)])
+    since = checkpoint()
+    hand_over(admin, "db", "bob")
+    set_peer("smtp", :ok)
+    expect bob.get("/warnings").is_time_near("machines.0.stop_after", 30m)
+    expect status_of(bob, "db") == "warned" and not is_needed(bob, "db")
+
+    keep_reporting(29, [(db, quiet)])
+    expect told(db) == "stay_awake" and since.outgoing_calls("MAIL").size == 1
+    expect last_as_reply(since.outgoing_calls("MAIL bob@example.com"))
+      .contains("db will be shut down after 2027-03-01 10:31 UTC.")
+
+    wait(1m)
+    expect told(db) == "stop"
+  })
+}
+
+test "naming a machine's present owner doesn't start its warning over, or email anyone" {
+  is_silent = each(false, true)
+  with_server(() => {
+    ann = add_person("ann")
+    db = register(ann, "db")
+    if is_silent { wait(40m) } else { keep_reporting(40, [(db, quiet)]) }
+    (before, since) = (ann.get("/warnings").body, checkpoint())
+    for caller in [ann, log_in("admin")] { hand_over(caller, "db", "ANN") }
+    wait(4m)
+    expect ann.get("/warnings").body == before and since.outgoing_calls("MAIL").is_empty()
+  })
+}
+
+test "a handover doesn't bring a deadline forward, even if WARNING_TIME has been shortened" {
+  with_server(() => {
+    (ann, _) = (add_person("ann"), add_person("bob"))
+    keep_reporting(40, [(register(ann, "db"), quiet)])
+    stop_after = field_of(ann, "db", "stop_after")
+    kill()
+    start(["WARNING_TIME=1s"])
+    hand_over(ann, "db", "bob")
+    expect field_of(ann, "db", "stop_after") == stop_after
+  })
+}
+
+test "an order to stop from before a handover may be confirmed, but isn't repeated unwarned" {
+  does_stop = each(false, true)
+  with_server(() => {
+    (ann, bob) = (add_person("ann"), add_person("bob"))
+    db = register(ann, "db")
+    keep_reporting(minutes_until_due, [(db, quiet)])
+    expect told(db) == "stop"
+    since = checkpoint()
+    hand_over(ann, "db", "bob")
+    wait(10s)
+    expect status_of(bob, "db") == "stopping"
+    expect last_as_reply(since.outgoing_calls("MAIL bob@example.com"))
+      .contains("db was told to stop before it became yours.")
+
+    if not does_stop {
+      keep_reporting(29, [(db, quiet)])
+      expect told(db) == "stay_awake" and status_of(bob, "db") == "warned"
+      wait(1m)
+      expect told(db) == "stop"
+    }
+
+    confirm_stop(db)
+    wait(3h)
+    expect log_in("admin").get("/savings").json_at("total") == "6.00"
+  })
+}
+
+test "a silent machine's new owner is told once, whether or not the old one had been" {
+  (minutes, emails_to_ann) = each((6, 0), (20, 1))
+  with_server(() => {
+    (ann, _) = (add_person("ann"), add_person("bob"))
+    (_, since) = (register(ann, "db"), checkpoint())
+    wait(1m * minutes + 30s)
+    hand_over(ann, "db", "bob")
+    wait(1h)
+    expect since.outgoing_calls("MAIL ann@example.com").size == emails_to_ann
+    to_bob = since.outgoing_calls("MAIL bob@example.com")
+    expect to_bob.size == 1 and last_as_reply(to_bob).contains("db has been silent since")
+  })
+}
+
+test "whatever fails, a handover and the new owner's warning are kept together" {
+  set_time_limit(5m)
+  with_settings(["IDLE_AFTER=1s", "WARNING_TIME=1h"], () => {
+    (admin, _) = (log_in("admin"), add_person("bob"))
+    _ = report(register(admin, "db"))
+    wait(4s)
+    (stop_after, since) = (field_of(admin, "db", "stop_after"), checkpoint())
+    reply = simulate(() => try_hand_over(admin, "db", "bob@example.com"))
+
+    is_bobs = owner_of(admin, "db") == "bob"
+    if reply.end is :status(200) { expect is_bobs }
+    expect (field_of(admin, "db", "stop_after") != stop_after) == is_bobs
+    expect scenarios.becomes_true(2m, () => {
+      since.outgoing_calls("MAIL bob@example.com").is_empty() != is_bobs
+    })
   })
 }
 

@@ -13,7 +13,7 @@ import ./state { database }
 
 pub type Reason = idle | silent
 
-// One email, about all of an owner's machines that one sweep found.
+// One email, about all of an owner's machines that one sweep found, or one that they were handed.
 pub data Notice { owner: Text, reason: Reason, machines: List<Text> }
 Notice is Json { is_saved = true }
 
@@ -74,6 +74,10 @@ fn send(job: jobs.Job<Notice>) {
 
 fn line_about(name: Str, machine: Machine, reason: Reason, now: Moment) -> Text? {
   match reason {
+    // Only a handover leaves a machine that has been told to stop with time still to run.
+    :idle if machine.phase is :stopping(deadline) and now < deadline =>
+      "{name} was told to stop before it became yours. If it runs on, it will be shut down after "
+        + "{for_people(deadline)}."
     :idle => "{name} will be shut down after {for_people(try machine.deadline())}."
     :silent if machine.is_silent(now) =>
       "{name} has been silent since {for_people(machine.reported_at)}."

@@ -377,11 +377,14 @@ pub State is saved_state.Stored {
     full_warning = tx.now + policy.current().warning_time
     fair_deadline = machines.all_changes(before.machines, (_, was, now) => {
       deadline = now?.deadline() else return true
-      deadline == (was?.deadline() else full_warning)
+      earlier = was?.deadline() else return deadline == full_warning
+      deadline == if now?.owner == was?.owner { earlier } else { max(earlier, full_warning) }
     })
 
-    kept_deadline =
-      tx.keeps_rule("a warning gives all of the warning time, and never moves", fair_deadline)
+    kept_deadline = tx.keeps_rule(
+      "a warning gives each owner all of the warning time, and only a handover moves it",
+      fair_deadline,
+    )
     proved require kept_deadline
 
     true_work = machines.all_changes(before.machines, (_, was, now) => {

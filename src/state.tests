@@ -104,7 +104,7 @@ test "only its owner or an admin asks to wake a machine or withdraws that, but a
   expect broken_by(asked, Machine { ..renewed, phase: :awake }) == rule
 }
 
-test "a warning gives all of the warning time, and never moves" {
+test "a warning gives all of the warning time, and never moves for the same owner" {
   expect is_allowed(in_phase(:awake), in_phase(:warned(now + 20m)))
   for time in [0ms, 1m, 20m - 1ms, 20m + 1ms] {
     expect not is_allowed(in_phase(:awake), in_phase(:warned(now + time)))

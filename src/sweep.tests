@@ -1,5 +1,6 @@
 // Plays a few machines through generated stories, with agents that do as they're told. What the
 // service may say is judged from the stories alone, and not by its own tracing.
+import ./handover
 import ./machine { Host, HourlyCost, Project, Report, Snapshot }
 import ./savings { Period }
 import ./startup
@@ -7,6 +8,8 @@ import ./state { Instruction }
 
 type Id = Int where 0 <= it < 4
 type Minutes = Int where 1 <= it <= 12
+
+type Owner = ann | bob
 
 type Step =
   | toggle_person(Id)
@@ -21,6 +24,7 @@ type Step =
   | wake(Id)
   | report_again(Id)  // as an agent does if it lost the reply
   | stop_by_hand(Id)
+  | hand_over(Id, Owner)
   | pass(Minutes)
 
 const times = Policy { idle_after: 2m, warning_time: 3m }
@@ -31,6 +35,7 @@ fn Said.is_busy(self) -> Bool { @report.human_activity or @report.calculating }
 
 // What's really going on at one machine.
 data Real {
+  owner: Owner = :ann,
   doing: Report = Report {},
   said: List<Said> = [],  // since it last started
   declared: List<Host> = [],
@@ -39,7 +44,7 @@ data Real {
   pinned_until: Moment = Moment.epoch(),
   wake_until: Moment = Moment.epoch(),
   saved_revision: Text? = none,
-  warned_at: Moment? = none,
+  warned_at: Moment? = none,  // when its present owner was
   was_told_to_stop: Bool = false,
   is_off_as_told: Bool = false,
   minutes_avoided: Int = 0,
@@ -137,6 +142,15 @@ fn World.take_step(edit self, step: Step, number: Int) {
     }
     :report_again(id) => if @reals[id].is_running { @report_and_obey(id) }
     :stop_by_hand(id) => if @reals[id].is_running { @power_off(id) }
+    :hand_over(id, owner) => {
+      var tx = saved_state.fake_tx(@reals[id].owner.name, @now)
+      handover.hand_over(edit @state, edit tx, name_of(id), owner.name, times)
+      if owner != @reals[id].owner and @reals[id].warned_at is not none {
+        @reals[id].warned_at = @now
+      }
+
+      @reals[id].owner = owner
+    }
     :pass(minutes) => for _ in 0..minutes { @pass_minute() }
   }
 
