@@ -52,6 +52,8 @@ pub fn permit_managing(tx: Tx, machine: Machine) {
 }
 
 pub fn can_sign_in(tx: Tx, person_id: Str) -> Bool {
+  claim result == (tx.members.get(person_id)?.disabled == false)
+
   tx.members.get(person_id) is some(person) and not person.disabled
 }
 

@@ -33,7 +33,7 @@ spec fn is_swept(earlier: Machine?, later: Machine?, is_needed: Bool, deadline: 
     }
 }
 
-spec fn is_queued(owner: Text, name: Text) -> Bool {
+pub spec fn is_queued(owner: Text, name: Text) -> Bool {
   any notices.queue(_, notice) returned _ {
     notice.owner == owner and notice.reason is :idle and notice.machines.has(name)
   }
