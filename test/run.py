@@ -1,6 +1,7 @@
 #!/usr/bin/env python3
 # Runs the built server with as many machines, connections and needs as it allows, kills it, and sees
-# the fleet through its warnings to an order to stop. PROGRAM is the server's path, and PORT a free port.
+# the fleet through its warnings and a handover to an order to stop. PROGRAM is the server's path, and
+# PORT a free port.
 import http.client
 import json
 import os
@@ -79,6 +80,10 @@ def set_needs(number):
     call(admin, "PUT", f"/machines/{name(number)}/needs", {"machines": needs})
 
 
+def hand_over(number, address, status=200):
+    call(admin, "PUT", f"/machines/{name(number)}/owner", {"owner": address}, status)
+
+
 def padded_report(host, size):
     """The first machine's report of one helper, after as many outside hosts as fit in `size` bytes."""
     body = {"human_activity": False, "calculating": False, "unsaved_work": None,
@@ -138,6 +143,17 @@ try:
     timed("sweep", lambda: wait_until(lambda: statuses() == ["warned"] * MACHINES))
     assert len(timed("warnings", lambda: call(admin, "GET", "/warnings"))["machines"]) == MACHINES
 
+    colleague = {"name": "bob@example.com", "password": "a long password"}
+    call(admin, "POST", "/people", {**colleague, "role": "scientist"}, 201)
+    longest = "x" * (REPORT_BYTES - len(json.dumps({"owner": ""})))
+    timed("longest address", lambda: hand_over(0, longest, 400))
+    with ThreadPoolExecutor(8) as pool:
+        timed("hand over", lambda: list(pool.map(hand_over, range(MACHINES), [colleague["name"]] * MACHINES)))
+    bob = call(None, "POST", "/login", colleague)["token"]
+    assert len(call(bob, "GET", "/warnings")["machines"]) == MACHINES
+    assert call(admin, "GET", "/warnings")["machines"] == []
+
+    time.sleep(1)  # The last of his warnings runs out.
     wait_until(lambda: report(0) == "save_snapshot")
     assert report(1) == "stay_awake"
     call(keys[0], "POST", "/agent/snapshot", {"revision": "r" * 200, "location": "l" * 2000}, 204)
