@@ -108,12 +108,20 @@ Everyone sees every machine. A manager also sees savings, and an admin may do an
 | `POST /machines/:name/wake`, `DELETE /machines/:name/wake` | owner | Asks for it to be started, or withdraws that. Asking gets 409 unless it's `asleep` |
 | `POST /machines/:name/stopped` | owner | For a machine that went down without saying so |
 | `POST /machines/:name/key` | owner | Replaces its agent's key |
+| `PUT /machines/:name/owner {owner}` | owner | Hands it to the person with that address, at once. Gets 400 unless they can sign in |
 | `DELETE /machines/:name` | owner | Also takes it off every list of needs |
 | `GET /savings?from=2027-03-01&to=2027-03-31` | manager | Avoided costs by project. Either day may be left out |
 | `POST /people {name, password, role}`, `GET /people`, `DELETE /people/:id` | admin | The roles are `scientist`, `manager` and `admin` |
 
-A removed person's agent keys go on working, so that their machines can still be stopped. When you
-remove someone, replace the key of each of their machines, and give the new one to its agent.
+When someone leaves, hand each of their machines over to a colleague, or its emails reach nobody. An
+admin can do that even after removing them.
+
+    call $TOKEN POST /people '{"name": "bob@example.com", "password": "a long password", "role": "scientist"}'
+    call $TOKEN PUT /machines/nb/owner '{"owner": "Bob@example.com"}'    # {"owner":"bob@example.com"}
+
+The machine keeps its status, project, cost, pin, needs, connections and any request to wake. If it has
+been warned, the new owner is emailed and gets all of `WARNING_TIME`. Its agent's key outlasts both the
+handover and the old owner's removal, so replace the key, and give the new one to its agent.
 
 It takes 2,000 machines, with 256 others in each list of their reports, and 32 needs each. With all
 of those in use it needed 390 MB. Each report from a machine that's due to stop traces the whole
@@ -131,7 +139,8 @@ These are about the reports, pins, needs and requests to wake that the service h
 to trust its agents. Unless they say more, they cover the calls that return. They assume that Stet's
 libraries, such as the store, work as they say.
 
-Of the code that answers a report, sweeps the fleet, lists what to start and adds up savings:
+Of the code that answers a report, sweeps the fleet, lists what to start, hands a machine over and adds
+up savings:
 - A running machine is in use exactly while it's active, pinned, or five minutes past its last report.
   A sleeping one is in use exactly while a request to wake it stands, and a report ends that.
   Activity, silence and sleep count for `IDLE_AFTER` once they end. A connection to another registered
@@ -166,6 +175,10 @@ Of the code that answers a report, sweeps the fleet, lists what to start and add
   memory allowed is only tested.
 - A sweep passes each new warning to the email queue, for the machine's owner, in the same change.
   That this saves a job is only tested.
+- Given the new owner's account, a handover makes them the machine's owner. Of the machines and
+  their sleeps, it changes nothing else but that one's deadline and whether its silence has been noticed.
+  If it's warned or stopping, a warning for the new owner is passed to the email queue. If it's theirs
+  already, it isn't changed and nothing is queued.
 - Given the sleeps and a period, each project that slept is listed once, with its exact hours and
   cost, rounded down. Two periods in a row count the same time as one that covers both.
 - What `GET /machines`, `GET /machines/:name`, `GET /warnings` and `GET /starts` show doesn't depend
@@ -174,12 +187,16 @@ Of the code that answers a report, sweeps the fleet, lists what to start and add
   who's signed in may see whether a machine has unsaved work.
 
 Of every change that any route or job saves:
-- A machine belongs to whoever registered it, and its owner, project and cost never change.
+- A new machine belongs to whoever registered it, and its project and cost never change.
+- Only its owner or an admin hands a machine over, and only to someone whose account exists and hasn't
+  been disabled.
+- A handover doesn't start, end or move a machine's savings, or give or withdraw an order to stop.
 - Only its owner or an admin changes a machine's pin, or removes it.
 - Only its owner or an admin adds to a machine's needs, or takes a registered machine off them.
 - Only its owner or an admin asks to wake a machine, renews that or withdraws it. Otherwise the
   request is only cleared along with a report that wakes the machine.
-- A warning's deadline is all of `WARNING_TIME` away when it's given, and never moves.
+- A warning's deadline is all of `WARNING_TIME` away when it's given. Only a handover moves it, to
+  `WARNING_TIME` from then, unless it was later already.
 - A machine is marked as told to stop only on the terms for `stop` above.
 - Work counts as in a snapshot only once one is confirmed of the revision that was last reported.
   Otherwise, what's known of a machine's work changes only along with the time of its last report.
@@ -200,6 +217,7 @@ A change that breaks one of these is refused. They aren't proved.
   machines can need each other.
 - How long a request to wake stands, what `kept_awake_by` shows, and that `needs` and `needed_by` are
   sorted.
+- Finding a new owner's account by their address.
 - That the routes hand the proved code the right caller, report and time, and send what it answers.
 - Sending and wording the emails, and all of the email about a silent machine.
 - That the oldest connections are the ones forgotten when there's no room.
