@@ -135,78 +135,98 @@ gets 507, so ask for fewer days. slow/savings.py checks each month of five years
 sleeps.
 
 ## What's proved
-These are about the reports, pins, needs and requests to wake that the service has stored, so it has
-to trust its agents. Unless they say more, they cover the calls that return. They assume that Stet's
-libraries, such as the store, work as they say.
+A running machine is *in use* while it's active, pinned, or five minutes past its last report. A
+sleeping one is in use while a request to wake it stands. A machine is *needed* if it's in use, or a
+machine that's in use depends on it, however indirectly.
 
-Of the code that answers a report, sweeps the fleet, lists what to start, hands a machine over and adds
-up savings:
-- A running machine is in use exactly while it's active, pinned, or five minutes past its last report.
-  A sleeping one is in use exactly while a request to wake it stands, and a report ends that.
-  Activity, silence and sleep count for `IDLE_AFTER` once they end. A connection to another registered
-  machine is remembered for as long, unless the caller sleeps or has connections to 256 other
-  registered machines, and goes with the first report after that.
-- Once it has been read, a registered machine's report is refused exactly when one of its lists
-  names over 256 other registered machines, and then it changes nothing. Otherwise the machine
-  depends on each other one in its `connections`, and each running one in its `working_for` depends
-  on it, whatever outside hosts are listed too. Reading the strings, and their capitals, is only
-  tested.
-- A running machine depends on its declared needs as on its connections. A sleeping one depends on
-  its declared needs while it's needed, and on nothing else.
-- The answer to a report is `stop` exactly when the machine isn't needed, it and each one that depends
-  on it, however indirectly, is past its deadline and saved, and it depends on each of those in turn.
-  So a helper waits for its users, unless they're in its cycle.
+The proofs go by what the service has been told, so it has to trust its agents. They're about the
+moment of each answer: a machine that was told to stop may go on to do so, even if it's needed by then.
+They assume that Stet's libraries, such as the store, work as they say. Unless they say more, they
+cover only the calls that return.
+
+### The decisions
+These are proved of the code that decides. Reading the requests and settings for that code, and sending
+its answers, is only tested.
+
+What's needed:
+- The service finds exactly the machines that are needed. So those that only keep each other busy aren't.
+- A machine stays active for `IDLE_AFTER` after its activity, silence or sleep ends.
+- A machine's report ends any request to wake it.
+- A running machine depends on its declared needs and its connections. A sleeping one depends only on
+  its declared needs, and only while it's needed.
+- After a report, the machine depends on each other registered one in its `connections`, and each
+  running one in its `working_for` depends on it, whatever outside hosts are listed too.
+- Such a connection is remembered for `IDLE_AFTER`, and goes with the first report after that. It goes
+  sooner only if the machine that reported it sleeps, or that list is full with 256 registered machines.
+- A well-formed report is refused exactly when one of its lists names over 256 other registered
+  machines, and then it changes nothing.
+- A well-formed list of needs is refused exactly when it has over 32 different names, the machine's own
+  or one that isn't registered, and then it changes nothing. Otherwise the machine needs just those.
+- Removing a machine takes it off every list of needs, and leaves the other names there.
+
+Warning and stopping:
+- A sweep warns each awake machine that isn't needed, and passes the warning to the email queue for its
+  owner. That doesn't mean that the email arrives, and a shutdown doesn't wait for it.
+- A sweep withdraws the warning of each machine that's needed, unless it has been told to stop. A report
+  withdraws a warning only if the machine is needed.
+- A report gets `stop` exactly when all of these hold:
+  - The machine isn't needed.
+  - Every machine that depends on it, however indirectly, is in a cycle with it. So a helper waits for
+    its other users to stop.
+  - It and the rest of that cycle are past their deadlines, and their work is saved or in a snapshot.
 - While a machine is needed, even asleep, nothing that it's declared to need, however indirectly, is
   told to stop.
-- Given the fleet, a machine is in `start_now` exactly when it's asleep, it's needed, and nothing that
-  it needs outside its own cycle is asleep or stopping. Every other sleeping machine that's needed is
-  in `later`, and nothing else is. Both lists are sorted, with no repeats.
-- Once it has been read, a list of needs is refused exactly when it has over 32 different names, the
-  machine's own or one that isn't registered, and then it changes nothing. Otherwise the machine
-  needs just those. Removing a machine takes it off every list, and leaves the other names there.
-- The answer is `save_snapshot` exactly when it has unsaved work, and only unsaved work stands in
-  the way. A report of unsaved work gets `stop` only if a snapshot of that revision is on record.
-- A sweep warns each awake machine that isn't needed, and withdraws the warning of each one that is,
-  unless it has been told to stop. Needed means in use, or depended on by a machine that is, however
-  indirectly, so machines that only keep each other busy are warned. A report withdraws a warning only
-  if the machine is needed.
-- Tracing gives an answer for every fleet. Finding what's needed, what keeps a machine awake,
-  whether it may stop and what to start always ends, and never panics. That it fits in the time and
-  memory allowed is only tested.
-- A sweep passes each new warning to the email queue, for the machine's owner, in the same change.
-  That this saves a job is only tested.
-- Given the new owner's account, a handover makes them the machine's owner. Of the machines and
-  their sleeps, it changes nothing else but that one's deadline and whether its silence has been noticed.
-  If it's warned or stopping, a warning for the new owner is passed to the email queue. If it's theirs
-  already, it isn't changed and nothing is queued.
-- Given the sleeps and a period, each project that slept is listed once, with its exact hours and
-  cost, rounded down. Two periods in a row count the same time as one that covers both.
-- What `GET /machines`, `GET /machines/:name`, `GET /warnings` and `GET /starts` show doesn't depend
-  on the location or time of a last snapshot, unless the caller owns that machine or is an admin. This
-  stops at the functions that build those replies, and says nothing of how long they take. Anyone
-  who's signed in may see whether a machine has unsaved work.
+- A report gets `save_snapshot` exactly when the machine has unsaved work, and nothing but unsaved work
+  keeps it from stopping.
+- A snapshot is accepted exactly when it's of the revision that was last reported. A report of unsaved
+  work gets `stop` only if a snapshot of that revision is on record.
 
-Of every change that any route or job saves:
+Starting:
+- A sleeping machine that's needed is in `start_now` if nothing that it's declared to need, however
+  indirectly, is asleep or stopping, apart from its own cycle. Otherwise it's in `later`. Nothing else is
+  listed, and both lists are sorted, with no repeats.
+
+Handing over:
+- A handover makes the new person the owner. Besides that, it changes only the machine's deadline, and
+  whether its owner has been told of its silence. Other machines and finished sleeps stay as they were.
+- If the machine is warned or stopping, a warning for the new owner is passed to the email queue.
+- Naming the present owner changes nothing, and queues no email.
+
+Savings, privacy and tracing:
+- From the sleeps that were found for a period, each project is listed once, with its exact hours and
+  cost, rounded down. Two periods in a row count the same time as one that covers both.
+- `GET /machines`, `GET /machines/:name`, `GET /warnings` and `GET /starts` don't show a snapshot's
+  location or time, except to the machine's owner and admins. How long they take isn't covered.
+  Anyone who's signed in may see whether a machine has unsaved work.
+- Finding what's needed, what keeps a machine awake, whether it may stop and what to start always ends,
+  and never panics, for every fleet. That it fits in the time and memory allowed is only tested.
+
+### Every saved change
+No route or job can save a change that breaks one of these. They say what can't happen, and not that a
+route does what it's asked.
 - A new machine belongs to whoever registered it, and its project and cost never change.
-- Only its owner or an admin hands a machine over, and only to someone whose account exists and hasn't
-  been disabled.
-- A handover doesn't start, end or move a machine's savings, or give or withdraw an order to stop.
-- Only its owner or an admin changes a machine's pin, or removes it.
-- Only its owner or an admin adds to a machine's needs, or takes a registered machine off them.
-- Only its owner or an admin asks to wake a machine, renews that or withdraws it. Otherwise the
-  request is only cleared along with a report that wakes the machine.
-- A warning's deadline is all of `WARNING_TIME` away when it's given. Only a handover moves it, to
-  `WARNING_TIME` from then, unless it was later already.
+- Only its owner or an admin hands a machine over, and only to someone with an account who hasn't been
+  removed.
+- Only its owner or an admin changes a machine's pin, or removes the machine.
+- Only its owner or an admin changes a machine's needs, except that a removed machine leaves the list.
+- Only its owner or an admin asks to wake a machine, renews that or withdraws it, though the machine's
+  report ends it too. Other people can still have it listed to start, if a busy machine of theirs
+  depends on it.
+- A warning gives all of `WARNING_TIME`. Only a handover moves its deadline, to `WARNING_TIME` from then,
+  unless it was later already.
 - A machine is marked as told to stop only on the terms for `stop` above.
-- Work counts as in a snapshot only once one is confirmed of the revision that was last reported.
-  Otherwise, what's known of a machine's work changes only along with the time of its last report.
+- Unsaved work counts as in a snapshot only when a snapshot is recorded for it. Otherwise only a report
+  changes what's known of a machine's work.
 - Savings begin only when a machine that was told to stop is confirmed as stopped. When they end, they
   are kept as a finished sleep, with that machine's project and cost. No other sleep is ever added,
   and none is changed or removed.
+- A handover doesn't itself start, end or change any savings, or give or withdraw an order to stop. It
+  can still lower later savings, since it puts off the deadline. So a machine that was told to stop gets
+  `stay_awake` if it reports after the handover, and saves nothing if it stops anyway.
 
 ## What's checked at run time
 A change that breaks one of these is refused. They aren't proved.
-- Only a machine's own agent reports for it, or confirms its snapshots.
+- Only a machine's own agent, which is whoever has its key, reports for it or confirms its snapshots.
 - Only its agent, its owner or an admin says that it has stopped.
 - There are at most 2,000 machines.
 
@@ -218,9 +238,11 @@ A change that breaks one of these is refused. They aren't proved.
 - How long a request to wake stands, what `kept_awake_by` shows, and that `needs` and `needed_by` are
   sorted.
 - Finding a new owner's account by their address.
-- That the routes hand the proved code the right caller, report and time, and send what it answers.
-- Sending and wording the emails, and all of the email about a silent machine.
-- That the oldest connections are the ones forgotten when there's no room.
+- That the routes hand the proved code the right caller, report, settings and time, and send what it
+  answers. That includes reading a report's strings, and their capitals.
+- Saving, wording and sending the emails, and all of the email about a silent machine.
+- That the oldest connections are the ones forgotten when there's no room. REVIEWS.md has a case
+  where they aren't.
 - Finding just the sleeps in a range of days, and the total of all projects.
 - That the other routes, and refusals, don't give away where a snapshot is.
 - Signing in, agents' keys and the other permissions.
