@@ -5,18 +5,20 @@ import server/http { Anyone, NoLimit, Request, Response, SignedIn, Staff }
 import server/members
 import server/verbs { Verbs }
 import ./access { Role }
-import ./state { database }
+import ./state { database, write_limits }
 
 pub fn add_routes(edit router: http.Router<Text>) {
-  router.write("POST /logout", log_out)
   router.read("GET /people", list_people)
-  router.write("DELETE /people/:id", disable_person)
+  router.with(write_limits, group => {
+    group.write("POST /logout", log_out)
+    group.write("DELETE /people/:id", disable_person)
 
-  // Hashing a password needs a longer time limit.
-  router.with(members.slow, group => {
-    group.write("POST /login", log_in)
-    group.write("POST /people", add_person)
-    group.write("PUT /me/password", change_password)
+    // Hashing a password needs a longer time limit.
+    group.with(members.slow, slow => {
+      slow.write("POST /login", log_in)
+      slow.write("POST /people", add_person)
+      slow.write("PUT /me/password", change_password)
+    })
   })
 }
 

@@ -7,12 +7,11 @@ import server/verbs { Verbs }
 import ./access
 import ./machine { Host, Location, Report, Revision, Snapshot }
 import ./policy
-import ./state { database, Instruction }
+import ./state { database, write_limits, Instruction }
 
 pub fn add_routes(edit router: http.Router<Text>) {
-  router.with(http.Options { caller_kinds: ["team_key"] }, group => {
-    // A report from a machine that's due to stop traces the whole fleet.
-    group.with(http.Options { cpu: 5s }, slow => slow.write("POST /agent/report", take_report))
+  router.with(http.Options { ..write_limits, caller_kinds: ["team_key"] }, group => {
+    group.write("POST /agent/report", take_report)
     group.write("POST /agent/snapshot", confirm_snapshot)
     group.write("POST /agent/stopped", confirm_stop)
   })

@@ -11,26 +11,26 @@ import ./handover
 import ./machine { HourlyCost, Machine, Name, Project }
 import ./policy
 import ./startup { Starts }
-import ./state { database }
+import ./state { database, write_limits }
 import ./views
 
 pub fn add_routes(edit router: http.Router<Text>) {
-  router.write("POST /machines", register)
   router.read("GET /machines", list)
   router.read("GET /machines/:name", show)
-  router.write("POST /machines/:name/key", replace_key)
-  router.write("PUT /machines/:name/owner", hand_over)
-
-  // Removing a machine rewrites each one that needs it, which may be the whole fleet.
-  router.with(http.Options { cpu: 5s }, slow => slow.write("DELETE /machines/:name", remove))
-  router.write("PUT /machines/:name/needs", set_needs)
-  router.write("PUT /machines/:name/pin", pin)
-  router.write("DELETE /machines/:name/pin", unpin)
-  router.write("POST /machines/:name/wake", ask_to_wake)
-  router.write("DELETE /machines/:name/wake", withdraw_wake)
-  router.write("POST /machines/:name/stopped", mark_stopped)
   router.read("GET /warnings", list_warnings)
   router.read("GET /starts", list_starts)
+  router.with(write_limits, group => {
+    group.write("POST /machines", register)
+    group.write("POST /machines/:name/key", replace_key)
+    group.write("PUT /machines/:name/owner", hand_over)
+    group.write("DELETE /machines/:name", remove)
+    group.write("PUT /machines/:name/needs", set_needs)
+    group.write("PUT /machines/:name/pin", pin)
+    group.write("DELETE /machines/:name/pin", unpin)
+    group.write("POST /machines/:name/wake", ask_to_wake)
+    group.write("DELETE /machines/:name/wake", withdraw_wake)
+    group.write("POST /machines/:name/stopped", mark_stopped)
+  })
 }
 
 data NewMachine is Json { name: Name, project: Project, hourly_cost: HourlyCost }

@@ -1,5 +1,6 @@
 // The stored data, and the rules that every change to it has to pass.
 import error
+import server/http
 import server/saved_state { Tx }
 import server/store
 import ./access
@@ -289,6 +290,11 @@ fn add_if_during(edit sleeps: List<Sleep>, take sleep: Sleep, period: Period) {
 }
 
 pub const database = saved_state.Database<State>.new()
+
+// For every route that writes. A report may trace the whole fleet, and a removal may rewrite it.
+// Even a small write may be the one in which the store, as it compacts its log, copies a change
+// that rewrote the whole fleet. That's a single step, and counts as the request's own CPU time.
+pub const write_limits = http.Options { cpu: 5s }
 
 pub State is saved_state.Stored {
   keeps_members = true
