@@ -150,3 +150,9 @@ Running the service:
     one got 401 after 20 more logins by the same person. README.md mentions neither.
 24. **A mail relay without TLS gets no mail,** and README.md doesn't say that it's needed. The server starts,
     `/healthz` is fine, and machines are told to stop, as in 10.
+
+### Found by the gate afterwards, and fixed
+**With the densest fleet, on a busy machine, a write could get 500 for its CPU time.** test/run.py saw it in
+a handover, soon after a sweep had warned all 2,000 machines. Every route that writes now has `write_limits`,
+from src/state.stet. Other requests still wait while the store copies such a sweep's change, which took up
+to 3 s on a development build under heavy load. The bugs above are still open.
