@@ -9,7 +9,7 @@ import server/scenarios {
   Reply, TestClient, anonymous, as_user, checkpoint, kill, last_as_reply, power_loss, set_peer,
   start, wait,
 }
-import ./machine { Report, Snapshot }
+import ./machine { Report, Revision, Snapshot }
 
 with scenarios
 
@@ -722,6 +722,93 @@ test "machines that keep each other busy stop together, once all have saved thei
 
     expect confirm_snapshot(pong, "r1").status() == 204
     expect told(ping, pinging) == "stop" and told(pong, ponging) == "stop"
+  })
+}
+
+type Doing = running | saving(Moment, Revision) | winding_down(Moment) | off  // each until then
+
+// A machine that nobody uses, with an agent that does as README.md says. It has new unsaved work
+// each minute, unless it's holding writes off.
+data Abandoned {
+  agent: TestClient,
+  seen: Seen,
+  next_report: Moment,
+  time_to_save: Duration,
+  time_to_stop: Duration = 0s,
+  doing: Doing = :running,
+  edits: Int = 0,
+  is_holding: Bool = false,
+  snapshots: List<Revision> = [],
+  told_to_stop_at: Moment? = none,
+}
+
+fn Abandoned.revision(self) -> Revision { "r{@edits}" }
+
+fn Abandoned.next_call(self) -> Moment {
+  if @doing is :saving(end, _) | :winding_down(end) { min(end, @next_report) } else { @next_report }
+}
+
+fn Abandoned.make_call(edit self) {
+  wait(max(@next_call() - Clock.now(), 0s))
+  match copy @doing {
+    :saving(end, revision) if end <= @next_report => {
+      status = confirm_snapshot(@agent, revision).status()
+      expect status == if revision == @revision() { 204 } else { 409 }
+      if status == 204 { @snapshots.push(revision) }
+      @doing = :running
+      @report_and_obey()
+    }
+    :winding_down(end) if end <= @next_report => {
+      expect @snapshots.last() == @revision()  // No work is lost.
+      confirm_stop(@agent)
+      @doing = :off
+    }
+    else => {
+      if not @is_holding and @doing is not :winding_down(_) { @edits += 1 }
+      @next_report += 1m
+      @report_and_obey()
+    }
+  }
+}
+
+fn Abandoned.report_and_obey(edit self) {
+  reply = report(@agent, Seen { ..@seen, unsaved_work: @revision() })
+  instruction = reply.text_at("instruction")
+  @is_holding = instruction == "save_snapshot" or reply.contains(`"hold_writes":true`)
+  if @doing is not :running { return }
+
+  if instruction == "save_snapshot" { @doing = :saving(Clock.now() + @time_to_save, @revision()) }
+  if instruction == "stop" {
+    @told_to_stop_at = Clock.now()
+    @doing = :winding_down(Clock.now() + @time_to_stop)
+  }
+}
+
+// Makes the agents' calls in the order of their times, until all of the machines are off.
+fn expect_all_off_within(limit: Duration, edit group: List<Abandoned>) {
+  end = Clock.now() + limit
+  while group.any(it => it.doing is not :off) {
+    expect Clock.now() < end
+    next = group.find_min_by(it => (it.doing is :off, it.next_call())) else panic("one is on")
+    group[next].make_call()
+  }
+}
+
+// A report of calls both to and from each of these.
+fn busy_with(peers: List<Text>) -> Seen { Seen { connections: peers, working_for: peers } }
+
+test "machines that keep each other busy stop, though their work changes and their saves overlap" {
+  with_server(() => {
+    ann = add_person("ann")
+    var pair = [("a", "b", 60s), ("b", "a", 90s)].map(((name, other, first_report)) => Abandoned {
+      agent: register(ann, name),
+      seen: busy_with([other]),
+      next_report: Clock.now() + first_report,
+      time_to_save: 40s,
+    })
+
+    expect_all_off_within(1m * minutes_until_due + 3m, edit pair)
+    expect pair.all(it => it.snapshots.size == 1)
   })
 }
 
