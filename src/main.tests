@@ -791,6 +791,9 @@ fn expect_all_off_within(limit: Duration, edit group: List<Abandoned>) {
     expect Clock.now() < end
     next = group.find_min_by(it => (it.doing is :off, it.next_call())) else panic("one is on")
     group[next].make_call()
+
+    // Only another's stop, which may break up its cycle, has a machine save its work again.
+    expect group[next].snapshots.size <= 1 + group.count(it => it.doing is :off)
   }
 }
 
@@ -809,6 +812,54 @@ test "machines that keep each other busy stop, though their work changes and the
 
     expect_all_off_within(1m * minutes_until_due + 3m, edit pair)
     expect pair.all(it => it.snapshots.size == 1)
+  })
+}
+
+type Place = Int where 0 <= it < 4
+type Second = Int where 0 <= it < 60
+type Seconds = Int where 0 <= it <= 400
+
+// One of four machines, with those that it depends on in each way.
+data Member {
+  calls_on: List<Place>,
+  works_for: List<Place>,
+  needs: List<Place>,
+  reports_at: Second,
+  seconds_to_save: Seconds,
+  seconds_to_stop: Seconds,
+}
+
+// The names of the machines in these places, apart from the one in `own`.
+fn others_at(places: [Place], own: Int) -> List<Text> {
+  Set.of(places).keys().filter(place => place != own).map(place => "m{place}")
+}
+
+test "an abandoned group stops with its work saved, however it's linked and its agents are timed" (
+  members: [Member; 4],
+) {
+  set_time_limit(5m)
+  with_quick_sweeps(() => {
+    admin = log_in("admin")
+    var group = List<Abandoned>()
+    for place, member in members {
+      group.push(Abandoned {
+        agent: register(admin, "m{place}"),
+        seen: Seen {
+          connections: others_at(member.calls_on, place),
+          working_for: others_at(member.works_for, place),
+        },
+        next_report: Clock.now() + 1s * member.reports_at,
+        time_to_save: 1s * member.seconds_to_save,
+        time_to_stop: 1s * member.seconds_to_stop,
+      })
+    }
+
+    for place, member in members { set_needs(admin, "m{place}", others_at(member.needs, place)) }
+
+    // At worst they stop one at a time, and each time, all that are left have to save again.
+    longest_save = group.map(it => it.time_to_save).max() else panic("there are four")
+    turns = members.sum(it => longest_save.seconds() + it.seconds_to_stop + 120)
+    expect_all_off_within(4m + 1s * turns, edit group)
   })
 }
 
