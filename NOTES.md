@@ -4,11 +4,15 @@
 - **Should a handover start a machine's warning over?** The ticket doesn't say. Today it does, since
   rule 4 promises the new owner a warning and all of its time. So a warned machine may run for up to
   `WARNING_TIME` longer after each handover. Keeping the old deadline would need an exception to rule 4.
+- **Is a snapshot that's written to a machine in the same cycle that machine's unsaved work?** A hold
+  gives way to it, and if it were, two machines that save to each other would never stop. So README.md
+  tells agents to store it durably, which leaves their revision as it is. The service can't check that.
 
 ## Rules that must always hold
 1. My machine stays awake while it's active or pinned, or while such a machine depends on it,
    however indirectly.
-2. Machines that only keep each other busy don't stay awake at our expense.
+2. Machines that only keep each other busy don't stay awake at our expense. An abandoned group whose
+   agents do as README.md says stops in the end, however their reports and saves are timed.
 3. My machine isn't told to stop with unsaved work, until it has confirmed a snapshot of that work.
 4. I'm warned before my machine is told to stop, and get all of the warning time.
 5. A helper isn't told to stop before the machines that depend on it have stopped, unless it depends
@@ -28,6 +32,7 @@
     leaves the list.
 14. Only I or an admin can hand my machine over, and only to someone who can still sign in.
 15. A handover changes no avoided cost.
+16. My machine is never told to hold its writes while it's needed.
 
 ## Other rules that a user would notice
 - A calculation is real activity when it's the machine's own. Work at another machine's request is

@@ -84,12 +84,25 @@ Each list may name 256 different registered machines, not counting the reporter.
 gets 400 and changes nothing, so the helpers of a larger cluster should each report the link in their
 own `working_for` instead. A report may take 65,536 bytes, and a larger one gets 413.
 
-The reply has an `instruction`, and a `stop_after` time if the machine has been warned.
-- `stay_awake`: carry on.
+The reply has an `instruction`, `hold_writes`, and a `stop_after` time if the machine has been warned.
+- `stay_awake`: keep running.
 - `save_snapshot`: save the work, send `POST /agent/snapshot {revision, location}`, and report again.
-  That gets 409 unless it's the revision that was last reported, so hold writes off meanwhile.
-  Keep reporting during a long save, since five minutes of silence starts the warning over.
-- `stop`: end the machine's work, send `POST /agent/stopped`, and power off. Its helpers wait for that.
+  That gets 409 unless it's the revision that was last reported. Keep reporting during a long save,
+  since five minutes of silence starts the warning over. Saving isn't `calculating`.
+- `stop`: end the machine's work, with no more writes, send `POST /agent/stopped`, and power off. Its
+  helpers wait for that.
+
+`hold_writes` is true when nothing but unsaved work, the machine's own or that of others in its cycle,
+keeps it from being told to stop. From then on, hold writes off until a reply says false, even after
+your own snapshot and under `stay_awake`, and keep reporting. Machines that depend on each other stop
+only when all of their work is saved at the same time, so a cycle whose agents ignore this may never stop.
+
+A hold gives way to two things.
+- Real activity, which is a person, work of the machine's own or a request from an outside host. Let it
+  write, and report it. Go on reporting the machines whose writes you're holding off, in `working_for`,
+  so that the hold ends if one of them is needed.
+- Another machine's snapshot, which may have to be written here. Store that durably, so that it isn't
+  new unsaved work. Otherwise two machines could go on undoing each other's snapshots.
 
 ## For people
 Everyone sees every machine. A manager also sees savings, and an admin may do anything.
@@ -178,6 +191,8 @@ Warning and stopping:
   told to stop.
 - A report gets `save_snapshot` exactly when the machine has unsaved work, and nothing but unsaved work
   keeps it from stopping.
+- `hold_writes` is true exactly when nothing but unsaved work, the machine's own or that of others in
+  its cycle, keeps it from being told to stop. So it's never true for a machine that's needed.
 - A snapshot is accepted exactly when it's of the revision that was last reported. A report of unsaved
   work gets `stop` only if a snapshot of that revision is on record.
 
@@ -231,8 +246,10 @@ A change that breaks one of these is refused. They aren't proved.
 - There are at most 2,000 machines.
 
 ## What's only tested
-- That every abandoned group does stop in the end, and that a sweep runs every minute. Generated
-  stories of small fleets have each answer, warning and list of starts judged by a plain model.
+- That an abandoned group whose agents do as this page says stops in the end. Generated groups of four
+  have any links, work that keeps changing, and reports, saves and stops that overlap.
+- That a sweep runs every minute. Generated stories of small fleets have each answer, warning and list
+  of starts judged by a plain model.
 - That starting what's listed wakes a machine with all of its needs, for every way in which four
   machines can need each other.
 - How long a request to wake stands, what `kept_awake_by` shows, and that `needs` and `needed_by` are

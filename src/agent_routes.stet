@@ -7,7 +7,7 @@ import server/verbs { Verbs }
 import ./access
 import ./machine { Host, Location, Report, Revision, Snapshot }
 import ./policy
-import ./state { database, write_limits, Instruction }
+import ./state { database, write_limits, Instruction, Orders }
 
 pub fn add_routes(edit router: http.Router<Text>) {
   router.with(http.Options { ..write_limits, caller_kinds: ["team_key"] }, group => {
@@ -43,7 +43,7 @@ fn hosts_in(field: Str, items: [json.RawJson]) -> List<Host> {
 }
 
 // `stop_after` lets the agent show the warning to whoever opens the machine.
-data Answer is Json { instruction: Instruction, stop_after: Moment? }
+data Answer is Json { instruction: Instruction, hold_writes: Bool, stop_after: Moment? }
 
 fn take_report(agent: SignedIn<Text>, request: Request, body: ReportBody) -> Response {
   ReportBody { human_activity, calculating, .. } = body
@@ -55,8 +55,13 @@ fn take_report(agent: SignedIn<Text>, request: Request, body: ReportBody) -> Res
   // An idempotency key is ignored, or a repeat could be sent a "stop" that no longer holds.
   database.write(request, rules.caller(agent).ignore_idempotency_key(), (state, tx) => {
     name = access.machine_of_agent(tx, agent)
-    instruction = state.answer_report(name, report, policy.current(), tx.now)
-    http.json_of(200, Answer { instruction, stop_after: state.machine(name).deadline() })
+    Orders { instruction, hold_writes } =
+      state.answer_report(name, report, policy.current(), tx.now)
+    http.json_of(200, Answer {
+      instruction,
+      hold_writes,
+      stop_after: state.machine(name).deadline(),
+    })
   })
 }
 

@@ -1,5 +1,6 @@
 // These tests run the real server on a simulated network, disk and clock.
 import json
+import random
 import tasks
 import server/access_test { Customer }
 import server/request_search
@@ -92,6 +93,12 @@ fn keep_reporting(minutes: Int, agents: [(TestClient, Seen)]) {
 
 fn told(agent: TestClient, seen: Seen = quiet) -> Text {
   report(agent, seen).text_at("instruction")
+}
+
+// The instruction, and whether to hold writes off.
+fn orders_for(agent: TestClient, seen: Seen = quiet) -> (Text, Bool) {
+  reply = report(agent, seen)
+  (reply.text_at("instruction"), json.decode<Bool>(reply.json_at("hold_writes")))
 }
 
 fn confirm_stop(agent: TestClient) { expect agent.post("/agent/stopped", "").status() == 204 }
@@ -772,9 +779,8 @@ fn Abandoned.make_call(edit self) {
 }
 
 fn Abandoned.report_and_obey(edit self) {
-  reply = report(@agent, Seen { ..@seen, unsaved_work: @revision() })
-  instruction = reply.text_at("instruction")
-  @is_holding = instruction == "save_snapshot" or reply.contains(`"hold_writes":true`)
+  (instruction, hold_writes) = orders_for(@agent, Seen { ..@seen, unsaved_work: @revision() })
+  @is_holding = hold_writes
   if @doing is not :running { return }
 
   if instruction == "save_snapshot" { @doing = :saving(Clock.now() + @time_to_save, @revision()) }
@@ -812,6 +818,105 @@ test "machines that keep each other busy stop, though their work changes and the
 
     expect_all_off_within(1m * minutes_until_due + 3m, edit pair)
     expect pair.all(it => it.snapshots.size == 1)
+  })
+}
+
+test "a scheduler and nine workers save once each, and are told to stop within eight minutes" {
+  seed = each(0..3)
+  with_server(() => {
+    (admin, workers) = (log_in("admin"), numbered("w", 9))
+    var rng = random.new(seed), group = List<Abandoned>()
+    for name in ["scheduler"] + workers {
+      group.push(Abandoned {
+        agent: register(admin, name),
+        seen: busy_with(if name == "scheduler" { workers } else { ["scheduler"] }),
+        next_report: Clock.now() + 1s * rng.below(60),
+        time_to_save: 1m + 1s * rng.below(241),
+      })
+    }
+
+    // Reporting together has them all warned by the sweep in 31 minutes.
+    for it in group { _ = report(it.agent, it.seen) }
+    deadline = Clock.now() + 61m
+    expect_all_off_within(70m, edit group)
+    for it in group {
+      expect it.snapshots.size == 1 and it.told_to_stop_at is some(at) and at - deadline <= 8m
+    }
+  })
+}
+
+// Has the agents report 30 s apart, with work that keeps changing, until the first one's report at
+// their deadline is next.
+fn report_until_deadline(first: (TestClient, Seen), later: [(TestClient, Seen)]) {
+  for minute in 1..minutes_until_due {
+    wait(if minute == 1 { 1m } else { 30s })
+    for i, (agent, seen) in [first] + later {
+      if i == 1 { wait(30s) }
+      unsaved_work = seen.unsaved_work.map(revision => Text("{revision}-{minute}"))
+      expect orders_for(agent, Seen { ..seen, unsaved_work }) == ("stay_awake", false)
+    }
+  }
+
+  wait(30s)
+}
+
+const a_editing = Seen { unsaved_work: "a1", connections: ["b"], working_for: ["b"] }
+const b_editing = Seen { unsaved_work: "b1", connections: ["a"], working_for: ["a"] }
+
+test "a machine holds its writes from its turn to save until the rest of its cycle has saved" {
+  with_server(() => {
+    ann = add_person("ann")
+    (a, b) = (register(ann, "a"), register(ann, "b"))
+    report_until_deadline((a, a_editing), [(b, b_editing)])
+    expect orders_for(a, a_editing) == ("save_snapshot", true)
+    wait(30s)
+    expect orders_for(b, b_editing) == ("save_snapshot", true)
+
+    wait(10s)
+    expect confirm_snapshot(a, "a1").status() == 204
+    expect orders_for(a, a_editing) == ("stay_awake", true)
+    wait(20s)
+    expect orders_for(a, a_editing) == ("stay_awake", true)
+
+    wait(10s)
+    expect confirm_snapshot(b, "b1").status() == 204
+    expect orders_for(b, b_editing) == ("stop", false)
+    confirm_stop(b)
+    wait(50s)
+    expect orders_for(a, a_editing) == ("stop", false)
+  })
+}
+
+test "a cycle's hold doesn't reach its helper, and ends when someone uses any of it" {
+  with_server(() => {
+    ann = add_person("ann")
+    (a, b, db) = (register(ann, "a"), register(ann, "b"), register(ann, "db"))
+    (querying, written) =
+      (Seen { ..a_editing, connections: ["b", "db"] }, Seen { unsaved_work: "d1" })
+    report_until_deadline((a, querying), [(b, b_editing), (db, written)])
+    expect orders_for(a, querying) == ("save_snapshot", true)
+    wait(30s)
+    expect orders_for(b, b_editing) == ("save_snapshot", true)
+    wait(10s)
+    expect confirm_snapshot(a, "a1").status() == 204
+    expect orders_for(a, querying) == ("stay_awake", true)
+
+    wait(5s)
+    expect field_of(ann, "db", "stop_after") == field_of(ann, "a", "stop_after")
+    expect orders_for(db, written) == ("stay_awake", false)
+    wait(5s)
+    expect orders_for(b, Seen { ..b_editing, human_activity: true }) == ("stay_awake", false)
+    wait(10s)
+    expect orders_for(a, querying) == ("stay_awake", false) and status_of(ann, "a") == "awake"
+  })
+}
+
+test "a machine with nothing to save holds its writes while the rest of its cycle saves" {
+  with_server(() => {
+    ann = add_person("ann")
+    (a, b) = (register(ann, "a"), register(ann, "b"))
+    report_until_deadline((a, busy_with(["b"])), [(b, b_editing)])
+    expect orders_for(a, busy_with(["b"])) == ("stay_awake", true)
   })
 }
 

@@ -6,6 +6,7 @@ pub type Verdict =
   | needed   // Its warning has run out, but something in use depends on it again.
   | not_its_turn
   | save_snapshot
+  | wait_for_snapshots  // Its own work is safe, but another in its cycle has yet to save.
   | stop
 
 // Whether its warning has run out, and stopping it would lose no work.
@@ -45,9 +46,10 @@ pub fn verdict(all: Fleet, name: Text, now: Moment) -> Verdict {
   claim (result is :stop) == may_stop(all, name, now)
   claim (result is :save_snapshot)
     == (is_its_turn(all, name, now) and all[name].work is :unsaved(_))
+  claim (result is :save_snapshot | :wait_for_snapshots | :stop) == is_its_turn(all, name, now)
   claim if result is :needed { is_needed(all, name, now) }
   claim if result is :stop { is_ready(all, name, now) }
-  claim if result is :stop | :save_snapshot {
+  claim if result is :save_snapshot | :wait_for_snapshots | :stop {
     any group: Set<Text> { group.has(name) and is_abandoned(all, group, now) }
   }
 
@@ -65,7 +67,7 @@ pub fn verdict(all: Fleet, name: Text, now: Moment) -> Verdict {
   if machine.work is :unsaved(_) { return :save_snapshot }
 
   // The others in its cycle may need it for their snapshots.
-  if dependents.any(user => all[user].work is :unsaved(_)) { :not_its_turn } else { :stop }
+  if dependents.any(user => all[user].work is :unsaved(_)) { :wait_for_snapshots } else { :stop }
 }
 
 // A machine isn't told to stop if it's in use, or one that is depends on it, however indirectly.
@@ -73,7 +75,7 @@ pub proof fn needed_machines_stay_awake(all: Fleet, chain: [Text], now: Moment) 
   require is_chain(all, :staying_awake, chain),
     is_in_use(all, chain[0], now),
     all.has(chain[chain.size - 1])
-  claim verdict(all, chain[chain.size - 1], now) is not :stop | :save_snapshot
+  claim verdict(all, chain[chain.size - 1], now) is :not_due | :needed | :not_its_turn
 
   prove every group: Set<Text> {
     if is_abandoned(all, group, now) { not group.has(chain[chain.size - 1]) }
@@ -96,7 +98,7 @@ pub proof fn declared_needs_stay_awake(all: Fleet, chain: [Text], now: Moment) {
   require chain.size > 0, is_needed(all, chain[0], now), every name in chain { all.has(name) }
   require every i in 1..chain.size { all[chain[i - 1]].needs.has(chain[i]) }
   claim not may_stop(all, chain[chain.size - 1], now)
-  claim verdict(all, chain[chain.size - 1], now) is not :stop | :save_snapshot
+  claim verdict(all, chain[chain.size - 1], now) is :not_due | :needed | :not_its_turn
 
   fleet.chains_are_reliance(all, :staying_awake, chain)
   fleet.reliance_is_transitive(all, :staying_awake)

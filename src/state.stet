@@ -72,6 +72,11 @@ spec fn is_linked(all: Fleet, user: Text, helper: Text) -> Bool {
 
 pub type Instruction = stay_awake | save_snapshot | stop
 
+// A cycle stops only when all of its work is saved at the same time, which takes a hold on writes.
+pub data Orders { instruction: Instruction, hold_writes: Bool = false }
+
+const carry_on = Orders { instruction: :stay_awake }
+
 // Records an agent's report, and decides what to tell it. That's decided here and not in a sweep,
 // so that it rests on this report, and on everything that the other agents have said so far.
 pub fn State.answer_report(
@@ -80,7 +85,7 @@ pub fn State.answer_report(
   report: Report,
   policy: Policy,
   now: Moment,
-) -> Instruction {
+) -> Orders {
   claim if (old self).names_except(name) returns others {
     succeeds == ((old self).machines.row(name) is not none and report.is_within_limit(others))
   }
@@ -99,23 +104,38 @@ pub fn State.answer_report(
     }
   }
 
-  claim if succeeds and result is :stop { not report.human_activity and not report.calculating }
-  claim if succeeds and result is :stop and @fleet() returns after {
+  claim if succeeds and result.instruction is :stop {
+    not report.human_activity and not report.calculating
+  }
+
+  claim if succeeds and result.instruction is :stop and @fleet() returns after {
     any group: Set<Text> { group.has(name) and fleet.is_abandoned(after, group, now) }
   }
 
   // It's told to stop, or to save its work, exactly when its turn has come.
   claim if succeeds and @fleet() returns after {
-    (result is :stop) == shutdown.may_stop(after, name, now)
+    (result.instruction is :stop) == shutdown.may_stop(after, name, now)
   }
 
   claim if succeeds and @fleet() returns after {
-    (result is :save_snapshot)
+    (result.instruction is :save_snapshot)
       == (shutdown.is_its_turn(after, name, now) and after.get(name)?.work is some(:unsaved(_)))
   }
 
-  claim if succeeds { (result is :stop) == @is_stopping(name) }
-  claim if succeeds and result is :stop and report.unsaved_work is some(revision) {
+  // It holds its writes from when its turn comes until it may stop, and so never while it's needed.
+  claim if succeeds and @fleet() returns after {
+    result.hold_writes
+      == (shutdown.is_its_turn(after, name, now) and not shutdown.may_stop(after, name, now))
+  }
+
+  claim if succeeds and result.hold_writes and @fleet() returns after {
+    not report.human_activity
+      and not report.calculating
+      and any group: Set<Text> { group.has(name) and fleet.is_abandoned(after, group, now) }
+  }
+
+  claim if succeeds { (result.instruction is :stop) == @is_stopping(name) }
+  claim if succeeds and result.instruction is :stop and report.unsaved_work is some(revision) {
     (old self).machines.row(name) is some(earlier) and earlier.work == :in_snapshot(revision)
   }
 
@@ -145,16 +165,17 @@ pub fn State.answer_report(
   @machines.put(name, machine)
 
   // Most reports end here, without reading the other machines.
-  :warned(deadline) = machine.phase else return :stay_awake
-  if now < deadline { return :stay_awake }
+  :warned(deadline) = machine.phase else return carry_on
+  if now < deadline { return carry_on }
 
   all = @fleet()
   match shutdown.verdict(all, name, now) {
-    :not_due | :not_its_turn => :stay_awake
-    :save_snapshot => :save_snapshot
+    :not_due | :not_its_turn => carry_on
+    :save_snapshot => Orders { instruction: :save_snapshot, hold_writes: true }
+    :wait_for_snapshots => Orders { instruction: :stay_awake, hold_writes: true }
     :needed => {
       @machines.put(name, Machine { ..machine, phase: :awake })
-      :stay_awake
+      carry_on
     }
     :stop => {
       @machines.put(name, Machine { ..machine, phase: :stopping(deadline) })
@@ -164,7 +185,7 @@ pub fn State.answer_report(
         if @fleet() returns ordered { fleet.same_dependencies_rely_alike(all, ordered) }
       }
 
-      :stop
+      Orders { instruction: :stop }
     }
   }
 }

@@ -4,7 +4,7 @@ import ./handover
 import ./machine { Host, HourlyCost, Project, Report, Snapshot }
 import ./savings { Period }
 import ./startup
-import ./state { Instruction }
+import ./state { Instruction, Orders }
 
 type Id = Int where 0 <= it < 4
 type Minutes = Int where 1 <= it <= 12
@@ -195,8 +195,9 @@ fn World.power_off(edit self, id: Int) {
 fn World.report_and_obey(edit self, id: Int) {
   report = copy @reals[id].doing
   @note_report(id, report)
-  instruction = @state.answer_report(name_of(id), report, times, @now)
+  Orders { instruction, hold_writes } = @state.answer_report(name_of(id), report, times, @now)
   expect instruction == @right_instruction(id)
+  expect hold_writes == (instruction is not :stop and @would_stop_if_all_were_saved(id))
   match instruction {
     :stay_awake => {}
     :save_snapshot => {
@@ -261,6 +262,15 @@ fn World.right_instruction(self, id: Int) -> Instruction {
   if not users.all(user => @needs(id, user) and @reals[user].is_due(@now)) { return :stay_awake }
   if @reals[id].has_work_to_save() { return :save_snapshot }
   if users.any(user => @reals[user].has_work_to_save()) { :stay_awake } else { :stop }
+}
+
+fn World.would_stop_if_all_were_saved(self, id: Int) -> Bool {
+  var world = copy self
+  for edit real in world.reals {
+    if real.last_said().unsaved_work is some(revision) { real.saved_revision = revision }
+  }
+
+  world.right_instruction(id) is :stop
 }
 
 fn World.expect_same_warnings(self) {
