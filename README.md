@@ -76,9 +76,16 @@ awake.
 | `connections` | The names of the machines that it called on, or still has a connection open to |
 | `working_for` | The names of the machines whose requests it served. That isn't work of its own |
 
-The two lists take any strings, so pass on whatever addresses you see. A-Z are read as a-z. Anything
-but a registered machine's name is an outside host: calling on one has no effect, and working for one
-is real activity. A string that couldn't be a machine's name is never remembered or shown.
+Report a machine of the fleet by its registered name alone, such as `db-1`, with no domain, port or
+address. The service can't know whose an address is. A-Z are read as a-z, and anything else, such as
+`db-1.corp.example` or `db-1:5432`, is an outside host.
+- In `connections`, an outside host has no effect. So a helper that's reported by its address isn't
+  kept awake, and may be told to stop while you're using it.
+- In `working_for`, an outside host is real activity. So idle machines that report each other's
+  addresses there stay awake for good, even if they report the names too.
+
+Hosts that really are outside the fleet may be any strings. One that couldn't be a machine's name is
+never remembered or shown.
 
 Each list may name 256 different registered machines, not counting the reporter. With more, the report
 gets 400 and changes nothing, so the helpers of a larger cluster should each report the link in their

@@ -454,6 +454,32 @@ test "work for an oddly named host is real activity, and a connection to one has
   })
 }
 
+test "a helper is kept awake by its registered name, and not by its address" {
+  has_name = each(false, true)
+  with_server(() => {
+    ann = add_person("ann")
+    (notebook, db) = (register(ann, "nb"), register(ann, "db-1"))
+    var connections: List<Text> = ["db-1.corp.example", "db-1:5432"]
+    if has_name { connections.push("db-1") }
+    keep_reporting(120, [(notebook, Seen { calculating: true, connections }), (db, quiet)])
+    expect status_of(ann, "db-1") == if has_name { "awake" } else { "stopping" }
+  })
+}
+
+test "idle machines that work for each other stop only if they report each other by name alone" {
+  suffixes = each<List<Str>>([""], [":41000"], ["", ":41000"])
+  with_server(() => {
+    ann = add_person("ann")
+    keep_reporting(minutes_until_due, [("a", "b"), ("b", "a")].map(((name, other)) => {
+      (register(ann, name), Seen { working_for: suffixes.map(suffix => "{other}{suffix}") })
+    }))
+
+    for name in ["a", "b"] {
+      expect status_of(ann, name) == if suffixes == [""] { "stopping" } else { "awake" }
+    }
+  })
+}
+
 fn numbered(prefix: Str, count: Int, suffix: Str = "") -> List<Text> {
   List.filled_by(count, i => "{prefix}{i}{suffix}")
 }
