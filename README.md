@@ -66,7 +66,9 @@ An agent sends its machine's key as a bearer token, and makes one call at a time
 with its machine. Until it reports, the machine counts as asleep, and work for it keeps no helper
 awake.
 
-`POST /agent/report`, every minute, says what happened since the last one. Every field is required.
+`POST /agent/report`, every minute, covers all that happened since the last report that got 200. So if
+one is refused or gets no reply, carry its activity and its names over to the next, or the machine may
+be told to stop just after someone used it. Every field is required.
 
 | Field | |
 |-|-|
@@ -89,7 +91,9 @@ never remembered or shown.
 
 Each list may name 256 different registered machines, not counting the reporter. With more, the report
 gets 400 and changes nothing, so the helpers of a larger cluster should each report the link in their
-own `working_for` instead. A report may take 65,536 bytes, and a larger one gets 413.
+own `working_for` instead. A report may take 65,536 bytes, and a larger one gets 413. If what's
+carried over would pass either limit, leave out repeats and outside hosts, except for one in
+`working_for`, and then the oldest names. Always keep the activity.
 
 The reply has an `instruction`, `hold_writes`, and a `stop_after` time if the machine has been warned.
 - `stay_awake`: keep running.

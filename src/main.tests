@@ -1022,6 +1022,23 @@ test "a machine that goes down unconfirmed holds its helper until its owner says
   })
 }
 
+test "a refused report counts for nothing until its activity and names are carried over" {
+  is_carried_over = each(false, true)
+  with_server(() => {
+    ann = add_person("ann")
+    (notebook, db) = (register(ann, "nb"), register(ann, "db"))
+    keep_reporting(minutes_until_due - 1, [(notebook, quiet), (db, quiet)])
+    at_work = Seen { human_activity: true, connections: ["db"] }
+    scenarios.set_disk_fault(:full)
+    expect report(notebook, at_work).status() == 507
+    scenarios.set_disk_fault(:ok)
+
+    wait(1m)
+    instructions = [told(notebook, if is_carried_over { at_work } else { quiet }), told(db)]
+    expect instructions.all(it => it == if is_carried_over { "stay_awake" } else { "stop" })
+  })
+}
+
 test "a warning that ran out while the service was down is given again" {
   with_server(() => {
     ann = add_person("ann")
