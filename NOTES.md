@@ -1,9 +1,6 @@
 # Notes
 
 ## Open questions
-- **Should a handover start a machine's warning over?** The ticket doesn't say. Today it does, since
-  rule 4 promises the new owner a warning and all of its time. So a warned machine may run for up to
-  `WARNING_TIME` longer after each handover. Keeping the old deadline would need an exception to rule 4.
 - **Is a snapshot that's written to a machine in the same cycle that machine's unsaved work?** A hold
   gives way to it, and if it were, two machines that save to each other would never stop. So README.md
   tells agents to store it durably, which leaves their revision as it is. The service can't check that.
@@ -31,7 +28,8 @@
 13. Only I or an admin can ask to wake my machine or change its needs, except that a removed machine
     leaves the list.
 14. Only I or an admin can hand my machine over, and only to someone who can still sign in.
-15. A handover changes no avoided cost.
+15. A handover starts a machine's warning over, without withdrawing it. So it may put off a shutdown,
+    but never changes what a sleep counts for.
 16. My machine is never told to hold its writes while it's needed.
 
 ## Other rules that a user would notice
