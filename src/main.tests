@@ -1846,6 +1846,73 @@ test "an order to stop from before a handover may be confirmed, but isn't repeat
   })
 }
 
+fn expect_churn_saved(hours: Str, cost: Str) {
+  expect log_in("admin").get("/savings").json_at("projects")
+    == `[{"project":"churn","hours_asleep":` + hours + `,"avoided_cost":` + cost + "}]"
+}
+
+test "a sleep counts in full though the machine was handed over, and reported as it wound down" {
+  does_owner_confirm = each(false, true)
+  with_server(() => {
+    (ann, bob) = (add_person("ann"), add_person("bob"))
+    gpu = register(ann, "gpu")
+    keep_reporting(minutes_until_due, [(gpu, quiet)])
+    expect told(gpu) == "stop"
+    hand_over(ann, "gpu", "bob")
+    wait(1m)
+    expect told(gpu) == "stay_awake" and status_of(bob, "gpu") == "warned"
+
+    kill()
+    start([])
+    wait(1m)
+    if does_owner_confirm {
+      expect bob.post("/machines/gpu/stopped", "").status() == 204
+    } else {
+      confirm_stop(gpu)
+    }
+
+    wait(4h)
+    _ = report(gpu)
+    expect_churn_saved("4.00", "8.00")
+  })
+}
+
+test "a sleep counts in full though its cycle broke up, and the machine reported as it wound down" {
+  with_server(() => {
+    ann = add_person("ann")
+    ring = [("a", "b"), ("b", "c"), ("c", "a")].map(((name, next)) => {
+      (register(ann, name, cost: "1"), Seen { connections: [next] })
+    })
+
+    [(a, _), (b, _), (c, calling_a)] = ring else panic("there are three")
+    keep_reporting(minutes_until_due, ring)
+    for (agent, seen) in ring { expect told(agent, seen) == "stop" }
+
+    confirm_stop(a)
+    expect told(c, calling_a) == "stay_awake"
+    for agent in [c, b] { confirm_stop(agent) }
+    wait(2h)
+    for (agent, seen) in ring { _ = report(agent, seen) }
+    expect_churn_saved("6.00", "6.00")
+  })
+}
+
+test "an order to stop counts for nothing once its warning is withdrawn, even under a new one" {
+  (quiet_minutes, status) = each((0, "awake"), (40, "warned"))
+  with_server(() => {
+    admin = log_in("admin")
+    gpu = register(admin, "gpu")
+    keep_reporting(minutes_until_due, [(gpu, quiet)])
+    expect told(gpu) == "stop" and told(gpu, Seen { human_activity: true }) == "stay_awake"
+    keep_reporting(quiet_minutes, [(gpu, quiet)])
+    expect status_of(admin, "gpu") == status
+
+    confirm_stop(gpu)
+    wait(4h)
+    expect admin.get("/savings").json_at("projects") == "[]"
+  })
+}
+
 test "a silent machine's new owner is told once, whether or not the old one had been" {
   (minutes, emails_to_ann) = each((6, 0), (20, 1))
   with_server(() => {
