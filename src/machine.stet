@@ -139,6 +139,9 @@ pub fn Machine.deadline(self) -> Moment? {
   }
 }
 
+// Whether it has been told to stop under its present warning.
+pub fn Machine.was_told_to_stop(self) -> Bool { @phase is :stopping(_) }
+
 pub fn Machine.is_due(self, now: Moment) -> Bool {
   claim result == (@phase is :warned(deadline) | :stopping(deadline) and deadline <= now)
 

@@ -453,10 +453,22 @@ pub State is saved_state.Stored {
       }
     }
 
+    lasting_order = machines.all_changes(before.machines, (_, was, now) => {
+      later = now else return true
+      later.was_told_to_stop()
+        == (later.phase is :stopping(_)
+          or (was?.was_told_to_stop() == true and later.deadline() is not none))
+    })
+
+    kept_order =
+      tx.keeps_rule("an order to stop is remembered for just as long as its warning", lasting_order)
+    proved require kept_order
+
     true_savings = machines.all_changes(before.machines, (name, was, now) => {
+      stops_as_told = was?.was_told_to_stop() == true and now?.is_asleep() == true
       match (was?.saving_since(), now?.saving_since()) {
-        (none, none) => true
-        (none, some(start)) => start == tx.now and was?.phase is some(:stopping(_))
+        (none, none) => not stops_as_told
+        (none, some(start)) => stops_as_told and start == tx.now
         (some(start), none) => sleeps.get((tx.now, name))?.start == start
         (some(start), some(same)) => same == start
       }

@@ -148,11 +148,19 @@ test "a machine is told to stop only when it's due, idle and saved" {
   expect not is_allowed(Machine { ..due, phase: each(:awake, :warned(now + 1ms)) }, early)
 }
 
+test "an order to stop is remembered for just as long as its warning" {
+  rule = "an order to stop is remembered for just as long as its warning"
+  ordered = in_phase(:stopping(now))
+  expect broken_by(ordered, in_phase(:warned(now))) == rule
+  expect is_allowed(ordered, in_phase(:awake))
+}
+
 test "savings begin when a machine stops as told, and are kept when they end" {
   (stopping, asleep) = (in_phase(:stopping(now)), in_phase(:asleep(now)))
   expect is_allowed(stopping, asleep, "ann")
   expect not is_allowed(stopping, in_phase(:asleep(now - 1h)), "ann")
-  expect not is_allowed(in_phase(:awake), asleep, "ann")
+  expect not is_allowed(stopping, in_phase(:asleep(none)), "ann")
+  expect not is_allowed(in_phase(each(:awake, :warned(now))), asleep, "ann")
   expect not is_allowed(asleep, in_phase(:asleep(now - 1h)))
   expect not is_allowed(asleep, in_phase(:awake)) and not is_allowed(asleep, none, "ann")
 

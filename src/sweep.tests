@@ -33,6 +33,11 @@ data Said { at: Moment, report: Report }
 
 fn Said.is_busy(self) -> Bool { @report.human_activity or @report.calculating }
 
+data Warning {
+  given_at: Moment,  // to its present owner
+  has_led_to_stop: Bool = false,
+}
+
 // What's really going on at one machine.
 data Real {
   owner: Owner = :ann,
@@ -44,8 +49,8 @@ data Real {
   pinned_until: Moment = Moment.epoch(),
   wake_until: Moment = Moment.epoch(),
   saved_revision: Text? = none,
-  warned_at: Moment? = none,  // when its present owner was
-  was_told_to_stop: Bool = false,
+  warning: Warning? = none,
+  was_told_to_stop: Bool = false,  // by its last reply
   is_off_as_told: Bool = false,
   minutes_avoided: Int = 0,
 }
@@ -73,7 +78,7 @@ fn Real.is_in_use(self, now: Moment) -> Bool {
   false
 }
 
-fn Real.is_due(self, now: Moment) -> Bool { @warned_at is some(at) and now - at >= 3m }
+fn Real.is_due(self, now: Moment) -> Bool { @warning is some(it) and now - it.given_at >= 3m }
 
 fn Real.has_work_to_save(self) -> Bool {
   @last_said().unsaved_work is some(revision) and @saved_revision != revision
@@ -125,7 +130,7 @@ fn World.take_step(edit self, step: Step, number: Int) {
       until = @now + 1m * minutes
       expect machine.pin(until) == not @reals[id].was_told_to_stop
       if not @reals[id].was_told_to_stop {
-        @reals[id] = Real { ..@reals[id], pinned_until: until, warned_at: none }
+        @reals[id] = Real { ..@reals[id], pinned_until: until, warning: none }
       }
 
       @state.machines.put(name_of(id), machine)
@@ -145,8 +150,8 @@ fn World.take_step(edit self, step: Step, number: Int) {
     :hand_over(id, owner) => {
       var tx = saved_state.fake_tx(@reals[id].owner.name, @now)
       handover.hand_over(edit @state, edit tx, name_of(id), owner.name, times)
-      if owner != @reals[id].owner and @reals[id].warned_at is not none {
-        @reals[id].warned_at = @now
+      if owner != @reals[id].owner and @reals[id].warning is some(warning) {
+        @reals[id].warning = Warning { ..warning, given_at: @now }
       }
 
       @reals[id].owner = owner
@@ -168,7 +173,11 @@ fn World.pass_minute(edit self) {
   sweep(edit @state, edit tx, times)
   for id, real in copy @reals {
     if not real.is_running or real.was_told_to_stop { continue }
-    @reals[id].warned_at = if @is_needed(id) { none } else { real.warned_at else @now }
+    @reals[id].warning = if @is_needed(id) {
+      none
+    } else {
+      real.warning else Warning { given_at: @now }
+    }
   }
 
   @expect_same_warnings()
@@ -185,10 +194,10 @@ fn World.power_off(edit self, id: Int) {
   @reals[id] = Real {
     ..@reals[id],
     is_running: false,
-    is_off_as_told: @reals[id].was_told_to_stop,
+    is_off_as_told: @reals[id].warning?.has_led_to_stop == true,
     was_told_to_stop: false,
     said: [],
-    warned_at: none,
+    warning: none,
   }
 }
 
@@ -210,6 +219,7 @@ fn World.report_and_obey(edit self, id: Int) {
     :stop => {
       @expect_harmless_to_stop(id)
       @reals[id].was_told_to_stop = true
+      if edit @reals[id].warning is some(warning) { warning.has_led_to_stop = true }
     }
   }
 }
@@ -226,7 +236,7 @@ fn World.note_report(edit self, id: Int, report: Report) {
     real.saved_revision = none
   }
 
-  if real.is_in_use(@now) or (real.is_due(@now) and @is_needed(id)) { @reals[id].warned_at = none }
+  if real.is_in_use(@now) or (real.is_due(@now) and @is_needed(id)) { @reals[id].warning = none }
 }
 
 fn World.depends_on(self, user: Int, helper: Int, is_user_needed: Bool) -> Bool {
@@ -275,7 +285,7 @@ fn World.would_stop_if_all_were_saved(self, id: Int) -> Bool {
 
 fn World.expect_same_warnings(self) {
   for id, real in @reals {
-    expect @state.machine(name_of(id)).deadline() == real.warned_at.map(at => at + 3m)
+    expect @state.machine(name_of(id)).deadline() == real.warning.map(it => it.given_at + 3m)
   }
 }
 
@@ -312,7 +322,7 @@ fn World.expect_harmless_to_stop(self, id: Int) {
     said = real.last_said()
     expect not said.human_activity and not said.calculating and real.pinned_until <= @now
     expect said.unsaved_work is none or said.unsaved_work == real.saved_revision
-    expect real.warned_at is some(warned_at) and @now - warned_at >= 3m
+    expect real.warning is some(warning) and @now - warning.given_at >= 3m
     expect @needs(id, user)  // Otherwise the user had to stop first.
   }
 }
@@ -348,6 +358,25 @@ test "savings are the minutes that machines were off as told, from any time on" 
   world.expect_true_savings(halfway)
   for id in 0..2 { world.state.remove_machine(name_of(id), world.now) }
   world.expect_true_savings(World())
+}
+
+// Each step is followed by a report, from a machine that may be winding down.
+test "whatever follows an order to stop, the sleep counts exactly if that warning still stands" (
+  steps: List<(Step, Id)>,
+) {
+  var ordered = World()
+  for id in 0..3 { ordered.take_step(:toggle_connection(id, (id + 1) % 3), 0) }
+  while not ordered.reals.all(real => real.was_told_to_stop) { ordered.pass_minute() }
+
+  for number, (step, reporter) in steps {
+    ordered.take_step(step, number)
+    ordered.take_step(:report_again(reporter), number)
+
+    var stopped = copy ordered
+    for id in 0..4 { stopped.take_step(:stop_by_hand(id), number) }
+    stopped.pass_minute()
+    stopped.expect_true_savings(ordered)
+  }
 }
 
 test "no machine is stopped harmfully, and once the people leave, all of them stop" (
