@@ -4,6 +4,11 @@
 - **Is a snapshot that's written to a machine in the same cycle that machine's unsaved work?** A hold
   gives way to it, and if it were, two machines that save to each other would never stop. So README.md
   tells agents to store it durably, which leaves their revision as it is. The service can't check that.
+- **Should silence withdraw the warning of a machine that's winding down?** Say that it gets `stop`, is
+  handed over, reports once more, and powers off without confirming. It's `warned` by then, so its
+  silence withdraws the warning, and a confirmation after that counts for nothing, by rule 7. Without
+  the handover it would have stayed `stopping`, and counted, which strains rule 15. Counting it would
+  change a status, which the ticket rules out.
 
 ## Rules that must always hold
 1. My machine stays awake while it's active or pinned, or while such a machine depends on it,
@@ -16,7 +21,8 @@
    on them too and they're all ready to stop.
 6. Only I or an admin can pin, unpin or remove my machine, and only its own agent can report for it.
    Nobody else can say that it has stopped. Another machine's agent can never speak for mine.
-7. Avoided costs count only time that a machine slept because it was told to, and count it once.
+7. A sleep counts as an avoided cost exactly when its machine was told to stop under the warning that
+   it still had when its stop was confirmed, and it counts once.
 8. Only I and admins can learn where my machine's last snapshot is.
 9. In a report that's within the size limit, outside hosts never cost my machine a helper, however
    many they are and however they're spelled.
@@ -43,9 +49,9 @@
   to stop ahead of `b`. If `b` lists `db` too, `db` is always last.
 - Owners are warned by email, in a list that they can ask for, and in the reply to the agent. A
   shutdown doesn't wait for the email to be delivered.
-- An avoided cost is the machine's hourly cost, from when it's confirmed to have stopped on this
-  service's word until it next reports or is removed. An abandoned machine goes on counting, and so
-  does one that has been asked to wake.
+- An avoided cost is the machine's hourly cost, from when its stop is confirmed, by anyone who may,
+  until it next reports or is removed. An abandoned machine goes on counting, and so does one that has
+  been asked to wake.
 - This service powers nothing on. It lists what to start, and learns that a machine has woken from
   its next report.
 - A machine is silent after five minutes without a report. Its owner is emailed two minutes after
@@ -55,7 +61,7 @@
 - A sweep gives and withdraws warnings once a minute. A machine's own activity or pin withdraws its
   warning at once. Whether to stop is decided afresh at each report.
 - A warning runs at the same time for a whole group, so a helper may stop well after its deadline.
-- A machine that has been told to stop can't be pinned (409). A sleeping one can, for when it wakes.
+- A machine that's `stopping` can't be pinned (409). A sleeping one can, for when it wakes.
 - A new pin replaces the old one, even if it's shorter.
 - A snapshot stops counting when the revision changes, or the machine is active, silent or asleep.
 - A name is 1 to 63 of a-z, 0-9, "-", "_" and ".", and begins with a letter or a digit. Only a
@@ -84,8 +90,11 @@
   machine's status. Naming the present owner changes nothing, not even a warning.
 - A warned machine's new owner is emailed, and gets all of `WARNING_TIME` from the handover. That never
   brings the deadline forward.
-- A machine that was told to stop before a handover may still confirm that, and its savings count. If
-  it reports instead, it isn't told again until the new owner's warning has run out.
+- A machine is `stopping` only while its last reply was `stop`. After any other, it's `warned` again if
+  its warning stands, and its stop still counts. Whatever withdraws a warning, such as a pin or five
+  minutes of silence, then makes the earlier `stop` count for nothing.
+- A machine that was told to stop before a handover isn't told again until the new owner's warning has
+  run out.
 - A silent machine's new owner is told of the silence, even if the old one was. Emails that haven't
   gone to the old owner yet leave the machine out.
 - A machine that stops without being told to avoids no cost. A removed machine's past savings stay.

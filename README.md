@@ -101,7 +101,8 @@ The reply has an `instruction`, `hold_writes`, and a `stop_after` time if the ma
   That gets 409 unless it's the revision that was last reported. Keep reporting during a long save,
   since five minutes of silence starts the warning over. Saving isn't `calculating`.
 - `stop`: end the machine's work, with no more writes, send `POST /agent/stopped`, and power off. Its
-  helpers wait for that.
+  helpers wait for that. You may report while winding down, but after confirming, send no report until
+  the machine next starts. One can't be told from waking, so it would end the sleep and its savings.
 
 `hold_writes` is true when nothing but unsaved work, the machine's own or that of others in its cycle,
 keeps it from being told to stop. From then on, hold writes off until a reply says false, even after
@@ -191,7 +192,7 @@ What's needed:
 Warning and stopping:
 - A sweep warns each awake machine that isn't needed, and passes the warning to the email queue for its
   owner. That doesn't mean that the email arrives, and a shutdown doesn't wait for it.
-- A sweep withdraws the warning of each machine that's needed, unless it has been told to stop. A report
+- A sweep withdraws the warning of each machine that's needed, unless it's `stopping`. A report
   withdraws a warning only if the machine is needed.
 - A report gets `stop` exactly when all of these hold:
   - The machine isn't needed.
@@ -243,12 +244,12 @@ route does what it's asked.
 - A machine is marked as told to stop only on the terms for `stop` above.
 - Unsaved work counts as in a snapshot only when a snapshot is recorded for it. Otherwise only a report
   changes what's known of a machine's work.
-- Savings begin only when a machine that was told to stop is confirmed as stopped. When they end, they
-  are kept as a finished sleep, with that machine's project and cost. No other sleep is ever added,
-  and none is changed or removed.
+- An order to stop is remembered for just as long as the warning under which it was given, whatever
+  later replies say. Savings begin exactly when a machine that has such an order is confirmed as stopped.
+- When savings end, they are kept as a finished sleep, with that machine's project and cost. No other
+  sleep is ever added, and none is changed or removed.
 - A handover doesn't itself start, end or change any savings, or give or withdraw an order to stop. It
-  can still lower later savings, since it puts off the deadline. So a machine that was told to stop gets
-  `stay_awake` if it reports after the handover, and saves nothing if it stops anyway.
+  may put a shutdown off, and so the savings too.
 
 ## What's checked at run time
 A change that breaks one of these is refused. They aren't proved.

@@ -87,6 +87,9 @@ pub type Phase =
   | warned(Moment)    // Nothing needs it, and it may be told to stop from this time on.
   | stopping(Moment)  // Its last report was answered with "stop". It keeps its warning's time.
   | asleep(Moment?)   // It has the time at which it stopped, if it did so because it was told to.
+  // It was told to stop under this warning, though not by its last reply. It shows as warned, but
+  // its agent may still be obeying that order.
+  | reprieved(Moment)
 
 pub data Machine {
   owner: Text,
@@ -135,15 +138,17 @@ pub fn Machine.is_asked_to_wake(self, now: Moment) -> Bool {
 pub fn Machine.deadline(self) -> Moment? {
   match @phase {
     :awake | :asleep(_) => none
-    :warned(deadline) | :stopping(deadline) => deadline
+    :warned(deadline) | :stopping(deadline) | :reprieved(deadline) => deadline
   }
 }
 
 // Whether it has been told to stop under its present warning.
-pub fn Machine.was_told_to_stop(self) -> Bool { @phase is :stopping(_) }
+pub fn Machine.was_told_to_stop(self) -> Bool { @phase is :stopping(_) | :reprieved(_) }
 
 pub fn Machine.is_due(self, now: Moment) -> Bool {
-  claim result == (@phase is :warned(deadline) | :stopping(deadline) and deadline <= now)
+  claim result
+    == (@phase is :warned(deadline) | :stopping(deadline) | :reprieved(deadline)
+      and deadline <= now)
 
   @deadline() is some(deadline) and deadline <= now
 }
@@ -238,7 +243,7 @@ pub fn Machine.hear(edit self, report: Report, others: Set<Text>, policy: Policy
   }
 
   // A warning stands unless the machine is in use.
-  claim @phase is :awake | :warned(_)
+  claim @phase is :awake | :warned(_) | :reprieved(_)
   claim @deadline() == if @is_in_use(now) { none } else { (old self).deadline() }
 
   // Work that's reported as unsaved stays so, unless that same work is already in a snapshot.
@@ -279,11 +284,11 @@ pub fn Machine.hear(edit self, report: Report, others: Set<Text>, policy: Policy
   @is_silence_noticed = false
   @wake_until = none
 
-  // An order to stop lasts until the next report, which is judged afresh.
+  // Whether to stop is judged afresh at each report.
   if @is_asleep() or @is_in_use(now) {
     @phase = :awake
   } else if @phase is :stopping(deadline) {
-    @phase = :warned(deadline)
+    @phase = :reprieved(deadline)
   }
 }
 
@@ -317,14 +322,14 @@ pub fn Machine.confirm_snapshot(edit self, revision: Revision, snapshot: Snapsho
   true
 }
 
-// Returns false if it has been told to stop, since a pin couldn't hold it back.
+// Returns false if its last reply told it to stop, since a pin couldn't hold it back.
 pub fn Machine.pin(edit self, until: Moment) -> Bool {
   claim result == (old @phase is not :stopping(_))
   claim if result { @pinned_until == until and @deadline() is none }
 
   match @phase {
     :stopping(_) => return false
-    :warned(_) => @phase = :awake
+    :warned(_) | :reprieved(_) => @phase = :awake
     :awake | :asleep(_) => {}
   }
 
@@ -343,13 +348,14 @@ pub fn Machine.ask_to_wake(edit self, until: Moment) -> Bool {
 }
 
 // The new owner has had no warning, so any deadline is put off to `full_warning`. An order to stop
-// stands until the next report, since the agent may be obeying it, and its savings have to count.
+// isn't withdrawn, since the agent may be obeying it, and its savings have to count.
 pub fn Machine.change_owner(edit self, take owner: Text, full_warning: Moment) {
   @owner = owner
   @is_silence_noticed = false
   match @phase {
     :warned(deadline) => @phase = :warned(max(deadline, full_warning))
     :stopping(deadline) => @phase = :stopping(max(deadline, full_warning))
+    :reprieved(deadline) => @phase = :reprieved(max(deadline, full_warning))
     :awake | :asleep(_) => {}
   }
 }
@@ -357,13 +363,13 @@ pub fn Machine.change_owner(edit self, take owner: Text, full_warning: Moment) {
 pub fn Machine.fall_asleep(edit self, now: Moment) {
   claim @phase is :asleep(_)
   claim @saving_since()
-    == if old @phase is :stopping(_) { some(now) } else { (old self).saving_since() }
+    == if (old self).was_told_to_stop() { some(now) } else { (old self).saving_since() }
 
   // What it called on before it slept isn't kept awake when it wakes.
   claim @connections.is_empty() and @working_for.is_empty()
 
   match @phase {
-    :stopping(_) => @phase = :asleep(now)
+    :stopping(_) | :reprieved(_) => @phase = :asleep(now)
     :awake | :warned(_) => @phase = :asleep(none)
     :asleep(_) => {}
   }

@@ -149,6 +149,13 @@ pub fn State.answer_report(
         == Machine { ..earlier.after_hearing(report, others, policy, now), phase: :awake }
   }
 
+  claim if succeeds and @machines.row(name) is some(later) {
+    later.was_told_to_stop()
+      == (result.instruction is :stop
+        or ((old self).machines.row(name)?.was_told_to_stop() == true
+          and later.deadline() is not none))
+  }
+
   // A report withdraws a warning only if the machine is needed.
   claim if succeeds and @fleet() returns after {
     @machines.row(name)?.deadline() == (old self).machines.row(name)?.deadline()
@@ -165,7 +172,7 @@ pub fn State.answer_report(
   @machines.put(name, machine)
 
   // Most reports end here, without reading the other machines.
-  :warned(deadline) = machine.phase else return carry_on
+  deadline = machine.deadline() else return carry_on
   if now < deadline { return carry_on }
 
   all = @fleet()
@@ -333,11 +340,12 @@ pub State is saved_state.Stored {
     kept_owner = tx.keeps_rule("a new machine belongs to whoever registered it", true_owner)
     proved require kept_owner
 
-    // Savings begin only from `stopping`, so a handover mustn't give or withdraw an order to stop.
+    // Savings begin only after an order to stop, so a handover mustn't give or withdraw one.
     same_savings = machines.all_changes(before.machines, (_, was, now) => {
       (some(earlier), some(later)) = (was, now) else return true
       later.owner == earlier.owner
         or (later.saving_since() == earlier.saving_since()
+          and later.was_told_to_stop() == earlier.was_told_to_stop()
           and (later.phase is :stopping(_)) == (earlier.phase is :stopping(_)))
     })
 

@@ -36,11 +36,20 @@ test "a new machine belongs to whoever registered it" {
 }
 
 test "a handover changes no avoided cost" {
-  phases: List<Phase> = [:awake, :stopping(now), :asleep(none), :asleep(now), :asleep(now - 1h)]
+  phases: List<Phase> = [
+    :awake,
+    :warned(now),
+    :stopping(now),
+    :reprieved(now),
+    :asleep(none),
+    :asleep(now),
+    :asleep(now - 1h),
+  ]
   for was in phases {
     for becomes in phases {
       broken = broken_by(in_phase(was), Machine { ..in_phase(becomes), owner: "bo" }, "ann")
-      is_harmless = was == becomes or [was, becomes].all(it => it is :awake | :asleep(none))
+      is_harmless =
+        was == becomes or [was, becomes].all(it => it is :awake | :warned(_) | :asleep(none))
       expect (broken == "a handover changes no avoided cost") == not is_harmless
     }
   }
@@ -150,13 +159,15 @@ test "a machine is told to stop only when it's due, idle and saved" {
 
 test "an order to stop is remembered for just as long as its warning" {
   rule = "an order to stop is remembered for just as long as its warning"
-  ordered = in_phase(:stopping(now))
+  (ordered, reprieved) =
+    (in_phase(each(:stopping(now), :reprieved(now))), in_phase(:reprieved(now)))
+  expect is_allowed(ordered, reprieved) and is_allowed(ordered, in_phase(:awake))
   expect broken_by(ordered, in_phase(:warned(now))) == rule
-  expect is_allowed(ordered, in_phase(:awake))
+  expect broken_by(in_phase(:warned(now)), reprieved) == rule
 }
 
 test "savings begin when a machine stops as told, and are kept when they end" {
-  (stopping, asleep) = (in_phase(:stopping(now)), in_phase(:asleep(now)))
+  (stopping, asleep) = (in_phase(each(:stopping(now), :reprieved(now))), in_phase(:asleep(now)))
   expect is_allowed(stopping, asleep, "ann")
   expect not is_allowed(stopping, in_phase(:asleep(now - 1h)), "ann")
   expect not is_allowed(stopping, in_phase(:asleep(none)), "ann")

@@ -21,14 +21,14 @@ pub fn add_jobs(edit router: http.Router<Text>) {
 }
 
 // Whether `later` is `earlier`, with a warning if it's awake and isn't needed, and without one if
-// it's needed and hasn't been told to stop.
+// it's needed and isn't stopping.
 spec fn is_swept(earlier: Machine?, later: Machine?, is_needed: Bool, deadline: Moment) -> Bool {
   was = earlier else return later is none
   now = later else return false
   identical(now, Machine { ..was, phase: now.phase, is_silence_noticed: now.is_silence_noticed })
     and match was.phase {
       :awake => now.phase == if is_needed { :awake } else { :warned(deadline) }
-      :warned(_) => now.phase == if is_needed { :awake } else { was.phase }
+      :warned(_) | :reprieved(_) => now.phase == if is_needed { :awake } else { was.phase }
       :stopping(_) | :asleep(_) => now.phase == was.phase
     }
 }
@@ -112,7 +112,7 @@ fn sweep(edit state: State, edit tx: Tx, times: Policy) {
 }
 
 table next_phase(phase: Phase, is_needed: Bool, deadline: Moment) -> Phase {
-  :awake     | false | _ => :warned(deadline)
-  :warned(_) | true  | _ => :awake
-  _          | _     | _ => phase
+  :awake                      | false | _ => :warned(deadline)
+  :warned(_) or :reprieved(_) | true  | _ => :awake
+  _                           | _     | _ => phase
 }

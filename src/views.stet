@@ -111,7 +111,7 @@ fn summary(name: Text, machine: Machine, needed: Bool, people: Members, now: Mom
     hourly_cost: machine.hourly_cost,
     status: match machine.phase {
       :awake => :awake
-      :warned(_) => :warned
+      :warned(_) | :reprieved(_) => :warned
       :stopping(_) => :stopping
       :asleep(_) => :asleep
     },
