@@ -516,6 +516,33 @@ test "a list may name 256 other registered machines, and a report with more chan
   })
 }
 
+test "a name that's registered after it was reported isn't forgotten ahead of older ones" {
+  set_time_limit(2m)
+  field = each("connections", "working_for")
+  with_server(() => {
+    ann = add_person("ann")
+    (notebook, workers) = (register(ann, "nb"), numbered("w", 256))
+    for worker in workers { _ = register(ann, worker) }
+
+    lists: List<List<Text>> = [workers[..255], ["db"], ["w255"]]
+    for names in lists {
+      if names == ["w255"] { _ = register(ann, "db") }
+      wait(1m)
+      seen = if field == "connections" {
+        Seen { ..calculating, connections: names }
+      } else {
+        Seen { ..calculating, working_for: names }
+      }
+
+      expect report(notebook, seen).status() == 200
+    }
+
+    shown = peers_shown(ann, "nb", field)
+    expect shown.size == 256 and shown.has("db") and shown.has("w255")
+    if field == "connections" { expect field_of(ann, "db", "kept_awake_by").contains(`"nb"`) }
+  })
+}
+
 // Python writes a host name that isn't UTF-8 with half of a surrogate pair.
 test "a report's lists take any JSON string, and nothing else" {
   field = each("connections", "working_for")
