@@ -68,3 +68,43 @@ test "a snapshot counts until the work changes, or the machine is active or sile
   machine.hear_from(at, at, report)
   expect machine.work is :unsaved(_)
 }
+
+// Names are reported, registered and removed in batches of these sizes, so that lists overflow.
+const batch_sizes: List<Int> = [1, 2, 100, 155, 255]
+
+type Batch = Int where 0 <= it < 5
+type Gap = Int where -1 <= it <= 4  // The clock may be set back.
+
+// A report, with what's registered by then, and the setting that the service is running with.
+data Turn { reported: List<Batch>, registered: List<Batch>, minutes_later: Gap, is_brief: Bool }
+
+fn names_in(batches: [Batch]) -> List<Host> {
+  Set.of(batches).keys().flat_map(batch => {
+    List.filled_by(batch_sizes[batch], number => Host("b{batch}-{number}"))
+  })
+}
+
+test "whatever was registered when, outside hosts are forgotten first, and then the oldest" (
+  turns: List<Turn>,
+) {
+  var machine = new_machine(), now = minute(0), last_reported = Map<Text, Int>()
+  for number, turn in turns {
+    names = names_in(turn.reported)
+    others = Set.of(names_in(turn.registered).map(name => Text(name)))
+    if has_too_many(names, others) { continue }  // The service refuses that report.
+
+    now += 1m * turn.minutes_later
+    for name in names { last_reported[name] = number }
+    wanted = names.map(name => Text(name))
+      + machine.connections.filter_map((name, end) => if now < end { copy name } else { none })
+    policy = Policy { idle_after: if turn.is_brief { 5m } else { 30m } }
+    machine.hear(Report { connections: names, working_for: names }, others, policy, now)
+
+    kept = machine.connections.keys()
+    expect machine.working_for.keys() == kept and kept.size == min(Set.of(wanted).size, 256)
+    weakest = kept.map(name => (others.has(name), last_reported[name])).min() else continue
+    for name in wanted {
+      expect machine.connections.has(name) or (others.has(name), last_reported[name]) <= weakest
+    }
+  }
+}
