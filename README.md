@@ -270,8 +270,7 @@ A change that breaks one of these is refused. They aren't proved.
 - That the routes hand the proved code the right caller, report, settings and time, and send what it
   answers. That includes reading a report's strings, and their capitals.
 - Saving, wording and sending the emails, and all of the email about a silent machine.
-- That the oldest connections are the ones forgotten when there's no room. REVIEWS.md has a case
-  where they aren't.
+- That the oldest connections are the ones forgotten when there's no room.
 - Finding just the sleeps in a range of days, and the total of all projects.
 - That the other routes, and refusals, don't give away where a snapshot is.
 - Signing in, agents' keys and the other permissions.

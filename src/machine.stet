@@ -79,7 +79,8 @@ pub spec fn Report.is_within_limit(self, others: Set<Text>) -> Bool {
 pub type Activity = ongoing | counts_until(Moment)
 
 // Other machines by name, each with the time after which a report that omits it makes us forget it.
-// They're shared, so that a copy of the whole fleet is cheap.
+// The most recently reported come first. They're shared, so that a copy of the whole fleet is
+// cheap.
 pub type Peers = Frozen<Map<Text, Moment>>
 
 pub type Phase =
@@ -445,5 +446,36 @@ fn renewed(
     if peers.size < max_peers { peers[name] = end }
   }
 
-  Frozen.of(peers)
+  Frozen.of(if outsiders.is_empty() { peers } else { newest_first(peers, reported, earlier) })
+}
+
+// What's registered may change before the next report, so only age may decide the order. Sorting by
+// the times would get that wrong after IDLE_AFTER has been shortened.
+fn newest_first(peers: Map<Text, Moment>, reported: [Host], earlier: Peers) -> Map<Text, Moment> {
+  proved require every name, _ in peers { reported.any(it => it == name) or earlier.has(name) }
+
+  claim result == peers
+
+  var ordered = Map<Text, Moment>()
+  for done, name in reported {
+    invariant every peer: Text {
+      ordered.get(peer)
+        == if reported[..done].any(it => it == peer) { peers.get(peer) } else { none }
+    }
+
+    if peers.get(name) is some(end) { ordered[name] = end }
+  }
+
+  for name, _ in earlier {
+    invariant every peer: Text {
+      is_placed = reported.any(it => it == peer) or not _rest.has(peer)
+      ordered.get(peer) == if is_placed { peers.get(peer) } else { none }
+    }
+
+    if peers.get(name) is some(end) { ordered[name] = end }
+  }
+
+  proof pigeonhole(ordered.keys(), name => name, peers.keys())
+  proof pigeonhole(peers.keys(), name => name, ordered.keys())
+  ordered
 }

@@ -426,6 +426,20 @@ test "odd names in a report don't cost a busy machine its helper" {
   })
 }
 
+test "a machine's lists show registered machines first, and the newest first among each kind" {
+  with_server(() => {
+    ann = add_person("ann")
+    (notebook, _, _) = (register(ann, "nb"), register(ann, "db"), register(ann, "api"))
+    _ = (
+      report(notebook, busy_with(["old.example", "db"])),
+      report(notebook, busy_with(["new.example", "api"])),
+    )
+    for field in ["connections", "working_for"] {
+      expect field_of(ann, "nb", field) == `["api","db","new.example","old.example"]`
+    }
+  })
+}
+
 test "a report may name a machine in capitals, but nobody may register one so" {
   with_server(() => {
     ann = add_person("ann")

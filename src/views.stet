@@ -5,8 +5,8 @@ import json { Json }
 import server/http { SignedIn }
 import server/members { Members }
 import ./access
-import ./fleet
-import ./machine { HourlyCost, Machine }
+import ./fleet { Fleet }
+import ./machine { HourlyCost, Machine, Peers }
 import ./startup { Starts }
 import ./state { State }
 
@@ -86,8 +86,8 @@ pub fn details(
       value: summary(name, machine, not kept_awake_by.is_empty(), people, now),
     },
     kept_awake_by,
-    connections: machine.connections.keys(),
-    working_for: machine.working_for.keys(),
+    connections: machines_first(machine.connections, all),
+    working_for: machines_first(machine.working_for, all),
     needs: machine.needs,
     needed_by: fleet.needed_by(all, name),
     unsaved_work: machine.work is :unsaved(_),
@@ -96,6 +96,10 @@ pub fn details(
       confirmed_at: it.confirmed_at,
     }),
   }
+}
+
+fn machines_first(peers: Peers, all: Fleet) -> List<Text> {
+  peers.keys().sorted_by(name => not all.has(name))
 }
 
 pub fn starts(state: State, caller: SignedIn<Text>, now: Moment) -> Starts {
