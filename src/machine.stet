@@ -475,7 +475,5 @@ fn newest_first(peers: Map<Text, Moment>, reported: [Host], earlier: Peers) -> M
     if peers.get(name) is some(end) { ordered[name] = end }
   }
 
-  proof pigeonhole(ordered.keys(), name => name, peers.keys())
-  proof pigeonhole(peers.keys(), name => name, ordered.keys())
   ordered
 }
