@@ -63,14 +63,16 @@ def register(number):
 
 
 def report(number):
-    """The machines form one great cycle, and only the first has unsaved work."""
-    return call(keys[number], "POST", "/agent/report", {
+    """The machines form one great cycle, and only the first has unsaved work. Returns the instruction,
+    and whether to hold writes off."""
+    reply = call(keys[number], "POST", "/agent/report", {
         "human_activity": False,
         "calculating": False,
         "unsaved_work": "r" * 200 if number == 0 else None,
         "connections": [name(number + 1 + i) for i in range(PEERS)],
         "working_for": [name(number + 1 + i) for i in range(PEERS)],
-    })["instruction"]
+    })
+    return reply["instruction"], reply["hold_writes"]
 
 
 def set_needs(number):
@@ -130,7 +132,7 @@ try:
         # One pin keeps the whole cycle awake.
         call(admin, "PUT", f"/machines/{name(7)}/pin", {"hours": 1})
         told = timed("report", lambda: set(pool.map(report, range(MACHINES))))
-        assert told == {"stay_awake"}, told
+        assert told == {("stay_awake", False)}, told
 
     server.kill()
     server.wait()
@@ -154,10 +156,10 @@ try:
     assert call(admin, "GET", "/warnings")["machines"] == []
 
     time.sleep(1)  # The last of his warnings runs out.
-    wait_until(lambda: report(0) == "save_snapshot")
-    assert report(1) == "stay_awake"
+    wait_until(lambda: report(0) == ("save_snapshot", True))
+    assert report(1) == ("stay_awake", True)
     call(keys[0], "POST", "/agent/snapshot", {"revision": "r" * 200, "location": "l" * 2000}, 204)
-    assert timed("stop", lambda: report(1)) == "stop"
+    assert timed("stop", lambda: report(1)) == ("stop", False)
     call(keys[1], "POST", "/agent/stopped", status=204)
     wait_until(lambda: call(admin, "GET", "/savings")["total"] > 0)
 
