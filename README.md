@@ -249,7 +249,7 @@ route does what it's asked.
 - When savings end, they are kept as a finished sleep, with that machine's project and cost. No other
   sleep is ever added, and none is changed or removed.
 - A handover doesn't itself start, end or change any savings, or give or withdraw an order to stop. It
-  may put a shutdown off, and so the savings too.
+  may put a shutdown off, and so leave time for the warning to be withdrawn, as NOTES.md describes.
 
 ## What's checked at run time
 A change that breaks one of these is refused. They aren't proved.

@@ -156,3 +156,7 @@ Running the service:
 a handover, soon after a sweep had warned all 2,000 machines. Every route that writes now has `write_limits`,
 from src/state.stet. Other requests still wait while the store copies such a sweep's change, which took up
 to 3 s on a development build under heavy load. The bugs above are still open.
+
+## Since these reviews
+Both bugs are fixed, and so are 1 and 19. README.md now tells agents how to avoid 6, 12, 15 and 18. The owner
+has left the other cases as they are.
