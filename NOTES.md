@@ -1,15 +1,5 @@
 # Notes
 
-## Open questions
-- **Is a snapshot that's written to a machine in the same cycle that machine's unsaved work?** A hold
-  gives way to it, and if it were, two machines that save to each other would never stop. So README.md
-  tells agents to store it durably, which leaves their revision as it is. The service can't check that.
-- **Should silence withdraw the warning of a machine that's winding down?** Say that it gets `stop`, is
-  handed over, reports once more, and powers off without confirming. It's `warned` by then, so its
-  silence withdraws the warning, and a confirmation after that counts for nothing, by rule 7. Without
-  the handover it would have stayed `stopping`, and counted, which strains rule 15. Counting it would
-  change a status, which the ticket rules out.
-
 ## Rules that must always hold
 1. My machine stays awake while it's active or pinned, or while such a machine depends on it,
    however indirectly.
@@ -34,8 +24,8 @@
 13. Only I or an admin can ask to wake my machine or change its needs, except that a removed machine
     leaves the list.
 14. Only I or an admin can hand my machine over, and only to someone who can still sign in.
-15. A handover starts a machine's warning over, without withdrawing it. So it may put off a shutdown,
-    but never changes what a sleep counts for.
+15. A handover starts a machine's warning over, without withdrawing it. It changes no savings itself,
+    but the time that it adds may let the warning be withdrawn. Rule 7 alone says what a sleep counts for.
 16. My machine is never told to hold its writes while it's needed.
 
 ## Other rules that a user would notice
@@ -63,6 +53,8 @@
 - A warning runs at the same time for a whole group, so a helper may stop well after its deadline.
 - A machine that's `stopping` can't be pinned (409). A sleeping one can, for when it wakes.
 - A new pin replaces the old one, even if it's shorter.
+- Silence withdraws a `warned` machine's warning, even while it's winding down.
+- A snapshot that's stored durably on another machine isn't that machine's unsaved work.
 - A snapshot stops counting when the revision changes, or the machine is active, silent or asleep.
 - A name is 1 to 63 of a-z, 0-9, "-", "_" and ".", and begins with a letter or a digit. Only a
   report may spell one with capitals. A connection to a name that isn't registered has no effect.
