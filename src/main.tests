@@ -4,13 +4,19 @@ import random
 import tasks
 import server/access_test { Customer }
 import server/request_search
-import server/two_worlds
-import server/verbs { Verbs }
 import server/scenarios {
   Reply, TestClient, anonymous, as_user, checkpoint, kill, last_as_reply, power_loss, set_peer,
   start, wait,
 }
+import server/two_worlds
+import server/verbs { Verbs }
 import ./machine { Report, Revision, Snapshot }
+import ./scenes/helpers {
+  Seen, add_person, agent_for, busy_with, calculating, confirm_snapshot, confirm_stop,
+  expect_starts, field_of, hand_over, is_needed, keep_reporting, log_in, minutes_until_due,
+  numbered, orders_for, owner_of, path_of_person, quiet, register, report, set_needs, status_of,
+  told, try_add_person, try_hand_over, try_pin, try_register, try_set_needs, try_wake,
+}
 
 with scenarios
 
@@ -30,88 +36,6 @@ fn with_settings(more: [Str], scene: fn()) {
 
   settings.extend(more)
   scenarios.run(main, settings: settings, scene)
-}
-
-fn log_in(name: Str) -> TestClient {
-  login = json.object().put("name", "{name}@example.com").put("password", "{name}'s password")
-  as_user(name).with_login(anonymous().post("/login", login.finish()))
-}
-
-fn try_add_person(admin: TestClient, name: Str, role: Str) -> Reply {
-  login = json.object().put("name", "{name}@example.com").put("password", "{name}'s password")
-  admin.post("/people", login.put("role", role).finish())
-}
-
-fn add_person(name: Str, role: Str = "scientist") -> TestClient {
-  expect try_add_person(log_in("admin"), name, role).status() == 201
-  log_in(name)
-}
-
-fn try_register(owner: TestClient, name: Str, project: Str = "churn", cost: Str = "2") -> Reply {
-  body = json.object().put("name", name).put("project", project).finish()
-  owner.post("/machines", body.trim_suffix("}") + ",\"hourly_cost\":{cost}}")
-}
-
-fn agent_for(name: Str, reply: Reply) -> TestClient {
-  as_user("{name} agent").with_header("authorization", "Bearer {reply.text_at("agent_key")}")
-}
-
-// Returns the new machine's agent.
-fn register(owner: TestClient, name: Str, project: Str = "churn", cost: Str = "2") -> TestClient {
-  agent_for(name, try_register(owner, name, project, cost))
-}
-
-// The body of a report. `quiet` has nothing to tell.
-data Seen {
-  human_activity: Bool = false,
-  calculating: Bool = false,
-  unsaved_work: Text? = none,
-  connections: List<Text> = [],
-  working_for: List<Text> = [],
-}
-
-Seen is json.Json { writes_null = true }
-
-const quiet = Seen {}
-
-fn report(agent: TestClient, seen: Seen = quiet) -> Reply {
-  agent.post("/agent/report", json.encode(seen))
-}
-
-fn confirm_snapshot(agent: TestClient, revision: Str, bucket: Str = "snapshots") -> Reply {
-  body = json.object().put("revision", revision).put("location", "s3://{bucket}/{revision}")
-  agent.post("/agent/snapshot", body.finish())
-}
-
-// Has each agent send its report once a minute.
-fn keep_reporting(minutes: Int, agents: [(TestClient, Seen)]) {
-  for _ in 0..minutes {
-    wait(1m)
-    for (agent, seen) in agents { expect report(agent, seen).status() == 200 }
-  }
-}
-
-fn told(agent: TestClient, seen: Seen = quiet) -> Text {
-  report(agent, seen).text_at("instruction")
-}
-
-// The instruction, and whether to hold writes off.
-fn orders_for(agent: TestClient, seen: Seen = quiet) -> (Text, Bool) {
-  reply = report(agent, seen)
-  (reply.text_at("instruction"), json.decode<Bool>(reply.json_at("hold_writes")))
-}
-
-fn confirm_stop(agent: TestClient) { expect agent.post("/agent/stopped", "").status() == 204 }
-
-// Machines that report nothing from the start are told to stop after this many minutes.
-const minutes_until_due = 62
-
-fn is_needed(person: TestClient, name: Str) -> Bool {
-  person.get("/machines/{name}").json_at("needed") == "true"
-}
-
-fn status_of(person: TestClient, name: Str) -> Text {
-  person.get("/machines/{name}").text_at("status")
 }
 
 test "a machine's name stays taken after a crash" {
@@ -175,11 +99,6 @@ test "an admin who leaves can be disabled" {
     expect admin.delete(path_of_person(admin, 1)).status() == 204
     expect leaver.get("/people").status() == 401
   })
-}
-
-// The path of the person who joined in this place, from 0.
-fn path_of_person(admin: TestClient, place: Int) -> Text {
-  "/people/{admin.get("/people").text_at("people.{place}.id")}"
 }
 
 test "whatever someone's role is, an admin can disable them, and nobody else can" {
@@ -492,10 +411,6 @@ test "idle machines that work for each other stop only if they report each other
       expect status_of(ann, name) == if suffixes == [""] { "stopping" } else { "awake" }
     }
   })
-}
-
-fn numbered(prefix: Str, count: Int, suffix: Str = "") -> List<Text> {
-  List.filled_by(count, i => "{prefix}{i}{suffix}")
 }
 
 test "a report of 300 outside hosts doesn't cost a busy machine its helper" {
@@ -869,9 +784,6 @@ fn expect_all_off_within(limit: Duration, edit group: List<Abandoned>) {
     expect group[next].snapshots.size <= 1 + group.count(it => it.doing is :off)
   }
 }
-
-// A report of calls both to and from each of these.
-fn busy_with(peers: List<Text>) -> Seen { Seen { connections: peers, working_for: peers } }
 
 test "machines that keep each other busy stop, though their work changes and their saves overlap" {
   with_server(() => {
@@ -1257,18 +1169,6 @@ test "whatever fails, an acknowledged pin, snapshot or stop is kept" {
   })
 }
 
-fn try_set_needs(person: TestClient, name: Str, needs: [Text]) -> Reply {
-  person.put("/machines/{name}/needs", json.object().put("machines", needs).finish())
-}
-
-fn set_needs(person: TestClient, name: Str, needs: [Text]) {
-  expect try_set_needs(person, name, needs).status() == 200
-}
-
-fn field_of(person: TestClient, name: Str, field: Str) -> Text {
-  person.get("/machines/{name}").json_at(field)
-}
-
 test "a machine may need up to 32 other registered machines, and any other list changes nothing" {
   with_server(() => {
     (ann, bob, workers) = (add_person("ann"), add_person("bob"), numbered("w", 33))
@@ -1386,13 +1286,6 @@ test "a file server waits until the notebook that needs it has saved its work an
     expect field_of(ann, "nb", "needs") == `["nfs"]`
   })
 }
-
-fn expect_starts(person: TestClient, start_now: [Text], later: [Text]) {
-  expect person.get("/starts").body
-    == json.object().put("start_now", start_now).put("later", later).finish()
-}
-
-fn try_wake(person: TestClient, name: Str) -> Reply { person.post("/machines/{name}/wake", "") }
 
 fn shows_wake(person: TestClient, name: Str) -> Bool {
   person.get("/machines/{name}").contains("wake_until")
@@ -1623,24 +1516,6 @@ test "a machine waits for a helper that has been told to stop, whichever way tha
     }
   })
 }
-
-fn try_hand_over(person: TestClient, name: Str, address: Str) -> Reply {
-  person.put("/machines/{name}/owner", json.object().put("owner", address).finish())
-}
-
-fn hand_over(person: TestClient, name: Str, new_owner: Str) {
-  expect try_hand_over(person, name, "{new_owner}@example.com").status() == 200
-}
-
-fn owner_of(person: TestClient, name: Str) -> Text {
-  person.get("/machines/{name}").text_at("owner").trim_suffix("@example.com")
-}
-
-fn try_pin(person: TestClient, name: Str) -> Reply {
-  person.put("/machines/{name}/pin", `{"hours":24}`)
-}
-
-const calculating = Seen { calculating: true }
 
 test "a handover moves all of an owner's rights at once, and outlasts a restart" {
   with_server(() => {
