@@ -5,17 +5,18 @@ import tasks
 import server/access_test { Customer }
 import server/request_search
 import server/scenarios {
-  Reply, TestClient, anonymous, as_user, checkpoint, kill, last_as_reply, power_loss, set_peer,
-  start, wait,
+  Reply, TestClient, anonymous, as_user, checkpoint, kill, power_loss, set_peer, start, wait,
 }
 import server/two_worlds
 import server/verbs { Verbs }
 import ./machine { Report, Revision, Snapshot }
 import ./scenes/helpers {
-  Seen, add_person, agent_for, busy_with, calculating, confirm_snapshot, confirm_stop,
-  expect_starts, field_of, hand_over, is_needed, keep_reporting, log_in, minutes_until_due,
-  numbered, orders_for, owner_of, path_of_person, quiet, register, report, set_needs, status_of,
-  told, try_add_person, try_hand_over, try_pin, try_register, try_set_needs, try_wake,
+  Seen, add_person, agent_for, busy_with, calculating, confirm_snapshot, confirm_stop, count_emails,
+  count_emails_to, expect_savings, expect_starts, field_of, hand_over, is_needed, keep_reporting,
+  last_email_to, log_in, minutes_until_due, numbered, orders_for, owner_of, path_of_person, quiet,
+  register, remove_person, report, set_needs, shows_wake, status_of, told, try_add_person,
+  try_hand_over, try_log_in, try_mark_stopped, try_pin, try_register, try_replace_key,
+  try_set_needs, try_wake,
 }
 
 with scenarios
@@ -47,7 +48,7 @@ test "a machine's name stays taken after a crash" {
     kill()
     start([])
     expect try_register(admin, "notebook").status() == 409
-    expect admin.get("/machines/notebook").json_at("hourly_cost") == "0.0416"
+    expect field_of(admin, "notebook", "hourly_cost") == "0.0416"
   })
 }
 
@@ -83,7 +84,7 @@ test "only an admin adds, lists and disables people" {
 
     ann_path = "/people/{people.text_at("people.1.id")}"
     for other in [ann, mia] {
-      expect try_add_person(other, "bo", "scientist").status() == 403
+      expect try_add_person(other, "bob", "scientist").status() == 403
       expect other.get("/people").status() == 403 and other.delete(ann_path).status() == 403
     }
 
@@ -96,7 +97,7 @@ test "only an admin adds, lists and disables people" {
 test "an admin who leaves can be disabled" {
   with_server(() => {
     (admin, leaver) = (log_in("admin"), add_person("leaver", "admin"))
-    expect admin.delete(path_of_person(admin, 1)).status() == 204
+    remove_person(admin, 1)
     expect leaver.get("/people").status() == 401
   })
 }
@@ -105,7 +106,7 @@ test "whatever someone's role is, an admin can disable them, and nobody else can
   (callers_role, targets_role) = (each(Role.all), each(Role.all))
   with_server(() => {
     admin = log_in("admin")
-    (caller, target) = (add_person("ann", callers_role.name), add_person("bo", targets_role.name))
+    (caller, target) = (add_person("ann", callers_role.name), add_person("bob", targets_role.name))
     expect caller.delete(path_of_person(admin, 1)).status() == 403  // That's their own account.
 
     statuses = (caller.delete(path_of_person(admin, 2)).status(), target.get("/machines").status())
@@ -136,8 +137,8 @@ test "an agent reports for its own machine, and can do nothing else" {
     ann = add_person("ann")
     (notebook, _) = (register(ann, "notebook"), register(ann, "db"))
     expect report(notebook, Seen { connections: ["db"] }).status() == 200
-    expect ann.get("/machines/notebook").json_at("connections") == `["db"]`
-    expect ann.get("/machines/db").json_at("connections") == "[]"
+    expect field_of(ann, "notebook", "connections") == `["db"]`
+    expect field_of(ann, "db", "connections") == "[]"
 
     expect notebook.get("/machines/db").status() == 401
     expect notebook.delete("/machines/notebook").status() == 401
@@ -208,9 +209,9 @@ test "whatever a route does, another machine's agent can't speak for mine" {
     ("snapshot", "only its own agent reports for a machine"),
     ("stopped", "only its agent, its owner or an admin says that a machine stopped"),
   )
-  other_owner = each("ann", "bo", "admin")
+  other_owner = each("ann", "bob", "admin")
   with_careless_server(() => {
-    (ann, _) = (add_person("ann"), add_person("bo"))
+    (ann, _) = (add_person("ann"), add_person("bob"))
     (db, notebook) = (register(ann, "db"), register(log_in(other_owner), "nb"))
     keep_reporting(1, [(db, Seen { unsaved_work: "r1" }), (notebook, Seen { connections: ["db"] })])
     wait(1m)
@@ -232,19 +233,19 @@ fn give(caller: http.SignedIn<Text>, request: http.Request, name: Str, id: Str) 
 }
 
 test "whatever a route does, only I or an admin hand my machine over, to someone who can sign in" {
-  caller = each("ann", "admin", "bo", "mia")
+  caller = each("ann", "admin", "bob", "mia")
   with_careless_server(() => {
     admin = log_in("admin")
     _ = register(add_person("ann"), "db")
-    _ = (add_person("bo"), add_person("leaver"), add_person("mia", "manager"))
-    (bo, leaver) = (path_of_person(admin, 2), path_of_person(admin, 3))
+    _ = (add_person("bob"), add_person("leaver"), add_person("mia", "manager"))
+    (bob, leaver) = (path_of_person(admin, 2), path_of_person(admin, 3))
     expect admin.delete(leaver).status() == 204
 
-    for person in [leaver, "/people/nobody", bo] {
+    for person in [leaver, "/people/nobody", bob] {
       since = checkpoint()
       status = log_in(caller).post(person.replace("/people", "/give/db"), "").status()
-      if person == bo and (caller == "ann" or caller == "admin") {
-        expect status == 204 and owner_of(admin, "db") == "bo"
+      if person == bob and (caller == "ann" or caller == "admin") {
+        expect status == 204 and owner_of(admin, "db") == "bob"
       } else {
         expect status == 500 and since.was_logged("only its owner or an admin hands a machine over")
         expect owner_of(admin, "db") == "ann"
@@ -256,7 +257,7 @@ test "whatever a route does, only I or an admin hand my machine over, to someone
 test "whatever a route does, a new owner doesn't inherit a warning that's partly spent" {
   with_careless_server(() => {
     admin = log_in("admin")
-    (db, _) = (register(admin, "db"), add_person("bo"))
+    (db, _) = (register(admin, "db"), add_person("bob"))
     keep_reporting(40, [(db, quiet)])
     since = checkpoint()
     expect admin.post(path_of_person(admin, 1).replace("/people", "/give/db"), "").status() == 500
@@ -277,10 +278,10 @@ test "only its owner or an admin replaces a machine's key or removes it, which e
   with_server(() => {
     (ann, mia) = (add_person("ann"), add_person("mia", "manager"))
     first = register(ann, "db")
-    expect mia.post("/machines/db/key", "").status() == 403
+    expect try_replace_key(mia, "db").status() == 403
     expect mia.delete("/machines/db").status() == 403
 
-    second = agent_for("db", ann.post("/machines/db/key", ""))
+    second = agent_for("db", try_replace_key(ann, "db"))
     expect report(first).status() == 401 and report(second).status() == 200
 
     expect log_in("admin").delete("/machines/db").status() == 204
@@ -293,10 +294,10 @@ test "only its owner or an admin replaces a machine's key or removes it, which e
 test "a disabled person's machines are still swept and stopped, but they aren't emailed" {
   with_server(() => {
     (admin, db) = (log_in("admin"), register(add_person("ann"), "db"))
-    expect admin.delete(path_of_person(admin, 1)).status() == 204
+    remove_person(admin, 1)
     since = checkpoint()
     keep_reporting(minutes_until_due, [(db, quiet)])
-    expect told(db) == "stop" and since.outgoing_calls("MAIL").is_empty()
+    expect told(db) == "stop" and count_emails(since) == 0
   })
 }
 
@@ -315,8 +316,8 @@ test "need is traced from real activity, and not from machines that keep each ot
     listing = ann.get("/machines")
     needed = List.filled_by(6, i => listing.json_at("machines.{i}.needed") == "true")
     expect needed == [true, true, true, false, false, true]
-    expect ann.get("/machines/c-db").json_at("kept_awake_by") == `["a-notebook"]`
-    expect ann.get("/machines/c-db").json_at("working_for") == `["b-worker"]`
+    expect field_of(ann, "c-db", "kept_awake_by") == `["a-notebook"]`
+    expect field_of(ann, "c-db", "working_for") == `["b-worker"]`
     expect ann.get("/machines/c-db").text_at("owner") == "ann@example.com"
   })
 }
@@ -340,8 +341,8 @@ test "odd names in a report don't cost a busy machine its helper" {
     busy = Seen { calculating: true, connections: ["db", "fe80::1", "", "S3.amazonaws.com"] }
     keep_reporting(120, [(notebook, busy), (db, quiet)])
     expect status_of(ann, "db") == "awake"
-    expect ann.get("/machines/db").json_at("kept_awake_by") == `["nb"]`
-    expect ann.get("/machines/nb").json_at("connections") == `["db","s3.amazonaws.com"]`
+    expect field_of(ann, "db", "kept_awake_by") == `["nb"]`
+    expect field_of(ann, "nb", "connections") == `["db","s3.amazonaws.com"]`
   })
 }
 
@@ -364,7 +365,7 @@ test "a report may name a machine in capitals, but nobody may register one so" {
     ann = add_person("ann")
     (notebook, db) = (register(ann, "nb"), register(ann, "db"))
     keep_reporting(120, [(notebook, Seen { calculating: true, connections: ["DB"] }), (db, quiet)])
-    expect ann.get("/machines/nb").json_at("connections") == `["db"]`
+    expect field_of(ann, "nb", "connections") == `["db"]`
     expect status_of(ann, "db") == "awake"
     expect try_register(ann, "DB").status() == 400 and ann.get("/machines/DB").status() == 404
   })
@@ -380,8 +381,7 @@ test "work for an oddly named host is real activity, and a connection to one has
       expect told(cache, calling_out) == told(plain)
     }
 
-    expect status_of(ann, "db") == "awake"
-      and ann.get("/machines/db").json_at("working_for") == "[]"
+    expect status_of(ann, "db") == "awake" and field_of(ann, "db", "working_for") == "[]"
     expect told(cache, calling_out) == "stop"
     expect report(cache, calling_out).text_at("stop_after") == report(plain).text_at("stop_after")
   })
@@ -481,12 +481,12 @@ test "a report's lists take any JSON string, and nothing else" {
     for wrong in ["[7]", "[null]", `[["db"]]`, `["db",{}]`, `"db"`, "null"] {
       refusal = report_with_json(notebook, field, wrong)
       expect refusal.status() == 400 and refusal.text_at("field").starts_with(field)
-      expect ann.get("/machines/nb").json_at(field) == "[]"
+      expect field_of(ann, "nb", field) == "[]"
     }
 
     odd = `["caf\udce9","\u0000","\u212a","\u0044b"]`  // The third is the Kelvin sign, and not a K.
     expect report_with_json(notebook, field, odd).status() == 200
-    expect ann.get("/machines/nb").json_at(field) == `["db"]`
+    expect field_of(ann, "nb", field) == `["db"]`
   })
 }
 
@@ -506,7 +506,7 @@ fn name_meant_by(host: Str) -> Text? {
 fn names_meant_by(hosts: [Text]) -> Set<Text> { Set.of(hosts.filter_map(it => name_meant_by(it))) }
 
 fn peers_shown(person: TestClient, name: Str, field: Str) -> Set<Text> {
-  Set.of(json.decode<List<Text>>(person.get("/machines/{name}").json_at(field)))
+  Set.of(json.decode<List<Text>>(field_of(person, name, field)))
 }
 
 test "however the strings in a report are spelled, its helpers count, and just its names show" (
@@ -526,7 +526,7 @@ test "however the strings in a report are spelled, its helpers count, and just i
     expect report(notebook, seen).status() == if is_too_large { 413 } else { 200 }
     if is_too_large { return }
 
-    expect admin.get("/machines/db").json_at("kept_awake_by").contains(`"nb"`)
+    expect field_of(admin, "db", "kept_awake_by").contains(`"nb"`)
     for (field, hosts) in [("connections", connections), ("working_for", served)] {
       (shown, meant) = (peers_shown(admin, "nb", field), names_meant_by(hosts))
       expect meant.has_all(shown) and shown.size == min(meant.size, 256)
@@ -536,24 +536,24 @@ test "however the strings in a report are spelled, its helpers count, and just i
 
 test "a pin keeps a machine and its helpers needed until it runs out or is taken off" {
   with_server(() => {
-    (ann, bo) = (add_person("ann"), add_person("bo"))
+    (ann, bob) = (add_person("ann"), add_person("bob"))
     agents = [
       (register(ann, "notebook"), Seen { connections: ["db"] }),
-      (register(bo, "db"), quiet),
+      (register(bob, "db"), quiet),
     ]
-    expect bo.put("/machines/notebook/pin", `{"hours":1}`).status() == 403
-    expect ann.put("/machines/notebook/pin", `{"hours":0}`).status() == 400
-    expect ann.put("/machines/notebook/pin", `{"hours":721}`).status() == 400
+    expect try_pin(bob, "notebook", hours: 1).status() == 403
+    expect try_pin(ann, "notebook", hours: 0).status() == 400
+    expect try_pin(ann, "notebook", hours: 721).status() == 400
 
-    expect ann.put("/machines/notebook/pin", `{"hours":1}`).is_time_near("pinned_until", 1h)
-    expect bo.delete("/machines/notebook/pin").status() == 403
+    expect try_pin(ann, "notebook", hours: 1).is_time_near("pinned_until", 1h)
+    expect bob.delete("/machines/notebook/pin").status() == 403
     keep_reporting(59, agents)
     expect is_needed(ann, "db")
     keep_reporting(1, agents)
     expect not is_needed(ann, "db")
 
     expect not ann.get("/machines/notebook").contains("pinned_until")
-    expect log_in("admin").put("/machines/notebook/pin", `{"hours":720}`).status() == 200
+    expect try_pin(log_in("admin"), "notebook", hours: 720).status() == 200
     expect ann.get("/machines/notebook").is_time_near("pinned_until", 720h)
     expect is_needed(ann, "db")
     expect ann.delete("/machines/notebook/pin").status() == 204
@@ -563,21 +563,21 @@ test "a pin keeps a machine and its helpers needed until it runs out or is taken
 
 test "the owner of an idle machine is warned, and any need for it withdraws the warning" {
   with_server(() => {
-    (ann, bo) = (add_person("ann"), add_person("bo"))
-    (db, notebook) = (register(ann, "db"), register(bo, "notebook"))
+    (ann, bob) = (add_person("ann"), add_person("bob"))
+    (db, notebook) = (register(ann, "db"), register(bob, "notebook"))
     agents = [(db, quiet), (notebook, Seen { human_activity: true })]
     keep_reporting(31, agents)
     expect status_of(ann, "db") == "awake"
 
     keep_reporting(1, agents)
     expect ann.get("/warnings").text_at("machines.0.name") == "db"
-    expect bo.get("/warnings").int_at("machines.size") == 0
+    expect bob.get("/warnings").int_at("machines.size") == 0
     expect report(db).text_at("stop_after").starts_with("2027-03-01T10:02:00")
     expect ann.get("/warnings").text_at("machines.0.stop_after") == report(db).text_at("stop_after")
 
     match each("activity", "pin", "connection") {
-      "activity" => _ = report(db, Seen { calculating: true })
-      "pin" => _ = ann.put("/machines/db/pin", `{"hours":1}`)
+      "activity" => _ = report(db, calculating)
+      "pin" => _ = try_pin(ann, "db", hours: 1)
       else => {
         _ = report(notebook, Seen { human_activity: true, connections: ["db"] })
         keep_reporting(1, agents)
@@ -621,7 +621,7 @@ test "a snapshot has to be of the work that was last reported, and only its owne
 
     _ = report(notebook, Seen { unsaved_work: "r2" })
     expect confirm_snapshot(notebook, "r1").status() == 409
-    expect ann.get("/machines/notebook").json_at("unsaved_work") == "true"
+    expect field_of(ann, "notebook", "unsaved_work") == "true"
 
     for _ in 0..2 { expect confirm_snapshot(notebook, "r2").status() == 204 }
     shown = ann.get("/machines/notebook")
@@ -641,13 +641,13 @@ test "no reply to anyone else depends on where a snapshot is" {
   set_time_limit(5m)
   is_asleep = each(false, true)
   two_worlds.run(with_quick_sweeps, worlds => {
-    (ann, bo, mia) = (add_person("ann"), add_person("bo"), add_person("mia", "manager"))
-    (notebook, db) = (register(ann, "notebook"), register(bo, "db"))
+    (ann, bob, mia) = (add_person("ann"), add_person("bob"), add_person("mia", "manager"))
+    (notebook, db) = (register(ann, "notebook"), register(bob, "db"))
     editing = Seen { unsaved_work: "r1", connections: ["db"] }
     keep_reporting(4, [(notebook, editing), (db, quiet)])
     _ = worlds.secretly_either(
       owner: ann,
-      outsiders: [bo, mia, db, anonymous()],
+      outsiders: [bob, mia, db, anonymous()],
       () => confirm_snapshot(notebook, "r1", "here"),
       () => confirm_snapshot(notebook, "r1", "somewhere-else"),
     )
@@ -668,7 +668,7 @@ test "an idle machine is told to stop when its warning runs out, and wakes with 
     wait(1m)
     expect told(db) == "stop" and told(db) == "stop" and status_of(ann, "db") == "stopping"
     expect ann.get("/warnings").text_at("machines.0.status") == "stopping"
-    expect ann.put("/machines/db/pin", `{"hours":1}`).text_at("error") == "stopping"
+    expect try_pin(ann, "db", hours: 1).text_at("error") == "stopping"
 
     confirm_stop(db)
     expect status_of(ann, "db") == "asleep" and ann.get("/warnings").int_at("machines.size") == 0
@@ -962,14 +962,14 @@ test "an order to stop is withdrawn at once by a new need, even under a used ide
 
 test "a machine that goes down unconfirmed holds its helper until its owner says that it stopped" {
   with_server(() => {
-    (ann, bo) = (add_person("ann"), add_person("bo"))
-    (notebook, db) = (register(ann, "notebook"), register(bo, "db"))
+    (ann, bob) = (add_person("ann"), add_person("bob"))
+    (notebook, db) = (register(ann, "notebook"), register(bob, "db"))
     keep_reporting(minutes_until_due, [(notebook, Seen { connections: ["db"] }), (db, quiet)])
     keep_reporting(10, [(db, quiet)])
     expect status_of(ann, "notebook") == "stopping" and status_of(ann, "db") == "awake"
 
-    expect bo.post("/machines/notebook/stopped", "").status() == 403
-    expect ann.post("/machines/notebook/stopped", "").status() == 204
+    expect try_mark_stopped(bob, "notebook").status() == 403
+    expect try_mark_stopped(ann, "notebook").status() == 204
     keep_reporting(31, [(db, quiet)])
     expect told(db) == "stop"
   })
@@ -1025,7 +1025,7 @@ test "managers see what each project avoided, from when a machine stopped as tol
     (gpu, db) = (register(ann, "gpu", "vision", "3"), register(ann, "db", "churn", "0.5"))
     confirm_stop(register(ann, "stopped-by-hand", "churn"))
     keep_reporting(minutes_until_due, [(gpu, quiet), (db, quiet)])
-    expect mia.get("/savings").int_at("projects.size") == 0
+    expect_savings(mia, [], total: "0.00")
 
     for agent in [gpu, db] { confirm_stop(agent) }
     wait(1h)
@@ -1036,13 +1036,12 @@ test "managers see what each project avoided, from when a machine stopped as tol
     expect ann.delete("/machines/db").status() == 204
     wait(1h)
 
-    expect mia.get("/savings").body
-      == `{"projects":[`
-        + `{"project":"churn","hours_asleep":24.00,"avoided_cost":12.00},`
-        + `{"project":"vision","hours_asleep":2.00,"avoided_cost":6.00}],"total":18.00}`
-    expect mia.get("/savings?from=2027-03-02").json_at("total") == "5.01"
-    expect mia.get("/savings?from=0001-01-01&to=2027-03-01").json_at("total") == "12.98"
-    expect mia.get("/savings?from=2027-03-03&to=9999-12-31").json_at("total") == "0.00"
+    vision = ("vision", "2.00", "6.00")
+    expect_savings(mia, [("churn", "24.00", "12.00"), vision], total: "18.00")
+    expect_savings(mia, [("churn", "10.03", "5.01")], total: "5.01", days: "from=2027-03-02")
+    first_day = "from=0001-01-01&to=2027-03-01"
+    expect_savings(mia, [("churn", "13.96", "6.98"), vision], total: "12.98", days: first_day)
+    expect_savings(mia, [], total: "0.00", days: "from=2027-03-03&to=9999-12-31")
     expect mia.get("/savings?from=2027-03-02&to=2027-03-01").status() == 400
     expect ann.get("/savings").status() == 403
   })
@@ -1055,23 +1054,23 @@ test "a machine that's still asleep counts up to now, and no further" {
     keep_reporting(minutes_until_due, [(db, quiet)])
     confirm_stop(db)
     wait(3h)
-    expect admin.get("/savings?to=2030-01-01").json_at("total") == "6.00"
+    expect_savings(admin, [("churn", "3.00", "6.00")], total: "6.00", days: "to=2030-01-01")
   })
 }
 
 test "each owner gets one email about the machines that a sweep warned of" {
   with_server(() => {
-    (ann, bo) = (add_person("ann"), add_person("bo"))
+    (ann, bob) = (add_person("ann"), add_person("bob"))
     since = checkpoint()
     keep_reporting(50, [
       (register(ann, "gpu"), quiet),
       (register(ann, "db"), quiet),
       (register(ann, "notebook"), Seen { human_activity: true }),
-      (register(bo, "cache"), quiet),
+      (register(bob, "cache"), quiet),
     ])
 
-    expect since.outgoing_calls("MAIL").size == 2
-    to_ann = last_as_reply(since.outgoing_calls("MAIL ann@example.com"))
+    expect count_emails(since) == 2
+    to_ann = last_email_to("ann", since)
     expect to_ann.contains("db will be shut down after 2027-03-01 10:02 UTC.")
       and to_ann.contains("gpu")
     expect not to_ann.contains("notebook") and not to_ann.contains("cache")
@@ -1084,35 +1083,35 @@ test "a warning's email outlasts a crash and the relay's outage, and leaves out 
     agents = [(register(ann, "gpu"), quiet), (register(ann, "db"), quiet)]
     set_peer("smtp", :down)
     keep_reporting(33, agents)
-    expect ann.put("/machines/gpu/pin", `{"hours":1}`).status() == 200
+    expect try_pin(ann, "gpu", hours: 1).status() == 200
     power_loss()
     start([])
 
     since = checkpoint()
     set_peer("smtp", :ok)
     keep_reporting(10, agents)
-    email = last_as_reply(since.outgoing_calls("MAIL ann@example.com"))
+    email = last_email_to("ann", since)
     expect email.contains("db will be shut down") and not email.contains("gpu")
   })
 }
 
 test "a late email still names an overdue machine, but not one whose name has a new owner" {
   with_quick_sweeps(() => {
-    (ann, bo) = (add_person("ann"), add_person("bo"))
+    (ann, bob) = (add_person("ann"), add_person("bob"))
     (gpu, db) = (register(ann, "gpu"), register(ann, "db"))
     set_peer("smtp", :down)
     keep_reporting(4, [(gpu, quiet), (db, quiet)])
     expect ann.delete("/machines/gpu").status() == 204
-    agents = [(register(bo, "gpu"), quiet), (db, quiet)]
+    agents = [(register(bob, "gpu"), quiet), (db, quiet)]
     keep_reporting(4, agents)
-    expect status_of(bo, "gpu") == "stopping" and status_of(ann, "db") == "stopping"
+    expect status_of(bob, "gpu") == "stopping" and status_of(ann, "db") == "stopping"
 
     since = checkpoint()
     set_peer("smtp", :ok)
     keep_reporting(15, agents)
-    email = last_as_reply(since.outgoing_calls("MAIL ann@example.com"))
+    email = last_email_to("ann", since)
     expect email.contains("db will be shut down") and not email.contains("gpu")
-    expect last_as_reply(since.outgoing_calls("MAIL bo@example.com")).contains("gpu")
+    expect last_email_to("bob", since).contains("gpu")
   })
 }
 
@@ -1124,15 +1123,15 @@ test "an owner hears once of each silence, but not of one that was this service'
     wait(1h)
     start([])
     keep_reporting(5, [(db, quiet)])
-    expect since.outgoing_calls("MAIL").is_empty()
+    expect count_emails(since) == 0
 
     for count in 1..=2 {
       _ = report(db)
       wait(20m)
-      expect since.outgoing_calls("MAIL").size == count
+      expect count_emails(since) == count
     }
 
-    expect last_as_reply(since.outgoing_calls("MAIL")).contains("db has been silent since")
+    expect last_email_to("ann", since).contains("db has been silent since")
   })
 }
 
@@ -1144,7 +1143,7 @@ test "when a pin races with an order to stop, just one of them wins" {
     wait(4s)
     expect status_of(admin, "db") == "warned"
     replies = simulate(only: [], () => tasks.map_index(2, i => {
-      if i == 0 { admin.put("/machines/db/pin", `{"hours":1}`) } else { report(db) }
+      if i == 0 { try_pin(admin, "db", hours: 1) } else { report(db) }
     }))
 
     expect (replies[0].status() == 200) != (replies[1].text_at("instruction") == "stop")
@@ -1158,7 +1157,7 @@ test "whatever fails, an acknowledged pin, snapshot or stop is kept" {
     (_, notebook, db) = (register(admin, "gpu"), register(admin, "nb"), register(admin, "db"))
     _ = report(notebook, Seen { unsaved_work: "r1" })
     replies = simulate(() => tasks.map_index(3, i => match i {
-      0 => admin.put("/machines/gpu/pin", `{"hours":1}`)
+      0 => try_pin(admin, "gpu", hours: 1)
       1 => confirm_snapshot(notebook, "r1")
       else => db.post("/agent/stopped", "")
     }))
@@ -1251,9 +1250,7 @@ test "a declared need keeps a quiet helper awake until the list is cleared" {
       (register(ann, "db"), quiet),
     ]
     set_needs(ann, "train", ["db"])
-    if is_pinned {
-      expect ann.put("/machines/train/pin", `{"hours":24}`).status() == 200
-    }
+    if is_pinned { expect try_pin(ann, "train", hours: 24).status() == 200 }
 
     keep_reporting(180, agents)
     expect status_of(ann, "db") == "awake"
@@ -1285,10 +1282,6 @@ test "a file server waits until the notebook that needs it has saved its work an
     expect_starts(ann, [], [])
     expect field_of(ann, "nb", "needs") == `["nfs"]`
   })
-}
-
-fn shows_wake(person: TestClient, name: Str) -> Bool {
-  person.get("/machines/{name}").contains("wake_until")
 }
 
 test "only its owner or an admin asks to wake a machine, or withdraws that" {
@@ -1390,7 +1383,7 @@ test "a pin alone wakes nothing, and a sleeping machine that isn't needed holds 
     set_needs(ann, "nb", ["api"])
     set_needs(ann, "api", ["db"])
     for agent in [notebook, api] { confirm_stop(agent) }
-    expect ann.put("/machines/nb/pin", `{"hours":24}`).status() == 200
+    expect try_pin(ann, "nb", hours: 24).status() == 200
     expect_starts(ann, [], [])
     keep_reporting(40, [(db, quiet)])
     expect status_of(ann, "db") == "warned"
@@ -1414,12 +1407,6 @@ fn stop_three_in_a_row(owner: TestClient) -> List<TestClient> {
   agents
 }
 
-// The avoided costs of "api", "db" and "nb".
-fn three_savings() -> List<Text> {
-  savings = log_in("admin").get("/savings")
-  List.filled_by(3, i => savings.json_at("projects.{i}.avoided_cost"))
-}
-
 test "a group wakes from the database up, and each one's savings end at its own report" {
   with_server(() => {
     (ann, bob) = (add_person("ann"), add_person("bob"))
@@ -1438,7 +1425,8 @@ test "a group wakes from the database up, and each one's savings end at its own 
     expect not shows_wake(ann, "nb") and try_wake(ann, "nb").status() == 409
 
     wait(1h)
-    expect three_savings() == ["60.20", "60.10", "60.30"]
+    slept = [("api", "10.03", "60.20"), ("db", "10.01", "60.10"), ("nb", "10.05", "60.30")]
+    expect_savings(log_in("admin"), slept, total: "180.60")
   })
 }
 
@@ -1458,7 +1446,8 @@ test "if nothing is started, the lists empty when the request ends, and savings 
     wait(1s)
     expect_starts(ann, [], [])
     wait(30m)
-    expect three_savings() == ["6.00", "6.00", "6.00"]
+    slept = [("api", "1.00", "6.00"), ("db", "1.00", "6.00"), ("nb", "1.00", "6.00")]
+    expect_savings(log_in("admin"), slept, total: "18.00")
   })
 }
 
@@ -1532,10 +1521,10 @@ test "a handover moves all of an owner's rights at once, and outlasts a restart"
     expect ann.get("/machines").text_at("machines.0.owner") == "bob@example.com"
     expect told(notebook, calculating) == "stay_awake"
     for refusal in [
-      try_pin(ann, "nb"),
+      try_pin(ann, "nb", hours: 24),
       try_set_needs(ann, "nb", []),
-      ann.post("/machines/nb/key", ""),
-      ann.post("/machines/nb/stopped", ""),
+      try_replace_key(ann, "nb"),
+      try_mark_stopped(ann, "nb"),
       ann.delete("/machines/nb"),
       try_hand_over(ann, "nb", "ann@example.com"),
     ] {
@@ -1544,7 +1533,7 @@ test "a handover moves all of an owner's rights at once, and outlasts a restart"
 
     expect bob.get("/machines/nb").contains("s3://")
       and not ann.get("/machines/nb").contains("s3://")
-    expect try_pin(bob, "nb").status() == 200
+    expect try_pin(bob, "nb", hours: 24).status() == 200
     hand_over(bob, "nb", "ann")
     expect owner_of(bob, "nb") == "ann"
   })
@@ -1555,19 +1544,18 @@ test "an admin hands over a removed person's machine, and its new owner is warne
     (admin, ann, bob) = (log_in("admin"), add_person("ann"), add_person("bob"))
     (train, since) = (register(ann, "train"), checkpoint())
     keep_reporting(1, [(train, calculating)])
-    expect admin.delete(path_of_person(admin, 1)).status() == 204
+    remove_person(admin, 1)
     expect try_hand_over(admin, "train", "ann@example.com").status() == 400
     hand_over(admin, "train", "bob")
     expect try_hand_over(bob, "train", "ann@example.com").status() == 400
 
     keep_reporting(60, [(train, calculating)])
     keep_reporting(33, [(train, quiet)])
-    expect since.outgoing_calls("MAIL").size == 1
-    expect last_as_reply(since.outgoing_calls("MAIL bob@example.com"))
-      .contains("train will be shut")
+    expect count_emails(since) == 1
+    expect last_email_to("bob", since).contains("train will be shut")
     expect bob.get("/warnings").text_at("machines.0.name") == "train"
 
-    expect bob.post("/machines/train/key", "").status() == 201 and report(train).status() == 401
+    expect try_replace_key(bob, "train").status() == 201 and report(train).status() == 401
   })
 }
 
@@ -1581,7 +1569,7 @@ test "a machine that's handed over keeps its pin, needs, connections and place o
     ]
     set_needs(ann, "nb", ["api"])
     set_needs(ann, "api", ["db"])
-    pinned_until = try_pin(ann, "api").json_at("pinned_until")
+    pinned_until = try_pin(ann, "api", hours: 24).json_at("pinned_until")
     keep_reporting(1, agents)
     before = ann.get("/machines/api").body
 
@@ -1616,8 +1604,7 @@ test "a sleeping machine that's handed over stays asleep, and its savings run on
 
     wait(5m)
     _ = report(gpu)
-    expect log_in("admin").get("/savings").json_at("projects")
-      == `[{"project":"churn","hours_asleep":4.00,"avoided_cost":8.00}]`
+    expect_savings(log_in("admin"), [("churn", "4.00", "8.00")], total: "8.00")
   })
 }
 
@@ -1662,8 +1649,7 @@ test "a new owner's address is matched as at login, and returned as it's spelled
       (" Zoë@example.com ", true),
       ("Zoë", false),
     ] {
-      login = json.object().put("name", address).put("password", "Zoë's password").finish()
-      expect (anonymous().post("/login", login).status() == 200) == is_match
+      expect (try_log_in(address, "Zoë's password").status() == 200) == is_match
       reply = try_hand_over(admin, "nb", address)
       expect reply.status() == if is_match { 200 } else { 400 }
       expect reply.contains("Zoë@example.com") == is_match
@@ -1689,9 +1675,7 @@ test "a warned machine's new owner is emailed, and gets all of the warning time"
     (admin, ann, bob) = (log_in("admin"), add_person("ann"), add_person("bob"))
     db = register(ann, "db")
     if is_relay_down { set_peer("smtp", :down) }
-    if is_ann_removed {
-      expect admin.delete(path_of_person(admin, 1)).status() == 204
-    }
+    if is_ann_removed { remove_person(admin, 1) }
 
     keep_reporting(minutes_until_due - 1, [(db, quiet)])
     since = checkpoint()
@@ -1701,9 +1685,8 @@ test "a warned machine's new owner is emailed, and gets all of the warning time"
     expect status_of(bob, "db") == "warned" and not is_needed(bob, "db")
 
     keep_reporting(29, [(db, quiet)])
-    expect told(db) == "stay_awake" and since.outgoing_calls("MAIL").size == 1
-    expect last_as_reply(since.outgoing_calls("MAIL bob@example.com"))
-      .contains("db will be shut down after 2027-03-01 10:31 UTC.")
+    expect told(db) == "stay_awake" and count_emails(since) == 1
+    expect last_email_to("bob", since).contains("db will be shut down after 2027-03-01 10:31 UTC.")
 
     wait(1m)
     expect told(db) == "stop"
@@ -1719,7 +1702,7 @@ test "naming a machine's present owner doesn't start its warning over, or email 
     (before, since) = (ann.get("/warnings").body, checkpoint())
     for caller in [ann, log_in("admin")] { hand_over(caller, "db", "ANN") }
     wait(4m)
-    expect ann.get("/warnings").body == before and since.outgoing_calls("MAIL").is_empty()
+    expect ann.get("/warnings").body == before and count_emails(since) == 0
   })
 }
 
@@ -1746,8 +1729,7 @@ test "an order to stop from before a handover may be confirmed, but isn't repeat
     hand_over(ann, "db", "bob")
     wait(10s)
     expect status_of(bob, "db") == "stopping"
-    expect last_as_reply(since.outgoing_calls("MAIL bob@example.com"))
-      .contains("db was told to stop before it became yours.")
+    expect last_email_to("bob", since).contains("db was told to stop before it became yours.")
 
     if not does_stop {
       keep_reporting(29, [(db, quiet)])
@@ -1758,13 +1740,8 @@ test "an order to stop from before a handover may be confirmed, but isn't repeat
 
     confirm_stop(db)
     wait(3h)
-    expect log_in("admin").get("/savings").json_at("total") == "6.00"
+    expect_savings(log_in("admin"), [("churn", "3.00", "6.00")], total: "6.00")
   })
-}
-
-fn expect_churn_saved(hours: Str, cost: Str) {
-  expect log_in("admin").get("/savings").json_at("projects")
-    == `[{"project":"churn","hours_asleep":` + hours + `,"avoided_cost":` + cost + "}]"
 }
 
 test "a sleep counts in full though the machine was handed over, and reported as it wound down" {
@@ -1782,14 +1759,14 @@ test "a sleep counts in full though the machine was handed over, and reported as
     start([])
     wait(1m)
     if does_owner_confirm {
-      expect bob.post("/machines/gpu/stopped", "").status() == 204
+      expect try_mark_stopped(bob, "gpu").status() == 204
     } else {
       confirm_stop(gpu)
     }
 
     wait(4h)
     _ = report(gpu)
-    expect_churn_saved("4.00", "8.00")
+    expect_savings(log_in("admin"), [("churn", "4.00", "8.00")], total: "8.00")
   })
 }
 
@@ -1809,7 +1786,7 @@ test "a sleep counts in full though its cycle broke up, and the machine reported
     for agent in [c, b] { confirm_stop(agent) }
     wait(2h)
     for (agent, seen) in ring { _ = report(agent, seen) }
-    expect_churn_saved("6.00", "6.00")
+    expect_savings(log_in("admin"), [("churn", "6.00", "6.00")], total: "6.00")
   })
 }
 
@@ -1825,7 +1802,7 @@ test "an order to stop counts for nothing once its warning is withdrawn, even un
 
     confirm_stop(gpu)
     wait(4h)
-    expect admin.get("/savings").json_at("projects") == "[]"
+    expect_savings(admin, [], total: "0.00")
   })
 }
 
@@ -1837,9 +1814,9 @@ test "a silent machine's new owner is told once, whether or not the old one had 
     wait(1m * minutes + 30s)
     hand_over(ann, "db", "bob")
     wait(1h)
-    expect since.outgoing_calls("MAIL ann@example.com").size == emails_to_ann
-    to_bob = since.outgoing_calls("MAIL bob@example.com")
-    expect to_bob.size == 1 and last_as_reply(to_bob).contains("db has been silent since")
+    expect count_emails_to("ann", since) == emails_to_ann
+    expect count_emails_to("bob", since) == 1
+    expect last_email_to("bob", since).contains("db has been silent since")
   })
 }
 
@@ -1855,9 +1832,7 @@ test "whatever fails, a handover and the new owner's warning are kept together" 
     is_bobs = owner_of(admin, "db") == "bob"
     if reply.end is :status(200) { expect is_bobs }
     expect (field_of(admin, "db", "stop_after") != stop_after) == is_bobs
-    expect scenarios.becomes_true(2m, () => {
-      since.outgoing_calls("MAIL bob@example.com").is_empty() != is_bobs
-    })
+    expect scenarios.becomes_true(2m, () => { (count_emails_to("bob", since) > 0) == is_bobs })
   })
 }
 
@@ -1867,7 +1842,7 @@ fn set_up_scientist(name: Str) -> Customer {
   agent = register(scientist, "{name}-notebook")
   _ = report(agent, Seen { unsaved_work: "r1", connections: ["{name}-notebook"] })
   _ = confirm_snapshot(agent, "r1")
-  _ = scientist.put("/machines/{name}-notebook/pin", `{"hours":1}`)
+  _ = try_pin(scientist, "{name}-notebook", hours: 1)
   confirm_stop(register(scientist, "{name}-db"))
   set_needs(scientist, "{name}-notebook", ["{name}-db"])
   expect try_wake(scientist, "{name}-db").status() == 200

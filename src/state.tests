@@ -32,7 +32,7 @@ fn is_allowed(was: Machine?, becomes: Machine?, user_id: Str = "", role: Int = 0
 }
 
 test "a new machine belongs to whoever registered it" {
-  expect is_allowed(none, anns_machine(), "ann") and not is_allowed(none, anns_machine(), "bo")
+  expect is_allowed(none, anns_machine(), "ann") and not is_allowed(none, anns_machine(), "bob")
 }
 
 test "a handover changes no avoided cost" {
@@ -47,7 +47,7 @@ test "a handover changes no avoided cost" {
   ]
   for was in phases {
     for becomes in phases {
-      broken = broken_by(in_phase(was), Machine { ..in_phase(becomes), owner: "bo" }, "ann")
+      broken = broken_by(in_phase(was), Machine { ..in_phase(becomes), owner: "bob" }, "ann")
       is_harmless =
         was == becomes or [was, becomes].all(it => it is :awake | :warned(_) | :asleep(none))
       expect (broken == "a handover changes no avoided cost") == not is_harmless
@@ -57,8 +57,8 @@ test "a handover changes no avoided cost" {
 
 // Nobody has an account here. A scene in main.tests tries people who have.
 test "a machine isn't handed to someone with no account" {
-  (was, (user_id, role)) = (anns_machine(), each(("ann", 0), ("bo", 0), ("bo", 2)))
-  expect broken_by(was, Machine { ..was, owner: "bo" }, user_id, role)
+  (was, (user_id, role)) = (anns_machine(), each(("ann", 0), ("bob", 0), ("bob", 2)))
+  expect broken_by(was, Machine { ..was, owner: "bob" }, user_id, role)
     == "only its owner or an admin hands a machine over, and only to someone who can sign in"
 }
 
@@ -78,7 +78,7 @@ test "only its owner or an admin pins, unpins or removes a machine" {
 fn needing(take needs: List<Text>) -> Machine { Machine { ..anns_machine(), needs } }
 
 test "only its owner or an admin changes a machine's needs, but a removed one leaves the list" {
-  (user_id, role) = each(("ann", 0), ("root", 2), ("bo", 0), ("mia", 1), ("", 0))
+  (user_id, role) = each(("ann", 0), ("root", 2), ("bob", 0), ("mia", 1), ("", 0))
   (needs, is_db_removed, is_open_to_all) = each<(List<Text>, Bool, Bool)>(
     (["nfs"], true, true),
     (["nfs"], false, false),

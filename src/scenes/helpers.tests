@@ -1,11 +1,14 @@
 // The steps that scenes share: first those of people, and then those of agents. A step that only
 // one subject needs is at the top of that subject's file.
 import json
-import server/scenarios { Reply, TestClient, anonymous, as_user, wait }
+import server/scenarios { Checkpoint, Reply, TestClient, anonymous, as_user, last_as_reply, wait }
+
+pub fn try_log_in(address: Str, password: Str) -> Reply {
+  anonymous().post("/login", json.object().put("name", address).put("password", password).finish())
+}
 
 pub fn log_in(name: Str) -> TestClient {
-  login = json.object().put("name", "{name}@example.com").put("password", "{name}'s password")
-  as_user(name).with_login(anonymous().post("/login", login.finish()))
+  as_user(name).with_login(try_log_in("{name}@example.com", "{name}'s password"))
 }
 
 pub fn try_add_person(admin: TestClient, name: Str, role: Str) -> Reply {
@@ -21,6 +24,10 @@ pub fn add_person(name: Str, role: Str = "scientist") -> TestClient {
 // The path of the person who joined in this place, from 0.
 pub fn path_of_person(admin: TestClient, place: Int) -> Text {
   "/people/{admin.get("/people").text_at("people.{place}.id")}"
+}
+
+pub fn remove_person(admin: TestClient, place: Int) {
+  expect admin.delete(path_of_person(admin, place)).status() == 204
 }
 
 pub fn try_register(
@@ -47,8 +54,16 @@ pub fn register(
   agent_for(name, try_register(owner, name, project, cost))
 }
 
-pub fn try_pin(person: TestClient, name: Str) -> Reply {
-  person.put("/machines/{name}/pin", `{"hours":24}`)
+pub fn try_replace_key(person: TestClient, name: Str) -> Reply {
+  person.post("/machines/{name}/key", "")
+}
+
+pub fn try_pin(person: TestClient, name: Str, hours: Int) -> Reply {
+  person.put("/machines/{name}/pin", json.object().put("hours", hours).finish())
+}
+
+pub fn try_mark_stopped(person: TestClient, name: Str) -> Reply {
+  person.post("/machines/{name}/stopped", "")
 }
 
 pub fn try_set_needs(person: TestClient, name: Str, needs: [Text]) -> Reply {
@@ -82,12 +97,36 @@ pub fn owner_of(person: TestClient, name: Str) -> Text {
 }
 
 pub fn is_needed(person: TestClient, name: Str) -> Bool {
-  person.get("/machines/{name}").json_at("needed") == "true"
+  field_of(person, name, "needed") == "true"
+}
+
+pub fn shows_wake(person: TestClient, name: Str) -> Bool {
+  person.get("/machines/{name}").contains("wake_until")
 }
 
 pub fn expect_starts(person: TestClient, start_now: [Text], later: [Text]) {
   expect person.get("/starts").body
     == json.object().put("start_now", start_now).put("later", later).finish()
+}
+
+// Each of `projects` is a name, its hours asleep and its avoided cost. `days` is a query string.
+pub fn expect_savings(person: TestClient, projects: [(Str, Str, Str)], total: Str, days: Str = "") {
+  rows = projects.map(((project, hours, cost)) => {
+    "\{\"project\":\"{project}\",\"hours_asleep\":{hours},\"avoided_cost\":{cost}}"
+  })
+
+  reply = person.get(if days.is_empty() { "/savings" } else { "/savings?{days}" })
+  expect reply.body == "\{\"projects\":[{rows.join(",")}],\"total\":{total}}"
+}
+
+pub fn count_emails(since: Checkpoint) -> Int { since.outgoing_calls("MAIL").size }
+
+pub fn count_emails_to(name: Str, since: Checkpoint) -> Int {
+  since.outgoing_calls("MAIL {name}@example.com").size
+}
+
+pub fn last_email_to(name: Str, since: Checkpoint) -> Reply {
+  last_as_reply(since.outgoing_calls("MAIL {name}@example.com"))
 }
 
 // The body of a report. `quiet` has nothing to tell.
