@@ -5,28 +5,29 @@ import tasks
 import server/access_test { Customer }
 import server/request_search
 import server/scenarios {
-  Reply, TestClient, anonymous, as_user, checkpoint, kill, power_loss, set_peer, start, wait,
+  Reply, TestClient, anonymous, checkpoint, kill, power_loss, set_peer, start, wait,
 }
 import server/two_worlds
 import server/verbs { Verbs }
 import ./machine { Report, Revision, Snapshot }
 import ./scenes/helpers {
-  Seen, add_person, agent_for, busy_with, calculating, confirm_snapshot, confirm_stop, count_emails,
+  Seen, add_person, busy_with, calculating, confirm_snapshot, confirm_stop, count_emails,
   count_emails_to, expect_savings, expect_starts, field_of, hand_over, is_needed, keep_reporting,
   last_email_to, log_in, minutes_until_due, numbered, orders_for, owner_of, path_of_person, quiet,
-  register, remove_person, report, set_needs, shows_wake, status_of, told, try_add_person,
-  try_hand_over, try_log_in, try_mark_stopped, try_pin, try_register, try_replace_key,
-  try_set_needs, try_wake,
+  register, remove_person, report, set_needs, shows_wake, status_of, told, try_hand_over,
+  try_log_in, try_mark_stopped, try_pin, try_register, try_replace_key, try_set_needs, try_wake,
 }
 
 with scenarios
 
-fn with_server(scene: fn()) { with_settings([], scene) }
+pub fn with_server(scene: fn()) { with_settings([], scene) }
 
 // Here a machine that's quiet from the start is due to stop after four minutes.
-fn with_quick_sweeps(scene: fn()) { with_settings(["IDLE_AFTER=1m", "WARNING_TIME=30s"], scene) }
+pub fn with_quick_sweeps(scene: fn()) {
+  with_settings(["IDLE_AFTER=1m", "WARNING_TIME=30s"], scene)
+}
 
-fn with_settings(more: [Str], scene: fn()) {
+pub fn with_settings(more: [Str], scene: fn()) {
   smtp = "SMTP={scenarios.mail_relay_address("smtp")}"
   var settings: List<Str> = [
     "ADMIN_EMAIL=admin@example.com",
@@ -37,113 +38,6 @@ fn with_settings(more: [Str], scene: fn()) {
 
   settings.extend(more)
   scenarios.run(main, settings: settings, scene)
-}
-
-test "a machine's name stays taken after a crash" {
-  with_server(() => {
-    admin = log_in("admin")
-    expect try_register(anonymous(), "notebook").status() == 401
-    expect try_register(admin, "notebook", cost: "0.0416").status() == 201
-
-    kill()
-    start([])
-    expect try_register(admin, "notebook").status() == 409
-    expect field_of(admin, "notebook", "hourly_cost") == "0.0416"
-  })
-}
-
-test "a bad name or cost is refused" {
-  with_server(() => {
-    admin = log_in("admin")
-    for name in ["", "Notebook", "..", "a/b", "é", "a".repeat(64)[..]] {
-      expect try_register(admin, name).status() == 400
-    }
-
-    for cost in ["-1", "10000.0001", "0.00001"] {
-      expect try_register(admin, "notebook", cost: cost).status() == 400
-    }
-  })
-}
-
-test "of two requests for one name, only one succeeds" {
-  with_server(() => {
-    admin = log_in("admin")
-    statuses = simulate(only: [], () => tasks.map_index(2, _ => try_register(admin, "db").status()))
-    expect statuses.has(201) and statuses.has(409)
-  })
-}
-
-test "only an admin adds, lists and disables people" {
-  with_server(() => {
-    (admin, ann, mia) = (log_in("admin"), add_person("ann"), add_person("mia", "manager"))
-    people = admin.get("/people")
-    expect [0, 1, 2].map(i => people.text_at("people.{i}.role"))
-      == ["admin", "scientist", "manager"]
-    expect try_add_person(admin, "ann", "scientist").status() == 409
-    expect try_add_person(admin, "second", "admin").status() == 201
-
-    ann_path = "/people/{people.text_at("people.1.id")}"
-    for other in [ann, mia] {
-      expect try_add_person(other, "bob", "scientist").status() == 403
-      expect other.get("/people").status() == 403 and other.delete(ann_path).status() == 403
-    }
-
-    expect try_register(ann, "first").status() == 201
-    expect admin.delete(ann_path).status() == 204
-    expect try_register(ann, "second").status() == 401
-  })
-}
-
-test "an admin who leaves can be disabled" {
-  with_server(() => {
-    (admin, leaver) = (log_in("admin"), add_person("leaver", "admin"))
-    remove_person(admin, 1)
-    expect leaver.get("/people").status() == 401
-  })
-}
-
-test "whatever someone's role is, an admin can disable them, and nobody else can" {
-  (callers_role, targets_role) = (each(Role.all), each(Role.all))
-  with_server(() => {
-    admin = log_in("admin")
-    (caller, target) = (add_person("ann", callers_role.name), add_person("bob", targets_role.name))
-    expect caller.delete(path_of_person(admin, 1)).status() == 403  // That's their own account.
-
-    statuses = (caller.delete(path_of_person(admin, 2)).status(), target.get("/machines").status())
-    expect statuses == if callers_role is :admin { (204, 401) } else { (403, 200) }
-  })
-}
-
-test "when two admins disable each other at once, one of them is left" {
-  with_server(() => {
-    admins = [log_in("admin"), add_person("second", "admin")]
-    paths = [path_of_person(admins[0], 1), path_of_person(admins[0], 0)]
-    _ = simulate(only: [], () => tasks.map_index(2, i => admins[i].delete(paths[i])))
-    expect admins.map(admin => admin.get("/people").status()).sorted() == [200, 401]
-  })
-}
-
-test "a new password ends the old sessions" {
-  with_server(() => {
-    ann = add_person("ann")
-    change = `{"old_password":"ann's password","new_password":"only ann knows this"}`
-    renewed = as_user("ann").with_login(ann.put("/me/password", change))
-    expect try_register(ann, "db").status() == 401 and try_register(renewed, "db").status() == 201
-  })
-}
-
-test "an agent reports for its own machine, and can do nothing else" {
-  with_server(() => {
-    ann = add_person("ann")
-    (notebook, _) = (register(ann, "notebook"), register(ann, "db"))
-    expect report(notebook, Seen { connections: ["db"] }).status() == 200
-    expect field_of(ann, "notebook", "connections") == `["db"]`
-    expect field_of(ann, "db", "connections") == "[]"
-
-    expect notebook.get("/machines/db").status() == 401
-    expect notebook.delete("/machines/notebook").status() == 401
-    expect report(ann).status() == 401 and report(anonymous()).status() == 401
-  })
 }
 
 // A server with routes that no real one has: an agent may say which machine it speaks for, and
@@ -271,23 +165,6 @@ test "a report that leaves something out is refused" {
     expect notebook.post("/agent/report", `{"human_activity":false}`).status() == 400
     without_work = json.encode(quiet).replace(`"unsaved_work":null,`, "")
     expect notebook.post("/agent/report", without_work).text_at("field") == "unsaved_work"
-  })
-}
-
-test "only its owner or an admin replaces a machine's key or removes it, which ends the old key" {
-  with_server(() => {
-    (ann, mia) = (add_person("ann"), add_person("mia", "manager"))
-    first = register(ann, "db")
-    expect try_replace_key(mia, "db").status() == 403
-    expect mia.delete("/machines/db").status() == 403
-
-    second = agent_for("db", try_replace_key(ann, "db"))
-    expect report(first).status() == 401 and report(second).status() == 200
-
-    expect log_in("admin").delete("/machines/db").status() == 204
-    expect ann.get("/machines/db").status() == 404
-    _ = register(mia, "db")
-    expect report(second).status() == 401
   })
 }
 
