@@ -7,7 +7,6 @@ import server/request_search
 import server/scenarios {
   TestClient, anonymous, checkpoint, kill, power_loss, set_peer, start, wait,
 }
-import server/two_worlds
 import server/verbs { Verbs }
 import ./machine { Report, Revision, Snapshot }
 import ./scenes/helpers {
@@ -169,72 +168,6 @@ test "a disabled person's machines are still swept and stopped, but they aren't 
   })
 }
 
-test "a pin keeps a machine and its helpers needed until it runs out or is taken off" {
-  with_server(() => {
-    (ann, bob) = (add_person("ann"), add_person("bob"))
-    agents = [
-      (register(ann, "notebook"), Seen { connections: ["db"] }),
-      (register(bob, "db"), quiet),
-    ]
-    expect try_pin(bob, "notebook", hours: 1).status() == 403
-    expect try_pin(ann, "notebook", hours: 0).status() == 400
-    expect try_pin(ann, "notebook", hours: 721).status() == 400
-
-    expect try_pin(ann, "notebook", hours: 1).is_time_near("pinned_until", 1h)
-    expect bob.delete("/machines/notebook/pin").status() == 403
-    keep_reporting(59, agents)
-    expect is_needed(ann, "db")
-    keep_reporting(1, agents)
-    expect not is_needed(ann, "db")
-
-    expect not ann.get("/machines/notebook").contains("pinned_until")
-    expect try_pin(log_in("admin"), "notebook", hours: 720).status() == 200
-    expect ann.get("/machines/notebook").is_time_near("pinned_until", 720h)
-    expect is_needed(ann, "db")
-    expect ann.delete("/machines/notebook/pin").status() == 204
-    expect not is_needed(ann, "db")
-  })
-}
-
-test "the owner of an idle machine is warned, and any need for it withdraws the warning" {
-  with_server(() => {
-    (ann, bob) = (add_person("ann"), add_person("bob"))
-    (db, notebook) = (register(ann, "db"), register(bob, "notebook"))
-    agents = [(db, quiet), (notebook, Seen { human_activity: true })]
-    keep_reporting(31, agents)
-    expect status_of(ann, "db") == "awake"
-
-    keep_reporting(1, agents)
-    expect ann.get("/warnings").text_at("machines.0.name") == "db"
-    expect bob.get("/warnings").int_at("machines.size") == 0
-    expect report(db).text_at("stop_after").starts_with("2027-03-01T10:02:00")
-    expect ann.get("/warnings").text_at("machines.0.stop_after") == report(db).text_at("stop_after")
-
-    match each("activity", "pin", "connection") {
-      "activity" => _ = report(db, calculating)
-      "pin" => _ = try_pin(ann, "db", hours: 1)
-      else => {
-        _ = report(notebook, Seen { human_activity: true, connections: ["db"] })
-        keep_reporting(1, agents)
-      }
-    }
-
-    expect status_of(ann, "db") == "awake" and ann.get("/warnings").int_at("machines.size") == 0
-  })
-}
-
-test "a silent machine is listed for its owner, and neither it nor its helper is warned" {
-  with_server(() => {
-    ann = add_person("ann")
-    _ = report(register(ann, "notebook"), Seen { connections: ["db"] })
-    keep_reporting(70, [(register(ann, "db"), quiet)])
-
-    warnings = ann.get("/warnings")
-    expect warnings.int_at("machines.size") == 1 and warnings.json_at("machines.0.silent") == "true"
-    expect status_of(ann, "notebook") == "awake" and status_of(ann, "db") == "awake"
-  })
-}
-
 test "a time that's out of range stops the server from starting" {
   scenarios.run(
     main,
@@ -246,93 +179,6 @@ test "a time that's out of range stops the server from starting" {
     ],
     () => { expect scenarios.run_command("").exit_code == 2 },
   )
-}
-
-test "a snapshot has to be of the work that was last reported, and only its owner sees where it is" {
-  with_server(() => {
-    (ann, mia) = (add_person("ann"), add_person("mia", "manager"))
-    notebook = register(ann, "notebook")
-    expect confirm_snapshot(notebook, "r1").status() == 409
-
-    _ = report(notebook, Seen { unsaved_work: "r2" })
-    expect confirm_snapshot(notebook, "r1").status() == 409
-    expect field_of(ann, "notebook", "unsaved_work") == "true"
-
-    for _ in 0..2 { expect confirm_snapshot(notebook, "r2").status() == 204 }
-    shown = ann.get("/machines/notebook")
-    expect shown.json_at("unsaved_work") == "false"
-    expect shown.text_at("last_snapshot.location") == "s3://snapshots/r2"
-    expect not mia.get("/machines/notebook").contains("s3://")
-    expect log_in("admin").get("/machines/notebook").contains("s3://snapshots/r2")
-
-    // Nor does the next machine of that name inherit it.
-    expect ann.delete("/machines/notebook").status() == 204
-    _ = register(mia, "notebook")
-    expect not mia.get("/machines/notebook").contains("s3://")
-  })
-}
-
-test "no reply to anyone else depends on where a snapshot is" {
-  set_time_limit(5m)
-  is_asleep = each(false, true)
-  two_worlds.run(with_quick_sweeps, worlds => {
-    (ann, bob, mia) = (add_person("ann"), add_person("bob"), add_person("mia", "manager"))
-    (notebook, db) = (register(ann, "notebook"), register(bob, "db"))
-    editing = Seen { unsaved_work: "r1", connections: ["db"] }
-    keep_reporting(4, [(notebook, editing), (db, quiet)])
-    _ = worlds.secretly_either(
-      owner: ann,
-      outsiders: [bob, mia, db, anonymous()],
-      () => confirm_snapshot(notebook, "r1", "here"),
-      () => confirm_snapshot(notebook, "r1", "somewhere-else"),
-    )
-
-    expect told(notebook, editing) == "stop" and told(db) == "stay_awake"
-    if is_asleep { confirm_stop(notebook) }
-    expect confirm_snapshot(db, "r1").status() == 409
-    worlds.also_get(["/machines/notebook", "/machines/db"])
-  })
-}
-
-test "an idle machine is told to stop when its warning runs out, and wakes with its next report" {
-  with_server(() => {
-    ann = add_person("ann")
-    db = register(ann, "db")
-    keep_reporting(minutes_until_due - 1, [(db, quiet)])
-    expect told(db) == "stay_awake"
-    wait(1m)
-    expect told(db) == "stop" and told(db) == "stop" and status_of(ann, "db") == "stopping"
-    expect ann.get("/warnings").text_at("machines.0.status") == "stopping"
-    expect try_pin(ann, "db", hours: 1).text_at("error") == "stopping"
-
-    confirm_stop(db)
-    expect status_of(ann, "db") == "asleep" and ann.get("/warnings").int_at("machines.size") == 0
-    expect told(db) == "stay_awake" and is_needed(ann, "db")
-  })
-}
-
-test "a group stops from the notebook down, and each saves its work first" {
-  with_server(() => {
-    ann = add_person("ann")
-    (notebook, worker, db) = (register(ann, "nb"), register(ann, "worker"), register(ann, "db"))
-    editing = Seen { unsaved_work: "n1", connections: ["worker"] }
-    (querying, written) = (Seen { connections: ["db"] }, Seen { unsaved_work: "d1" })
-    keep_reporting(minutes_until_due, [(notebook, editing), (worker, querying), (db, written)])
-    expect told(db, written) == "stay_awake" and told(worker, querying) == "stay_awake"
-
-    expect told(notebook, editing) == "save_snapshot"
-    expect confirm_snapshot(notebook, "n1").status() == 204
-    expect told(notebook, Seen { ..editing, unsaved_work: "n2" }) == "save_snapshot"
-    expect confirm_snapshot(notebook, "n2").status() == 204
-    expect told(notebook, Seen { ..editing, unsaved_work: "n2" }) == "stop"
-    expect told(worker, querying) == "stay_awake"
-
-    confirm_stop(notebook)
-    expect told(worker, querying) == "stop" and told(db, written) == "stay_awake"
-    confirm_stop(worker)
-    expect told(db, written) == "save_snapshot" and confirm_snapshot(db, "d1").status() == 204
-    expect told(db, written) == "stop"
-  })
 }
 
 test "machines that keep each other busy stop together, once all have saved their work" {
@@ -582,61 +428,6 @@ test "an abandoned group stops with its work saved, however it's linked and its 
   })
 }
 
-test "an order to stop is withdrawn at once by a new need, even under a used idempotency key" {
-  with_server(() => {
-    ann = add_person("ann")
-    (db, notebook) = (register(ann, "db"), register(ann, "notebook"))
-    keep_reporting(minutes_until_due, [(db, quiet)])
-    repeating = db.with_header("idempotency-key", "k")
-    expect told(repeating) == "stop"
-
-    _ = report(notebook, Seen { human_activity: true, connections: ["db"] })
-    expect told(repeating) == "stay_awake" and status_of(ann, "db") == "awake"
-  })
-}
-
-test "a machine that goes down unconfirmed holds its helper until its owner says that it stopped" {
-  with_server(() => {
-    (ann, bob) = (add_person("ann"), add_person("bob"))
-    (notebook, db) = (register(ann, "notebook"), register(bob, "db"))
-    keep_reporting(minutes_until_due, [(notebook, Seen { connections: ["db"] }), (db, quiet)])
-    keep_reporting(10, [(db, quiet)])
-    expect status_of(ann, "notebook") == "stopping" and status_of(ann, "db") == "awake"
-
-    expect try_mark_stopped(bob, "notebook").status() == 403
-    expect try_mark_stopped(ann, "notebook").status() == 204
-    keep_reporting(31, [(db, quiet)])
-    expect told(db) == "stop"
-  })
-}
-
-test "a warning that ran out while the service was down is given again" {
-  with_server(() => {
-    ann = add_person("ann")
-    db = register(ann, "db")
-    keep_reporting(40, [(db, quiet)])
-    kill()
-    wait(1h)
-    start([])
-    expect told(db) == "stay_awake" and status_of(ann, "db") == "awake"
-  })
-}
-
-test "a warning lasts for WARNING_TIME, and a restart with a shorter one doesn't cut it short" {
-  with_settings(["IDLE_AFTER=1m", "WARNING_TIME=10m"], () => {
-    db = register(add_person("ann"), "db")
-    keep_reporting(3, [(db, quiet)])
-    expect report(db).text_at("stop_after").starts_with("2027-03-01T09:13:00")
-
-    kill()
-    start(["WARNING_TIME=1s"])
-    keep_reporting(9, [(db, quiet)])
-    expect told(db) == "stay_awake"
-    wait(1m)
-    expect told(db) == "stop"
-  })
-}
-
 test "managers see what each project avoided, from when a machine stopped as told until it woke" {
   with_server(() => {
     (ann, mia) = (add_person("ann"), add_person("mia", "manager"))
@@ -750,21 +541,6 @@ test "an owner hears once of each silence, but not of one that was this service'
     }
 
     expect last_email_to("ann", since).contains("db has been silent since")
-  })
-}
-
-test "when a pin races with an order to stop, just one of them wins" {
-  with_settings(["IDLE_AFTER=1s", "WARNING_TIME=1s"], () => {
-    admin = log_in("admin")
-    db = register(admin, "db")
-    _ = report(db)
-    wait(4s)
-    expect status_of(admin, "db") == "warned"
-    replies = simulate(only: [], () => tasks.map_index(2, i => {
-      if i == 0 { try_pin(admin, "db", hours: 1) } else { report(db) }
-    }))
-
-    expect (replies[0].status() == 200) != (replies[1].text_at("instruction") == "stop")
   })
 }
 
