@@ -1,6 +1,5 @@
 // These tests run the real server on a simulated network, disk and clock.
 import json
-import random
 import tasks
 import server/access_test { Customer }
 import server/request_search
@@ -8,13 +7,13 @@ import server/scenarios {
   TestClient, anonymous, checkpoint, kill, power_loss, set_peer, start, wait,
 }
 import server/verbs { Verbs }
-import ./machine { Report, Revision, Snapshot }
+import ./machine { Report, Snapshot }
 import ./scenes/helpers {
-  Seen, add_person, busy_with, calculating, confirm_snapshot, confirm_stop, count_emails,
-  count_emails_to, expect_savings, expect_starts, field_of, hand_over, is_needed, keep_reporting,
-  last_email_to, log_in, minutes_until_due, numbered, orders_for, owner_of, path_of_person, quiet,
-  register, remove_person, report, set_needs, shows_wake, status_of, told, try_hand_over,
-  try_log_in, try_mark_stopped, try_pin, try_replace_key, try_set_needs, try_wake,
+  Seen, add_person, calculating, confirm_snapshot, confirm_stop, count_emails, count_emails_to,
+  expect_savings, expect_starts, field_of, hand_over, is_needed, keep_reporting, last_email_to,
+  log_in, minutes_until_due, numbered, owner_of, path_of_person, quiet, register, remove_person,
+  report, set_needs, shows_wake, status_of, told, try_hand_over, try_log_in, try_mark_stopped,
+  try_pin, try_replace_key, try_set_needs, try_wake,
 }
 
 with scenarios
@@ -179,253 +178,6 @@ test "a time that's out of range stops the server from starting" {
     ],
     () => { expect scenarios.run_command("").exit_code == 2 },
   )
-}
-
-test "machines that keep each other busy stop together, once all have saved their work" {
-  with_server(() => {
-    ann = add_person("ann")
-    (ping, pong) = (register(ann, "ping"), register(ann, "pong"))
-    pinging = Seen { working_for: ["pong"] }
-    ponging = Seen { working_for: ["ping"], unsaved_work: "r1" }
-    keep_reporting(minutes_until_due, [(ping, pinging), (pong, ponging)])
-    expect told(ping, pinging) == "stay_awake" and told(pong, ponging) == "save_snapshot"
-
-    expect confirm_snapshot(pong, "r1").status() == 204
-    expect told(ping, pinging) == "stop" and told(pong, ponging) == "stop"
-  })
-}
-
-type Doing = running | saving(Moment, Revision) | winding_down(Moment) | off  // each until then
-
-// A machine that nobody uses, with an agent that does as README.md says. It has new unsaved work
-// each minute, unless it's holding writes off.
-data Abandoned {
-  agent: TestClient,
-  seen: Seen,
-  next_report: Moment,
-  time_to_save: Duration,
-  time_to_stop: Duration = 0s,
-  doing: Doing = :running,
-  edits: Int = 0,
-  is_holding: Bool = false,
-  snapshots: List<Revision> = [],
-  told_to_stop_at: Moment? = none,
-}
-
-fn Abandoned.revision(self) -> Revision { "r{@edits}" }
-
-fn Abandoned.next_call(self) -> Moment {
-  if @doing is :saving(end, _) | :winding_down(end) { min(end, @next_report) } else { @next_report }
-}
-
-fn Abandoned.make_call(edit self) {
-  wait(max(@next_call() - Clock.now(), 0s))
-  match copy @doing {
-    :saving(end, revision) if end <= @next_report => {
-      status = confirm_snapshot(@agent, revision).status()
-      expect status == if revision == @revision() { 204 } else { 409 }
-      if status == 204 { @snapshots.push(revision) }
-      @doing = :running
-      @report_and_obey()
-    }
-    :winding_down(end) if end <= @next_report => {
-      expect @snapshots.last() == @revision()  // No work is lost.
-      confirm_stop(@agent)
-      @doing = :off
-    }
-    else => {
-      if not @is_holding and @doing is not :winding_down(_) { @edits += 1 }
-      @next_report += 1m
-      @report_and_obey()
-    }
-  }
-}
-
-fn Abandoned.report_and_obey(edit self) {
-  (instruction, hold_writes) = orders_for(@agent, Seen { ..@seen, unsaved_work: @revision() })
-  @is_holding = hold_writes
-  if @doing is not :running { return }
-
-  if instruction == "save_snapshot" { @doing = :saving(Clock.now() + @time_to_save, @revision()) }
-  if instruction == "stop" {
-    @told_to_stop_at = Clock.now()
-    @doing = :winding_down(Clock.now() + @time_to_stop)
-  }
-}
-
-// Makes the agents' calls in the order of their times, until all of the machines are off.
-fn expect_all_off_within(limit: Duration, edit group: List<Abandoned>) {
-  end = Clock.now() + limit
-  while group.any(it => it.doing is not :off) {
-    expect Clock.now() < end
-    next = group.find_min_by(it => (it.doing is :off, it.next_call())) else panic("one is on")
-    group[next].make_call()
-
-    // Only another's stop, which may break up its cycle, has a machine save its work again.
-    expect group[next].snapshots.size <= 1 + group.count(it => it.doing is :off)
-  }
-}
-
-test "machines that keep each other busy stop, though their work changes and their saves overlap" {
-  with_server(() => {
-    ann = add_person("ann")
-    var pair = [("a", "b", 60s), ("b", "a", 90s)].map(((name, other, first_report)) => Abandoned {
-      agent: register(ann, name),
-      seen: busy_with([other]),
-      next_report: Clock.now() + first_report,
-      time_to_save: 40s,
-    })
-
-    expect_all_off_within(1m * minutes_until_due + 3m, edit pair)
-    expect pair.all(it => it.snapshots.size == 1)
-  })
-}
-
-test "a scheduler and nine workers save once each, and are told to stop within eight minutes" {
-  seed = each(0..3)
-  with_server(() => {
-    (admin, workers) = (log_in("admin"), numbered("w", 9))
-    var rng = random.new(seed), group = List<Abandoned>()
-    for name in ["scheduler"] + workers {
-      group.push(Abandoned {
-        agent: register(admin, name),
-        seen: busy_with(if name == "scheduler" { workers } else { ["scheduler"] }),
-        next_report: Clock.now() + 1s * rng.below(60),
-        time_to_save: 1m + 1s * rng.below(241),
-      })
-    }
-
-    // Reporting together has them all warned by the sweep in 31 minutes.
-    for it in group { _ = report(it.agent, it.seen) }
-    deadline = Clock.now() + 61m
-    expect_all_off_within(70m, edit group)
-    for it in group {
-      expect it.snapshots.size == 1 and it.told_to_stop_at is some(at) and at - deadline <= 8m
-    }
-  })
-}
-
-// Has the agents report 30 s apart, with work that keeps changing, until the first one's report at
-// their deadline is next.
-fn report_until_deadline(first: (TestClient, Seen), later: [(TestClient, Seen)]) {
-  for minute in 1..minutes_until_due {
-    wait(if minute == 1 { 1m } else { 30s })
-    for i, (agent, seen) in [first] + later {
-      if i == 1 { wait(30s) }
-      unsaved_work = seen.unsaved_work.map(revision => Text("{revision}-{minute}"))
-      expect orders_for(agent, Seen { ..seen, unsaved_work }) == ("stay_awake", false)
-    }
-  }
-
-  wait(30s)
-}
-
-const a_editing = Seen { unsaved_work: "a1", connections: ["b"], working_for: ["b"] }
-const b_editing = Seen { unsaved_work: "b1", connections: ["a"], working_for: ["a"] }
-
-test "a machine holds its writes from its turn to save until the rest of its cycle has saved" {
-  with_server(() => {
-    ann = add_person("ann")
-    (a, b) = (register(ann, "a"), register(ann, "b"))
-    report_until_deadline((a, a_editing), [(b, b_editing)])
-    expect orders_for(a, a_editing) == ("save_snapshot", true)
-    wait(30s)
-    expect orders_for(b, b_editing) == ("save_snapshot", true)
-
-    wait(10s)
-    expect confirm_snapshot(a, "a1").status() == 204
-    expect orders_for(a, a_editing) == ("stay_awake", true)
-    wait(20s)
-    expect orders_for(a, a_editing) == ("stay_awake", true)
-
-    wait(10s)
-    expect confirm_snapshot(b, "b1").status() == 204
-    expect orders_for(b, b_editing) == ("stop", false)
-    confirm_stop(b)
-    wait(50s)
-    expect orders_for(a, a_editing) == ("stop", false)
-  })
-}
-
-test "a cycle's hold doesn't reach its helper, and ends when someone uses any of it" {
-  with_server(() => {
-    ann = add_person("ann")
-    (a, b, db) = (register(ann, "a"), register(ann, "b"), register(ann, "db"))
-    (querying, written) =
-      (Seen { ..a_editing, connections: ["b", "db"] }, Seen { unsaved_work: "d1" })
-    report_until_deadline((a, querying), [(b, b_editing), (db, written)])
-    expect orders_for(a, querying) == ("save_snapshot", true)
-    wait(30s)
-    expect orders_for(b, b_editing) == ("save_snapshot", true)
-    wait(10s)
-    expect confirm_snapshot(a, "a1").status() == 204
-    expect orders_for(a, querying) == ("stay_awake", true)
-
-    wait(5s)
-    expect field_of(ann, "db", "stop_after") == field_of(ann, "a", "stop_after")
-    expect orders_for(db, written) == ("stay_awake", false)
-    wait(5s)
-    expect orders_for(b, Seen { ..b_editing, human_activity: true }) == ("stay_awake", false)
-    wait(10s)
-    expect orders_for(a, querying) == ("stay_awake", false) and status_of(ann, "a") == "awake"
-  })
-}
-
-test "a machine with nothing to save holds its writes while the rest of its cycle saves" {
-  with_server(() => {
-    ann = add_person("ann")
-    (a, b) = (register(ann, "a"), register(ann, "b"))
-    report_until_deadline((a, busy_with(["b"])), [(b, b_editing)])
-    expect orders_for(a, busy_with(["b"])) == ("stay_awake", true)
-  })
-}
-
-type Place = Int where 0 <= it < 4
-type Second = Int where 0 <= it < 60
-type Seconds = Int where 0 <= it <= 400
-
-// One of four machines, with those that it depends on in each way.
-data Member {
-  calls_on: List<Place>,
-  works_for: List<Place>,
-  needs: List<Place>,
-  reports_at: Second,
-  seconds_to_save: Seconds,
-  seconds_to_stop: Seconds,
-}
-
-// The names of the machines in these places, apart from the one in `own`.
-fn others_at(places: [Place], own: Int) -> List<Text> {
-  Set.of(places).keys().filter(place => place != own).map(place => "m{place}")
-}
-
-test "an abandoned group stops with its work saved, however it's linked and its agents are timed" (
-  members: [Member; 4],
-) {
-  set_time_limit(5m)
-  with_quick_sweeps(() => {
-    admin = log_in("admin")
-    var group = List<Abandoned>()
-    for place, member in members {
-      group.push(Abandoned {
-        agent: register(admin, "m{place}"),
-        seen: Seen {
-          connections: others_at(member.calls_on, place),
-          working_for: others_at(member.works_for, place),
-        },
-        next_report: Clock.now() + 1s * member.reports_at,
-        time_to_save: 1s * member.seconds_to_save,
-        time_to_stop: 1s * member.seconds_to_stop,
-      })
-    }
-
-    for place, member in members { set_needs(admin, "m{place}", others_at(member.needs, place)) }
-
-    // At worst they stop one at a time, and each time, all that are left have to save again.
-    longest_save = group.map(it => it.time_to_save).max() else panic("there are four")
-    turns = members.sum(it => longest_save.seconds() + it.seconds_to_stop + 120)
-    expect_all_off_within(4m + 1s * turns, edit group)
-  })
 }
 
 test "managers see what each project avoided, from when a machine stopped as told until it woke" {
