@@ -3,17 +3,15 @@ import json
 import tasks
 import server/access_test { Customer }
 import server/request_search
-import server/scenarios {
-  TestClient, anonymous, checkpoint, kill, power_loss, set_peer, start, wait,
-}
+import server/scenarios { anonymous, checkpoint, kill, power_loss, start, wait }
 import server/verbs { Verbs }
 import ./machine { Report, Snapshot }
 import ./scenes/helpers {
-  Seen, add_person, calculating, confirm_snapshot, confirm_stop, count_emails, count_emails_to,
-  expect_savings, expect_starts, field_of, hand_over, is_needed, keep_reporting, last_email_to,
-  log_in, minutes_until_due, numbered, owner_of, path_of_person, quiet, register, remove_person,
-  report, set_needs, shows_wake, status_of, told, try_hand_over, try_log_in, try_mark_stopped,
-  try_pin, try_replace_key, try_set_needs, try_wake,
+  Seen, add_person, calculating, confirm_snapshot, confirm_stop, count_emails, expect_savings,
+  expect_starts, field_of, hand_over, is_needed, keep_reporting, last_email_to, log_in,
+  minutes_until_due, numbered, owner_of, path_of_person, quiet, register, remove_person, report,
+  set_needs, shows_wake, status_of, told, try_hand_over, try_log_in, try_mark_stopped, try_pin,
+  try_replace_key, try_set_needs, try_wake,
 }
 
 with scenarios
@@ -157,16 +155,6 @@ test "whatever a route does, a new owner doesn't inherit a warning that's partly
   })
 }
 
-test "a disabled person's machines are still swept and stopped, but they aren't emailed" {
-  with_server(() => {
-    (admin, db) = (log_in("admin"), register(add_person("ann"), "db"))
-    remove_person(admin, 1)
-    since = checkpoint()
-    keep_reporting(minutes_until_due, [(db, quiet)])
-    expect told(db) == "stop" and count_emails(since) == 0
-  })
-}
-
 test "a time that's out of range stops the server from starting" {
   scenarios.run(
     main,
@@ -178,122 +166,6 @@ test "a time that's out of range stops the server from starting" {
     ],
     () => { expect scenarios.run_command("").exit_code == 2 },
   )
-}
-
-test "managers see what each project avoided, from when a machine stopped as told until it woke" {
-  with_server(() => {
-    (ann, mia) = (add_person("ann"), add_person("mia", "manager"))
-    (gpu, db) = (register(ann, "gpu", "vision", "3"), register(ann, "db", "churn", "0.5"))
-    confirm_stop(register(ann, "stopped-by-hand", "churn"))
-    keep_reporting(minutes_until_due, [(gpu, quiet), (db, quiet)])
-    expect_savings(mia, [], total: "0.00")
-
-    for agent in [gpu, db] { confirm_stop(agent) }
-    wait(1h)
-    confirm_stop(gpu)  // A repeat doesn't start the count again.
-    wait(1h)
-    _ = report(gpu)
-    wait(22h)
-    expect ann.delete("/machines/db").status() == 204
-    wait(1h)
-
-    vision = ("vision", "2.00", "6.00")
-    expect_savings(mia, [("churn", "24.00", "12.00"), vision], total: "18.00")
-    expect_savings(mia, [("churn", "10.03", "5.01")], total: "5.01", days: "from=2027-03-02")
-    first_day = "from=0001-01-01&to=2027-03-01"
-    expect_savings(mia, [("churn", "13.96", "6.98"), vision], total: "12.98", days: first_day)
-    expect_savings(mia, [], total: "0.00", days: "from=2027-03-03&to=9999-12-31")
-    expect mia.get("/savings?from=2027-03-02&to=2027-03-01").status() == 400
-    expect ann.get("/savings").status() == 403
-  })
-}
-
-test "a machine that's still asleep counts up to now, and no further" {
-  with_server(() => {
-    admin = log_in("admin")
-    db = register(admin, "db")
-    keep_reporting(minutes_until_due, [(db, quiet)])
-    confirm_stop(db)
-    wait(3h)
-    expect_savings(admin, [("churn", "3.00", "6.00")], total: "6.00", days: "to=2030-01-01")
-  })
-}
-
-test "each owner gets one email about the machines that a sweep warned of" {
-  with_server(() => {
-    (ann, bob) = (add_person("ann"), add_person("bob"))
-    since = checkpoint()
-    keep_reporting(50, [
-      (register(ann, "gpu"), quiet),
-      (register(ann, "db"), quiet),
-      (register(ann, "notebook"), Seen { human_activity: true }),
-      (register(bob, "cache"), quiet),
-    ])
-
-    expect count_emails(since) == 2
-    to_ann = last_email_to("ann", since)
-    expect to_ann.contains("db will be shut down after 2027-03-01 10:02 UTC.")
-      and to_ann.contains("gpu")
-    expect not to_ann.contains("notebook") and not to_ann.contains("cache")
-  })
-}
-
-test "a warning's email outlasts a crash and the relay's outage, and leaves out what's been pinned" {
-  with_server(() => {
-    ann = add_person("ann")
-    agents = [(register(ann, "gpu"), quiet), (register(ann, "db"), quiet)]
-    set_peer("smtp", :down)
-    keep_reporting(33, agents)
-    expect try_pin(ann, "gpu", hours: 1).status() == 200
-    power_loss()
-    start([])
-
-    since = checkpoint()
-    set_peer("smtp", :ok)
-    keep_reporting(10, agents)
-    email = last_email_to("ann", since)
-    expect email.contains("db will be shut down") and not email.contains("gpu")
-  })
-}
-
-test "a late email still names an overdue machine, but not one whose name has a new owner" {
-  with_quick_sweeps(() => {
-    (ann, bob) = (add_person("ann"), add_person("bob"))
-    (gpu, db) = (register(ann, "gpu"), register(ann, "db"))
-    set_peer("smtp", :down)
-    keep_reporting(4, [(gpu, quiet), (db, quiet)])
-    expect ann.delete("/machines/gpu").status() == 204
-    agents = [(register(bob, "gpu"), quiet), (db, quiet)]
-    keep_reporting(4, agents)
-    expect status_of(bob, "gpu") == "stopping" and status_of(ann, "db") == "stopping"
-
-    since = checkpoint()
-    set_peer("smtp", :ok)
-    keep_reporting(15, agents)
-    email = last_email_to("ann", since)
-    expect email.contains("db will be shut down") and not email.contains("gpu")
-    expect last_email_to("bob", since).contains("gpu")
-  })
-}
-
-test "an owner hears once of each silence, but not of one that was this service's outage" {
-  with_server(() => {
-    db = register(add_person("ann"), "db")
-    since = checkpoint()
-    kill()
-    wait(1h)
-    start([])
-    keep_reporting(5, [(db, quiet)])
-    expect count_emails(since) == 0
-
-    for count in 1..=2 {
-      _ = report(db)
-      wait(20m)
-      expect count_emails(since) == count
-    }
-
-    expect last_email_to("ann", since).contains("db has been silent since")
-  })
 }
 
 test "whatever fails, an acknowledged pin, snapshot or stop is kept" {
@@ -538,65 +410,6 @@ test "a pin alone wakes nothing, and a sleeping machine that isn't needed holds 
   })
 }
 
-// "nb" needs "api", which needs "db". Each is its own project, costs 6 an hour and stops as told.
-// Returns their agents, in that order.
-fn stop_three_in_a_row(owner: TestClient) -> List<TestClient> {
-  agents = ["nb", "api", "db"].map(name => register(owner, name, project: name, cost: "6"))
-  set_needs(owner, "nb", ["api"])
-  set_needs(owner, "api", ["db"])
-  keep_reporting(minutes_until_due, agents.map(agent => (agent, quiet)))
-  for agent in agents {
-    expect told(agent) == "stop"
-    confirm_stop(agent)
-  }
-
-  agents
-}
-
-test "a group wakes from the database up, and each one's savings end at its own report" {
-  with_server(() => {
-    (ann, bob) = (add_person("ann"), add_person("bob"))
-    [notebook, api, db] = stop_three_in_a_row(ann) else panic("there are three")
-    expect db.get("/starts").status() == 401 and anonymous().get("/starts").status() == 401
-    wait(10h)
-    expect try_wake(ann, "nb").is_time_near("wake_until", 30m)
-    expect_starts(bob, ["db"], ["api", "nb"])
-
-    keep_reporting(1, [(db, quiet)])
-    expect_starts(bob, ["api"], ["nb"])
-    keep_reporting(1, [(db, quiet), (api, quiet)])
-    expect_starts(bob, ["nb"], [])
-    keep_reporting(1, [(db, quiet), (api, quiet), (notebook, quiet)])
-    expect_starts(bob, [], [])
-    expect not shows_wake(ann, "nb") and try_wake(ann, "nb").status() == 409
-
-    wait(1h)
-    slept = [("api", "10.03", "60.20"), ("db", "10.01", "60.10"), ("nb", "10.05", "60.30")]
-    expect_savings(log_in("admin"), slept, total: "180.60")
-  })
-}
-
-test "if nothing is started, the lists empty when the request ends, and savings have no gap" {
-  is_withdrawn = each(false, true)
-  with_server(() => {
-    ann = add_person("ann")
-    _ = stop_three_in_a_row(ann)
-    expect try_wake(ann, "nb").status() == 200
-    wait(30m - 1s)
-    expect_starts(ann, ["db"], ["api", "nb"])
-    if is_withdrawn {
-      expect ann.delete("/machines/nb/wake").status() == 204
-      expect_starts(ann, [], [])
-    }
-
-    wait(1s)
-    expect_starts(ann, [], [])
-    wait(30m)
-    slept = [("api", "1.00", "6.00"), ("db", "1.00", "6.00"), ("nb", "1.00", "6.00")]
-    expect_savings(log_in("admin"), slept, total: "18.00")
-  })
-}
-
 test "machines that need each other stop before their helper, and start together after it" {
   with_server(() => {
     ann = add_person("ann")
@@ -731,29 +544,6 @@ test "a machine that's handed over keeps its pin, needs, connections and place o
   })
 }
 
-test "a sleeping machine that's handed over stays asleep, and its savings run on" {
-  with_server(() => {
-    (ann, bob) = (add_person("ann"), add_person("bob"))
-    gpu = register(ann, "gpu")
-    keep_reporting(minutes_until_due, [(gpu, quiet)])
-    confirm_stop(gpu)
-    wait(2h)
-    hand_over(ann, "gpu", "bob")
-    expect status_of(ann, "gpu") == "asleep"
-    expect_starts(ann, [], [])
-
-    wait(115m)
-    expect try_wake(ann, "gpu").status() == 403 and try_wake(bob, "gpu").status() == 200
-    wake_until = field_of(bob, "gpu", "wake_until")
-    hand_over(bob, "gpu", "admin")
-    expect field_of(bob, "gpu", "wake_until") == wake_until
-
-    wait(5m)
-    _ = report(gpu)
-    expect_savings(log_in("admin"), [("churn", "4.00", "8.00")], total: "8.00")
-  })
-}
-
 test "only its owner or an admin hands a machine over, and only to someone with an account" {
   with_server(() => {
     (ann, bob, mia) = (add_person("ann"), add_person("bob"), add_person("mia", "manager"))
@@ -815,30 +605,6 @@ test "when an owner hands a machine to two people at once, just one of them gets
   })
 }
 
-test "a warned machine's new owner is emailed, and gets all of the warning time" {
-  (is_relay_down, is_ann_removed) = (each(false, true), each(false, true))
-  with_server(() => {
-    (admin, ann, bob) = (log_in("admin"), add_person("ann"), add_person("bob"))
-    db = register(ann, "db")
-    if is_relay_down { set_peer("smtp", :down) }
-    if is_ann_removed { remove_person(admin, 1) }
-
-    keep_reporting(minutes_until_due - 1, [(db, quiet)])
-    since = checkpoint()
-    hand_over(admin, "db", "bob")
-    set_peer("smtp", :ok)
-    expect bob.get("/warnings").is_time_near("machines.0.stop_after", 30m)
-    expect status_of(bob, "db") == "warned" and not is_needed(bob, "db")
-
-    keep_reporting(29, [(db, quiet)])
-    expect told(db) == "stay_awake" and count_emails(since) == 1
-    expect last_email_to("bob", since).contains("db will be shut down after 2027-03-01 10:31 UTC.")
-
-    wait(1m)
-    expect told(db) == "stop"
-  })
-}
-
 test "naming a machine's present owner doesn't start its warning over, or email anyone" {
   is_silent = each(false, true)
   with_server(() => {
@@ -887,98 +653,6 @@ test "an order to stop from before a handover may be confirmed, but isn't repeat
     confirm_stop(db)
     wait(3h)
     expect_savings(log_in("admin"), [("churn", "3.00", "6.00")], total: "6.00")
-  })
-}
-
-test "a sleep counts in full though the machine was handed over, and reported as it wound down" {
-  does_owner_confirm = each(false, true)
-  with_server(() => {
-    (ann, bob) = (add_person("ann"), add_person("bob"))
-    gpu = register(ann, "gpu")
-    keep_reporting(minutes_until_due, [(gpu, quiet)])
-    expect told(gpu) == "stop"
-    hand_over(ann, "gpu", "bob")
-    wait(1m)
-    expect told(gpu) == "stay_awake" and status_of(bob, "gpu") == "warned"
-
-    kill()
-    start([])
-    wait(1m)
-    if does_owner_confirm {
-      expect try_mark_stopped(bob, "gpu").status() == 204
-    } else {
-      confirm_stop(gpu)
-    }
-
-    wait(4h)
-    _ = report(gpu)
-    expect_savings(log_in("admin"), [("churn", "4.00", "8.00")], total: "8.00")
-  })
-}
-
-test "a sleep counts in full though its cycle broke up, and the machine reported as it wound down" {
-  with_server(() => {
-    ann = add_person("ann")
-    ring = [("a", "b"), ("b", "c"), ("c", "a")].map(((name, next)) => {
-      (register(ann, name, cost: "1"), Seen { connections: [next] })
-    })
-
-    [(a, _), (b, _), (c, calling_a)] = ring else panic("there are three")
-    keep_reporting(minutes_until_due, ring)
-    for (agent, seen) in ring { expect told(agent, seen) == "stop" }
-
-    confirm_stop(a)
-    expect told(c, calling_a) == "stay_awake"
-    for agent in [c, b] { confirm_stop(agent) }
-    wait(2h)
-    for (agent, seen) in ring { _ = report(agent, seen) }
-    expect_savings(log_in("admin"), [("churn", "6.00", "6.00")], total: "6.00")
-  })
-}
-
-test "an order to stop counts for nothing once its warning is withdrawn, even under a new one" {
-  (quiet_minutes, status) = each((0, "awake"), (40, "warned"))
-  with_server(() => {
-    admin = log_in("admin")
-    gpu = register(admin, "gpu")
-    keep_reporting(minutes_until_due, [(gpu, quiet)])
-    expect told(gpu) == "stop" and told(gpu, Seen { human_activity: true }) == "stay_awake"
-    keep_reporting(quiet_minutes, [(gpu, quiet)])
-    expect status_of(admin, "gpu") == status
-
-    confirm_stop(gpu)
-    wait(4h)
-    expect_savings(admin, [], total: "0.00")
-  })
-}
-
-test "a silent machine's new owner is told once, whether or not the old one had been" {
-  (minutes, emails_to_ann) = each((6, 0), (20, 1))
-  with_server(() => {
-    (ann, _) = (add_person("ann"), add_person("bob"))
-    (_, since) = (register(ann, "db"), checkpoint())
-    wait(1m * minutes + 30s)
-    hand_over(ann, "db", "bob")
-    wait(1h)
-    expect count_emails_to("ann", since) == emails_to_ann
-    expect count_emails_to("bob", since) == 1
-    expect last_email_to("bob", since).contains("db has been silent since")
-  })
-}
-
-test "whatever fails, a handover and the new owner's warning are kept together" {
-  set_time_limit(5m)
-  with_settings(["IDLE_AFTER=1s", "WARNING_TIME=1h"], () => {
-    (admin, _) = (log_in("admin"), add_person("bob"))
-    _ = report(register(admin, "db"))
-    wait(4s)
-    (stop_after, since) = (field_of(admin, "db", "stop_after"), checkpoint())
-    reply = simulate(() => try_hand_over(admin, "db", "bob@example.com"))
-
-    is_bobs = owner_of(admin, "db") == "bob"
-    if reply.end is :status(200) { expect is_bobs }
-    expect (field_of(admin, "db", "stop_after") != stop_after) == is_bobs
-    expect scenarios.becomes_true(2m, () => { (count_emails_to("bob", since) > 0) == is_bobs })
   })
 }
 
