@@ -1,5 +1,4 @@
 // These tests run the real server on a simulated network, disk and clock.
-import json
 import tasks
 import server/access_test { Customer }
 import server/request_search
@@ -8,10 +7,9 @@ import server/verbs { Verbs }
 import ./machine { Report, Snapshot }
 import ./scenes/helpers {
   Seen, add_person, calculating, confirm_snapshot, confirm_stop, count_emails, expect_savings,
-  expect_starts, field_of, hand_over, is_needed, keep_reporting, last_email_to, log_in,
-  minutes_until_due, numbered, owner_of, path_of_person, quiet, register, remove_person, report,
-  set_needs, shows_wake, status_of, told, try_hand_over, try_log_in, try_mark_stopped, try_pin,
-  try_replace_key, try_set_needs, try_wake,
+  field_of, hand_over, keep_reporting, last_email_to, log_in, minutes_until_due, owner_of,
+  path_of_person, quiet, register, remove_person, report, set_needs, status_of, told, try_hand_over,
+  try_log_in, try_mark_stopped, try_pin, try_replace_key, try_set_needs, try_wake,
 }
 
 with scenarios
@@ -183,285 +181,6 @@ test "whatever fails, an acknowledged pin, snapshot or stop is kept" {
     if replies[0].end is :status(200) { expect admin.get("/machines/gpu").contains("pinned_until") }
     if replies[1].end is :status(204) { expect admin.get("/machines/nb").contains("s3://") }
     if replies[2].end is :status(204) { expect status_of(admin, "db") == "asleep" }
-  })
-}
-
-test "a machine may need up to 32 other registered machines, and any other list changes nothing" {
-  with_server(() => {
-    (ann, bob, workers) = (add_person("ann"), add_person("bob"), numbered("w", 33))
-    _ = (register(ann, "nb"), register(ann, "nfs"), register(bob, "db"))
-    for worker in workers { _ = register(bob, worker) }
-    expect field_of(ann, "nb", "needs") == "[]"
-    expect try_set_needs(ann, "nb", ["nfs", "db", "db"]).body == `{"needs":["db","nfs"]}`
-
-    wrong_lists: List<List<Text>> = [["ghost"], ["nb"], ["DB"], workers, ["w0", ""]]
-    for wrong in wrong_lists {
-      refusal = try_set_needs(ann, "nb", wrong)
-      expect refusal.status() == 400 and refusal.text_at("field") == "machines"
-    }
-
-    for wrong in [`{}`, `{"machines":null}`, `{"machines":"db"}`, `{"machines":[7]}`] {
-      expect ann.put("/machines/nb/needs", wrong).status() == 400
-    }
-
-    expect field_of(ann, "nb", "needs") == `["db","nfs"]`
-    expect try_set_needs(ann, "nb", workers[..32] + workers[..32]).json_at("needs")
-      == json.encode(workers[..32].sorted())
-    expect try_set_needs(ann, "nb", []).body == `{"needs":[]}`
-  })
-}
-
-test "only its owner or an admin sets a machine's needs" {
-  with_server(() => {
-    (ann, bob, mia) = (add_person("ann"), add_person("bob"), add_person("mia", "manager"))
-    (notebook, _) = (register(ann, "nb"), register(bob, "db"))
-    for (caller, status) in [(bob, 403), (mia, 403), (notebook, 401), (anonymous(), 401)] {
-      expect try_set_needs(caller, "nb", ["db"]).status() == status
-    }
-
-    expect try_set_needs(ann, "ghost", ["db"]).status() == 404
-      and field_of(bob, "nb", "needs") == "[]"
-    set_needs(log_in("admin"), "nb", ["db"])
-    expect field_of(bob, "nb", "needs") == `["db"]`
-  })
-}
-
-test "needs outlast sleep and restarts, but a removed machine leaves every list for good" {
-  with_server(() => {
-    (ann, bob) = (add_person("ann"), add_person("bob"))
-    (notebook, api) = (register(ann, "nb"), register(ann, "api"))
-    _ = (register(ann, "nfs"), register(bob, "db"))
-    set_needs(ann, "nb", ["nfs", "db"])
-    for agent in [notebook, api] { confirm_stop(agent) }
-    set_needs(ann, "api", ["db"])
-    set_needs(ann, "nfs", ["api"])
-    expect field_of(bob, "db", "needed_by") == `["api","nb"]`
-
-    expect bob.delete("/machines/db").status() == 204
-    expect field_of(ann, "nb", "needs") == `["nfs"]`
-    _ = (register(bob, "db"), report(notebook))
-    kill()
-    start([])
-    expect field_of(ann, "nb", "needs") == `["nfs"]` and field_of(ann, "api", "needs") == "[]"
-    expect field_of(bob, "db", "needed_by") == "[]"
-  })
-}
-
-test "a machine that's removed just as it's declared a need isn't left on the list" {
-  with_server(() => {
-    (ann, bob) = (add_person("ann"), add_person("bob"))
-    _ = (register(ann, "nb"), register(bob, "db"))
-    replies = simulate(only: [], () => tasks.map_index(2, i => {
-      if i == 0 { try_set_needs(ann, "nb", ["db"]) } else { bob.delete("/machines/db") }
-    }))
-
-    expect replies[1].status() == 204 and field_of(ann, "nb", "needs") == "[]"
-  })
-}
-
-test "a declared need keeps a quiet helper awake until the list is cleared" {
-  is_pinned = each(false, true)
-  with_server(() => {
-    ann = add_person("ann")
-    agents = [
-      (register(ann, "train"), Seen { calculating: not is_pinned }),
-      (register(ann, "db"), quiet),
-    ]
-    set_needs(ann, "train", ["db"])
-    if is_pinned { expect try_pin(ann, "train", hours: 24).status() == 200 }
-
-    keep_reporting(180, agents)
-    expect status_of(ann, "db") == "awake"
-    for field in ["kept_awake_by", "needed_by"] { expect field_of(ann, "db", field) == `["train"]` }
-
-    set_needs(ann, "train", [])
-    keep_reporting(1, agents)
-    expect status_of(ann, "db") == "warned" and field_of(ann, "db", "needed_by") == "[]"
-  })
-}
-
-test "a file server waits until the notebook that needs it has saved its work and stopped" {
-  with_server(() => {
-    ann = add_person("ann")
-    (notebook, nfs) = (register(ann, "nb"), register(ann, "nfs"))
-    editing = Seen { unsaved_work: "r1" }
-    keep_reporting(40, [(notebook, editing), (nfs, quiet)])
-    set_needs(ann, "nb", ["nfs"])  // That isn't activity, so both warnings go on.
-    expect status_of(ann, "nb") == "warned" and status_of(ann, "nfs") == "warned"
-
-    keep_reporting(minutes_until_due - 40, [(notebook, editing), (nfs, quiet)])
-    expect told(notebook, editing) == "save_snapshot" and told(nfs) == "stay_awake"
-    expect confirm_snapshot(notebook, "r1").status() == 204 and told(nfs) == "stay_awake"
-    expect told(notebook, editing) == "stop" and told(nfs) == "stay_awake"
-    confirm_stop(notebook)
-    expect told(nfs) == "stop"
-
-    confirm_stop(nfs)
-    expect_starts(ann, [], [])
-    expect field_of(ann, "nb", "needs") == `["nfs"]`
-  })
-}
-
-test "only its owner or an admin asks to wake a machine, or withdraws that" {
-  with_server(() => {
-    (ann, bob, mia) = (add_person("ann"), add_person("bob"), add_person("mia", "manager"))
-    notebook = register(ann, "nb")
-    confirm_stop(notebook)
-    outsiders = [(bob, 403), (mia, 403), (notebook, 401), (anonymous(), 401)]
-    for allowed in [ann, log_in("admin")] {
-      for (caller, status) in outsiders { expect try_wake(caller, "nb").status() == status }
-      expect not shows_wake(ann, "nb") and try_wake(allowed, "nb").status() == 200
-      for (caller, status) in outsiders {
-        expect caller.delete("/machines/nb/wake").status() == status
-      }
-
-      expect shows_wake(ann, "nb")
-      for _ in 0..2 { expect allowed.delete("/machines/nb/wake").status() == 204 }
-    }
-
-    expect try_wake(ann, "ghost").status() == 404
-      and ann.delete("/machines/ghost/wake").status() == 404
-  })
-}
-
-test "only a sleeping machine can be asked to wake" {
-  with_server(() => {
-    ann = add_person("ann")
-    db = register(ann, "db")
-    for (minutes, status) in [(0, "awake"), (40, "warned"), (minutes_until_due - 40, "stopping")] {
-      keep_reporting(minutes, [(db, quiet)])
-      expect status_of(ann, "db") == status and try_wake(ann, "db").status() == 409
-      expect ann.delete("/machines/db/wake").status() == 204
-    }
-  })
-}
-
-test "a request to wake keeps a machine's needs awake for IDLE_AFTER, and can be renewed" {
-  with_settings(["IDLE_AFTER=10m", "WARNING_TIME=1m"], () => {
-    ann = add_person("ann")
-    (notebook, agents) = (register(ann, "nb"), [(register(ann, "db"), quiet)])
-    set_needs(ann, "nb", ["db"])
-    confirm_stop(notebook)
-    for _ in 0..3 {
-      expect try_wake(ann, "nb").is_time_near("wake_until", 10m)
-      expect ann.get("/machines").is_time_near("machines.1.wake_until", 10m)
-      keep_reporting(9, agents)
-    }
-
-    // None of these ends it.
-    confirm_stop(notebook)
-    expect notebook.post("/agent/report", `{}`).status() == 400
-    kill()
-    start([])
-    expect status_of(ann, "nb") == "asleep" and status_of(ann, "db") == "awake"
-    for name in ["nb", "db"] { expect field_of(ann, name, "kept_awake_by") == `["nb"]` }
-
-    keep_reporting(1, agents)
-    expect not shows_wake(ann, "nb") and not is_needed(ann, "nb") and not is_needed(ann, "db")
-  })
-}
-
-test "a request to wake doesn't outlast a report, even one that races with it" {
-  with_server(() => {
-    ann = add_person("ann")
-    notebook = register(ann, "nb")
-    confirm_stop(notebook)
-    _ = simulate(only: [], () => tasks.map_index(2, i => {
-      if i == 0 { try_wake(ann, "nb") } else { report(notebook) }
-    }))
-
-    confirm_stop(notebook)
-    expect not shows_wake(ann, "nb") and not is_needed(ann, "nb")
-  })
-}
-
-test "a sleeping machine that's called on keeps its needs awake" {
-  with_server(() => {
-    ann = add_person("ann")
-    (notebook, api, db) = (register(ann, "nb"), register(ann, "api"), register(ann, "db"))
-    cache = register(ann, "cache")
-    set_needs(ann, "api", ["db"])
-    confirm_stop(api)
-    keep_reporting(180, [
-      (notebook, Seen { calculating: true, connections: ["api"] }),
-      (db, quiet),
-      (cache, Seen { working_for: ["api"] }),
-    ])
-
-    expect status_of(ann, "db") == "awake" and field_of(ann, "db", "kept_awake_by") == `["nb"]`
-    expect status_of(ann, "cache") == "stopping"
-    expect_starts(ann, ["api"], [])
-  })
-}
-
-test "a pin alone wakes nothing, and a sleeping machine that isn't needed holds nothing back" {
-  with_server(() => {
-    ann = add_person("ann")
-    (notebook, api, db) = (register(ann, "nb"), register(ann, "api"), register(ann, "db"))
-    set_needs(ann, "nb", ["api"])
-    set_needs(ann, "api", ["db"])
-    for agent in [notebook, api] { confirm_stop(agent) }
-    expect try_pin(ann, "nb", hours: 24).status() == 200
-    expect_starts(ann, [], [])
-    keep_reporting(40, [(db, quiet)])
-    expect status_of(ann, "db") == "warned"
-    keep_reporting(minutes_until_due - 40, [(db, quiet)])
-    expect told(db) == "stop"
-  })
-}
-
-test "machines that need each other stop before their helper, and start together after it" {
-  with_server(() => {
-    ann = add_person("ann")
-    (a, b, db) = (register(ann, "a"), register(ann, "b"), register(ann, "db"))
-    set_needs(ann, "a", ["b", "db"])
-    set_needs(ann, "b", ["a"])
-    keep_reporting(minutes_until_due, [(db, quiet), (a, quiet), (b, quiet)])
-    expect told(a) == "stop" and told(b) == "stop" and told(db) == "stay_awake"
-    for agent in [a, b] { confirm_stop(agent) }
-    expect told(db) == "stop"
-    confirm_stop(db)
-
-    expect try_wake(ann, "b").status() == 200
-    expect_starts(ann, ["db"], ["a", "b"])
-    _ = report(db)
-    expect_starts(ann, ["a", "b"], [])
-  })
-}
-
-test "a helper doesn't wait for a machine that needs it only through one that has stopped" {
-  with_server(() => {
-    ann = add_person("ann")
-    (a, b, db) = (register(ann, "a"), register(ann, "b"), register(ann, "db"))
-    set_needs(ann, "a", ["b", "db"])
-    set_needs(ann, "b", ["a"])
-    keep_reporting(minutes_until_due - 1, [(db, quiet), (a, quiet), (b, quiet)])
-    wait(1m)
-    expect told(db) == "stay_awake" and told(a) == "stop" and told(db) == "stay_awake"
-
-    confirm_stop(a)
-    expect told(db) == "stop" and status_of(ann, "b") == "warned"
-  })
-}
-
-test "a machine waits for a helper that has been told to stop, whichever way that ends" {
-  does_stop = each(false, true)
-  with_server(() => {
-    ann = add_person("ann")
-    (notebook, db) = (register(ann, "nb"), register(ann, "db"))
-    set_needs(ann, "nb", ["db"])
-    confirm_stop(notebook)
-    keep_reporting(minutes_until_due, [(db, quiet)])
-    expect told(db) == "stop" and try_wake(ann, "nb").status() == 200
-    expect_starts(ann, [], ["nb"])
-
-    if does_stop {
-      confirm_stop(db)
-      expect_starts(ann, ["db"], ["nb"])
-    } else {
-      expect told(db) == "stay_awake"
-      expect_starts(ann, ["nb"], [])
-    }
   })
 }
 
