@@ -34,6 +34,18 @@ test "a bad name or cost is refused" {
   })
 }
 
+test "a machine may cost nothing, and its project takes 1 to 200 bytes" {
+  with_server(() => {
+    ann = add_person("ann")
+    expect try_register(ann, "free", cost: "0").status() == 201
+    expect try_register(ann, "longest", project: "é".repeat(100)).status() == 201
+    for count in [0, 101] {
+      refusal = try_register(ann, "nb", project: "é".repeat(count))
+      expect refusal.status() == 400 and refusal.text_at("field") == "project"
+    }
+  })
+}
+
 test "of two requests for one name, only one succeeds" {
   with_server(() => {
     admin = log_in("admin")

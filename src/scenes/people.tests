@@ -1,9 +1,12 @@
 // People's accounts, roles and sessions.
 import tasks
-import server/scenarios { as_user }
+import server/scenarios { anonymous, as_user }
 import ../access { Role }
 import ../main { with_server }
-import ./helpers { add_person, log_in, path_of_person, remove_person, try_add_person, try_register }
+import ./helpers {
+  add_person, field_of, log_in, path_of_person, register, remove_person, try_add_person, try_log_in,
+  try_register,
+}
 
 with scenarios
 
@@ -57,11 +60,45 @@ test "when two admins disable each other at once, one of them is left" {
   })
 }
 
+test "a removed person stays listed, as do their machines, but can't log in or be added again" {
+  with_server(() => {
+    admin = log_in("admin")
+    _ = register(add_person("ann"), "db")
+    remove_person(admin, 1)
+
+    people = admin.get("/people")
+    expect people.text_at("people.1.name") == "ann@example.com"
+    expect people.json_at("people.1.disabled") == "true"
+    expect try_log_in("ann@example.com", "ann's password").status() == 403
+    expect try_add_person(admin, "ann", "scientist").status() == 409
+    expect field_of(admin, "db", "owner") == `"ann@example.com"`
+  })
+}
+
+test "logging out ends just that session, and the health check needs none" {
+  with_server(() => {
+    (first, second) = (add_person("ann"), log_in("ann"))
+    expect first.post("/logout", "").status() == 204
+    expect first.get("/machines").status() == 401 and second.get("/machines").status() == 200
+    expect anonymous().get("/healthz").status() == 200
+  })
+}
+
 test "a new password ends the old sessions" {
   with_server(() => {
     ann = add_person("ann")
     change = `{"old_password":"ann's password","new_password":"only ann knows this"}`
     renewed = as_user("ann").with_login(ann.put("/me/password", change))
     expect try_register(ann, "db").status() == 401 and try_register(renewed, "db").status() == 201
+  })
+}
+
+test "a wrong old password changes nothing" {
+  with_server(() => {
+    ann = add_person("ann")
+    change = `{"old_password":"not ann's password","new_password":"only ann knows this"}`
+    expect ann.put("/me/password", change).status() == 403
+    expect ann.get("/machines").status() == 200
+    expect try_log_in("ann@example.com", "ann's password").status() == 200
   })
 }

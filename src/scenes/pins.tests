@@ -3,7 +3,8 @@ import tasks
 import server/scenarios { wait }
 import ../main { with_server, with_settings }
 import ./helpers {
-  Seen, add_person, is_needed, keep_reporting, log_in, quiet, register, report, status_of, try_pin,
+  Seen, add_person, confirm_stop, field_of, is_needed, keep_reporting, log_in, quiet, register,
+  report, status_of, try_pin,
 }
 
 with scenarios
@@ -32,6 +33,26 @@ test "a pin keeps a machine and its helpers needed until it runs out or is taken
     expect is_needed(ann, "db")
     expect ann.delete("/machines/notebook/pin").status() == 204
     expect not is_needed(ann, "db")
+  })
+}
+
+test "a new pin replaces the old one, even if it's shorter" {
+  with_server(() => {
+    ann = add_person("ann")
+    _ = register(ann, "nb")
+    for hours in [24, 1] { expect try_pin(ann, "nb", hours).status() == 200 }
+    expect ann.get("/machines/nb").is_time_near("pinned_until", 1h)
+  })
+}
+
+test "a sleeping machine can be pinned, for when it wakes" {
+  with_server(() => {
+    ann = add_person("ann")
+    db = register(ann, "db")
+    confirm_stop(db)
+    expect try_pin(ann, "db", hours: 24).status() == 200 and status_of(ann, "db") == "asleep"
+    keep_reporting(120, [(db, quiet)])
+    expect status_of(ann, "db") == "awake" and field_of(ann, "db", "kept_awake_by") == `["db"]`
   })
 }
 

@@ -37,6 +37,15 @@ test "a report that leaves something out is refused" {
   })
 }
 
+test "a revision that's empty or has over 200 bytes is refused" {
+  with_server(() => {
+    notebook = register(add_person("ann"), "nb")
+    for (size, status) in [(0, 400), (201, 400), (200, 200)] {
+      expect report(notebook, Seen { unsaved_work: "r".repeat(size) }).status() == status
+    }
+  })
+}
+
 // Python writes a host name that isn't UTF-8 with half of a surrogate pair.
 test "a report's lists take any JSON string, and nothing else" {
   field = each("connections", "working_for")
@@ -111,6 +120,17 @@ test "need is traced from real activity, and not from machines that keep each ot
     expect field_of(ann, "c-db", "kept_awake_by") == `["a-notebook"]`
     expect field_of(ann, "c-db", "working_for") == `["b-worker"]`
     expect ann.get("/machines/c-db").text_at("owner") == "ann@example.com"
+  })
+}
+
+test "a machine that works for itself is busy, but one that calls on itself isn't" {
+  with_server(() => {
+    ann = add_person("ann")
+    (a, b) = (register(ann, "a"), register(ann, "b"))
+    (working, calling) = (Seen { working_for: ["a"] }, Seen { connections: ["b"] })
+    keep_reporting(120, [(a, working), (b, calling)])
+    expect told(a, working) == "stay_awake" and field_of(ann, "a", "kept_awake_by") == `["a"]`
+    expect told(b, calling) == "stop"
   })
 }
 

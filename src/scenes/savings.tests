@@ -2,9 +2,9 @@
 import server/scenarios { TestClient, anonymous, kill, start, wait }
 import ../main { with_server }
 import ./helpers {
-  Seen, add_person, confirm_stop, expect_savings, expect_starts, field_of, hand_over,
+  Seen, add_person, agent_for, confirm_stop, expect_savings, expect_starts, field_of, hand_over,
   keep_reporting, log_in, minutes_until_due, quiet, register, report, set_needs, shows_wake,
-  status_of, told, try_mark_stopped, try_wake,
+  status_of, told, try_mark_stopped, try_replace_key, try_wake,
 }
 
 with scenarios
@@ -107,6 +107,23 @@ test "if nothing is started, the lists empty when the request ends, and savings 
   })
 }
 
+test "a report with a replaced key doesn't end a sleep" {
+  with_server(() => {
+    ann = add_person("ann")
+    old_agent = register(ann, "gpu")
+    keep_reporting(minutes_until_due, [(old_agent, quiet)])
+    expect told(old_agent) == "stop"
+    confirm_stop(old_agent)
+    new_agent = agent_for("gpu", try_replace_key(ann, "gpu"))
+
+    wait(2h)
+    expect report(old_agent).status() == 401 and status_of(ann, "gpu") == "asleep"
+    wait(2h)
+    expect report(new_agent).status() == 200 and status_of(ann, "gpu") == "awake"
+    expect_savings(log_in("admin"), [("churn", "4.00", "8.00")], total: "8.00")
+  })
+}
+
 test "a sleeping machine that's handed over stays asleep, and its savings run on" {
   with_server(() => {
     (ann, bob) = (add_person("ann"), add_person("bob"))
@@ -189,5 +206,29 @@ test "an order to stop counts for nothing once its warning is withdrawn, even un
     confirm_stop(gpu)
     wait(4h)
     expect_savings(admin, [], total: "0.00")
+  })
+}
+
+test "a machine that powers off unconfirmed saves nothing if a handover let silence end its warning" {
+  is_handed_over = each(true, false)
+  with_server(() => {
+    (admin, ann, _) = (log_in("admin"), add_person("ann"), add_person("bob"))
+    gpu = register(ann, "gpu")
+    keep_reporting(minutes_until_due, [(gpu, quiet)])
+    expect told(gpu) == "stop"
+    if is_handed_over { hand_over(ann, "gpu", "bob") }
+    expect told(gpu) == if is_handed_over { "stay_awake" } else { "stop" }
+
+    wait(7m)
+    expect status_of(admin, "gpu") == if is_handed_over { "awake" } else { "stopping" }
+    expect field_of(admin, "gpu", "silent") == "true"
+    expect try_mark_stopped(admin, "gpu").status() == 204
+
+    wait(1h)
+    if is_handed_over {
+      expect_savings(admin, [], total: "0.00")
+    } else {
+      expect_savings(admin, [("churn", "1.00", "2.00")], total: "2.00")
+    }
   })
 }

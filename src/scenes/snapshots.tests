@@ -1,4 +1,5 @@
 // Confirming a snapshot, and who may learn where it is.
+import json
 import server/scenarios { anonymous }
 import server/two_worlds
 import ../main { with_quick_sweeps, with_server }
@@ -30,6 +31,19 @@ test "a snapshot has to be of the work that was last reported, and only its owne
     expect ann.delete("/machines/notebook").status() == 204
     _ = register(mia, "notebook")
     expect not mia.get("/machines/notebook").contains("s3://")
+  })
+}
+
+test "a snapshot whose location is empty or has over 2,000 bytes is refused" {
+  with_server(() => {
+    ann = add_person("ann")
+    notebook = register(ann, "nb")
+    _ = report(notebook, Seen { unsaved_work: "r1" })
+    for size in [0, 2_001] {
+      body = json.object().put("revision", "r1").put("location", "l".repeat(size))
+      expect notebook.post("/agent/snapshot", body.finish()).status() == 400
+      expect field_of(ann, "nb", "unsaved_work") == "true"
+    }
   })
 }
 
