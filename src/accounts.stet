@@ -5,11 +5,12 @@ import server/http { Anyone, NoLimit, Request, Response, SignedIn, Staff }
 import server/members
 import server/verbs { Verbs }
 import ./access { Role }
-import ./state { database, write_limits }
+import ./state { database }
+import ./route_limits
 
 pub fn add_routes(edit router: http.Router<Text>) {
   router.read("GET /people", list_people)
-  router.with(write_limits, group => {
+  router.with(route_limits.write_limits, group => {
     group.write("POST /logout", log_out)
     group.write("DELETE /people/:id", disable_person)
 

@@ -7,10 +7,11 @@ import server/verbs { Verbs }
 import ./access
 import ./machine { Host, Location, Report, Revision, Snapshot }
 import ./policy
-import ./state { database, write_limits, Instruction, Orders }
+import ./state { database, Instruction, Orders }
+import ./route_limits
 
 pub fn add_routes(edit router: http.Router<Text>) {
-  router.with(http.Options { ..write_limits, caller_kinds: ["team_key"] }, group => {
+  router.with(http.Options { ..route_limits.write_limits, caller_kinds: ["team_key"] }, group => {
     group.write("POST /agent/report", take_report)
     group.write("POST /agent/snapshot", confirm_snapshot)
     group.write("POST /agent/stopped", confirm_stop)

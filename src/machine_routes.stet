@@ -11,15 +11,16 @@ import ./handover
 import ./machine { HourlyCost, Machine, Name, Project }
 import ./policy
 import ./startup { Starts }
-import ./state { database, write_limits }
+import ./state { database }
 import ./views
+import ./route_limits
 
 pub fn add_routes(edit router: http.Router<Text>) {
   router.read("GET /machines", list)
   router.read("GET /machines/:name", show)
   router.read("GET /warnings", list_warnings)
   router.read("GET /starts", list_starts)
-  router.with(write_limits, group => {
+  router.with(route_limits.write_limits, group => {
     group.write("POST /machines", register)
     group.write("POST /machines/:name/key", replace_key)
     group.write("PUT /machines/:name/owner", hand_over)

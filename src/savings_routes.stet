@@ -6,6 +6,7 @@ import server/http { Request }
 import server/verbs { Verbs }
 import ./access { Manager }
 import ./savings { Money, Period, ProjectSavings }
+import ./sleeps { sleeps_during }
 import ./state { database }
 
 pub fn add_routes(edit router: http.Router<Text>) { router.read("GET /savings", show) }
@@ -26,7 +27,7 @@ fn show(_: Manager, request: Request, days: Days) -> Savings {
   }
 
   database.read(request, state => {
-    projects = savings.by_project(state.sleeps_during(period, now), period)
+    projects = savings.by_project(sleeps_during(state, period, now), period)
     Savings { projects, total: projects.sum(it => it.avoided_cost) }
   })
 }

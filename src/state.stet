@@ -1,39 +1,15 @@
 // The stored data, and the rules that every change to it has to pass.
 import error
-import server/http
 import server/saved_state { Tx }
 import server/store
 import ./access
 import ./fleet { Fleet }
-import ./machine { Host, HourlyCost, Machine, Project, Report, Work, has_too_many, max_needs }
+import ./machine { Host, Machine, Report, Work, has_too_many, max_needs }
 import ./policy { Policy }
-import ./savings { Period, Sleep }
 import ./shutdown
+import ./sleeps { EndedSleep, SleepIndexes }
 
 pub const max_machines = 2_000
-
-pub data EndedSleep { project: Project, hourly_cost: HourlyCost, start: Moment }
-
-fn EndedSleep.until(take self, end: Moment) -> Sleep {
-  Sleep { project: @project, hourly_cost: @hourly_cost, period: Period { start: @start, end } }
-}
-
-// Weeks are numbered from the epoch. By days, the index would have an entry for every night's
-// sleep.
-const week = 168h
-
-fn week_of(moment: Moment) -> Int { moment.ms().floor_div(week.ms()) }
-
-fn start_of_week(number: Int) -> Moment { Moment.epoch() + week * number }
-
-// A sleep is found under each week that ended while it lasted.
-pub data SleepIndexes { outlasted_week: store.Index<Int> }
-
-pub SleepIndexes is store.Indexes<(Moment, Text), EndedSleep> {
-  fn add_keys(edit self, key: (Moment, Text), sleep: EndedSleep) {
-    for number in week_of(sleep.start)..week_of(key.0) { @outlasted_week.add(number) }
-  }
-}
 
 pub type State {
   pub machines: store.Table<Text, Machine> = store.Table(),  // by name
@@ -280,49 +256,13 @@ fn State.drop_need(edit self, removed: Text) {
   }
 }
 
-fn State.end_sleep(edit self, name: Str, machine: Machine, now: Moment) {
+pub fn State.end_sleep(edit self, name: Str, machine: Machine, now: Moment) {
   start = machine.saving_since() else return
   Machine { project, hourly_cost, .. } = machine
   @sleeps.insert((now, name), EndedSleep { project, hourly_cost, start })
 }
 
-// The sleeps, finished or not, that have some time in `period`. Sleeps are kept for good, so this
-// reads no further than the end of the period's last week, and looks up those that outlasted that.
-pub fn State.sleeps_during(self, period: Period, now: Moment) -> List<Sleep> {
-  var sleeps = List<Sleep>()
-  last_week = week_of(period.end)
-  for row in @sleeps.all().from(period.start).before(start_of_week(last_week + 1)) {
-    add_if_during(edit sleeps, row.value().until(row.key().0), period)
-  }
-
-  for row in @sleeps.all_with_key(it => it.outlasted_week, last_week) {
-    add_if_during(edit sleeps, row.value().until(row.key().0), period)
-  }
-
-  for row in @machines.all() {
-    machine = row.value()
-    start = machine.saving_since() else continue
-    Machine { project, hourly_cost, .. } = machine
-    add_if_during(
-      edit sleeps,
-      Sleep { project, hourly_cost, period: Period { start, end: now } },
-      period,
-    )
-  }
-
-  sleeps
-}
-
-fn add_if_during(edit sleeps: List<Sleep>, take sleep: Sleep, period: Period) {
-  if savings.overlap(sleep.period, period) > 0ms { sleeps.push(sleep) }
-}
-
 pub const database = saved_state.Database<State>.new()
-
-// For every route that writes. A report may trace the whole fleet, and a removal may rewrite it.
-// Even a small write may be the one in which the store, as it compacts its log, copies a change
-// that rewrote the whole fleet. That's a single step, and counts as the request's own CPU time.
-pub const write_limits = http.Options { cpu: 5s }
 
 pub State is saved_state.Stored {
   keeps_members = true

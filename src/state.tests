@@ -1,7 +1,6 @@
 // Most of these tests break each rule in `State.rules` on purpose. The routes never do, so nothing
 // else would notice if a rule were weakened.
 import settings
-import tasks
 import ./machine { Phase, Snapshot }
 
 with settings.Given = settings.give(Policy { warning_time: 20m })
@@ -245,53 +244,4 @@ test "there are at most 2,000 machines" {
   for i in 0..count { after.machines.put("m{i}", anns_machine()) }
   saved_state.run_rules(State {}, after, edit tx)
   expect (tx.broken_rule is none) == (count == 2_000)
-}
-
-// This is a hundredth of the fleet in slow/savings.py, in a hundredth of a request's memory.
-test "years of other sleeps don't use up the memory for one month's savings" {
-  project: Project = "customer-churn-forecasting-models"
-  var state = State {}
-  for day in 0..1_826 {
-    sleep = EndedSleep { project, hourly_cost: 1, start: now + 24h * day }
-    for number in 0..20 { state.sleeps.insert((sleep.start + 10h, "m{number}"), sleep) }
-  }
-
-  march = Period { start: now + 24h * 59, end: now + 24h * 90 }
-  shown = tasks.isolated(limits: tasks.Limits { memory: 2_500_000 }, () => {
-    savings.by_project(state.sleeps_during(march, now + 24h * 1_826), march)
-  })
-
-  expect shown == [savings.ProjectSavings { project, hours_asleep: 6_200, avoided_cost: 6_200 }]
-}
-
-type Day = Int where -20 <= it <= 20
-
-// A midnight, or a millisecond to either side of one.
-data Time { day: Day, nudge: Nudge }
-type Nudge = Int where -1 <= it <= 1
-
-fn Time.moment(self) -> Moment { now + 24h * @day + 1ms * @nudge }
-
-// A sleep may end before it starts, since the clock can be set back.
-test "just the sleeps with some time in a period are gathered for it, each of them once" (
-  ended: List<(Time, Time)>,
-  ongoing: List<Time>,
-  first: Time,
-  last: Time,
-) {
-  var state = State {}, all = List<Period>()
-  for number, (start, end) in ended {
-    state.end_sleep("m{number}", in_phase(:asleep(start.moment())), end.moment())
-    all.push(Period { start: start.moment(), end: end.moment() })
-  }
-
-  for number, start in ongoing {
-    state.machines.put("m{number}", in_phase(:asleep(start.moment())))
-    all.push(Period { start: start.moment(), end: now })
-  }
-
-  period = Period { start: first.moment(), end: last.moment() }
-  wanted = all.filter(it => max(it.start, period.start) < min(it.end, period.end))
-  gathered = state.sleeps_during(period, now).map(it => it.period)
-  expect gathered.sorted_by(it => (it.start, it.end)) == wanted.sorted_by(it => (it.start, it.end))
 }

@@ -3,6 +3,7 @@
 import ./handover
 import ./machine { Host, HourlyCost, Project, Report, Snapshot }
 import ./savings { Period }
+import ./sleeps { sleeps_during }
 import ./startup
 import ./state { Instruction, Orders }
 
@@ -330,7 +331,7 @@ fn World.expect_harmless_to_stop(self, id: Int) {
 // The savings from `start` on, by project.
 fn World.savings_since(self, start: Moment) -> List<savings.ProjectSavings> {
   period = Period { start, end: @now }
-  savings.by_project(@state.sleeps_during(period, @now), period)
+  savings.by_project(sleeps_during(@state, period, @now), period)
 }
 
 // `earlier` is this world at the start of the period.
