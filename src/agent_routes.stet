@@ -6,8 +6,9 @@ import server/rules
 import server/verbs { Verbs }
 import ./access
 import ./machine { Host, Location, Report, Revision, Snapshot }
+import ./orders { Instruction, Orders }
 import ./policy
-import ./state { database, Instruction, Orders }
+import ./state { database }
 import ./route_limits
 
 pub fn add_routes(edit router: http.Router<Text>) {
@@ -57,7 +58,7 @@ fn take_report(agent: SignedIn<Text>, request: Request, body: ReportBody) -> Res
   database.write(request, rules.caller(agent).ignore_idempotency_key(), (state, tx) => {
     name = access.machine_of_agent(tx, agent)
     Orders { instruction, hold_writes } =
-      state.answer_report(name, report, policy.current(), tx.now)
+      orders.answer_report(edit state, name, report, policy.current(), tx.now)
     http.json_of(200, Answer {
       instruction,
       hold_writes,

@@ -6,6 +6,7 @@ import server/request_search
 import server/scenarios { checkpoint, wait }
 import server/verbs { Verbs }
 import ./machine { Report, Snapshot }
+import ./orders
 import ./scenes/helpers {
   Seen, add_person, confirm_snapshot, confirm_stop, hand_over, keep_reporting, log_in, owner_of,
   path_of_person, quiet, register, report, set_needs, status_of, try_pin, try_wake,
@@ -79,7 +80,7 @@ fn speak_for(
 ) -> http.Response {
   database.write(request, agent, (state, tx) => {
     match news {
-      "report" => _ = state.answer_report(name, Report {}, policy.current(), tx.now)
+      "report" => _ = orders.answer_report(edit state, name, Report {}, policy.current(), tx.now)
       "snapshot" => _ = state.machines.update(name, it => {
         _ = it.confirm_snapshot("r1", Snapshot { location: "there", confirmed_at: tx.now })
       })

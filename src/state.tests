@@ -2,6 +2,7 @@
 // else would notice if a rule were weakened.
 import settings
 import ./machine { Phase, Snapshot }
+import ./policy { Policy }
 
 with settings.Given = settings.give(Policy { warning_time: 20m })
 

@@ -2,10 +2,10 @@
 // service may say is judged from the stories alone, and not by its own tracing.
 import ./handover
 import ./machine { Host, HourlyCost, Project, Report, Snapshot }
+import ./orders { Instruction, Orders }
 import ./savings { Period }
 import ./sleeps { sleeps_during }
 import ./startup
-import ./state { Instruction, Orders }
 
 type Id = Int where 0 <= it < 4
 type Minutes = Int where 1 <= it <= 12
@@ -205,7 +205,8 @@ fn World.power_off(edit self, id: Int) {
 fn World.report_and_obey(edit self, id: Int) {
   report = copy @reals[id].doing
   @note_report(id, report)
-  Orders { instruction, hold_writes } = @state.answer_report(name_of(id), report, times, @now)
+  Orders { instruction, hold_writes } =
+    orders.answer_report(edit @state, name_of(id), report, times, @now)
   expect instruction == @right_instruction(id)
   expect hold_writes == (instruction is not :stop and @would_stop_if_all_were_saved(id))
   match instruction {
