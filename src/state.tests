@@ -1,5 +1,5 @@
-// Most of these tests break each rule in `State.rules` on purpose. The routes never do, so nothing
-// else would notice if a rule were weakened.
+// These tests break each rule in `State.rules` on purpose. The routes never do, so nothing else
+// would notice if a rule were weakened.
 import settings
 import ./machine { Phase, Snapshot }
 import ./policy { Policy }
