@@ -13,7 +13,7 @@ spec fn is_same_machine(earlier: Machine, later: Machine) -> Bool {
     and match earlier.phase {
       :warned(_) => phase is :warned(_)
       :stopping(_) => phase is :stopping(_)
-      :reprieved(_) => phase is :reprieved(_)
+      :warned_after_stop(_) => phase is :warned_after_stop(_)
       :awake | :asleep(_) => phase == earlier.phase
     }
 }
@@ -34,7 +34,7 @@ pub fn hand_over(edit state: State, edit tx: Tx, name: Text, new_owner: Text, ti
   // If it's on its way to a shutdown, an email to the new owner is saved in the same change.
   claim if (old state).machines.row(name) is some(earlier)
       and earlier.owner != new_owner
-      and earlier.phase is :warned(_) | :stopping(_) | :reprieved(_) {
+      and earlier.phase is :warned(_) | :stopping(_) | :warned_after_stop(_) {
     sweep.is_queued(new_owner, name)
   }
 
@@ -43,7 +43,7 @@ pub fn hand_over(edit state: State, edit tx: Tx, name: Text, new_owner: Text, ti
 
   machine.change_owner(new_owner, tx.now + times.warning_time)
   state.machines.put(name, machine)
-  if machine.deadline() is not none {
+  if machine.has_warning() {
     notices.queue(edit tx, Notice { owner: new_owner, reason: :idle, machines: [name] })
   }
 }

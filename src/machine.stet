@@ -1,4 +1,5 @@
 // One rented machine, and what its agent's reports do to it.
+import server/store
 import ./policy { Policy }
 
 // What a machine is registered as. It's in lower case, so that two spellings can't name one
@@ -83,14 +84,24 @@ pub type Activity = ongoing | counts_until(Moment)
 // cheap.
 pub type Peers = Frozen<Map<Text, Moment>>
 
+// The three cases in the middle have a warning, and hold its deadline.
 pub type Phase =
   | awake
-  | warned(Moment)    // Nothing needs it, and it may be told to stop from this time on.
-  | stopping(Moment)  // Its last report was answered with "stop". It keeps its warning's time.
-  | asleep(Moment?)   // It has the time at which it stopped, if it did so because it was told to.
-  // It was told to stop under this warning, though not by its last reply. It shows as warned, but
-  // its agent may still be obeying that order.
-  | reprieved(Moment)
+  | warned(Moment)  // Nothing needs it, and it may be told to stop from the deadline on.
+  | stopping(Moment)  // Its last reply was "stop".
+  | warned_after_stop(Moment)  // An earlier reply was, and its agent may still be obeying that.
+  | asleep(Moment?)  // It has the time at which it stopped, if it did so because it was told to.
+
+// Stored data has the name that this case was first given.
+pub Phase is store.Row { warned_after_stop as "reprieved" }
+
+// The same phase, with any deadline that's sooner moved to `time`.
+table put_off(phase: Phase, time: Moment) -> Phase {
+  :warned(deadline)            | _ => :warned(max(deadline, time))
+  :stopping(deadline)          | _ => :stopping(max(deadline, time))
+  :warned_after_stop(deadline) | _ => :warned_after_stop(max(deadline, time))
+  :awake or :asleep(_)         | _ => phase
+}
 
 pub data Machine {
   owner: Text,
@@ -139,16 +150,29 @@ pub fn Machine.is_asked_to_wake(self, now: Moment) -> Bool {
 pub fn Machine.deadline(self) -> Moment? {
   match @phase {
     :awake | :asleep(_) => none
-    :warned(deadline) | :stopping(deadline) | :reprieved(deadline) => deadline
+    :warned(deadline) | :stopping(deadline) | :warned_after_stop(deadline) => deadline
   }
 }
 
-// Whether it has been told to stop under its present warning.
-pub fn Machine.was_told_to_stop(self) -> Bool { @phase is :stopping(_) | :reprieved(_) }
+pub fn Machine.has_warning(self) -> Bool {
+  claim result == (@phase is :warned(_) | :stopping(_) | :warned_after_stop(_))
+
+  @deadline() is not none
+}
+
+// Whether its last reply was "stop".
+pub fn Machine.is_stopping(self) -> Bool { @phase is :stopping(_) }
+
+// Whether any reply under its present warning was "stop". Its sleep counts as savings only then.
+pub fn Machine.warning_led_to_stop(self) -> Bool {
+  claim result == (@has_warning() and @phase is not :warned(_))
+
+  @phase is :stopping(_) | :warned_after_stop(_)
+}
 
 pub fn Machine.is_due(self, now: Moment) -> Bool {
   claim result
-    == (@phase is :warned(deadline) | :stopping(deadline) | :reprieved(deadline)
+    == (@phase is :warned(deadline) | :stopping(deadline) | :warned_after_stop(deadline)
       and deadline <= now)
 
   @deadline() is some(deadline) and deadline <= now
@@ -244,7 +268,7 @@ pub fn Machine.hear(edit self, report: Report, others: Set<Text>, policy: Policy
   }
 
   // A warning stands unless the machine is in use.
-  claim @phase is :awake | :warned(_) | :reprieved(_)
+  claim @phase is :awake | :warned(_) | :warned_after_stop(_)
   claim @deadline() == if @is_in_use(now) { none } else { (old self).deadline() }
 
   // Work that's reported as unsaved stays so, unless that same work is already in a snapshot.
@@ -289,7 +313,7 @@ pub fn Machine.hear(edit self, report: Report, others: Set<Text>, policy: Policy
   if @is_asleep() or @is_in_use(now) {
     @phase = :awake
   } else if @phase is :stopping(deadline) {
-    @phase = :reprieved(deadline)
+    @phase = :warned_after_stop(deadline)
   }
 }
 
@@ -328,12 +352,8 @@ pub fn Machine.pin(edit self, until: Moment) -> Bool {
   claim result == (old @phase is not :stopping(_))
   claim if result { @pinned_until == until and @deadline() is none }
 
-  match @phase {
-    :stopping(_) => return false
-    :warned(_) | :reprieved(_) => @phase = :awake
-    :awake | :asleep(_) => {}
-  }
-
+  if @is_stopping() { return false }
+  if @has_warning() { @phase = :awake }
   @pinned_until = until
   true
 }
@@ -353,26 +373,19 @@ pub fn Machine.ask_to_wake(edit self, until: Moment) -> Bool {
 pub fn Machine.change_owner(edit self, take owner: Text, full_warning: Moment) {
   @owner = owner
   @is_silence_noticed = false
-  match @phase {
-    :warned(deadline) => @phase = :warned(max(deadline, full_warning))
-    :stopping(deadline) => @phase = :stopping(max(deadline, full_warning))
-    :reprieved(deadline) => @phase = :reprieved(max(deadline, full_warning))
-    :awake | :asleep(_) => {}
-  }
+  @phase = put_off(@phase, full_warning)
 }
 
 pub fn Machine.fall_asleep(edit self, now: Moment) {
   claim @phase is :asleep(_)
   claim @saving_since()
-    == if (old self).was_told_to_stop() { some(now) } else { (old self).saving_since() }
+    == if (old self).warning_led_to_stop() { some(now) } else { (old self).saving_since() }
 
   // What it called on before it slept isn't kept awake when it wakes.
   claim @connections.is_empty() and @working_for.is_empty()
 
-  match @phase {
-    :stopping(_) | :reprieved(_) => @phase = :asleep(now)
-    :awake | :warned(_) => @phase = :asleep(none)
-    :asleep(_) => {}
+  if not @is_asleep() {
+    @phase = :asleep(if @warning_led_to_stop() { some(now) } else { none })
   }
 
   @connections = Frozen.of(Map())

@@ -101,10 +101,9 @@ pub fn answer_report(
   }
 
   claim if succeeds and state.machines.row(name) is some(later) {
-    later.was_told_to_stop()
+    later.warning_led_to_stop()
       == (result.instruction is :stop
-        or ((old state).machines.row(name)?.was_told_to_stop() == true
-          and later.deadline() is not none))
+        or ((old state).machines.row(name)?.warning_led_to_stop() == true and later.has_warning()))
   }
 
   // A report withdraws a warning only if the machine is needed.

@@ -12,7 +12,7 @@ pub type Verdict =
 // Whether its warning has run out, and stopping it would lose no work.
 pub spec fn is_ready(all: Fleet, name: Text, now: Moment) -> Bool {
   all.get(name) is some(machine)
-    and machine.phase is :warned(deadline) | :stopping(deadline) | :reprieved(deadline)
+    and machine.phase is :warned(deadline) | :stopping(deadline) | :warned_after_stop(deadline)
     and deadline <= now
     and machine.work is :saved | :in_snapshot(_)
 }

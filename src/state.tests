@@ -40,7 +40,7 @@ test "a handover changes no avoided cost" {
     :awake,
     :warned(now),
     :stopping(now),
-    :reprieved(now),
+    :warned_after_stop(now),
     :asleep(none),
     :asleep(now),
     :asleep(now - 1h),
@@ -159,15 +159,16 @@ test "a machine is told to stop only when it's due, idle and saved" {
 
 test "an order to stop is remembered for just as long as its warning" {
   rule = "an order to stop is remembered for just as long as its warning"
-  (ordered, reprieved) =
-    (in_phase(each(:stopping(now), :reprieved(now))), in_phase(:reprieved(now)))
-  expect is_allowed(ordered, reprieved) and is_allowed(ordered, in_phase(:awake))
+  (ordered, after_stop) =
+    (in_phase(each(:stopping(now), :warned_after_stop(now))), in_phase(:warned_after_stop(now)))
+  expect is_allowed(ordered, after_stop) and is_allowed(ordered, in_phase(:awake))
   expect broken_by(ordered, in_phase(:warned(now))) == rule
-  expect broken_by(in_phase(:warned(now)), reprieved) == rule
+  expect broken_by(in_phase(:warned(now)), after_stop) == rule
 }
 
 test "savings begin when a machine stops as told, and are kept when they end" {
-  (stopping, asleep) = (in_phase(each(:stopping(now), :reprieved(now))), in_phase(:asleep(now)))
+  (stopping, asleep) =
+    (in_phase(each(:stopping(now), :warned_after_stop(now))), in_phase(:asleep(now)))
   expect is_allowed(stopping, asleep, "ann")
   expect not is_allowed(stopping, in_phase(:asleep(now - 1h)), "ann")
   expect not is_allowed(stopping, in_phase(:asleep(none)), "ann")

@@ -32,8 +32,8 @@ pub fn handover_changes_no_savings(before: State, after: State) -> Bool {
     (some(earlier), some(later)) = (was, now) else return true
     later.owner == earlier.owner
       or (later.saving_since() == earlier.saving_since()
-        and later.was_told_to_stop() == earlier.was_told_to_stop()
-        and (later.phase is :stopping(_)) == (earlier.phase is :stopping(_)))
+        and later.warning_led_to_stop() == earlier.warning_led_to_stop()
+        and later.is_stopping() == earlier.is_stopping())
   })
 }
 
@@ -109,9 +109,8 @@ pub spec fn stops_only_in_turn(before: State, after: State, all: Fleet, now: Mom
 pub fn order_lasts_as_long_as_warning(before: State, after: State) -> Bool {
   after.machines.all_changes(before.machines, (_, was, now) => {
     later = now else return true
-    later.was_told_to_stop()
-      == (later.phase is :stopping(_)
-        or (was?.was_told_to_stop() == true and later.deadline() is not none))
+    later.warning_led_to_stop()
+      == (later.is_stopping() or (was?.warning_led_to_stop() == true and later.has_warning()))
   })
 }
 
@@ -119,7 +118,7 @@ pub fn order_lasts_as_long_as_warning(before: State, after: State) -> Bool {
 
 pub fn savings_run_from_stop_to_waking(before: State, after: State, tx: Tx) -> Bool {
   after.machines.all_changes(before.machines, (name, was, now) => {
-    stops_as_told = was?.was_told_to_stop() == true and now?.is_asleep() == true
+    stops_as_told = was?.warning_led_to_stop() == true and now?.is_asleep() == true
     match (was?.saving_since(), now?.saving_since()) {
       (none, none) => not stops_as_told
       (none, some(start)) => stops_as_told and start == tx.now

@@ -28,7 +28,7 @@ spec fn is_swept(earlier: Machine?, later: Machine?, is_needed: Bool, deadline: 
   identical(now, Machine { ..was, phase: now.phase, is_silence_noticed: now.is_silence_noticed })
     and match was.phase {
       :awake => now.phase == if is_needed { :awake } else { :warned(deadline) }
-      :warned(_) | :reprieved(_) => now.phase == if is_needed { :awake } else { was.phase }
+      :warned(_) | :warned_after_stop(_) => now.phase == if is_needed { :awake } else { was.phase }
       :stopping(_) | :asleep(_) => now.phase == was.phase
     }
 }
@@ -86,7 +86,7 @@ fn sweep(edit state: State, edit tx: Tx, times: Policy) {
       }
     }
 
-    phase = next_phase(machine.phase, needed.has(name), tx.now + times.warning_time)
+    phase = next_phase(machine, needed.has(name), tx.now + times.warning_time)
     if phase != machine.phase {
       _ = state.machines.update(name, it => it.phase = phase)
       if phase is :warned(_) { to_tell.get_or_insert((machine.owner, :idle), []).push(name) }
@@ -111,8 +111,9 @@ fn sweep(edit state: State, edit tx: Tx, times: Policy) {
   }
 }
 
-table next_phase(phase: Phase, is_needed: Bool, deadline: Moment) -> Phase {
-  :awake                      | false | _ => :warned(deadline)
-  :warned(_) or :reprieved(_) | true  | _ => :awake
-  _                           | _     | _ => phase
+// A machine that's stopping keeps its warning until it reports, since it may be obeying the order.
+fn next_phase(machine: Machine, is_needed: Bool, deadline: Moment) -> Phase {
+  if machine.phase is :awake and not is_needed { return :warned(deadline) }
+  if is_needed and machine.has_warning() and not machine.is_stopping() { return :awake }
+  machine.phase
 }

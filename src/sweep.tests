@@ -36,7 +36,7 @@ fn Said.is_busy(self) -> Bool { @report.human_activity or @report.calculating }
 
 data Warning {
   given_at: Moment,  // to its present owner
-  has_led_to_stop: Bool = false,
+  led_to_stop: Bool = false,
 }
 
 // What's really going on at one machine.
@@ -51,7 +51,7 @@ data Real {
   wake_until: Moment = Moment.epoch(),
   saved_revision: Text? = none,
   warning: Warning? = none,
-  was_told_to_stop: Bool = false,  // by its last reply
+  is_stopping: Bool = false,  // Its last reply was "stop".
   is_off_as_told: Bool = false,
   minutes_avoided: Int = 0,
 }
@@ -129,8 +129,8 @@ fn World.take_step(edit self, step: Step, number: Int) {
     :pin_for(id, minutes) => {
       var machine = @state.machine(name_of(id))
       until = @now + 1m * minutes
-      expect machine.pin(until) == not @reals[id].was_told_to_stop
-      if not @reals[id].was_told_to_stop {
+      expect machine.pin(until) == not @reals[id].is_stopping
+      if not @reals[id].is_stopping {
         @reals[id] = Real { ..@reals[id], pinned_until: until, warning: none }
       }
 
@@ -173,7 +173,7 @@ fn World.pass_minute(edit self) {
   var tx = saved_state.fake_tx("", @now)
   sweep(edit @state, edit tx, times)
   for id, real in copy @reals {
-    if not real.is_running or real.was_told_to_stop { continue }
+    if not real.is_running or real.is_stopping { continue }
     @reals[id].warning = if @is_needed(id) {
       none
     } else {
@@ -186,7 +186,7 @@ fn World.pass_minute(edit self) {
     if not real.is_running or real.is_silent { continue }
 
     // Stopping takes a minute, so that the others report in between.
-    if real.was_told_to_stop { @power_off(id) } else { @report_and_obey(id) }
+    if real.is_stopping { @power_off(id) } else { @report_and_obey(id) }
   }
 }
 
@@ -195,8 +195,8 @@ fn World.power_off(edit self, id: Int) {
   @reals[id] = Real {
     ..@reals[id],
     is_running: false,
-    is_off_as_told: @reals[id].warning?.has_led_to_stop == true,
-    was_told_to_stop: false,
+    is_off_as_told: @reals[id].warning?.led_to_stop == true,
+    is_stopping: false,
     said: [],
     warning: none,
   }
@@ -220,8 +220,8 @@ fn World.report_and_obey(edit self, id: Int) {
     }
     :stop => {
       @expect_harmless_to_stop(id)
-      @reals[id].was_told_to_stop = true
-      if edit @reals[id].warning is some(warning) { warning.has_led_to_stop = true }
+      @reals[id].is_stopping = true
+      if edit @reals[id].warning is some(warning) { warning.led_to_stop = true }
     }
   }
 }
@@ -230,7 +230,7 @@ fn World.note_report(edit self, id: Int, report: Report) {
   said = Said { at: @now, report }
   edit real = @reals[id]
   real.said.push(said)
-  real.was_told_to_stop = false
+  real.is_stopping = false
   real.wake_until = Moment.epoch()
   if said.is_busy()
       or real.was_away_before(real.said.size - 1)
@@ -305,7 +305,7 @@ fn World.expect_right_starts(self) {
     if real.is_running or not @is_needed(id) { continue }
 
     must_wait = [0, 1, 2, 3].any(helper => {
-      (not @reals[helper].is_running or @reals[helper].was_told_to_stop)
+      (not @reals[helper].is_running or @reals[helper].is_stopping)
         and @declares(id, helper)
         and not @declares(helper, id)
     })
@@ -368,7 +368,7 @@ test "whatever follows an order to stop, the sleep counts exactly if that warnin
 ) {
   var ordered = World()
   for id in 0..3 { ordered.take_step(:toggle_connection(id, (id + 1) % 3), 0) }
-  while not ordered.reals.all(real => real.was_told_to_stop) { ordered.pass_minute() }
+  while not ordered.reals.all(real => real.is_stopping) { ordered.pass_minute() }
 
   for number, (step, reporter) in steps {
     ordered.take_step(step, number)
@@ -417,7 +417,7 @@ test "in every small fleet, just what a person needs stays up, and users stop be
       if start.needs(user, helper)
           and not start.needs(helper, user)
           and world.reals[user].is_running {
-        expect world.reals[helper].is_running and not world.reals[helper].was_told_to_stop
+        expect world.reals[helper].is_running and not world.reals[helper].is_stopping
       }
     }
   }

@@ -65,7 +65,7 @@ pub fn warnings(
   all = Map.of_pairs(visible_rows(state, caller))
   needed = fleet.needed(all, now)
   all.filter_map((name, machine) => {
-    is_flagged = machine.deadline() is not none or machine.is_silent(now)
+    is_flagged = machine.has_warning() or machine.is_silent(now)
     if machine.owner != caller.id or not is_flagged { return none }
     summary(name, machine, needed.has(name), people, now)
   })
@@ -115,7 +115,7 @@ fn summary(name: Text, machine: Machine, needed: Bool, people: Members, now: Mom
     hourly_cost: machine.hourly_cost,
     status: match machine.phase {
       :awake => :awake
-      :warned(_) | :reprieved(_) => :warned
+      :warned(_) | :warned_after_stop(_) => :warned
       :stopping(_) => :stopping
       :asleep(_) => :asleep
     },
