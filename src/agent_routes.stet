@@ -5,7 +5,8 @@ import server/http { Request, Response, SignedIn }
 import server/rules
 import server/verbs { Verbs }
 import ./access
-import ./machine { Host, Location, Report, Revision, Snapshot }
+import ./machine { Location, Report, Revision, Snapshot }
+import ./names { Host }
 import ./orders { Instruction, Orders }
 import ./policy
 import ./state { database }

@@ -1,3 +1,5 @@
+import ./peers { has_too_many, max_peers }
+
 fn minute(number: Int) -> Moment { Moment.epoch() + 1m * number }
 
 fn new_machine() -> Machine {

@@ -8,7 +8,8 @@ import server/saved_state { Tx }
 import server/verbs { Verbs }
 import ./access
 import ./handover
-import ./machine { HourlyCost, Machine, Name, Project }
+import ./machine { HourlyCost, Machine, Project }
+import ./names { Name }
 import ./policy
 import ./startup { Starts }
 import ./state { database }

@@ -1,7 +1,9 @@
 // The answer to an agent's report.
 import error
 import ./fleet { Fleet }
-import ./machine { Host, Machine, Report, has_too_many }
+import ./machine { Machine, Report }
+import ./names { Host }
+import ./peers { has_too_many }
 import ./policy { Policy }
 import ./shutdown
 import ./state { State }

@@ -1,7 +1,8 @@
 // Plays a few machines through generated stories, with agents that do as they're told. What the
 // service may say is judged from the stories alone, and not by its own tracing.
 import ./handover
-import ./machine { Host, HourlyCost, Project, Report, Snapshot }
+import ./machine { HourlyCost, Project, Report, Snapshot }
+import ./names { Host }
 import ./orders { Instruction, Orders }
 import ./savings { Period }
 import ./sleeps { sleeps_during }

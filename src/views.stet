@@ -6,7 +6,8 @@ import server/http { SignedIn }
 import server/members { Members }
 import ./access
 import ./fleet { Fleet }
-import ./machine { HourlyCost, Machine, Peers }
+import ./machine { HourlyCost, Machine }
+import ./peers { Peers }
 import ./startup { Starts }
 import ./state { State }
 
