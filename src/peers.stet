@@ -4,8 +4,8 @@ import ./names { Host, is_name }
 pub const max_peers = 256
 
 // Other machines by name, each with the time after which a report that omits it makes us forget it.
-// The most recently reported come first. They're shared, so that a copy of the whole fleet is
-// cheap.
+// The most recently reported come first, whether or not they're registered, since that may change
+// before the next report. They're shared, so that a copy of the whole fleet is cheap.
 pub type Peers = Frozen<Map<Text, Moment>>
 
 // Each of `machines` that's in a report's list, once.
@@ -63,8 +63,7 @@ pub spec fn is_renewal(
 }
 
 // Peers are remembered for a while, so that a helper that's called every few minutes stays needed
-// between calls. Machines take the places first, from the newest on, so that calls to outside hosts
-// can't crowd a helper out. Other names get what's left, since they may yet be registered.
+// between calls.
 pub fn renewed(
   earlier: Peers,
   reported: [Host],
@@ -76,87 +75,129 @@ pub fn renewed(
 
   claim is_renewal(result, earlier, reported, machines, until, now)
 
-  var peers = Map<Text, Moment>(), outsiders = Map<Text, Moment>()
-  for done, name in reported {
-    invariant every peer: Text {
-      time = if reported[..done].any(it => it == peer) { some(until) } else { none }
-      if machines.has(peer) {
-        peers.get(peer) == time and not outsiders.has(peer)
-      } else {
-        outsiders.get(peer) == (if is_name(peer) { time } else { none }) and not peers.has(peer)
-      }
-    }
+  recent = newest_first(earlier, reported, machines, until, now)
+  if recent.size <= max_peers { return Frozen.of(recent) }
 
-    if machines.has(name) { peers[name] = until } else if is_name(name) { outsiders[name] = until }
-  }
+  kept = within_limit(recent, machines)
 
-  proof pigeonhole(peers.keys(), name => name, machines_among(reported, machines))
-  for name, end in earlier {
-    invariant peers.size <= max_peers
-    invariant every peer: Text {
-      is_reported = reported.any(it => it == peer) and (machines.has(peer) or is_name(peer))
-      is_recent = earlier.get(peer) is some(last) and now < last and not _rest.has(peer)
-      time = if is_reported { some(until) } else if is_recent { earlier.get(peer) } else { none }
-      if machines.has(peer) {
-        not outsiders.has(peer)
-          and (peers.get(peer) == time
-            or (not is_reported and not peers.has(peer) and peers.size == max_peers))
-      } else {
-        outsiders.get(peer) == time and not peers.has(peer)
-      }
-    }
-
-    if end <= now or peers.has(name) or outsiders.has(name) { continue }
-    if not machines.has(name) {
-      outsiders[name] = end
-    } else if peers.size < max_peers {
-      peers[name] = end
+  // The reported machines come first, and there are too few of them for one to be left out.
+  prove every name in reported {
+    if machines.has(name) { kept.has(name) }
+  } by {
+    if machines.has(name) and not kept.has(name) {
+      pigeonhole(kept.keys() + [name], it => it, machines_among(reported, machines))
     }
   }
 
-  spec of_machines = peers
-  for name, end in outsiders {
-    invariant of_machines.size <= peers.size <= max_peers
-    invariant if of_machines.size == max_peers { identical(peers, of_machines) }
-    invariant every peer: Text {
-      if outsiders.has(peer) and not _rest.has(peer) {
-        peers.get(peer) == outsiders.get(peer) or (not peers.has(peer) and peers.size == max_peers)
-      } else {
-        peers.get(peer) == of_machines.get(peer)
-      }
-    }
-
-    if peers.size < max_peers { peers[name] = end }
-  }
-
-  Frozen.of(if outsiders.is_empty() { peers } else { newest_first(peers, reported, earlier) })
+  Frozen.of(kept)
 }
 
-// What's registered may change before the next report, so only age may decide the order. Sorting by
-// the times would get that wrong after IDLE_AFTER has been shortened.
-fn newest_first(peers: Map<Text, Moment>, reported: [Host], earlier: Peers) -> Map<Text, Moment> {
-  proved require every name, _ in peers { reported.any(it => it == name) or earlier.has(name) }
+// The names in this report, and then the earlier ones whose time hasn't run out. Sorting by the
+// times would get their ages wrong after IDLE_AFTER has been shortened.
+fn newest_first(
+  earlier: Peers,
+  reported: [Host],
+  machines: Set<Text>,
+  until: Moment,
+  now: Moment,
+) -> Map<Text, Moment> {
+  claim every name: Text {
+    result.get(name)
+      == if reported.any(it => it == name) and (is_name(name) or machines.has(name)) {
+        some(until)
+      } else if earlier.get(name) is some(end) and now < end {
+        some(end)
+      } else {
+        none
+      }
+  }
 
-  claim result == peers
+  claim every j in 0..result.size, i in 0..j {
+    if machines.has(result.key_at(j)) and reported.any(it => it == result.key_at(j)) {
+      reported.any(it => it == result.key_at(i))
+    }
+  }
 
-  var ordered = Map<Text, Moment>()
+  var peers = Map<Text, Moment>()
   for done, name in reported {
     invariant every peer: Text {
-      ordered.get(peer)
-        == if reported[..done].any(it => it == peer) { peers.get(peer) } else { none }
+      is_added = reported[..done].any(it => it == peer) and (is_name(peer) or machines.has(peer))
+      peers.get(peer) == if is_added { some(until) } else { none }
     }
 
-    if peers.get(name) is some(end) { ordered[name] = end }
+    if is_name(name) or machines.has(name) { peers[name] = until }
   }
 
-  for name, _ in earlier {
+  spec just_reported = peers
+  for name, end in earlier {
+    invariant peers.size >= just_reported.size
+    invariant every i in 0..just_reported.size { peers.key_at(i) == just_reported.key_at(i) }
     invariant every peer: Text {
-      is_placed = reported.any(it => it == peer) or not _rest.has(peer)
-      ordered.get(peer) == if is_placed { peers.get(peer) } else { none }
+      is_recent = earlier.get(peer) is some(last) and now < last and not _rest.has(peer)
+      peers.get(peer)
+        == if is_recent and not just_reported.has(peer) {
+          earlier.get(peer)
+        } else {
+          just_reported.get(peer)
+        }
     }
 
-    if peers.get(name) is some(end) { ordered[name] = end }
+    if now < end and not peers.has(name) { peers[name] = end }
   }
 
-  ordered
+  peers
+}
+
+// Machines get the places first, so that calls to outside hosts can't crowd a helper out. Other
+// names get what's left, since they may yet be registered. Of each kind, the newest are kept.
+fn within_limit(peers: Map<Text, Moment>, machines: Set<Text>) -> Map<Text, Moment> {
+  proved require peers.size > max_peers
+
+  claim result.size == max_peers
+  claim every name: Text {
+    if result.has(name) { result.get(name) == peers.get(name) }
+  }
+
+  claim every at in 0..peers.size, name: Text {
+    if machines.has(peers.key_at(at)) and not result.has(peers.key_at(at)) and result.has(name) {
+      machines.has(name) and peers.position(name) is some(place) and place < at
+    }
+  }
+
+  for_machines = min(peers.count((name, _) => machines.has(name)), max_peers)
+  var machine_places = for_machines, other_places = max_peers - for_machines
+  var kept = Map<Text, Moment>()
+  spec names = peers.keys()
+  prove for_machines == min(names.count(it => machines.has(it)), max_peers)
+  for done in 0..peers.size {
+    invariant machine_places == max(for_machines - names[..done].count(it => machines.has(it)), 0)
+    invariant other_places
+      == max(max_peers - for_machines - (done - names[..done].count(it => machines.has(it))), 0)
+    invariant kept.size == max_peers - machine_places - other_places
+    invariant every name: Text {
+      if kept.has(name) {
+        kept.get(name) == peers.get(name)
+          and peers.position(name) is some(place)
+          and place < done
+          and (machines.has(name) or for_machines < max_peers)
+      }
+    }
+
+    invariant every at in 0..done {
+      if machines.has(names[at]) and not kept.has(names[at]) {
+        machine_places == 0 and for_machines == max_peers and every name: Text {
+          if kept.has(name) { peers.position(name) is some(place) and place < at }
+        }
+      }
+    }
+
+    name = peers.key_at(done)
+    edit places = if machines.has(name) { machine_places } else { other_places }
+    if places > 0 {
+      places -= 1
+      kept[name] = peers.value_at(done)
+    }
+  }
+
+  kept
 }

@@ -99,6 +99,7 @@ pub fn details(
   }
 }
 
+// Peers are stored by age alone. They're shown with those that are registered now at the front.
 fn machines_first(peers: Peers, all: Fleet) -> List<Text> {
   peers.keys().sorted_by(name => not all.has(name))
 }
