@@ -143,6 +143,7 @@ fn link_needs(edit links: Links, fleet: Fleet) {
   }
 }
 
+// The trace behind `needed` and `relations_of`. Its claims are only steps toward theirs.
 fn trace_need(links: Links, fleet: Fleet, now: Moment) -> Set<Text> {
   proved require are_dependencies(links, fleet, :staying_awake)
 
@@ -150,15 +151,6 @@ fn trace_need(links: Links, fleet: Fleet, now: Moment) -> Set<Text> {
   claim terminates
   claim every name: Text {
     result.has(name) == (fleet.has(name) and is_needed(fleet, name, now))
-  }
-
-  claim every name: Text {
-    if is_in_use(fleet, name, now) { result.has(name) }
-  }
-
-  claim links.stay_within(result)
-  claim every group: Set<Text>, name: Text {
-    if is_abandoned(fleet, group, now) and group.has(name) { not result.has(name) }
   }
 
   in_use =
@@ -173,19 +165,6 @@ pub fn needed(fleet: Fleet, now: Moment) -> Set<Text> {
   claim terminates
   claim every name: Text {
     result.has(name) == (fleet.has(name) and is_needed(fleet, name, now))
-  }
-
-  claim every name: Text {
-    if is_in_use(fleet, name, now) { result.has(name) }
-  }
-
-  claim every user: Text, helper: Text {
-    if result.has(user) and depends_on(fleet, :staying_awake, user, helper) { result.has(helper) }
-  }
-
-  // Machines that only keep each other busy aren't needed.
-  claim every group: Set<Text>, name: Text {
-    if is_abandoned(fleet, group, now) and group.has(name) { not result.has(name) }
   }
 
   trace_need(dependencies_in(fleet), fleet, now)
@@ -204,8 +183,6 @@ pub fn relations_of(fleet: Fleet, name: Text, now: Moment) -> Relations? {
   claim never panics
   claim terminates
   claim (result is none) == is_needed(fleet, name, now)
-  claim result is none
-    or any group: Set<Text> { group.has(name) and is_abandoned(fleet, group, now) }
   claim if result is some(Relations { dependents, helpers }) {
     every other: Text {
       dependents.has(other) == relies_on(fleet, :stopping, other, name)
@@ -218,7 +195,6 @@ pub fn relations_of(fleet: Fleet, name: Text, now: Moment) -> Relations? {
   needed = trace_need(links, fleet, now)
   if needed.has(name) { return none }
 
-  prove is_abandoned(fleet, links.names_outside(needed), now)
   unlink_sleepers(edit links, fleet)
   backward = links.reversed()
   proof reach_is_reliance(links, fleet, :stopping)
@@ -247,6 +223,8 @@ pub fn needed_by(fleet: Fleet, name: Text) -> List<Text> {
   fleet.filter_map((user, using) => if using.needs.has(name) { copy user } else { none })
 }
 
+// ---- What `is_needed` promises, in other words
+
 // Whether each machine in the list depends on the next.
 pub spec fn is_chain(fleet: Fleet, purpose: Purpose, chain: [Text]) -> Bool {
   chain.size > 0 and every i in 1..chain.size { depends_on(fleet, purpose, chain[i - 1], chain[i]) }
@@ -257,8 +235,23 @@ pub proof fn helpers_are_needed(fleet: Fleet, chain: [Text], now: Moment) {
   require is_chain(fleet, :staying_awake, chain), is_in_use(fleet, chain[0], now)
   claim needed(fleet, now).has(chain[chain.size - 1])
 
-  if chain.size > 1 { helpers_are_needed(fleet, chain[..chain.size - 1], now) }
+  chains_are_reliance(fleet, :staying_awake, chain)
 }
+
+// Machines that only keep each other busy aren't needed.
+pub proof fn abandoned_are_not_needed(fleet: Fleet, group: Set<Text>, now: Moment) {
+  require is_abandoned(fleet, group, now)
+  claim every name in group { not is_needed(fleet, name, now) }
+}
+
+// None of the machines that aren't needed is in use, and only they depend on each other.
+pub proof fn the_rest_are_abandoned(fleet: Fleet, now: Moment) {
+  claim is_abandoned(fleet, Set.of(fleet.keys()).difference(needed(fleet, now)), now)
+
+  reliance_is_transitive(fleet, :staying_awake)
+}
+
+// ---- Steps for other proofs, which promise nothing by themselves
 
 pub proof fn chains_are_reliance(fleet: Fleet, purpose: Purpose, chain: [Text]) {
   require is_chain(fleet, purpose, chain)

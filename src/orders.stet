@@ -39,11 +39,22 @@ pub fn answer_report(
   policy: Policy,
   now: Moment,
 ) -> Orders {
+  // A report is refused only for an unknown machine or too many names, and then changes nothing.
   claim if names_except(old state, name) returns others {
     succeeds == ((old state).machines.row(name) is not none and report.is_within_limit(others))
   }
 
   claim if fails { identical(state, old state) }
+
+  // The fleet that it's judged by is the stored one, with this report and no other change.
+  claim state.machines.differs_only_at((old state).machines, name)
+  claim if succeeds
+      and (old state).machines.row(name) is some(earlier)
+      and names_except(old state, name) returns others {
+    state.machines.row(name) is some(later)
+      and Machine { ..later, phase: :awake }
+        == Machine { ..earlier.after_hearing(report, others, policy, now), phase: :awake }
+  }
 
   // Whatever else a report lists, each machine in it is linked to the reporter.
   claim if succeeds and state.fleet() returns after {
@@ -57,12 +68,10 @@ pub fn answer_report(
     }
   }
 
-  claim if succeeds and result.instruction is :stop {
-    not report.human_activity and not report.calculating
-  }
-
-  claim if succeeds and result.instruction is :stop and state.fleet() returns after {
-    any group: Set<Text> { group.has(name) and fleet.is_abandoned(after, group, now) }
+  // A report withdraws a warning only if the machine is needed.
+  claim if succeeds and state.fleet() returns after {
+    state.machines.row(name)?.deadline() == (old state).machines.row(name)?.deadline()
+      or fleet.is_needed(after, name, now)
   }
 
   // It's told to stop, or to save its work, exactly when its turn has come.
@@ -81,37 +90,21 @@ pub fn answer_report(
       == (shutdown.is_its_turn(after, name, now) and not shutdown.may_stop(after, name, now))
   }
 
-  claim if succeeds and result.hold_writes and state.fleet() returns after {
-    not report.human_activity
-      and not report.calculating
-      and any group: Set<Text> { group.has(name) and fleet.is_abandoned(after, group, now) }
+  // Whatever those rules say, a busy machine is left alone, and no unsaved work is lost.
+  claim if succeeds and (report.human_activity or report.calculating) {
+    result.instruction is :stay_awake and not result.hold_writes
   }
 
-  claim if succeeds { (result.instruction is :stop) == state.is_stopping(name) }
   claim if succeeds and result.instruction is :stop and report.unsaved_work is some(revision) {
     (old state).machines.row(name) is some(earlier) and earlier.work == :in_snapshot(revision)
   }
 
-  // The fleet that it's judged by is the stored one, with this report and no other change.
-  claim state.machines.differs_only_at((old state).machines, name)
-  claim if succeeds
-      and (old state).machines.row(name) is some(earlier)
-      and names_except(old state, name) returns others {
-    state.machines.row(name) is some(later)
-      and Machine { ..later, phase: :awake }
-        == Machine { ..earlier.after_hearing(report, others, policy, now), phase: :awake }
-  }
-
+  // These two are steps toward `State.rules`, whose proof goes by the phase that's saved.
+  claim if succeeds { (result.instruction is :stop) == state.is_stopping(name) }
   claim if succeeds and state.machines.row(name) is some(later) {
     later.warning_led_to_stop()
       == (result.instruction is :stop
         or ((old state).machines.row(name)?.warning_led_to_stop() == true and later.has_warning()))
-  }
-
-  // A report withdraws a warning only if the machine is needed.
-  claim if succeeds and state.fleet() returns after {
-    state.machines.row(name)?.deadline() == (old state).machines.row(name)?.deadline()
-      or fleet.is_needed(after, name, now)
   }
 
   var machine = state.machine(name)

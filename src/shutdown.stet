@@ -1,5 +1,5 @@
 // Whether a machine may be told to stop now.
-import ./fleet { Fleet, is_abandoned, is_chain, is_in_use, is_needed, relies_on }
+import ./fleet { Fleet, is_chain, is_in_use, is_needed, relies_on }
 
 pub type Verdict =
   | not_due  // It has no warning, or that hasn't run out.
@@ -48,10 +48,6 @@ pub fn verdict(all: Fleet, name: Text, now: Moment) -> Verdict {
     == (is_its_turn(all, name, now) and all[name].work is :unsaved(_))
   claim (result is :save_snapshot | :wait_for_snapshots | :stop) == is_its_turn(all, name, now)
   claim if result is :needed { is_needed(all, name, now) }
-  claim if result is :stop { is_ready(all, name, now) }
-  claim if result is :save_snapshot | :wait_for_snapshots | :stop {
-    any group: Set<Text> { group.has(name) and is_abandoned(all, group, now) }
-  }
 
   machine = all[name]
   if not machine.is_due(now) { return :not_due }
@@ -70,6 +66,8 @@ pub fn verdict(all: Fleet, name: Text, now: Moment) -> Verdict {
   if dependents.any(user => all[user].work is :unsaved(_)) { :wait_for_snapshots } else { :stop }
 }
 
+// ---- What `verdict` and `may_stop` promise, in other words
+
 // A machine isn't told to stop if it's in use, or one that is depends on it, however indirectly.
 pub proof fn needed_machines_stay_awake(all: Fleet, chain: [Text], now: Moment) {
   require is_chain(all, :staying_awake, chain),
@@ -77,9 +75,7 @@ pub proof fn needed_machines_stay_awake(all: Fleet, chain: [Text], now: Moment) 
     all.has(chain[chain.size - 1])
   claim verdict(all, chain[chain.size - 1], now) is :not_due | :needed | :not_its_turn
 
-  prove every group: Set<Text> {
-    if is_abandoned(all, group, now) { not group.has(chain[chain.size - 1]) }
-  }
+  fleet.chains_are_reliance(all, :staying_awake, chain)
 }
 
 // A helper is never stopped under a machine that depends on it, however indirectly, unless that
