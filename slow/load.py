@@ -3,25 +3,16 @@
 # of their reports traces the fleet. It depends on the machine's speed, so the gate doesn't run it.
 #
 #     stet build && PROGRAM=$PWD/tmp/main PORT=8091 python3 slow/load.py
-import http.client
-import json
 import os
-import socket
-import subprocess
+import sys
 import tempfile
 import time
 from concurrent.futures import ThreadPoolExecutor
 
-PORT = int(os.environ["PORT"])
+sys.path.insert(0, os.path.join(os.path.dirname(__file__), "..", "test"))
+from server import call, log_in, running
+
 MACHINES = 2000
-SETTINGS = {
-    "ADMIN_EMAIL": "admin@example.com",
-    "ADMIN_PASSWORD": "a long password",
-    "SMTP": "log",
-    "MAIL_FROM": "sweeper@example.com",
-    "IDLE_AFTER": "5s",
-    "WARNING_TIME": "1s",
-}
 
 # For each shape of fleet, the machines that a machine calls on.
 SHAPES = {
@@ -38,38 +29,12 @@ SHAPES = {
 NEEDS = {"32 needs each": lambda n: [(n + 19 * i) % MACHINES for i in range(1, 33)]}
 
 
-def start(folder):
-    server = subprocess.Popen([os.environ["PROGRAM"]], env={**os.environ, **SETTINGS}, cwd=folder,
-                              stdout=subprocess.DEVNULL, stderr=subprocess.DEVNULL)
-    while server.poll() is None:
-        try:
-            socket.create_connection(("127.0.0.1", PORT)).close()
-            return server
-        except ConnectionRefusedError:
-            time.sleep(0.05)
-    raise AssertionError("the server didn't start")
-
-
-def call(token, method, path, body=None):
-    headers = {"Content-Type": "application/json"}
-    if token:
-        headers["Authorization"] = f"Bearer {token}"
-    connection = http.client.HTTPConnection("127.0.0.1", PORT, timeout=60)
-    connection.request(method, path, None if body is None else json.dumps(body), headers)
-    response = connection.getresponse()
-    text = response.read()
-    connection.close()
-    assert response.status in (200, 201), (method, path, response.status, text)
-    return json.loads(text)
-
-
 def name(number):
     return f"analysis-worker-{number:04}"
 
 
 def seconds_for_all_reports(helpers_of, needs_of):
-    login = {"name": SETTINGS["ADMIN_EMAIL"], "password": SETTINGS["ADMIN_PASSWORD"]}
-    admin = call(None, "POST", "/login", login)["token"]
+    admin = log_in()
     users = [[] for _ in range(MACHINES)]
     for user in range(MACHINES):
         for helper in helpers_of(user):
@@ -77,7 +42,7 @@ def seconds_for_all_reports(helpers_of, needs_of):
 
     def register(number):
         machine = {"name": name(number), "project": "churn", "hourly_cost": 1}
-        return call(admin, "POST", "/machines", machine)["agent_key"]
+        return call(admin, "POST", "/machines", machine, 201)["agent_key"]
 
     def set_needs(number):
         needs = [name(helper) for helper in needs_of(number)]
@@ -109,13 +74,8 @@ def seconds_for_all_reports(helpers_of, needs_of):
 
 too_slow = []
 for shape, helpers_of in SHAPES.items():
-    with tempfile.TemporaryDirectory() as folder:
-        server = start(folder)
-        try:
-            seconds = seconds_for_all_reports(helpers_of, NEEDS.get(shape, lambda n: []))
-        finally:
-            server.kill()
-            server.wait()
+    with tempfile.TemporaryDirectory() as folder, running(folder, IDLE_AFTER="5s", WARNING_TIME="1s"):
+        seconds = seconds_for_all_reports(helpers_of, NEEDS.get(shape, lambda n: []))
 
     print(f"{shape}: a minute's reports take {seconds:.0f}s", flush=True)
     if seconds >= 60:

@@ -5,47 +5,15 @@
 #     stet build && stet build slow/seed/main.stet -o tmp/seed
 #     PROGRAM=$PWD/tmp/main SEED=$PWD/tmp/seed PORT=8091 python3 slow/savings.py
 import calendar
-import http.client
-import json
 import os
-import socket
 import subprocess
+import sys
 import tempfile
 import time
 from concurrent.futures import ThreadPoolExecutor
 
-PORT = int(os.environ["PORT"])
-SETTINGS = {
-    "ADMIN_EMAIL": "admin@example.com",
-    "ADMIN_PASSWORD": "a long password",
-    "SMTP": "log",
-    "MAIL_FROM": "sweeper@example.com",
-}
-
-
-def start(folder):
-    server = subprocess.Popen([os.environ["PROGRAM"]], env={**os.environ, **SETTINGS}, cwd=folder,
-                              stdout=subprocess.DEVNULL, stderr=subprocess.DEVNULL)
-    while server.poll() is None:
-        try:
-            socket.create_connection(("127.0.0.1", PORT)).close()
-            return server
-        except ConnectionRefusedError:
-            time.sleep(0.05)
-    raise AssertionError("the server didn't start")
-
-
-def call(token, method, path, body=None):
-    headers = {"Content-Type": "application/json"}
-    if token:
-        headers["Authorization"] = f"Bearer {token}"
-    connection = http.client.HTTPConnection("127.0.0.1", PORT, timeout=60)
-    connection.request(method, path, None if body is None else json.dumps(body), headers)
-    response = connection.getresponse()
-    text = response.read()
-    connection.close()
-    assert response.status == 200, (method, path, response.status, text)
-    return json.loads(text)
+sys.path.insert(0, os.path.join(os.path.dirname(__file__), "..", "test"))
+from server import call, log_in, running
 
 
 def check_month(admin, project, year, month):
@@ -61,19 +29,14 @@ def check_month(admin, project, year, month):
 
 def check_project(project, folder):
     subprocess.run([os.environ["SEED"], project], cwd=folder, stderr=subprocess.DEVNULL, check=True)
-    server = start(folder)
-    try:
-        login = {"name": SETTINGS["ADMIN_EMAIL"], "password": SETTINGS["ADMIN_PASSWORD"]}
-        admin = call(None, "POST", "/login", login)["token"]
+    with running(folder):
+        admin = log_in()
         print(f"March 2027: {check_month(admin, project, 2027, 3):.2f}s", flush=True)
 
         months = [(year, month) for year in range(2026, 2033) for month in range(1, 13)]
         with ThreadPoolExecutor(16) as pool:
             slowest = max(pool.map(lambda it: check_month(admin, project, *it), months))
         print(f"the slowest of all months, 16 at a time: {slowest:.2f}s", flush=True)
-    finally:
-        server.kill()
-        server.wait()
 
 
 # Each sleep takes more memory if its project has a long name.

@@ -2,55 +2,18 @@
 # Runs the built server with as many machines, connections and needs as it allows, kills it, and sees
 # the fleet through its warnings and a handover to an order to stop. PROGRAM is the server's path, and
 # PORT a free port.
-import http.client
 import json
-import os
-import socket
-import subprocess
 import time
 from concurrent.futures import ThreadPoolExecutor
 
-PORT = int(os.environ["PORT"])
+from server import PASSWORD, call, log_in, running
+
 MACHINES = 2000
 PEERS = 256
 NEEDS = 32
 SHARED = 1  # Every other machine needs this one.
 REPORT_BYTES = 65536
-SETTINGS = {
-    "ADMIN_EMAIL": "admin@example.com",
-    "ADMIN_PASSWORD": "a long password",
-    "SMTP": "log",
-    "MAIL_FROM": "sweeper@example.com",
-    "IDLE_AFTER": "2s",
-    "WARNING_TIME": "1s",
-}
-
-
-def start():
-    """Starts the server, and waits until it's listening."""
-    env = {**os.environ, **SETTINGS}
-    with open("server.log", "a") as log:
-        server = subprocess.Popen([os.environ["PROGRAM"]], env=env, stdout=log, stderr=log)
-    while server.poll() is None:
-        try:
-            socket.create_connection(("127.0.0.1", PORT)).close()
-            return server
-        except ConnectionRefusedError:
-            time.sleep(0.05)
-    raise AssertionError("the server didn't start")
-
-
-def call(token, method, path, body=None, status=200):
-    headers = {"Content-Type": "application/json"}
-    if token:
-        headers["Authorization"] = f"Bearer {token}"
-    connection = http.client.HTTPConnection("127.0.0.1", PORT, timeout=60)
-    connection.request(method, path, None if body is None else json.dumps(body), headers)
-    response = connection.getresponse()
-    text = response.read()
-    connection.close()
-    assert response.status == status, (method, path, response.status, text)
-    return json.loads(text) if text else None
+QUICK_TIMES = {"IDLE_AFTER": "2s", "WARNING_TIME": "1s"}
 
 
 def name(number):
@@ -113,10 +76,8 @@ def statuses():
     return [machine["status"] for machine in call(admin, "GET", "/machines")["machines"]]
 
 
-server = start()
-try:
-    login = {"name": SETTINGS["ADMIN_EMAIL"], "password": SETTINGS["ADMIN_PASSWORD"]}
-    admin = call(None, "POST", "/login", login)["token"]
+with running(**QUICK_TIMES):
+    admin = log_in()
     with ThreadPoolExecutor(8) as pool:
         keys = timed("register", lambda: list(pool.map(register, range(MACHINES))))
         call(admin, "POST", "/machines", {"name": "extra", "project": "p", "hourly_cost": 1}, 409)
@@ -134,9 +95,9 @@ try:
         told = timed("report", lambda: set(pool.map(report, range(MACHINES))))
         assert told == {("stay_awake", False)}, told
 
-    server.kill()
-    server.wait()
-    server = timed("restart", start)
+killed_at = time.monotonic()
+with running(**QUICK_TIMES) as server:
+    print(f"restart: {time.monotonic() - killed_at:.2f}s", flush=True)
     wait_until(lambda: statuses() == ["awake"] * MACHINES)
     shown = timed("show", lambda: call(admin, "GET", f"/machines/{name(1000)}"))
     assert name(7) in shown["kept_awake_by"] and len(shown["connections"]) == PEERS
@@ -145,13 +106,13 @@ try:
     timed("sweep", lambda: wait_until(lambda: statuses() == ["warned"] * MACHINES))
     assert len(timed("warnings", lambda: call(admin, "GET", "/warnings"))["machines"]) == MACHINES
 
-    colleague = {"name": "bob@example.com", "password": "a long password"}
-    call(admin, "POST", "/people", {**colleague, "role": "scientist"}, 201)
+    colleague = "bob@example.com"
+    call(admin, "POST", "/people", {"name": colleague, "password": PASSWORD, "role": "scientist"}, 201)
     longest = "x" * (REPORT_BYTES - len(json.dumps({"owner": ""})))
     timed("longest address", lambda: hand_over(0, longest, 400))
     with ThreadPoolExecutor(8) as pool:
-        timed("hand over", lambda: list(pool.map(hand_over, range(MACHINES), [colleague["name"]] * MACHINES)))
-    bob = call(None, "POST", "/login", colleague)["token"]
+        timed("hand over", lambda: list(pool.map(hand_over, range(MACHINES), [colleague] * MACHINES)))
+    bob = log_in(colleague)
     assert len(call(bob, "GET", "/warnings")["machines"]) == MACHINES
     assert call(admin, "GET", "/warnings")["machines"] == []
 
@@ -174,5 +135,3 @@ try:
 
     server.terminate()
     assert server.wait(60) == 0
-finally:
-    server.kill()
