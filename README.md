@@ -1,56 +1,120 @@
 # Idle Analysis Machine Sweeper
 
-An HTTP service that tells data scientists' rented machines when to sleep. Each machine's agent
-reports once a minute. The service traces outward from real activity and pins to find what's needed,
-warns the owners of everything else, and stops abandoned groups in order, with their work saved.
-In the morning it says what to start, and in which order.
+A data science team keeps paying for rented notebooks, databases and workers that nobody is using. This
+HTTP service finds those machines, warns their owners, and tells them to stop once their work is saved.
+Managers see what that has saved for each project.
+
+An *agent* runs on each machine, and reports once a minute whether it's busy and which other machines it
+talks to. The service only answers and sends email. You supply the agents, which take the snapshots and
+power their machines off, and a script that starts machines again.
+
+## How it decides
+A running machine is *in use* while it's active, pinned by its owner, or *silent*, which means five
+minutes past its last report. A sleeping one is in use while a request to wake it stands. A machine is
+*needed* if it's in use, or a machine that's in use depends on it, however indirectly. So a quiet database
+stays awake for a busy notebook, but machines that only keep each other busy count as idle.
+
+A machine that isn't needed goes through four statuses.
+1. It's `awake` until the next *sweep*, which looks over the whole fleet once a minute.
+2. It's then `warned`. Its owner hears by email, in `GET /warnings` and in the replies to its agent, and
+   has `WARNING_TIME` to use it or pin it.
+3. After that deadline, it waits for the machines that depend on it to stop, and saves any unsaved work
+   in a snapshot. It's then told to stop, and is `stopping`. Machines that depend on each other form a
+   *cycle*, and stop together.
+4. Once its stop is confirmed, it's `asleep`. Its hourly cost counts as avoided until it next reports or
+   is removed.
 
 ## Running it
-Build it with `stet build`, which writes tmp/main (`stet release` makes one to ship).
+Run `stet build`, which writes the server to tmp/main. (`stet release` makes one to ship.) This command
+starts it with waits of a few seconds, so that you can watch a shutdown, and prints its emails.
 
-    ADMIN_EMAIL=admin@example.com ADMIN_PASSWORD='a long password' \
-      SMTP=log MAIL_FROM=sweeper@example.com tmp/main
+```sh
+ADMIN_EMAIL=admin@example.com ADMIN_PASSWORD='a long password' SMTP=log MAIL_FROM=sweeper@example.com \
+  IDLE_AFTER=2s WARNING_TIME=10s tmp/main
+```
 
-Then, in another shell, log in, register a machine, and report as its agent:
+The rest goes in another shell, and needs bash, curl and Python. First define three helpers, and log in.
+`report` plays the agent of a machine that nobody is using.
 
-    field() { python3 -c "import json, sys; print(json.load(sys.stdin)['$1'])"; }
-    call() { curl -s -X $2 "127.0.0.1:8080$3" -H "Authorization: Bearer $1" -H 'Content-Type: application/json' ${4:+-d "$4"}; }
+```sh
+field() { python3 -c "import json, sys; print(json.load(sys.stdin)['$1'])"; }
+call() { curl -s -w '\n' -X $2 "127.0.0.1:8080$3" -H "Authorization: Bearer $1" -H 'Content-Type: application/json' -d "$4"; }
+report() { call $1 POST /agent/report '{"human_activity": false, "calculating": false, "unsaved_work": '$2',
+                                        "connections": [], "working_for": []}'; }
+TOKEN=$(curl -s 127.0.0.1:8080/login -d 'name=admin@example.com&password=a+long+password' | field token)
+```
 
-    TOKEN=$(curl -s 127.0.0.1:8080/login -d 'name=admin@example.com&password=a+long+password' | field token)
-    KEY=$(call $TOKEN POST /machines '{"name": "nb-1", "project": "churn", "hourly_cost": 0.52}' | field agent_key)
-    call $KEY POST /agent/report '{"human_activity": true, "calculating": false, "unsaved_work": null,
-                                   "connections": ["db-1"], "working_for": []}'
-    call $TOKEN GET /machines/nb-1
+Now paste this block, which takes about a minute. It registers an idle machine with unsaved work, and
+takes it from its warning to its savings. The lines that start with `#>` show what's printed.
 
-| Setting | |
+```sh
+GPU=$(call $TOKEN POST /machines '{"name": "gpu", "project": "vision", "hourly_cost": 36}' | field agent_key)
+report $GPU '"r1"'
+#> {"instruction":"stay_awake","hold_writes":false}
+
+# A sweep finds it idle, and warns its owner. The server prints the email.
+sleep 6; report $GPU '"r1"'
+#> {"instruction":"stay_awake","hold_writes":false,"stop_after":"…"}
+
+# The warning runs out, but the work has to be saved first.
+sleep 10; report $GPU '"r1"'
+#> {"instruction":"save_snapshot","hold_writes":true,"stop_after":"…"}
+call $GPU POST /agent/snapshot '{"revision": "r1", "location": "s3://snapshots/gpu"}'
+report $GPU '"r1"'
+#> {"instruction":"stop","hold_writes":false,"stop_after":"…"}
+
+# The agent confirms the stop, and the machine saves a cent a second from then on.
+call $GPU POST /agent/stopped
+sleep 36; call $TOKEN GET /savings
+#> {"projects":[{"project":"vision","hours_asleep":0.01,"avoided_cost":0.36}],"total":0.36}
+```
+
+The server reads these settings from its environment.
+
+| Setting | What it sets |
 |-|-|
-| `ADMIN_EMAIL`, `ADMIN_PASSWORD` | The first admin |
-| `SMTP`, `MAIL_FROM` | Required. The mail relay's HOST:PORT, or `log` to print mail, and the sender |
-| `SMTP_LOGIN` | user:password@HOST, if the relay needs it |
-| `IDLE_AFTER` | How long activity or a connection counts after it ends, and a request to wake stands. 30m by default |
-| `WARNING_TIME` | The time from a warning to the shutdown. 30m by default |
-| `HOST`, `PORT`, `HOSTS`, `DATA` | Where it listens (127.0.0.1:8080), its host names, and its data folder (data) |
+| `ADMIN_EMAIL`, `ADMIN_PASSWORD` | These create the first admin. |
+| `SMTP` | This is the mail relay's HOST:PORT, or `log` to print mail. It's required. |
+| `MAIL_FROM` | This is the sender's address. It's required. |
+| `SMTP_LOGIN` | This is user:password@HOST, if the relay needs a login. |
+| `IDLE_AFTER` | Activity or a connection counts for this long after it ends, and a request to wake stands for as long. The default is 30m. |
+| `WARNING_TIME` | This is the time from a warning to the shutdown. The default is 30m. |
+| `HOST`, `PORT` | The server listens there. The default is 127.0.0.1:8080. |
+| `HOSTS` | These are the host names that it answers to. |
+| `DATA` | It keeps its data in this folder. The default is data. |
 
 ## A morning's wake
-Say once what each machine needs. Here `nb` needs `api`, which needs `db`, so they stay awake for it
-even when it isn't calling on them, and stop after it.
+To follow this example, start the server again without `IDLE_AFTER` and `WARNING_TIME`, and go on in the
+same shell.
 
-    register() { call $TOKEN POST /machines '{"name": "'$1'", "project": "churn", "hourly_cost": 1}' | field agent_key; }
-    NB=$(register nb) API=$(register api) DB=$(register db)
-    call $TOKEN PUT /machines/nb/needs '{"machines": ["api"]}'
-    call $TOKEN PUT /machines/api/needs '{"machines": ["db"]}'
-    for key in $NB $API $DB; do call $key POST /agent/stopped; done    # as they do in the evening
+An owner says once what each machine needs. Here `nb` needs `api`, which needs `db`, so they stay awake
+for it even when it isn't calling on them, and stop after it. The last line puts all three to sleep.
+
+```sh
+register() { call $TOKEN POST /machines '{"name": "'$1'", "project": "churn", "hourly_cost": 1}' | field agent_key; }
+NB=$(register nb) API=$(register api) DB=$(register db)
+call $TOKEN PUT /machines/nb/needs '{"machines": ["api"]}'
+#> {"needs":["api"]}
+call $TOKEN PUT /machines/api/needs '{"machines": ["db"]}'
+#> {"needs":["db"]}
+for key in $NB $API $DB; do call $key POST /agent/stopped; done
+```
 
 In the morning, the owner asks for `nb`. This service powers nothing on, so your own script polls
 `GET /starts` and starts whatever is in `start_now`. Each machine's first report lets the next start.
 
-    report() { call $1 POST /agent/report '{"human_activity": false, "calculating": false,
-               "unsaved_work": null, "connections": [], "working_for": []}' >/dev/null; }
-    call $TOKEN POST /machines/nb/wake          # {"wake_until":"…"}, which is IDLE_AFTER from now
-    call $TOKEN GET /starts                     # {"start_now":["db"],"later":["api","nb"]}
-    report $DB;  call $TOKEN GET /starts        # {"start_now":["api"],"later":["nb"]}
-    report $API; call $TOKEN GET /starts        # {"start_now":["nb"],"later":[]}
-    report $NB;  call $TOKEN GET /starts        # {"start_now":[],"later":[]}
+```sh
+call $TOKEN POST /machines/nb/wake
+#> {"wake_until":"…"}
+call $TOKEN GET /starts
+#> {"start_now":["db"],"later":["api","nb"]}
+report $DB null >/dev/null; call $TOKEN GET /starts
+#> {"start_now":["api"],"later":["nb"]}
+report $API null >/dev/null; call $TOKEN GET /starts
+#> {"start_now":["nb"],"later":[]}
+report $NB null >/dev/null; call $TOKEN GET /starts
+#> {"start_now":[],"later":[]}
+```
 
 - A machine stays `asleep` and listed until it reports, so the script may see one that's already
   booting. Its avoided costs run on until then.
@@ -66,11 +130,11 @@ An agent sends its machine's key as a bearer token, and makes one call at a time
 with its machine. Until it reports, the machine counts as asleep, and work for it keeps no helper
 awake.
 
-`POST /agent/report`, every minute, covers all that happened since the last report that got 200. So if
-one is refused or gets no reply, carry its activity and its names over to the next, or the machine may
-be told to stop just after someone used it. Every field is required.
+Send `POST /agent/report` every minute. It covers all that happened since the last report that got 200.
+A refused report changes nothing. So if one is refused or gets no reply, carry its activity and its names
+over to the next, or the machine may be told to stop just after someone used it. Every field is required.
 
-| Field | |
+| Field | What it holds |
 |-|-|
 | `human_activity` | Whether a person used the machine |
 | `calculating` | Whether it ran work of its own, such as a cell, a scheduled job or a detached job |
@@ -110,59 +174,79 @@ your own snapshot and under `stay_awake`, and keep reporting. Machines that depe
 only when all of their work is saved at the same time, so a cycle whose agents ignore this may never stop.
 
 A hold gives way to two things.
-- Real activity, which is a person, work of the machine's own or a request from an outside host. Let it
-  write, and report it. Go on reporting the machines whose writes you're holding off, in `working_for`,
+- Let real activity write, and report it. That means a person, work of the machine's own or a request
+  from an outside host. Go on reporting the machines whose writes you're holding off, in `working_for`,
   so that the hold ends if one of them is needed.
-- Another machine's snapshot, which may have to be written here. Store that durably, so that it isn't
-  new unsaved work. Otherwise two machines could go on undoing each other's snapshots.
+- Let another machine write its snapshot here, and store that durably. It then isn't this machine's
+  unsaved work. Otherwise two machines could go on undoing each other's snapshots.
 
 ## For people
-Everyone sees every machine. A manager also sees savings, and an admin may do anything.
+Everyone who's signed in sees every machine. A manager also sees savings, and an admin may do anything.
 
-| Route | Who | |
+| Route | Who may call it | What it does |
 |-|-|-|
-| `POST /login {name, password}`, `POST /logout` | anyone | The name is an email address |
-| `PUT /me/password {old_password, new_password}` | signed in | |
-| `POST /machines {name, project, hourly_cost}` | signed in | Returns its `agent_key`, just this once |
-| `GET /machines` | signed in | Each one's `status`: `awake`, `warned`, `stopping` or `asleep` |
-| `GET /machines/:name` | signed in | Adds its connections, its `needs`, who it's directly `needed_by`, and what it's `kept_awake_by` |
-| `GET /warnings` | signed in | Your machines that are warned, stopping or silent |
-| `GET /starts` | signed in | The sleeping machines that are needed, as `start_now` and `later` |
-| `PUT /machines/:name/pin {hours}`, `DELETE /machines/:name/pin` | owner | For up to 720 hours |
-| `PUT /machines/:name/needs {machines}` | owner | Replaces its list, with up to 32 other registered machines, whoever owns them |
-| `POST /machines/:name/wake`, `DELETE /machines/:name/wake` | owner | Asks for it to be started, or withdraws that. Asking gets 409 unless it's `asleep` |
-| `POST /machines/:name/stopped` | owner | For a machine that went down without saying so |
-| `POST /machines/:name/key` | owner | Replaces its agent's key |
-| `PUT /machines/:name/owner {owner}` | owner | Hands it to the person with that address, at once. Gets 400 unless they can sign in |
-| `DELETE /machines/:name` | owner | Also takes it off every list of needs |
-| `GET /savings?from=2027-03-01&to=2027-03-31` | manager | Avoided costs by project. Either day may be left out |
-| `POST /people {name, password, role}`, `GET /people`, `DELETE /people/:id` | admin | The roles are `scientist`, `manager` and `admin` |
+| `POST /login {name, password}` | anyone | It returns a session's `token`. The name is an email address. |
+| `GET /healthz` | anyone | It answers 200 while the server is up. |
+| `POST /logout` | signed in | It ends that one session. |
+| `PUT /me/password {old_password, new_password}` | signed in | It changes your password, and ends your old sessions. |
+| `POST /machines {name, project, hourly_cost}` | signed in | It registers a machine, and returns its `agent_key`, just this once. To change the project or cost, remove it and register it again. |
+| `GET /machines` | signed in | It lists the machines, each with its `status`. |
+| `GET /machines/:name` | signed in | It adds one machine's connections, its `needs`, who it's directly `needed_by`, and what it's `kept_awake_by`. |
+| `GET /warnings` | signed in | It lists your machines that are warned, stopping or silent. |
+| `GET /starts` | signed in | It lists the sleeping machines that are needed, as `start_now` and `later`. |
+| `PUT /machines/:name/pin {hours}`, `DELETE /machines/:name/pin` | owner | These pin a machine for up to 720 hours, and unpin it. |
+| `PUT /machines/:name/needs {machines}` | owner | It replaces the machine's needs with up to 32 other registered machines, whoever owns them. |
+| `POST /machines/:name/wake`, `DELETE /machines/:name/wake` | owner | These ask for a machine to be started, and withdraw that. Asking gets 409 unless it's `asleep`. |
+| `POST /machines/:name/stopped` | owner | It confirms the stop of a machine that went down without saying so. |
+| `POST /machines/:name/key` | owner | It replaces the agent's key. |
+| `PUT /machines/:name/owner {owner}` | owner | It hands the machine to the person with that address, at once. It gets 400 unless they can sign in. |
+| `DELETE /machines/:name` | owner | It removes the machine, and takes it off every list of needs. |
+| `GET /savings?from=2027-03-01&to=2027-03-31` | manager | It gives the avoided costs by project. Either day may be left out. |
+| `POST /people {name, password, role}`, `GET /people`, `DELETE /people/:id` | admin | These add, list and remove people. The roles are `scientist`, `manager` and `admin`. |
 
 When someone leaves, hand each of their machines over to a colleague, or its emails reach nobody. An
 admin can do that even after removing them.
 
-    call $TOKEN POST /people '{"name": "bob@example.com", "password": "a long password", "role": "scientist"}'
-    call $TOKEN PUT /machines/nb/owner '{"owner": "Bob@example.com"}'    # {"owner":"bob@example.com"}
+```sh
+call $TOKEN POST /people '{"name": "bob@example.com", "password": "a long password", "role": "scientist"}' >/dev/null
+call $TOKEN PUT /machines/nb/owner '{"owner": "Bob@example.com"}'
+#> {"owner":"bob@example.com"}
+```
 
 The machine keeps its status, project, cost, pin, needs, connections and any request to wake. If it has
 been warned, the new owner is emailed and gets all of `WARNING_TIME`. Its agent's key outlasts both the
 handover and the old owner's removal, so replace the key, and give the new one to its agent.
 
-It takes 2,000 machines, with 256 others in each list of their reports, and 32 needs each. With all
-of those in use it needed 390 MB. Each report from a machine that's due to stop traces the whole
-fleet, while other writes wait. slow/load.py checks that it keeps up when all 2,000 are due, with 100
-helpers each, or with 32 declared needs each. A fleet that's much denser would overload it if most of
-it came due at once.
-
-Finished sleeps are kept for good, and only those in the days asked for weigh on `GET /savings`. If
-those days have more than about three million, or a million where projects' names are very long, it
-gets 507, so ask for fewer days. slow/savings.py checks each month of five years of 2,000 nightly
-sleeps.
+## Limits
+- A machine that powers off without confirming counts as silent. It keeps its helpers awake, and can
+  block the morning's wake, until its owner or an admin says that it has stopped.
+- Such a machine can also lose its savings after a handover. Say that `gpu` costs 2 an hour, gets `stop`,
+  and is handed to Bob. It reports once more, gets `stay_awake`, and powers off without confirming. It's
+  `warned` by then, so its silence withdraws the warning, and seven minutes later it's `awake`. If an
+  admin then says that it has stopped, that sleep counts for nothing. Without the handover, its last
+  report would get `stop`, it would stay `stopping`, and each hour after the admin's word would save 2.00.
+- A stuck snapshot holds up its group, with no further email.
+- If a sleeping machine's key is replaced, its agent must get the new key before it next starts.
+  Otherwise its reports get 401, and it goes on counting as asleep.
+- Only the latest snapshot's location is kept, and it goes when the machine is removed.
+- No route resets a password, changes a role or lets a removed person back in.
+- The script that polls `GET /starts` needs a person's session, which can end. Have it log in again when
+  it gets 401.
+- The mail relay needs TLS. One without it gets no mail, and machines are still told to stop.
+- The service takes 2,000 machines, with 256 others in each list of their reports, and 32 needs each.
+  With all of those in use it needed 390 MB.
+- Each report from a machine that's due to stop traces the whole fleet, while other writes wait.
+  slow/load.py checks that the service keeps up when all 2,000 are due, with 100 helpers each, or with 32
+  declared needs each. A fleet that's much denser would overload it if most of it came due at once.
+- Finished sleeps are kept for good, and only those in the days asked for weigh on `GET /savings`. If
+  those days have more than about three million, or a million where projects' names are very long, it
+  gets 507, so ask for fewer days. slow/savings.py checks each month of five years of 2,000 nightly
+  sleeps.
+- If the clock is set back onto the very millisecond at which a machine's earlier sleep ended, a request
+  that ends another of its sleeps then may fail.
 
 ## What's proved
-A running machine is *in use* while it's active, pinned, or five minutes past its last report. A
-sleeping one is in use while a request to wake it stands. A machine is *needed* if it's in use, or a
-machine that's in use depends on it, however indirectly.
+`stet prove` checks the statements in this section for every input.
 
 The proofs go by what the service has been told, so it has to trust its agents. They're about the
 moment of each answer: a machine that was told to stop may go on to do so, even if it's needed by then.
@@ -249,7 +333,7 @@ route does what it's asked.
 - When savings end, they are kept as a finished sleep, with that machine's project and cost. No other
   sleep is ever added, and none is changed or removed.
 - A handover doesn't itself start, end or change any savings, or give or withdraw an order to stop. It
-  may put a shutdown off, and so leave time for the warning to be withdrawn, as NOTES.md describes.
+  may put a shutdown off, and so leave time for the warning to be withdrawn, as "Limits" describes.
 
 ## What's checked at run time
 A change that breaks one of these is refused. They aren't proved.
@@ -258,20 +342,24 @@ A change that breaks one of these is refused. They aren't proved.
 - There are at most 2,000 machines.
 
 ## What's only tested
-- That an abandoned group whose agents do as this page says stops in the end. Generated groups of four
-  have any links, work that keeps changing, and reports, saves and stops that overlap.
-- That a sweep runs every minute. Generated stories of small fleets have each answer, warning and list
-  of starts judged by a plain model.
-- That starting what's listed wakes a machine with all of its needs, for every way in which four
-  machines can need each other.
-- How long a request to wake stands, what `kept_awake_by` shows, and that `needs` and `needed_by` are
-  sorted.
-- Finding a new owner's account by their address.
-- That the routes hand the proved code the right caller, report, settings and time, and send what it
-  answers. That includes reading a report's strings, and their capitals.
-- Saving, wording and sending the emails, and all of the email about a silent machine.
-- That the oldest connections are the ones forgotten when there's no room.
-- Finding just the sleeps in a range of days, and the total of all projects.
-- That the other routes, and refusals, don't give away where a snapshot is.
-- Signing in, agents' keys and the other permissions.
-- That what was acknowledged survives a crash, a power cut or a full disk.
+`stet test --scripts` checks these on chosen and generated cases. They aren't proved.
+- An abandoned group whose agents do as this page says stops in the end. Generated groups of four have
+  any links, work that keeps changing, and reports, saves and stops that overlap.
+- A sweep runs every minute. Generated stories of small fleets have each answer, warning and list of
+  starts judged by a plain model.
+- Starting what's listed wakes a machine with all of its needs, for every way in which four machines can
+  need each other.
+- A request to wake stands for `IDLE_AFTER`, `kept_awake_by` shows the right machines, and `needs` and
+  `needed_by` are sorted.
+- A new owner's account is found by their address.
+- The routes hand the proved code the right caller, report, settings and time, and send what it answers.
+  That includes reading a report's strings, and their capitals.
+- The emails are saved, worded and sent as they should be. Nothing is proved of the one about a silent
+  machine.
+- The oldest connections are the ones forgotten when there's no room.
+- Just the sleeps in a range of days are found for it, and the total of all projects adds up.
+- The other routes, and refusals, don't give away where a snapshot is.
+- Signing in, agents' keys and the other permissions work as this page says.
+- What was acknowledged survives a crash, a power cut or a full disk.
+
+NOTES.md lists the rules that must always hold, and the finer points that this page leaves out.
