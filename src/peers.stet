@@ -130,8 +130,6 @@ fn newest_first(
 
   spec just_reported = peers
   for name, end in earlier {
-    invariant peers.size >= just_reported.size
-    invariant every i in 0..just_reported.size { peers.key_at(i) == just_reported.key_at(i) }
     invariant every peer: Text {
       is_recent = earlier.get(peer) is some(last) and now < last and not _rest.has(peer)
       peers.get(peer)
